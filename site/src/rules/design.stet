@@ -1,0 +1,43 @@
+// A design says which care each clinic gives in each month, and how many people it measures.
+
+// These limits keep the grid readable, and the estimate quick enough to follow a brush.
+pub const max_clinics = 40
+pub const max_months = 36
+
+pub type MonthCount = Int where 1 <= it <= max_months, "A study has from 1 to 36 months."
+pub type GroupSize = Int where 1 <= it <= 10_000, "A group has from 1 to 10,000 people."
+
+pub table Care | label: Str {
+  usual        | "Usual care"
+  new          | "New care"
+  unmeasured   | "Unmeasured"
+}
+
+// `size` is the number of people who are measured in each of the clinic's measured months.
+pub data Clinic { months: List<Care>, size: GroupSize, name: Text, id: Int }
+
+pub fn Clinic.gives(self, care: Care, month: Int) -> Bool {
+  claim result == (0 <= month < @months.size and @months[month] == care)
+
+  @months.get(month) == care
+}
+
+pub type Design { pub readonly month_count: MonthCount, pub readonly clinics: List<Clinic> }
+  claim is_grid(@month_count, @clinics)
+
+// Every clinic has a cell for every month, and an id of its own.
+fn is_grid(month_count: Int, clinics: [Clinic]) -> Bool {
+  1 <= clinics.size <= max_clinics
+    and clinics.all(clinic => clinic.months.size == month_count)
+    and every later in 0..clinics.size {
+      every earlier in 0..later { clinics[earlier].id != clinics[later].id }
+    }
+}
+
+pub fn Design.of(take clinics: List<Clinic>) -> Design? {
+  claim if result is some(design) { design.clinics == clinics }
+
+  month_count = try MonthCount.of((try clinics.first()).months.size)
+  if not is_grid(month_count, clinics) { return none }
+  Design { month_count, clinics }
+}
