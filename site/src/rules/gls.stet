@@ -1,0 +1,102 @@
+// Generalized least squares for the model
+//
+//     a clinic's average in a month = that month's effect + treatment effect × new care + error
+//
+// The *information* about the treatment effect is one over the variance of its estimate. With W for
+// the inverse of the errors' covariance, Z for the month indicators and x for the new-care
+// indicator, it's x′Qx, where Q = W − WZ(Z′WZ)⁻¹Z′W. Clinics are independent, so W has a block for
+// each, and no matrix here is larger than the number of months.
+import ./design { Clinic }
+import ./likeness { Likeness }
+import ./matrix { Factor, Matrix, dot }
+
+// One clinic as the model sees it. It has an entry for each measured month and for no other, which
+// is why an unmeasured cell can't contribute anything.
+pub type Series { pub readonly months: List<Size>, treatment: List<F64>, precision: Matrix }
+
+pub fn Series.of(clinic: Clinic, alike: Likeness) -> Series {
+  claim every month in result.months { clinic.gives(:usual, month) or clinic.gives(:new, month) }
+  claim every month, care in clinic.months { care == :unmeasured or result.months.has(month) }
+
+  var months = List<Size>()
+  for month, care in clinic.months {
+    if care != :unmeasured { months.push(month) }
+  }
+
+  treatment = months.map(month => if clinic.gives(:new, month) { 1.0 } else { 0.0 })
+  covariance = Matrix.filled_by(
+    months.size,
+    (row, column) => alike.covariance(clinic.size, months[row], months[column]),
+  )
+  Series { months, treatment, precision: covariance.factor().inverse() }
+}
+
+// What fitting the month effects alone finds.
+type Calendar {
+  // How many clinics are measured in each month.
+  clinic_counts: List<Int>,
+  // The precision of the month effects, Z′WZ.
+  precision: Factor,
+  // The month effects that best imitate the treatment, (Z′WZ)⁻¹Z′Wx.
+  imitation: List<F64>,
+}
+
+fn Calendar.fit(study: [Series]) -> Calendar {
+  span = study.filter_map(series => series.months.last().map(month => month + 1)).max() else 0
+  var clinic_counts = List.filled(span, 0)
+  var precision = Matrix.filled_by(span, (_, _) => 0.0)
+  var weighted_treatment = List.filled(span, 0.0)
+  for series in study {
+    for row, month in series.months {
+      weights = series.precision.row(row)
+      clinic_counts[month] += 1
+      weighted_treatment[month] += dot(weights, series.treatment)
+      for column, other in series.months { precision.add_at(month, other, weights[column]) }
+    }
+  }
+
+  // A month that nobody measures has no effect to fit. A 1 in its empty row lets the matrix be
+  // factored, and touches no other month.
+  for month, count in clinic_counts {
+    if count == 0 { precision.add_at(month, month, 1.0) }
+  }
+
+  factor = precision.factor()
+  Calendar { clinic_counts, imitation: factor.solve(weighted_treatment), precision: factor }
+}
+
+// The part of a clinic's treatment that the calendar can't imitate.
+fn Calendar.residuals(self, series: Series) -> List<F64> {
+  List.filled_by(series.months.size, at => series.treatment[at] - @imitation[series.months[at]])
+}
+
+// The clinic's term of x′Qx. It's a sum of weighted squares, so nothing large cancels.
+fn Calendar.information_in(self, series: Series) -> F64 {
+  residuals = @residuals(series)
+  dot(residuals, series.precision.times(residuals))
+}
+
+// Leaving out measurement k costs (Qx)ₖ² / Qₖₖ of information, so no cell needs a fit of its own.
+fn Calendar.losses_in(self, series: Series) -> List<F64> {
+  scores = series.precision.times(@residuals(series))
+  var by_month = List.filled(@clinic_counts.size, 0.0)
+  List.filled_by(series.months.size, at => {
+    // A month's only measurement is used up on that month's effect, and the formula gives 0 / 0.
+    if @clinic_counts[series.months[at]] == 1 { return 0.0 }
+    weights = series.precision.row(at)
+    for column, month in series.months { by_month[month] = weights[column] }
+    scores[at] * scores[at] / (weights[at] - @precision.inverse_form(by_month))
+  })
+}
+
+// `losses` has the information that would go with each of the series' measurements, if that one
+// alone were left out.
+pub data Fit { information: F64, losses: List<List<F64>> }
+
+// This means something only if the treatment can be separated from the calendar.
+pub fn fit(study: [Series]) -> Fit {
+  calendar = Calendar.fit(study)
+  var information = 0.0
+  for series in study { information += calendar.information_in(series) }
+  Fit { information, losses: study.map(series => calendar.losses_in(series)) }
+}

@@ -1,0 +1,52 @@
+import ./separation
+import ./sketches { sketch }
+import ./textbook { Study, is_close, slow_information }
+
+fn fit_of(clinics: [Clinic], alike: Likeness) -> Fit {
+  fit(clinics.map(clinic => Series.of(clinic, alike)))
+}
+
+test "two groups in one month have the variance of a difference between two means" {
+  found = fit_of(sketch(["0", "1"], sizes: [20, 30]).clinics, Likeness { icc: 0.0 })
+  expect is_close(1.0 / found.information, 1.0 / 20.0 + 1.0 / 30.0)
+}
+
+test "a full stepped wedge agrees with Hussey and Hughes's formula (2007, equation 8)" {
+  found = fit_of(sketch(["01111", "00111", "00011", "00001"]).clinics, Likeness { icc: 0.1 })
+  (clinics, months, within, between) = (4.0, 5.0, 0.9 / 10.0, 0.1)
+
+  // These are the new-care cells, and the sums of their squared counts by month and by clinic.
+  (u, w, v) = (10.0, 30.0, 30.0)
+  variance = clinics * within * (within + months * between) / (
+    (clinics * u - w) * within + (u * u + clinics * months * u - months * w - clinics * v) * between
+  )
+  expect is_close(found.information, 1.0 / variance)
+}
+
+test "the information agrees with the textbook's" (study: Study) {
+  clinics = study.clinics()
+  wanted = slow_information(clinics, study.alike)
+  expect separation.is_separable(clinics) == (wanted > 1e-6)
+  expect is_close(fit_of(clinics, study.alike).information, wanted)
+}
+
+test "each loss is what the textbook loses when that cell isn't measured" (study: Study) {
+  clinics = study.clinics()
+  whole = slow_information(clinics, study.alike)
+  for row, losses in fit_of(clinics, study.alike).losses {
+    for at, month in Series.of(clinics[row], study.alike).months {
+      var fewer = copy clinics
+      fewer[row].months[month] = :unmeasured
+      loss = whole - slow_information(fewer, study.alike)
+      expect (losses[at] - loss).abs() <= 1e-7 * max(whole, 1.0)
+    }
+  }
+}
+
+// The answers were worked out in exact fractions. An explicit inverse got the loss wrong by 2e-7.
+test "clinics of very different sizes keep their digits" {
+  clinics = sketch(["00.1.", "00.1.", "00.1.", "..000"], sizes: [355, 1, 1, 4534]).clinics
+  found = fit_of(clinics, Likeness { icc: 0.95 })
+  expect is_close(found.information, 0.7871173609733628, tolerance: 1e-10)
+  expect is_close(found.losses[3][1], 0.7871173609733628, tolerance: 1e-10)
+}

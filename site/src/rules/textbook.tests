@@ -1,0 +1,98 @@
+// Generalized least squares the slow way, to check the quick way against. It has one row for each
+// measured cell, whitens them with a Cholesky factor, and takes the months out by Gram-Schmidt. It
+// shares no code with the rules.
+import ./design { Care, Clinic, Design, GroupSize }
+import ./likeness { Fading, Likeness }
+
+data Row { clinic: Int, size: F64, month: Int, is_new: Bool }
+
+// Returns one over the variance of the treatment's estimate, which is about 0 if there's none.
+pub fn slow_information(clinics: [Clinic], alike: Likeness) -> F64 {
+  var rows = List<Row>()
+  for at, clinic in clinics {
+    for month, care in clinic.months {
+      if care == :unmeasured { continue }
+      rows.push(Row { clinic: at, size: F64(clinic.size), month, is_new: care == :new })
+    }
+  }
+
+  factor = cholesky(rows.map(first => rows.map(second => covariance(first, second, alike))))
+  var basis = List<List<F64>>()
+  for month in Set.of(rows.map(row => row.month)) {
+    column = rest_of(whiten(factor, rows.map(row => indicator(row.month == month))), basis)
+    length = product(column, column).sqrt()
+    basis.push(column.map(entry => entry / length))
+  }
+
+  treatment = rest_of(whiten(factor, rows.map(row => indicator(row.is_new))), basis)
+  product(treatment, treatment)
+}
+
+fn indicator(is_true: Bool) -> F64 {
+  if is_true { 1.0 } else { 0.0 }
+}
+
+fn covariance(first: Row, second: Row, alike: Likeness) -> F64 {
+  if first.clinic != second.clinic { return 0.0 }
+  if first.month == second.month { return (1.0 + (first.size - 1.0) * alike.icc) / first.size }
+  steps = match alike.fading {
+    :constant => 0
+    :one_step => 1
+    :gradual => (first.month - second.month).abs()
+  }
+
+  var shared: F64 = alike.icc
+  for _ in 0..steps { shared *= alike.carryover }
+  shared
+}
+
+// The dot product of as many entries as both have.
+fn product(left: [F64], right: [F64]) -> F64 {
+  var total = 0.0
+  for at in 0..min(left.size, right.size) { total += left[at] * right[at] }
+  total
+}
+
+fn cholesky(matrix: [List<F64>]) -> List<List<F64>> {
+  var factor = List<List<F64>>()
+  for at, entries in matrix {
+    var row = whiten(factor, entries[..at])
+    row.push((entries[at] - product(row, row)).sqrt())
+    factor.push(row)
+  }
+
+  factor
+}
+
+fn whiten(factor: [List<F64>], column: [F64]) -> List<F64> {
+  var solved = List<F64>()
+  for at, row in factor { solved.push((column[at] - product(row, solved)) / row[at]) }
+  solved
+}
+
+fn rest_of(take column: List<F64>, basis: [List<F64>]) -> List<F64> {
+  var rest = column
+  for direction in basis {
+    along = product(rest, direction)
+    for at, entry in direction { rest[at] -= along * entry }
+  }
+
+  rest
+}
+
+pub fn is_close(found: F64, wanted: F64, tolerance: F64 = 1e-7) -> Bool {
+  (found - wanted).abs() <= tolerance * max(wanted.abs(), 1.0)
+}
+
+// A small study for a test to generate. Any size and any likeness that the page accepts can come
+// up.
+pub data Study { rows: [([Care; 5], GroupSize); 4], alike: Likeness }
+
+pub fn Study.clinics(self) -> List<Clinic> {
+  var clinics = List<Clinic>()
+  for id, (months, size) in @rows {
+    clinics.push(Clinic { months: months.map(care => care), size, name: "", id })
+  }
+
+  clinics
+}
