@@ -22,6 +22,8 @@ pub fn Clinic.gives(self, care: Care, month: Int) -> Bool {
   @months.get(month) == care
 }
 
+pub fn Clinic.is_measured(self) -> Bool { @months.any(care => care != :unmeasured) }
+
 pub type Design { pub readonly month_count: MonthCount, pub readonly clinics: List<Clinic> }
   claim is_grid(@month_count, @clinics)
 
@@ -29,9 +31,13 @@ pub type Design { pub readonly month_count: MonthCount, pub readonly clinics: Li
 fn is_grid(month_count: Int, clinics: [Clinic]) -> Bool {
   1 <= clinics.size <= max_clinics
     and clinics.all(clinic => clinic.months.size == month_count)
-    and every later in 0..clinics.size {
-      every earlier in 0..later { clinics[earlier].id != clinics[later].id }
-    }
+    and have_own_ids(clinics)
+}
+
+pub fn have_own_ids(clinics: [Clinic]) -> Bool {
+  every later in 0..clinics.size {
+    every earlier in 0..later { clinics[earlier].id != clinics[later].id }
+  }
 }
 
 pub fn Design.of(take clinics: List<Clinic>) -> Design? {

@@ -12,7 +12,12 @@ import ./matrix { Factor, Matrix, dot }
 
 // One clinic as the model sees it. It has an entry for each measured month and for no other, which
 // is why an unmeasured cell can't contribute anything.
-pub type Series { pub readonly months: List<Size>, treatment: List<F64>, precision: Matrix }
+pub type Series {
+  pub readonly clinic: Int,
+  pub readonly months: List<Size>,
+  treatment: List<F64>,
+  precision: Matrix,
+}
 
 pub fn Series.of(clinic: Clinic, alike: Likeness) -> Series {
   claim every month in result.months { clinic.gives(:usual, month) or clinic.gives(:new, month) }
@@ -28,7 +33,7 @@ pub fn Series.of(clinic: Clinic, alike: Likeness) -> Series {
     months.size,
     (row, column) => alike.covariance(clinic.size, months[row], months[column]),
   )
-  Series { months, treatment, precision: covariance.factor().inverse() }
+  Series { clinic: clinic.id, months, treatment, precision: covariance.factor().inverse() }
 }
 
 // What fitting the month effects alone finds.

@@ -1,0 +1,87 @@
+// What a design can tell about the treatment, and how much of that rests on each cell.
+import ./design { Clinic, have_own_ids }
+import ./gls { Series }
+import ./likeness { Likeness }
+import ./separation { is_separable }
+
+// A cell, known by its clinic's id, so that it's the same cell however the clinics are listed.
+pub data Measurement { clinic: Int, month: Size }
+
+// `share` is the part of the information that would be lost without this measurement alone. Cells
+// lean on each other, so the shares needn't add up to 1.
+pub data Contribution { measurement: Measurement, share: F64 }
+
+// `information` is one over the variance of the treatment's estimate, for an outcome whose standard
+// deviation is 1.
+pub data Estimate { information: F64, contributions: List<Contribution> }
+
+// The measured clinics, in an order that depends only on what they hold. Sums of floats depend on
+// their order, so without this a reordering could change a last digit, or settle a tie differently.
+pub fn standard_order(clinics: [Clinic]) -> List<Clinic> {
+  clinics.filter(clinic => clinic.is_measured()).sorted_by(rank)
+}
+
+fn rank(clinic: Clinic) -> (u64, Int, Int) { (pattern(clinic), clinic.size, clinic.id) }
+
+// The clinic's months as the digits of a number, which is quick to compare.
+fn pattern(clinic: Clinic) -> u64 {
+  var digits: u64 = 0
+  for care in clinic.months { digits = digits *% 3 +% u64(Int(care)) }
+  digits
+}
+
+pub fn of(clinics: [Clinic], alike: Likeness) -> Estimate? {
+  claim (result is none) == not is_separable(clinics)
+
+  if not is_separable(clinics) { return none }
+  from_series(standard_order(clinics).map(clinic => Series.of(clinic, alike)))
+}
+
+pub fn from_series(study: [Series]) -> Estimate {
+  fit = gls.fit(study)
+  var contributions = List<Contribution>()
+  for row, series in study {
+    for at, month in series.months {
+      // Rounding can take a share that's exactly 1 a hair past it.
+      share = min(fit.losses[row][at] / fit.information, 1.0)
+      contributions.push(Contribution {
+        measurement: Measurement { clinic: series.clinic, month },
+        share,
+      })
+    }
+  }
+
+  Estimate { information: fit.information, contributions }
+}
+
+pub proof fn order_never_matters(clinics: [Clinic], reordered: [Clinic], alike: Likeness) {
+  require is_permutation(clinics, reordered), have_own_ids(clinics)
+  claim identical(standard_order(clinics), standard_order(reordered))
+  claim identical(of(clinics, alike), of(reordered, alike))
+
+  first = standard_order(clinics)
+  second = standard_order(reordered)
+  permutation_filter(clinics, reordered, clinic => clinic.is_measured())
+  prove is_permutation(first, second)
+  prove every a in clinics {
+    every b in clinics { a.id != b.id or identical(a, b) }
+  }
+
+  prove every clinic in second { clinics.has(clinic) }
+  prove every at in 1..second.size {
+    rank(second[at - 1]) < rank(second[at]) or identical(second[at - 1], second[at])
+  }
+
+  permutation_sorted(first, second, (a, b) => rank(a) < rank(b))
+}
+
+pub proof fn an_unmeasured_clinic_changes_nothing(
+  clinics: [Clinic],
+  with_idle: [Clinic],
+  idle: Clinic,
+  alike: Likeness,
+) {
+  require with_idle == clinics + [idle]
+  require every care in idle.months { care == :unmeasured }
+  claim identical(of(clinics, alike), of(with_idle, alike))
+}
