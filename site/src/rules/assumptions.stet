@@ -10,10 +10,10 @@ pub table Outcome | label: Str {
 }
 
 // `z` is the normal quantile that a two-sided test at this level has to pass.
-pub table Significance | label: Str | z: F64 {
-  ten_percent          | "10%"      | 1.6448536269514722
-  five_percent         | "5%"       | 1.959963984540054
-  one_percent          | "1%"       | 2.5758293035489004
+pub table Significance | percent: Int | z: F64 {
+  ten_percent          | 10           | 1.6448536269514722
+  five_percent         | 5            | 1.959963984540054
+  one_percent          | 1            | 2.5758293035489004
 }
 
 // `z` is the normal quantile of the power that's wanted.
@@ -30,7 +30,7 @@ pub fn Target.power(self) -> F64 { F64(@percent) / 100.0 }
 pub data Assumptions {
   outcome: Outcome = :rate,
   usual_rate: Percent = 30.0,
-  new_rate: Percent = 38.0,
+  new_rate: Percent = 39.0,
   difference: Amount = 2.0,
   deviation: Amount = 10.0,
   alike: Likeness = Likeness { icc: 0.05, fading: :gradual, carryover: 0.95 },

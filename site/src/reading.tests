@@ -1,0 +1,16 @@
+// Helpers for reading the page back. The figures that page tests expect were worked out by a
+// separate program, which inverts the whole normal equations once for each cell that's left out.
+import test_tabs { BrowserTab, css }
+
+pub fn chance(tab: BrowserTab) -> Text { tab.texts(css(".chance")).join("") }
+
+pub fn figures(tab: BrowserTab) -> List<Text> { tab.texts(css(".figures .value")) }
+
+pub fn cell(row: Int, month: Int) -> Text {
+  css(".clinic:nth-child({row} of .clinic) .cell:nth-child({month})")
+}
+
+// The numbers in one row of the grid. Rows and months count from 1 here, as they do on the page.
+pub fn shares(tab: BrowserTab, row: Int) -> Text {
+  tab.texts(css(".clinic:nth-child({row} of .clinic) .cell span")).join(" ")
+}

@@ -1,0 +1,49 @@
+// How figures and findings are put into words.
+import ./assumptions { Assumptions, Target }
+import ./separation { Obstacle }
+
+// A chance is never rounded up to a certainty, or to a target that it misses.
+pub fn chance(power: F64, target: Target) -> Text {
+  if power > 0.999 { return ">99.9%" }
+  ceiling = if power < target.power() { F64(target.percent) - 0.1 } else { 100.0 }
+  "{min(power * 100.0, ceiling).to_fixed(1)}%"
+}
+
+// A cell's share as a percentage, short enough to fit in the cell.
+pub fn share(part: F64) -> Text {
+  if part >= 0.0995 { (part * 100.0).to_fixed(0) } else { (part * 100.0).to_fixed(1) }
+}
+
+// A number to three significant digits, whatever the outcome's scale.
+pub fn figure(number: F64) -> Text {
+  if number == 0.0 { return "0" }
+  number.to_fixed((2.0 - number.abs().log10().floor()).to_int_clamped(0, 12))
+}
+
+// An amount in the outcome's units.
+pub fn amount(number: F64, assumed: Assumptions) -> Text {
+  if assumed.outcome == :rate { "{figure(number)} points" } else { figure(number) }
+}
+
+pub fn improvement(assumed: Assumptions) -> Text {
+  if assumed.outcome == :average {
+    return "a difference of {assumed.difference} (SD {assumed.deviation})"
+  }
+
+  movement = if assumed.direction() < 0.0 { "a fall" } else { "a rise" }
+  "{movement} from {assumed.usual_rate}% to {assumed.new_rate}%"
+}
+
+pub table advice(obstacle: Obstacle) -> Str {
+  :nothing_measured => "Nothing is measured. Paint usual care and new care in the same month."
+  :no_usual_care    => "Nobody is measured under usual care. Paint some in a month that has new care."
+  :no_new_care      => "Nobody is measured under new care. Paint some in a month that has usual care."
+  :tied_to_calendar => "No month has both kinds of care. Have some clinics switch earlier than others."
+}
+
+expect chance(0.87654, :eighty) == "87.7%"
+expect chance(0.79996, :eighty) == "79.9%"
+expect chance(0.8, :eighty) == "80.0%"
+expect chance(0.99996, :eighty) == ">99.9%"
+expect [0.0, 0.0234, 0.0996, 1.0].map(share) == ["0.0", "2.3", "10", "100"]
+expect [0.0, 0.012345, 2.5, 1234.6].map(figure) == ["0", "0.0123", "2.50", "1235"]

@@ -1,0 +1,41 @@
+.cells { display: grid; grid-template-columns: repeat(var(--months), minmax(0, 1fr)); }
+
+/* Cells touch, and a clear border draws the gap between them, so every point is in some cell. */
+.cell {
+  container-type: inline-size;
+  position: relative;
+  display: grid;
+  place-items: center;
+  min-width: 0;
+  min-height: 0;
+  height: var(--cell-height);
+  padding: 0;
+  border: 1px solid transparent;
+  border-radius: 5px;
+  background: color-mix(in oklab, var(--pale), var(--deep) calc(var(--depth) * 100%)) padding-box;
+  color: light-dark(#10151c, #fff);
+  font-size: 0.75rem;
+  font-variant-numeric: tabular-nums;
+  transition: background-color 0.15s;
+}
+
+.cell.deep { color: light-dark(#fff, #000); --corner: var(--pale); }
+.cell[data-care="usual"] { --pale: var(--usual-pale); --deep: var(--usual-deep); }
+.cell[data-care="new"] { --pale: var(--new-pale); --deep: var(--new-deep); }
+.cell[data-care="unmeasured"] { background: var(--unmeasured); }
+
+/* New care has a folded corner too, for those who can't tell the hues apart. */
+.cell[data-care="new"]::before {
+  content: "";
+  position: absolute;
+  inset: 0 auto auto 0;
+  width: 7px;
+  height: 7px;
+  border-top-left-radius: 4px;
+  background: linear-gradient(135deg, var(--corner, var(--deep)) 50%, transparent 50%);
+  opacity: 0.65;
+}
+
+@container (width < 1.3rem) {
+  .cell span { opacity: 0; }
+}
