@@ -1,9 +1,12 @@
 // The Staggered Trial Designer. Its rules are in rules/, and the parts of the page are in views/.
+import widgets/tooltips
+import ./commands
 import ./views/grid { Grid }
+import ./views/toolbar { Toolbar }
 import ./views/verdict { Verdict }
 
 view Page() {
-  <div class="page">
+  <div class="page" on.keydown={commands.hear(event)}>
     <header class="masthead">
       <hgroup>
         <h1>"Staggered Trial Designer"</h1>
@@ -12,7 +15,8 @@ view Page() {
     </header>
     <main>
       <Verdict/>
-      <section class="panel board" aria-label="Design"><Grid/></section>
+      <section class="panel board" aria-label="Design"><Toolbar/><Grid/></section>
     </main>
+    <tooltips.Tooltips/>
   </div>
 }

@@ -14,3 +14,18 @@ pub fn cell(row: Int, month: Int) -> Text {
 pub fn shares(tab: BrowserTab, row: Int) -> Text {
   tab.texts(css(".clinic:nth-child({row} of .clinic) .cell span")).join(" ")
 }
+
+// One row's painting, with 0 for usual care, 1 for new care and . for unmeasured.
+pub fn painting(tab: BrowserTab, row: Int) -> Text {
+  month_count = tab.count(css(".months .month"))
+  List
+    .filled_by(
+      month_count,
+      month => match tab.attribute(cell(row, month + 1), "data-care") else "" {
+        "usual" => "0"
+        "new" => "1"
+        else => "."
+      },
+    )
+    .join("")
+}

@@ -47,3 +47,13 @@ pub fn Design.of(take clinics: List<Clinic>) -> Design? {
   if not is_grid(month_count, clinics) { return none }
   Design { month_count, clinics }
 }
+
+// The same clinics, with each cell set to what `paint` gives for its row and month.
+pub fn Design.repainted(self, paint: fn(Size, Size) -> Care) -> Design {
+  clinics = List.filled_by(@clinics.size, row => Clinic {
+    ..@clinics[row],
+    months: List.filled_by(@month_count, month => paint(row, month)),
+  })
+
+  Design { month_count: @month_count, clinics }
+}

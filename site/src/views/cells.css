@@ -17,6 +17,17 @@
   font-size: 0.75rem;
   font-variant-numeric: tabular-nums;
   transition: background-color 0.15s;
+  cursor: crosshair;
+  user-select: none;
+
+  /* A finger that starts sideways paints, and one that starts up or down scrolls. */
+  touch-action: pan-y pinch-zoom;
+}
+
+.cell:focus-visible { z-index: 1; outline: 2px solid var(--foreground); outline-offset: -1px; }
+
+@media (hover: hover) {
+  .cell:hover { border-color: var(--foreground); }
 }
 
 .cell.deep { color: light-dark(#fff, #000); --corner: var(--pale); }

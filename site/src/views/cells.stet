@@ -1,26 +1,39 @@
 // One clinic's months. A cell's hue is its care, and its depth is its share of the information.
+import extra/data_table/cells { Cell }
 import ../findings
-import ../rules/design { Care, Clinic }
+import ../painter
+import ../rules/design { Clinic }
 import ../rules/estimate { Measurement }
 import ../rules/wording
 
-pub view Cells(clinic: Clinic) {
+pub view Cells(clinic: Clinic, row: Size) {
   <div class="cells">
-    for month in 0..clinic.months.size { <CellButton clinic={clinic} month={month}/> }
+    for month in 0..clinic.months.size { <CellButton clinic={clinic} row={row} month={month}/> }
   </div>
 }
 
-view CellButton(clinic: Clinic, month: Size) {
+view CellButton(clinic: Clinic, row: Size, month: Size) {
+  live place = Cell { line: row, column: month }
   live care = clinic.months[month]
   live share = findings.shares.get(Measurement { clinic: clinic.id, month })
   live depth = depth_of(@share, findings.largest_share)
 
   <button
+    id={painter.id_of(@place)}
     class="plain cell"
     class.deep={@depth > 0.68}
     data-care={@care.name}
     style.--depth={@depth.round_to(2)}
     aria-label="{clinic.name}, month {month + 1}: {@care.label}"
+    tabindex={if painter.cursor == @place { 0 } else { -1 }}
+    on.pointerdown={painter.press(@place, event)}
+    on.pointermove={painter.drag(@place, event)}
+    on.pointerup={painter.release(event)}
+    on.pointercancel={painter.cancel()}
+    on.keydown={painter.move_by_key(@place, event)}
+    on.click={if event.click_count == 0 { painter.paint_by_key(@place) }}
+    on.focus={painter.focus(@place)}
+    on.blur={painter.blur(@place)}
   >
     if @share is some(part) { <span>{wording.share(part)}</span> }
   </button>

@@ -11,7 +11,9 @@ pub view Grid() {
   <div class="scroller">
     <div class="sheet" style.--months={workspace.design.month_count}>
       <MonthHeadings/>
-      for clinic in workspace.design.clinics key clinic.id { <ClinicRow clinic={clinic}/> }
+      for row, clinic in workspace.design.clinics key clinic.id {
+        <ClinicRow clinic={clinic} row={row}/>
+      }
     </div>
   </div>
   <Legend/>
@@ -35,11 +37,11 @@ view MonthHeadings() {
   </div>
 }
 
-view ClinicRow(clinic: Clinic) {
+view ClinicRow(clinic: Clinic, row: Size) {
   <div class="line clinic">
     <span>{clinic.name}</span>
     <span class="count">"{clinic.size}"</span>
-    <Cells clinic={clinic}/>
+    <Cells clinic={clinic} row={row}/>
     <span class="count total">{totals.people_at(clinic).with_commas()}</span>
   </div>
 }
