@@ -34,10 +34,14 @@ html, body { background: light-dark(#f6f3ee, #141312); }
 
 main {
   display: grid;
-  grid-template: "verdict" "board" / minmax(0, 1fr);
+  grid-template: "verdict verdict" "board side" / minmax(0, 1fr) 21rem;
   gap: 0.875rem;
   align-items: start;
 }
+
+/* The steppers would take most of a narrow field. The arrow keys still step. */
+input[type="number"] { appearance: textfield; font-variant-numeric: tabular-nums; }
+input::-webkit-inner-spin-button { appearance: none; }
 
 .panel {
   padding: 0.875rem 1.125rem;
@@ -47,6 +51,12 @@ main {
 }
 
 .board { grid-area: board; display: grid; grid-template-columns: minmax(0, 1fr); gap: 0.625rem; }
+
+.side { grid-area: side; }
+
+@media (width < 62rem) {
+  main { grid-template: "verdict" "board" "side" / minmax(0, 1fr); }
+}
 
 @media (width < 44rem) {
   .page { padding-inline: 0.5rem; }

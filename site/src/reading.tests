@@ -29,3 +29,8 @@ pub fn painting(tab: BrowserTab, row: Int) -> Text {
     )
     .join("")
 }
+
+pub fn enter(tab: BrowserTab, field: Str, text: Str) {
+  tab.type(field, text)
+  tab.press("enter")
+}

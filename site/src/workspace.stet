@@ -1,5 +1,6 @@
 // The plan that's being worked on, and its history.
 import extra/undo
+import ./rules/assumptions { Assumptions }
 import ./rules/plan { Plan }
 import ./rules/stroke { Stroke }
 
@@ -9,6 +10,9 @@ var history = undo.History<Plan>.new(max_steps: 200)
 // A stroke shows while it's under way, but is only part of the plan once it's finished.
 pub var pending: Stroke? = none
 
+// Whether the latest step came from a slider that's still moving.
+var is_sliding = false
+
 live settled = @current.design
 pub live design = if @pending is some(pending) { pending.applied_to(@settled) } else { @settled }
 pub live assumed = @current.assumed
@@ -16,19 +20,33 @@ pub live assumed = @current.assumed
 pub live can_undo = @history.can_undo()
 pub live can_redo = @history.can_redo()
 
-// Makes one step that can be undone.
+// Makes one step that can be undone. A stroke goes on, since the press that begins one may be what
+// makes a field hand in its entry.
 pub fn change(make_change: fn(edit Plan)) {
-  @pending = none
+  end_slide()
   @history.change(edit @current, make_change)
 }
 
+pub fn assume(make_change: fn(edit Assumptions)) { change(it => make_change(edit it.assumed)) }
+
+// All the changes from one drag of a slider are one step.
+pub fn slide(make_change: fn(edit Assumptions)) {
+  if @is_sliding { make_change(edit @current.assumed) } else { assume(make_change) }
+  @is_sliding = true
+}
+
+pub fn end_slide() { @is_sliding = false }
+
+fn interrupt() { (@pending, @is_sliding) = (none, false) }
+
 // In the middle of a stroke, this takes back just that stroke.
 pub fn step_back() {
-  if @pending.take() is none { @history.undo(edit @current) }
+  if @pending is none { @history.undo(edit @current) }
+  interrupt()
 }
 
 pub fn step_forward() {
-  @pending = none
+  interrupt()
   @history.redo(edit @current)
 }
 

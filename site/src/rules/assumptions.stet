@@ -1,8 +1,8 @@
 // What the statistician expects of the outcome, and how she'll test it.
 import ./likeness { Likeness }
 
-pub type Percent = F64 where 0.1 <= it <= 99.9, "Enter a rate from 0.1 to 99.9."
-pub type Amount = F64 where 0.001 <= it <= 1e6, "Enter a number from 0.001 to 1,000,000."
+pub type Percent = F64 where 0.1 <= it <= 99.9
+pub type Amount = F64 where 0.001 <= it <= 1e6
 
 pub table Outcome | label: Str {
   rate            | "A yes-or-no rate"

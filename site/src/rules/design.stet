@@ -3,9 +3,10 @@
 // These limits keep the grid readable, and the estimate quick enough to follow a brush.
 pub const max_clinics = 40
 pub const max_months = 36
+pub const max_group_size = 10_000
 
-pub type MonthCount = Int where 1 <= it <= max_months, "A study has from 1 to 36 months."
-pub type GroupSize = Int where 1 <= it <= 10_000, "A group has from 1 to 10,000 people."
+pub type MonthCount = Int where 1 <= it <= max_months
+pub type GroupSize = Int where 1 <= it <= max_group_size
 
 pub table Care | label: Str {
   usual        | "Usual care"

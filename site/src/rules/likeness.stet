@@ -2,8 +2,11 @@
 // person is measured once. Variances here are in units of one person's variance.
 import ./design { GroupSize }
 
-pub type Icc = F64 where 0.0 <= it <= 0.95, "Enter a correlation from 0 to 0.95."
-pub type Carryover = F64 where 0.0 <= it <= 1.0, "Enter a share from 0 to 1."
+// At 1 a clinic's months could be exact copies of each other, and the model would have no solution.
+pub const max_icc = 0.95
+
+pub type Icc = F64 where 0.0 <= it <= max_icc
+pub type Carryover = F64 where 0.0 <= it <= 1.0
 
 // What happens to the likeness between people who are measured in different months.
 pub table Fading | label: Str {

@@ -1,0 +1,13 @@
+.assumptions { display: grid; gap: 1.1rem; }
+
+fieldset { display: grid; gap: 0.55rem; min-width: 0; margin: 0; padding: 0; border: 0; }
+legend { margin-bottom: 0.45rem; padding: 0; font-weight: 600; }
+label { font-size: 0.8125rem; font-weight: 400; gap: 0.2rem; color: var(--muted-foreground); }
+input, select { width: 100%; min-width: 0; color: var(--foreground); font-size: 0.9375rem; }
+
+.segmented, .pair { display: grid; grid-template-columns: 1fr 1fr; }
+.segmented { width: 100%; }
+.pair { gap: 0.75rem; }
+
+.dial { display: grid; grid-template-columns: minmax(0, 1fr) 4.75rem; gap: 0 0.75rem; align-items: center; }
+.dial [type="number"] { grid-area: 1 / 2 / 3; }

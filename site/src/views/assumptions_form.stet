@@ -1,0 +1,162 @@
+// The fields for the outcome, the likeness of people at one clinic, and the test.
+import ../rules/assumptions { Outcome, Significance, Target }
+import ../rules/likeness { Fading, max_icc }
+import ../workspace { assume, slide }
+
+pub view AssumptionsForm() {
+  <div class="assumptions">
+    <Improvement/>
+    <Likeness/>
+    <Test/>
+  </div>
+}
+
+view Improvement() {
+  live assumed = workspace.assumed
+
+  <fieldset>
+    <legend>"The improvement to detect"</legend>
+    <div class="segmented" role="group" aria-label="Outcome">
+      for outcome in Outcome.all {
+        <button
+          aria-pressed={@assumed.outcome == outcome}
+          on.click={assume(it => it.outcome = outcome)}
+        >
+          {outcome.label}
+        </button>
+      }
+    </div>
+    <div class="pair">
+      if @assumed.outcome == :rate {
+        <label>
+          "With usual care (%)"
+          <input
+            type="number"
+            min="0.1"
+            max="99.9"
+            step="any"
+            value={@assumed.usual_rate}
+            on.change={assume(it => it.usual_rate = value)}
+          />
+        </label>
+        <label>
+          "With new care (%)"
+          <input
+            type="number"
+            min="0.1"
+            max="99.9"
+            step="any"
+            value={@assumed.new_rate}
+            on.change={assume(it => it.new_rate = value)}
+          />
+        </label>
+      } else {
+        <label>
+          "Difference in means"
+          <input
+            type="number"
+            min="0.001"
+            max="1000000"
+            step="any"
+            value={@assumed.difference}
+            on.change={assume(it => it.difference = value)}
+          />
+        </label>
+        <label>
+          "Standard deviation"
+          <input
+            type="number"
+            min="0.001"
+            max="1000000"
+            step="any"
+            value={@assumed.deviation}
+            on.change={assume(it => it.deviation = value)}
+          />
+        </label>
+      }
+    </div>
+  </fieldset>
+}
+
+view Likeness() {
+  live alike = workspace.assumed.alike
+
+  <fieldset>
+    <legend>"How alike people at one clinic are"</legend>
+    <div class="dial">
+      <label for="icc">"Correlation in one month (ICC)"</label>
+      <input
+        type="range"
+        aria-label="ICC slider"
+        min="0"
+        max="0.3"
+        step="0.001"
+        value={@alike.icc}
+        on.input={slide(it => it.alike.icc = value)}
+        on.change={workspace.end_slide()}
+      />
+      <input
+        id="icc"
+        type="number"
+        min="0"
+        max={max_icc}
+        step="any"
+        value={@alike.icc}
+        on.change={assume(it => it.alike.icc = value)}
+      />
+    </div>
+    <label>
+      "Between months"
+      <select value={@alike.fading} on.change={assume(it => it.alike.fading = value)}>
+        for fading in Fading.all { <option value={fading.name}>{fading.label}</option> }
+      </select>
+    </label>
+    if @alike.fading != :constant {
+      <div class="dial">
+        <label for="carryover">"Share left a month later (CAC)"</label>
+        <input
+          type="range"
+          aria-label="CAC slider"
+          min="0"
+          max="1"
+          step="0.01"
+          value={@alike.carryover}
+          on.input={slide(it => it.alike.carryover = value)}
+          on.change={workspace.end_slide()}
+        />
+        <input
+          id="carryover"
+          type="number"
+          min="0"
+          max="1"
+          step="any"
+          value={@alike.carryover}
+          on.change={assume(it => it.alike.carryover = value)}
+        />
+      </div>
+    }
+  </fieldset>
+}
+
+view Test() {
+  <fieldset>
+    <legend>"The test"</legend>
+    <div class="pair">
+      <label>
+        "Two-sided level"
+        <select
+          value={workspace.assumed.significance}
+          on.change={assume(it => it.significance = value)}
+        >
+          for level in Significance.all { <option value={level.name}>"{level.percent}%"</option> }
+        </select>
+      </label>
+      <label>
+        "Target power"
+        <select value={workspace.assumed.target} on.change={assume(it => it.target = value)}>
+          for target in Target.all { <option value={target.name}>"{target.percent}%"</option> }
+        </select>
+      </label>
+    </div>
+  </fieldset>
+}
