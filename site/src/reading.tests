@@ -7,12 +7,12 @@ pub fn chance(tab: BrowserTab) -> Text { tab.texts(css(".chance")).join("") }
 pub fn figures(tab: BrowserTab) -> List<Text> { tab.texts(css(".figures .value")) }
 
 pub fn cell(row: Int, month: Int) -> Text {
-  css(".clinic:nth-child({row} of .clinic) .cell:nth-child({month})")
+  css(".clinics > li:nth-child({row}) .cell:nth-child({month})")
 }
 
 // The numbers in one row of the grid. Rows and months count from 1 here, as they do on the page.
 pub fn shares(tab: BrowserTab, row: Int) -> Text {
-  tab.texts(css(".clinic:nth-child({row} of .clinic) .cell span")).join(" ")
+  tab.texts(css(".clinics > li:nth-child({row}) .cell span")).join(" ")
 }
 
 // One row's painting, with 0 for usual care, 1 for new care and . for unmeasured.

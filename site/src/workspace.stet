@@ -1,6 +1,7 @@
 // The plan that's being worked on, and its history.
 import extra/undo
 import ./rules/assumptions { Assumptions }
+import ./rules/design { Design }
 import ./rules/plan { Plan }
 import ./rules/stroke { Stroke }
 
@@ -26,6 +27,8 @@ pub fn change(make_change: fn(edit Plan)) {
   end_slide()
   @history.change(edit @current, make_change)
 }
+
+pub fn redesign(make_change: fn(edit Design)) { change(it => make_change(edit it.design)) }
 
 pub fn assume(make_change: fn(edit Assumptions)) { change(it => make_change(edit it.assumed)) }
 

@@ -5,6 +5,7 @@ pub const max_clinics = 40
 pub const max_months = 36
 pub const max_group_size = 10_000
 
+pub type ClinicCount = Int where 1 <= it <= max_clinics
 pub type MonthCount = Int where 1 <= it <= max_months
 pub type GroupSize = Int where 1 <= it <= max_group_size
 
@@ -57,4 +58,65 @@ pub fn Design.repainted(self, paint: fn(Size, Size) -> Care) -> Design {
   })
 
   Design { month_count: @month_count, clinics }
+}
+
+// Months that are added go on as each clinic's last month does.
+pub fn Design.set_month_count(edit self, count: MonthCount) {
+  claim @month_count == count and @clinics.size == old @clinics.size
+
+  last = @month_count - 1
+  @clinics = @clinics.map(clinic => Clinic {
+    ..clinic,
+    months: List.filled_by(count, month => clinic.months[min(month, last)]),
+  })
+
+  @month_count = count
+}
+
+// Clinics are added or removed at the bottom. A new one starts as a copy of the one above it.
+pub fn Design.set_clinic_count(edit self, count: ClinicCount) {
+  claim @clinics.size == count and @month_count == old @month_count
+
+  if count < @clinics.size { @clinics.truncate(count) }
+  while @clinics.size < count {
+    var id = @clinics.size + 1
+    while @clinics.any(clinic => clinic.id == id) { id += 1 }
+    @clinics.push(Clinic { ..@clinics[@clinics.size - 1], name: "Clinic {id}", id })
+  }
+}
+
+pub fn Design.row_of(self, id: Int) -> Size? { @clinics.find_where(clinic => clinic.id == id) }
+
+// The last clinic stays.
+pub fn Design.remove(edit self, id: Int) {
+  row = @row_of(id) else return
+  if @clinics.size > 1 { @clinics.remove(row) }
+}
+
+pub fn Design.rename(edit self, id: Int, name: Str) {
+  row = @row_of(id) else return
+  @clinics[row].name = name
+}
+
+pub fn Design.resize(edit self, id: Int, size: GroupSize) {
+  row = @row_of(id) else return
+  @clinics[row].size = size
+}
+
+pub fn Design.resize_all(edit self, size: GroupSize) {
+  @clinics = @clinics.map(clinic => Clinic { ..clinic, size })
+}
+
+// The size that every clinic has, if they all have the same one.
+pub fn Design.common_size(self) -> GroupSize? {
+  size = @clinics[0].size
+  if @clinics.all(clinic => clinic.size == size) { size } else { none }
+}
+
+pub fn Design.move(edit self, id: Int, to: Size) {
+  claim is_permutation(@clinics, old @clinics)
+
+  from = @row_of(id) else return
+  moved = @clinics.remove(from)
+  @clinics.insert(min(to, @clinics.size), moved)
 }

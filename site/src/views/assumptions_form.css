@@ -1,8 +1,9 @@
-.assumptions { display: grid; gap: 1.1rem; }
+.assumptions { display: grid; gap: 0.9rem; }
 
 fieldset { display: grid; gap: 0.55rem; min-width: 0; margin: 0; padding: 0; border: 0; }
 legend { margin-bottom: 0.45rem; padding: 0; font-weight: 600; }
 label { font-size: 0.8125rem; font-weight: 400; gap: 0.2rem; color: var(--muted-foreground); }
+label strong { font-size: 0.9375rem; font-weight: 600; color: var(--foreground); }
 input, select { width: 100%; min-width: 0; color: var(--foreground); font-size: 0.9375rem; }
 
 .segmented, .pair { display: grid; grid-template-columns: 1fr 1fr; }

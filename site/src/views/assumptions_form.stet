@@ -1,11 +1,13 @@
 // The fields for the outcome, the likeness of people at one clinic, and the test.
 import ../rules/assumptions { Outcome, Significance, Target }
+import ../rules/design { max_group_size }
 import ../rules/likeness { Fading, max_icc }
-import ../workspace { assume, slide }
+import ../workspace { assume, redesign, slide }
 
 pub view AssumptionsForm() {
   <div class="assumptions">
     <Improvement/>
+    <GroupSize/>
     <Likeness/>
     <Test/>
   </div>
@@ -76,6 +78,21 @@ view Improvement() {
       }
     </div>
   </fieldset>
+}
+
+view GroupSize() {
+  <div class="dial">
+    <label for="common-size"><strong>"Group size"</strong>"People a month at every clinic"</label>
+    <input
+      id="common-size"
+      type="number"
+      min="1"
+      max={max_group_size}
+      placeholder="varies"
+      value={workspace.design.common_size()}
+      on.change={if value is some(size) { redesign(it => it.resize_all(size)) }}
+    />
+  </div>
 }
 
 view Likeness() {

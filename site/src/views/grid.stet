@@ -1,19 +1,29 @@
 // The grid, with a row for each clinic and a column for each month.
+import icons { Icon }
+import extra/sortable { Sortable }
 import ../findings
-import ../rules/design { Clinic }
+import ../rules/design { Clinic, max_group_size }
 import ../rules/separation
 import ../rules/totals
 import ../rules/wording
-import ../workspace
+import ../workspace { redesign }
 import ./cells { Cells }
 
 pub view Grid() {
   <div class="scroller">
     <div class="sheet" style.--months={workspace.design.month_count}>
       <MonthHeadings/>
-      for row, clinic in workspace.design.clinics key clinic.id {
-        <ClinicRow clinic={clinic} row={row}/>
-      }
+      <Sortable
+        class="clinics"
+        label="Clinics in order"
+        items={workspace.design.clinics}
+        id={clinic => clinic.id}
+        name={clinic => clinic.name}
+        by_handle_only
+        on.move={redesign(it => it.move(value.id, value.to.index))}
+      >
+        view row(clinic) { <ClinicRow clinic={clinic}/> }
+      </Sortable>
     </div>
   </div>
   <Legend/>
@@ -33,16 +43,42 @@ view MonthHeadings() {
         </span>
       }
     </div>
-    <span class="count total">"People in all"</span>
+    <span class="count total">"Total people"</span>
   </div>
 }
 
-view ClinicRow(clinic: Clinic, row: Size) {
+view ClinicRow(clinic: Clinic) {
+  fn rename(typed: Str) {
+    if not typed.is_blank() { redesign(it => it.rename(clinic.id, typed.trim())) }
+  }
+
   <div class="line clinic">
-    <span>{clinic.name}</span>
-    <span class="count">"{clinic.size}"</span>
-    <Cells clinic={clinic} row={row}/>
+    <input
+      class="name"
+      aria-label="Name of {clinic.name}"
+      maxlength="60"
+      value={clinic.name}
+      on.change={rename(value)}
+    />
+    <input
+      class="count"
+      type="number"
+      aria-label="People a month at {clinic.name}"
+      min="1"
+      max={max_group_size}
+      value={clinic.size}
+      on.change={redesign(it => it.resize(clinic.id, value))}
+    />
+    if workspace.design.row_of(clinic.id) is some(row) { <Cells clinic={clinic} row={row}/> }
     <span class="count total">{totals.people_at(clinic).with_commas()}</span>
+    <button
+      class="ghost icon small remove"
+      aria-label="Remove {clinic.name}"
+      disabled={workspace.design.clinics.size == 1}
+      on.click={redesign(it => it.remove(clinic.id))}
+    >
+      <Icon name={icons.x}/>
+    </button>
   </div>
 }
 

@@ -1,5 +1,6 @@
-.toolbar { display: flex; flex-wrap: wrap; gap: 0.5rem; align-items: center; }
+.toolbar { display: flex; flex-wrap: wrap; gap: 0.5rem 0.875rem; align-items: center; }
 .history { display: flex; margin-left: auto; }
+.segmented button { padding-inline: 0.55rem; font-size: 0.875rem; }
 
 .segmented [aria-pressed="true"] { box-shadow: 0 0 0 1.5px var(--foreground); }
 

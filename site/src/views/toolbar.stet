@@ -1,9 +1,10 @@
-// The brushes, with Undo and Redo.
+// The brushes and the size of the grid, with Undo and Redo.
 import icons { Icon }
 import ../commands
 import ../painter
 import ../rules/stroke { Brush }
 import ../workspace
+import ./dimensions { Dimensions }
 
 table tip_for(brush: Brush) -> Str {
   :rollout => "Drag a line, and each clinic switches to new care where the line crosses it"
@@ -25,6 +26,7 @@ pub view Toolbar() {
         </button>
       }
     </div>
+    <Dimensions/>
     <div class="history">
       <button
         class="ghost icon"
