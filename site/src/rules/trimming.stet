@@ -1,0 +1,149 @@
+// Which measurements to drop. The least informative cell goes first, and the model is fitted again
+// before the next is chosen, since two cells that each seem idle may be covering for each other.
+// That's the method of Rezaei-Darzi, Grantham, Forbes and Kasza (2023). It's greedy, so some other
+// set of the same size may lose less.
+import ./assumptions { Assumptions }
+import ./design { Clinic, Design, have_own_ids, max_months }
+import ./estimate { Estimate, Measurement, standard_order }
+import ./gls { Series }
+import ./likeness { Likeness }
+import ./power
+import ./separation { is_separable }
+
+// `information` is what's left once this measurement and all those before it have gone.
+pub data Drop { measurement: Measurement, people: Int, information: F64 }
+
+// `information` is what there is with nothing dropped.
+pub data Ranking { information: F64, drops: List<Drop> }
+
+pub fn rank(clinics: [Clinic], alike: Likeness) -> Ranking? {
+  claim (result is none) == not is_separable(clinics)
+  claim if result is some(ranking) { spares_a_comparison(clinics, ranking.drops) }
+
+  if not is_separable(clinics) { return none }
+  rank_in_order(standard_order(clinics), alike)
+}
+
+fn rank_in_order(clinics: [Clinic], alike: Likeness) -> Ranking {
+  proved require is_separable(clinics)
+  claim spares_a_comparison(clinics, result.drops)
+
+  var left = copy clinics.list()
+  var study = clinics.map(clinic => Series.of(clinic, alike))
+  var found = estimate.from_series(study)
+  var ranking = Ranking { information: found.information, drops: [] }
+  loop {
+    invariant spares_a_comparison(clinics, ranking.drops)
+    invariant left.size == clinics.size
+    invariant every row, clinic in left {
+      clinic.id == clinics[row].id and every month, care in clinic.months {
+        care == :unmeasured
+          or (clinics[row].gives(care, month) and is_spared(clinic, month, ranking.drops))
+      }
+    }
+
+    measurement = weakest(found)
+    left = left.map(clinic => clinic_without(clinic, measurement))
+    if not is_separable(left) { return ranking }
+
+    // Only one clinic has changed, so the others' series still stand.
+    row = left.find_where(clinic => clinic.id == measurement.clinic) else panic("it has a clinic")
+    study[row] = Series.of(left[row], alike)
+    found = estimate.from_series(study)
+    ranking.drops.push(Drop { measurement, people: left[row].size, information: found.information })
+  }
+}
+
+// Shares that differ only by rounding count as a tie, which goes to the first.
+fn weakest(found: Estimate) -> Measurement {
+  least = found.contributions.min_by(cell => (cell.share * 1e10).to_int_clamped())
+  least?.measurement else panic("a design that has an estimate has measurements")
+}
+
+fn clinic_without(clinic: Clinic, measurement: Measurement) -> Clinic {
+  var changed = clinic
+  if clinic.id == measurement.clinic { changed.months[measurement.month] = :unmeasured }
+  changed
+}
+
+fn is_spared(clinic: Clinic, month: Int, drops: [Drop]) -> Bool {
+  drops.all(drop => drop.measurement.clinic != clinic.id or drop.measurement.month != month)
+}
+
+// Some month keeps a usual-care cell and a new-care cell, even if all the drops are made.
+spec fn spares_a_comparison(clinics: [Clinic], drops: [Drop]) -> Bool {
+  any month in 0..max_months {
+    (any clinic in clinics {
+      clinic.gives(:usual, month) and is_spared(clinic, month, drops)
+    })
+      and (any clinic in clinics {
+        clinic.gives(:new, month) and is_spared(clinic, month, drops)
+      })
+  }
+}
+
+pub fn without(before: Design, drops: [Drop]) -> Design {
+  claim if spares_a_comparison(before.clinics, drops) { is_separable(result.clinics) }
+
+  before.repainted((row, month) => {
+    clinic = before.clinics[row]
+    if is_spared(clinic, month, drops) { clinic.months[month] } else { :unmeasured }
+  })
+}
+
+// A design that's short of its target is only offered drops that leave this much information.
+pub const nearly_all = 0.99
+
+pub fn Ranking.information_after(self, count: Size) -> F64 {
+  if count == 0 { @information } else { @drops[count - 1].information }
+}
+
+pub fn Ranking.meets_target(self, assumed: Assumptions, count: Size) -> Bool {
+  power.chance(assumed, @information_after(count)) >= assumed.target.power()
+}
+
+// How many of the drops to suggest: as many as the target allows, or else the nearly free ones.
+pub fn Ranking.suggested_count(self, assumed: Assumptions) -> Size {
+  claim result <= @drops.size
+  claim if @meets_target(assumed, 0) { @meets_target(assumed, result) }
+  claim if @meets_target(assumed, 0) and result < @drops.size {
+    not @meets_target(assumed, result + 1)
+  }
+
+  has_power_to_spare = @meets_target(assumed, 0)
+  for count in 0..@drops.size {
+    invariant not has_power_to_spare or @meets_target(assumed, count)
+
+    can_go = if has_power_to_spare {
+      @meets_target(assumed, count + 1)
+    } else {
+      @information_after(count + 1) >= nearly_all * @information
+    }
+
+    if not can_go { return count }
+  }
+
+  @drops.size
+}
+
+pub proof fn order_never_changes_the_drops(
+  clinics: [Clinic],
+  reordered: [Clinic],
+  alike: Likeness,
+) {
+  require is_permutation(clinics, reordered), have_own_ids(clinics)
+  claim identical(rank(clinics, alike), rank(reordered, alike))
+
+  estimate.order_never_matters(clinics, reordered, alike)
+}
+
+// However many of the drops she takes, the study can still answer its question.
+pub proof fn drops_never_lose_the_estimate(
+  before: Design,
+  alike: Likeness,
+  ranking: Ranking,
+  count: Size,
+) {
+  require identical(rank(before.clinics, alike), some(ranking)), count <= ranking.drops.size
+  claim is_separable(without(before, ranking.drops[..count]).clinics)
+}

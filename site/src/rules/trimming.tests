@@ -1,0 +1,57 @@
+import ./sketches { rows_of, sketch }
+import ./textbook { Study, is_close, slow_information }
+
+import ./totals
+
+const wedge: List<Str> = ["01111", "00111", "00011", "00001"]
+const alike = Likeness { icc: 0.1, fading: :gradual, carryover: 0.8 }
+
+fn ranked(drawn: Design) -> Ranking { rank(drawn.clinics, alike) else panic("it's separable") }
+
+test "a design with no estimate has no suggestions" {
+  expect rank(sketch(["01", "01"]).clinics, alike) is none
+}
+
+test "a bare comparison has nothing to drop" { expect ranked(sketch(["0", "1"])).drops.is_empty() }
+
+// A separate program, which refits the model for every candidate, made the same ten drops.
+test "a stepped wedge is worn down to its steps and its two far corners" {
+  drawn = sketch(wedge, sizes: [50, 51, 53, 56])
+  ranking = ranked(drawn)
+  expect rows_of(without(drawn, ranking.drops[..10])) == ["01..1", ".01..", "..01.", "0..01"]
+  expect is_close(ranking.information_after(10), 32.96104038) and ranking.drops.size == 18
+}
+
+test "each drop is the cheapest that's left, and leaves what it says" (study: Study) {
+  drawn = Design.of(study.clinics()) else panic("a study is a grid")
+  ranking = rank(drawn.clinics, study.alike) else return
+  for done, drop in ranking.drops {
+    left = without(drawn, ranking.drops[..done]).clinics
+    var best = 0.0
+    for row, clinic in left {
+      for month, care in clinic.months {
+        if care == :unmeasured { continue }
+        var fewer = copy left
+        fewer[row].months[month] = :unmeasured
+        best = max(best, slow_information(fewer, study.alike))
+      }
+    }
+
+    after = without(drawn, ranking.drops[..done + 1]).clinics
+    expect totals.count(left).people - totals.count(after).people == drop.people
+    expect is_close(drop.information, slow_information(after, study.alike))
+    expect is_close(drop.information, best)
+  }
+}
+
+test "the suggestion stops at the target, or at 99% of the information if it's already short" {
+  measurement = Measurement { clinic: 1, month: 0 }
+  drops =
+    [39.9, 39.7, 39.5, 31.5, 31.3].map(information => Drop { measurement, people: 1, information })
+  ranking = Ranking { information: 40.0, drops }
+
+  // Half a standard deviation needs information of 31.4 for 80% power, and 42.0 for 90%.
+  assumed = Assumptions { outcome: :average, difference: 5.0, deviation: 10.0 }
+  expect ranking.suggested_count(assumed) == 4
+  expect ranking.suggested_count(Assumptions { ..assumed, target: :ninety }) == 2
+}
