@@ -52,7 +52,8 @@ input::-webkit-inner-spin-button { appearance: none; }
 
 .board { grid-area: board; display: grid; grid-template-columns: minmax(0, 1fr); gap: 0.625rem; }
 
-.side { grid-area: side; }
+.side { grid-area: side; padding-top: 0.375rem; }
+.side [role="tabpanel"] { padding-top: 0.75rem; }
 
 @media (width < 62rem) {
   main { grid-template: "verdict" "board" "side" / minmax(0, 1fr); }

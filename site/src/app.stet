@@ -1,8 +1,8 @@
 // The Staggered Trial Designer. Its rules are in rules/, and the parts of the page are in views/.
 import widgets/tooltips
 import ./commands
-import ./views/assumptions_form { AssumptionsForm }
 import ./views/grid { Grid }
+import ./views/side { Side }
 import ./views/toolbar { Toolbar }
 import ./views/verdict { Verdict }
 
@@ -17,7 +17,7 @@ view Page() {
     <main>
       <Verdict/>
       <section class="panel board" aria-label="Design"><Toolbar/><Grid/></section>
-      <aside class="panel side" aria-label="Settings"><AssumptionsForm/></aside>
+      <Side/>
     </main>
     <tooltips.Tooltips/>
   </div>

@@ -98,6 +98,8 @@ pub fn Ranking.information_after(self, count: Size) -> F64 {
   if count == 0 { @information } else { @drops[count - 1].information }
 }
 
+pub fn Ranking.people_saved(self, count: Size) -> Int { @drops[..count].sum(drop => drop.people) }
+
 pub fn Ranking.meets_target(self, assumed: Assumptions, count: Size) -> Bool {
   power.chance(assumed, @information_after(count)) >= assumed.target.power()
 }

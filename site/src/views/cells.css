@@ -47,6 +47,17 @@
   opacity: 0.65;
 }
 
+/* A cell that's suggested for dropping fades and is crossed out, so what's left stands clear. */
+.cell.marked {
+  --stroke: transparent calc(50% - 0.8px), var(--deep) 50%, transparent calc(50% + 0.8px);
+  background:
+    linear-gradient(45deg, var(--stroke)) center / 0.6rem 0.6rem no-repeat,
+    linear-gradient(-45deg, var(--stroke)) center / 0.6rem 0.6rem no-repeat,
+    color-mix(in oklab, var(--pale) 30%, transparent) padding-box;
+}
+
+.cell.marked span, .cell.marked::before { opacity: 0; }
+
 @container (width < 1.3rem) {
   .cell span { opacity: 0; }
 }

@@ -5,6 +5,7 @@ import ../painter
 import ../rules/design { Clinic }
 import ../rules/estimate { Measurement }
 import ../rules/wording
+import ../suggestions
 
 pub view Cells(clinic: Clinic, row: Size) {
   <div class="cells">
@@ -15,16 +16,19 @@ pub view Cells(clinic: Clinic, row: Size) {
 view CellButton(clinic: Clinic, row: Size, month: Size) {
   live place = Cell { line: row, column: month }
   live care = clinic.months[month]
-  live share = findings.shares.get(Measurement { clinic: clinic.id, month })
+  live measurement = Measurement { clinic: clinic.id, month }
+  live is_marked = suggestions.marked.has(@measurement)
+  live share = findings.shares.get(@measurement)
   live depth = depth_of(@share, findings.largest_share)
 
   <button
     id={painter.id_of(@place)}
     class="plain cell"
     class.deep={@depth > 0.68}
+    class.marked={@is_marked}
     data-care={@care.name}
     style.--depth={@depth.round_to(2)}
-    aria-label="{clinic.name}, month {month + 1}: {@care.label}"
+    aria-label="{clinic.name}, month {month + 1}: {@care.label}{if @is_marked { ", crossed out" } else { "" }}"
     tabindex={if painter.cursor == @place { 0 } else { -1 }}
     on.pointerdown={painter.press(@place, event)}
     on.pointermove={painter.drag(@place, event)}

@@ -1,0 +1,66 @@
+// The measurements that are suggested for dropping. Ranking them fits the model once for each cell,
+// so a worker does it, and the ranking can lag behind the grid.
+import worker
+import ./rules/design { Clinic }
+import ./rules/estimate { Measurement }
+import ./rules/likeness { Likeness }
+import ./rules/trimming { Ranking }
+import ./workspace
+
+// All that a ranking depends on. Reordering the clinics leaves this as it was.
+data Question { clinics: List<Clinic>, alike: Likeness }
+
+live question = Question {
+  clinics: estimate.standard_order(workspace.design.clinics),
+  alike: workspace.assumed.alike,
+}
+
+var answered: Question? = none
+pub var ranking: Ranking? = none
+
+// The number of drops that she has asked for, in place of the suggested number.
+var chosen: Size? = none
+
+// Whether the drops are being looked at, and so are marked on the grid.
+pub var is_open = false
+
+pub live is_current = @answered == @question
+
+pub live suggested_count: Size =
+  @ranking.map(found => found.suggested_count(workspace.assumed)) else 0
+
+pub live count: Size = @chosen else @suggested_count
+
+// There are none while the ranking is out of date.
+live drops = if @is_current and @ranking is some(ranking) {
+  ranking.drops[..@count].list()
+} else {
+  []
+}
+
+pub live marked: Set<Measurement> = if @is_open {
+  Set.of(@drops.map(drop => drop.measurement))
+} else {
+  Set()
+}
+
+task rank {
+  restart on @question
+
+  // A stroke or a slider changes the question many times a second.
+  await sleep(120ms)
+  asked = @question
+  found = await worker.run(() => trimming.rank(asked.clinics, asked.alike))
+    else trimming.rank(asked.clinics, asked.alike)
+  (@answered, @ranking, @chosen) = (asked, found, none)
+}
+
+pub fn set_open(is_open: Bool) { @is_open = is_open }
+
+// None goes back to the suggested number.
+pub fn choose(count: Size?) { @chosen = count }
+
+pub fn apply() {
+  taken = @drops
+  workspace.redesign(it => it = trimming.without(it, taken))
+}

@@ -1,0 +1,121 @@
+// The panel that suggests measurements to drop, and shows what dropping them would cost.
+import ../findings
+import ../rules/axis { Axis }
+import ../rules/power
+import ../rules/trimming { Ranking }
+import ../rules/wording
+import ../suggestions
+import ../workspace
+import ./chart { Point, PowerChart }
+
+pub view Drops() {
+  <div class="drops" aria-busy={not suggestions.is_current} tabindex="-1">
+    if findings.obstacle is not none {
+      <p>"There's nothing to suggest until the design has an estimate."</p>
+    } else if suggestions.ranking is some(ranking) {
+      if ranking.drops.is_empty() {
+        <p>"Every measurement is needed for there to be an estimate at all."</p>
+      } else {
+        <Advice ranking={ranking}/>
+        <Tradeoff ranking={ranking}/>
+      }
+    } else {
+      <p>"Ranking the measurements…"</p>
+    }
+  </div>
+}
+
+view Advice(ranking: Ranking) {
+  live count = suggestions.suggested_count
+  live cells = @count.with_noun("measurement", "measurements")
+  live target = workspace.assumed.target.percent
+
+  <p class="advice">
+    match (ranking.meets_target(workspace.assumed, 0), @count) {
+      (
+        true,
+        0,
+      ) => "Dropping even the least informative measurement would take the power below {@target}%."
+      (true, _) => {
+        <strong>"{@cells} can go"</strong>
+        ", the least informative first, and the power is still at least {@target}%."
+      }
+      (
+        false,
+        0,
+      ) => "The power is already below {@target}%, and each measurement holds over 1% of the information."
+      (false, _) => {
+        "The power is already below {@target}%, but "
+        <strong>"{@cells} can go"</strong>
+        " for under 1% of the information."
+      }
+    }
+  </p>
+}
+
+view Tradeoff(ranking: Ranking) {
+  live count = suggestions.count
+  live target = workspace.assumed.target
+  live curve = List.filled_by(ranking.drops.size + 1, dropped => Point {
+    x: F64(dropped),
+    chance: power.chance(workspace.assumed, ranking.information_after(dropped)),
+  })
+
+  // By the second click of a double click, the button may be offering a new set of cells.
+  fn drop(event: PointerEvent) {
+    if event.click_count < 2 { suggestions.apply() }
+  }
+
+  <PowerChart
+    title="Power as measurements are dropped"
+    width={300.0}
+    across={Axis.reaching(max(F64(ranking.drops.size), 5.0))}
+    across_label="Measurements dropped"
+    curve={@curve}
+    current={@curve[@count]}
+    target={@target}
+  />
+  <div class="amount">
+    <label for="drop-count">"How many to drop"</label>
+    if @count != suggestions.suggested_count {
+      <button class="link" on.click={suggestions.choose(none)}>
+        "Back to {suggestions.suggested_count}"
+      </button>
+    }
+    <input
+      id="drop-count"
+      type="range"
+      min="0"
+      max={ranking.drops.size}
+      value={@count}
+      on.input={suggestions.choose(min(value, ranking.drops.size))}
+    />
+  </div>
+  <dl class="outcome">
+    <dt>"Power"</dt>
+    <dd>
+      "{wording.chance(@curve[0].chance, @target)} → "
+      <strong class.short={not ranking.meets_target(workspace.assumed, @count)}>
+        {wording.chance(@curve[@count].chance, @target)}
+      </strong>
+    </dd>
+    <dt>"Participants saved"</dt>
+    <dd><strong>{ranking.people_saved(@count).with_commas()}</strong></dd>
+    <dt>"Information kept"</dt>
+    <dd>
+      <strong>
+        "{(100.0 * ranking.information_after(@count) / ranking.information).to_fixed(1)}%"
+      </strong>
+    </dd>
+  </dl>
+  <button
+    class="primary"
+    disabled={@count == 0 or not suggestions.is_current}
+    on.click={drop(event)}
+  >
+    if @count == 0 { "Nothing is crossed out" } else { "Drop the {@count} crossed out" }
+  </button>
+  <p class="caution">
+    "A thinner design leans harder on your assumptions about how alike people are."
+  </p>
+}

@@ -1,0 +1,91 @@
+import test_tabs { BrowserTab, css, open_tab, wait }
+import ../reading { cell, chance, enter, figures, painting }
+
+with test_tabs
+
+fn open_drops(tab: BrowserTab) {
+  tab.click("What to drop")
+  wait(1s)
+}
+
+fn outcome(tab: BrowserTab) -> List<Text> { tab.texts(css(".outcome dd")) }
+
+// The crossed-out cells' names, in an order that doesn't depend on the rows'.
+fn crossed_out(tab: BrowserTab) -> List<Text> {
+  var names = List<Text>()
+  for row in 1..=11 {
+    for month in 1..=12 { names.push(tab.name_of(cell(row, month))) }
+  }
+
+  names.filter(name => name.ends_with("crossed out")).sorted()
+}
+
+test "the suggestion keeps the target, and taking it gives the figures that it promised" {
+  tab = open_tab("/")
+  wait(1s)
+  expect tab.count(css(".marked")) == 0 and tab.texts(css(".badge")) == ["88"]
+  open_drops(tab)
+  expect tab.count(css(".marked")) == 88 and chance(tab) == "86.5%"
+  expect outcome(tab) == ["86.5% → 80.2%", "2,820", "84.0%"]
+
+  // Of an axis from 0 to 150 and 0% to 100%, the dot is at 88 and 80.17%.
+  expect tab.attribute(css(".drops circle"), "cx") == "181.1"
+  expect tab.attribute(css(".drops circle"), "cy") == "35.8"
+
+  tab.click("Drop the 88 crossed out")
+  expect chance(tab) == "80.2%" and figures(tab)[..2] == ["1,440", "44"]
+  expect [1, 6, 11].map(row => painting(tab, row))
+    == ["011........1", "....0011....", "0........001"]
+  wait(1s)
+  expect tab.has_text(css(".drops"), "would take the power below 80%")
+  expect tab.is_disabled("Nothing is crossed out")
+  tab.click("Undo")
+  expect chance(tab) == "86.5%"
+}
+
+test "the slider chooses another number, and can go back" {
+  tab = open_tab("/")
+  open_drops(tab)
+  tab.type("How many to drop", "100")
+  expect tab.count(css(".marked")) == 100 and outcome(tab) == ["86.5% → 72.2%", "3,170", "69.2%"]
+  tab.click("Back to 88")
+  expect tab.count(css(".marked")) == 88
+  tab.type("How many to drop", "130")
+  tab.click("Drop the 130 crossed out")
+  wait(1s)
+  expect figures(tab)[1] == "2" and chance(tab) != ""
+  expect tab.is_visible("Every measurement is needed for there to be an estimate at all.")
+}
+
+test "a design that's short of its target is offered only what's nearly free" {
+  tab = open_tab("/")
+  enter(tab, "With new care (%)", "36")
+  open_drops(tab)
+  expect tab.texts(css(".drops .advice")) == [
+    "The power is already below 80%, but 42 measurements can go for under 1% of the information.",
+  ]
+}
+
+test "a suggestion for an earlier design is neither marked nor taken" {
+  tab = open_tab("/")
+  open_drops(tab)
+  tab.click(cell(5, 1))
+  expect tab.count(css(".marked")) == 0 and tab.is_disabled(css(".drops .primary"))
+  wait(1s)
+  expect tab.count(css(".marked")) > 0 and tab.is_enabled(css(".drops .primary"))
+  enter(tab, "Months", "1")
+  enter(tab, "Clinics", "2")
+  expect tab.is_visible("There's nothing to suggest until the design has an estimate.")
+}
+
+test "the same cells are suggested after a reordering, even where clinics tie" {
+  tab = open_tab("/")
+  enter(tab, css("#common-size"), "30")
+  open_drops(tab)
+  before = (crossed_out(tab), outcome(tab))
+  tab.press_in("Move Kingsway", "space")
+  for key in ["up", "up", "up", "space"] { tab.press(key) }
+  wait(1s)
+  expect painting(tab, 8) == "000000000001"
+  expect (crossed_out(tab), outcome(tab)) == before and not before.0.is_empty()
+}
