@@ -2,7 +2,7 @@
 
 .sheet {
   --cell-height: 2.125rem;
-  --cell-least: 1.125rem;
+  --cell-least: 0.96rem;
   --handle-width: 1.25rem;
   --name-width: 6.75rem;
   min-width: min-content;
@@ -75,7 +75,7 @@
 }
 
 .months { display: grid; grid-template-columns: repeat(var(--months), minmax(0, 1fr)); }
-.month { margin-inline: 1px; padding-bottom: 0.15rem; text-align: center; border-bottom: 2px solid transparent; }
+.month { margin-inline: 1px; font-size: 0.6875rem; letter-spacing: -0.03em; padding-bottom: 0.15rem; text-align: center; border-bottom: 2px solid transparent; }
 .month.compared { color: var(--foreground); font-weight: 600; border-color: var(--foreground); }
 
 .legend {
@@ -94,6 +94,6 @@
 .ramps .new { background: linear-gradient(in oklab to right, var(--new-pale), var(--new-deep)); }
 
 @media (width < 44rem) {
-  .sheet { --name-width: 4.25rem; --cell-least: 1rem; }
+  .sheet { --name-width: 4.25rem; }
   .clinic input { font-size: 0.8125rem; }
 }

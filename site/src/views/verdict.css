@@ -29,10 +29,15 @@
 .short .filled { background: var(--short); }
 .goal { position: absolute; inset-block: -0.25rem; width: 2px; background: var(--foreground); }
 
-.figures { display: grid; grid-template-columns: 10.5rem repeat(3, 9rem); gap: 0.5rem 0; margin: 0; }
-.figures > div { padding-left: 1rem; border-left: 1px solid var(--border); min-width: 0; }
+.figures { display: grid; grid-template-columns: minmax(10.5rem, auto) repeat(3, minmax(9rem, auto)); gap: 0.5rem 0; margin: 0; }
+.figures > div { padding-inline: 1rem 0.5rem; border-left: 1px solid var(--border); min-width: 0; }
 dt, dd { margin: 0; white-space: nowrap; }
 .value { font-size: 1.25rem; font-weight: 600; font-variant-numeric: tabular-nums; }
+
+/* The answer stays in sight while she paints the bottom of a tall grid. */
+@media screen and (width >= 75rem) and (height >= 40rem) {
+  .verdict { position: sticky; top: 0; z-index: 2; }
+}
 
 @media (width < 75rem) {
   .verdict { grid-template-columns: minmax(0, 1fr); }
@@ -43,5 +48,6 @@ dt, dd { margin: 0; white-space: nowrap; }
   .headline { height: 6.5rem; gap: 0.75rem; }
   .chance { font-size: 2.1rem; }
   .figures { grid-template-columns: repeat(2, 1fr); }
+  .detail { white-space: normal; }
   .figures > div { padding-left: 0.6rem; }
 }
