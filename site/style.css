@@ -11,6 +11,8 @@
   --usual-deep: light-dark(#0f4f8a, #7dbdf5);
   --new-pale: light-dark(#fdebd3, #3b2916);
   --new-deep: light-dark(#b53d00, #ffab5c);
+  --usual: color-mix(in oklab, var(--usual-pale), var(--usual-deep) 60%);
+  --new: color-mix(in oklab, var(--new-pale), var(--new-deep) 60%);
   --unmeasured: radial-gradient(circle, var(--input) 1.5px, transparent 2px);
   --enough: light-dark(#14704f, #62d2a4);
   --short: light-dark(#b0283c, #ff8c9a);

@@ -5,8 +5,6 @@
 .segmented [aria-pressed="true"] { box-shadow: 0 0 0 1.5px var(--foreground); }
 
 .swatch {
-  --usual: color-mix(in oklab, var(--usual-pale), var(--usual-deep) 60%);
-  --new: color-mix(in oklab, var(--new-pale), var(--new-deep) 60%);
   flex: none;
   width: 1rem;
   height: 1rem;

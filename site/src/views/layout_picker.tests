@@ -1,0 +1,33 @@
+import test_tabs { css, open_tab }
+import ../reading { chance, enter, painting }
+
+with test_tabs
+
+test "the layouts are compared on her own clinics, and picking one can be undone" {
+  tab = open_tab("/")
+  tab.click("Layouts")
+  expect tab.texts(css(".choice .result")) == [
+    "86.5% power with 4,260 people",
+    "72.8% power with 3,905 people",
+    "74.5% power with 1,345 people",
+    "79.9% power with 4,260 people",  // It is just short, so it is not rounded up.
+    "59.0% power with 4,260 people",
+    "32.7% power with 4,260 people",
+  ]
+  expect tab.count(css(".choice:last-child rect[data-care=new]")) == 6 * 12
+  tab.click(css(".choice", showing: "Staircase"))
+  expect not tab.is_visible(css(".choice"))
+  expect painting(tab, 4) == "..0011......" and chance(tab) == "74.5%"
+  expect tab.value("People a month at Fairview") == "45"
+  tab.click("Undo")
+  expect chance(tab) == "86.5%"
+}
+
+test "a single clinic has no estimate in any layout, and Escape changes nothing" {
+  tab = open_tab("/")
+  enter(tab, "Clinics", "1")
+  tab.click("Layouts")
+  expect tab.count(css(".choice"), showing: "No estimate") == 6
+  tab.press("escape")
+  expect not tab.is_visible(css(".choice")) and painting(tab, 1) == "011111111111"
+}
