@@ -37,9 +37,8 @@ html, body { background: light-dark(#f6f3ee, #141312); }
 
 main {
   display: grid;
-  grid-template: "verdict verdict" "board side" / minmax(0, 1fr) 21rem;
+  grid-template: "verdict verdict" "board side" "what-if what-if" / minmax(0, 1fr) 21rem;
   gap: 0.875rem;
-  align-items: start;
 }
 
 /* The steppers would take most of a narrow field. The arrow keys still step. */
@@ -53,13 +52,13 @@ input::-webkit-inner-spin-button { appearance: none; }
   background: var(--card);
 }
 
-.board { grid-area: board; display: grid; grid-template-columns: minmax(0, 1fr); gap: 0.625rem; }
+.board { grid-area: board; display: grid; grid-template-columns: minmax(0, 1fr); gap: 0.625rem; align-content: start; }
 
 .side { grid-area: side; padding-top: 0.375rem; }
 .side [role="tabpanel"] { padding-top: 0.75rem; }
 
 @media (width < 62rem) {
-  main { grid-template: "verdict" "board" "side" / minmax(0, 1fr); }
+  main { grid-template: "verdict" "board" "side" "what-if" / minmax(0, 1fr); }
 }
 
 @media (width < 44rem) {

@@ -3,17 +3,20 @@ import widgets/tooltips
 import ./commands
 import ./views/grid { Grid }
 import ./views/masthead { Masthead }
+import ./views/readout { Readout }
 import ./views/side { Side }
 import ./views/toolbar { Toolbar }
 import ./views/verdict { Verdict }
+import ./views/what_if { WhatIf }
 
 view Page() {
   <div class="page" on.keydown={commands.hear(event)}>
     <Masthead/>
     <main>
       <Verdict/>
-      <section class="panel board" aria-label="Design"><Toolbar/><Grid/></section>
+      <section class="panel board" aria-label="Design"><Toolbar/><Grid/><Readout/></section>
       <Side/>
+      <WhatIf/>
     </main>
     <tooltips.Tooltips/>
   </div>

@@ -1,16 +1,24 @@
 // What the rules make of the plan that's on the screen.
-import ./rules/estimate { Measurement }
+import ./rules/design { Clinic }
+import ./rules/estimate
+import ./rules/likeness { Likeness }
 import ./rules/power
 import ./rules/separation
 import ./rules/totals
 import ./workspace
 
-// This stands alone so that a change to any other assumption doesn't fit the model again.
-live alike = workspace.assumed.alike
+// All that a fit of the model depends on. Reordering the clinics, or changing any other assumption,
+// leaves this as it was, and so fits nothing again.
+pub data Question { clinics: List<Clinic>, alike: Likeness }
+
+pub live question = Question {
+  clinics: estimate.standard_order(workspace.design.clinics),
+  alike: workspace.assumed.alike,
+}
 
 pub live counts = totals.count(workspace.design.clinics)
 pub live obstacle = separation.obstacle(workspace.design.clinics)
-live found = estimate.of(workspace.design.clinics, @alike)
+live found = estimate.of(@question.clinics, @question.alike)
 
 pub live information = @found?.information
 pub live chance = @information.map(amount => power.chance(workspace.assumed, amount))

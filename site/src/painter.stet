@@ -11,6 +11,9 @@ var holder: Int? = none
 // The cell that last had the focus, which may have been removed since.
 var focused = Cell { line: 0, column: 0 }
 
+// The cell that the pointer or the focus last came to, for as long as it stays there.
+pub var inspected: Cell? = none
+
 live last_cell = Cell {
   line: workspace.design.clinics.size - 1,
   column: workspace.design.month_count - 1,
@@ -67,7 +70,9 @@ pub fn drag(pressed: Cell, event: PointerEvent) {
   if @holder != event.id { return }
   down = (event.y / event.height).floor().to_int_clamped(-1000, 1000)
   across = (event.x / event.width).floor().to_int_clamped(-1000, 1000)
-  extend(nearest_cell(pressed.line + down, pressed.column + across))
+  reached = nearest_cell(pressed.line + down, pressed.column + across)
+  inspect(reached)
+  extend(reached)
 }
 
 pub fn release(event: PointerEvent) {
@@ -76,7 +81,9 @@ pub fn release(event: PointerEvent) {
   workspace.finish_stroke()
 }
 
-pub fn focus(cell: Cell) { @focused = cell }
+pub fn inspect(cell: Cell?) { @inspected = cell }
+
+pub fn focus(cell: Cell) { (@focused, @inspected) = (cell, cell) }
 
 // The arrows move as in a spreadsheet, and with Shift they draw a stroke.
 pub fn move_by_key(from: Cell, event: KeyEvent) {
@@ -93,6 +100,7 @@ pub fn move_by_key(from: Cell, event: KeyEvent) {
 // A stroke that's drawn by the keys is given up if the focus goes anywhere else.
 pub fn blur(cell: Cell) {
   if @holder is none and cell == @focused { cancel() }
+  if @inspected == cell { @inspected = none }
 }
 
 // Space, Enter or a screen reader's press finishes the stroke, or else paints the one cell.

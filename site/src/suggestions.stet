@@ -1,19 +1,10 @@
 // The measurements that are suggested for dropping. Ranking them fits the model once for each cell,
 // so a worker does it, and the ranking can lag behind the grid.
 import worker
-import ./rules/design { Clinic }
+import ./findings { Question }
 import ./rules/estimate { Measurement }
-import ./rules/likeness { Likeness }
 import ./rules/trimming { Ranking }
 import ./workspace
-
-// All that a ranking depends on. Reordering the clinics leaves this as it was.
-data Question { clinics: List<Clinic>, alike: Likeness }
-
-live question = Question {
-  clinics: estimate.standard_order(workspace.design.clinics),
-  alike: workspace.assumed.alike,
-}
 
 var answered: Question? = none
 pub var ranking: Ranking? = none
@@ -24,7 +15,7 @@ var chosen: Size? = none
 // Whether the drops are being looked at, and so are marked on the grid.
 pub var is_open = false
 
-pub live is_current = @answered == @question
+pub live is_current = @answered == findings.question
 
 pub live suggested_count: Size =
   @ranking.map(found => found.suggested_count(workspace.assumed)) else 0
@@ -45,11 +36,11 @@ pub live marked: Set<Measurement> = if @is_open {
 }
 
 task rank {
-  restart on @question
+  restart on findings.question
 
   // A stroke or a slider changes the question many times a second.
   await sleep(120ms)
-  asked = @question
+  asked = findings.question
   found = await worker.run(() => trimming.rank(asked.clinics, asked.alike))
     else trimming.rank(asked.clinics, asked.alike)
   (@answered, @ranking, @chosen) = (asked, found, none)

@@ -66,6 +66,11 @@ fn clinic_without(clinic: Clinic, measurement: Measurement) -> Clinic {
   changed
 }
 
+// Whether there would be no estimate without this measurement.
+pub fn is_essential(clinics: [Clinic], measurement: Measurement) -> Bool {
+  not is_separable(clinics.map(clinic => clinic_without(clinic, measurement)))
+}
+
 fn is_spared(clinic: Clinic, month: Int, drops: [Drop]) -> Bool {
   drops.all(drop => drop.measurement.clinic != clinic.id or drop.measurement.month != month)
 }

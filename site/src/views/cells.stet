@@ -30,6 +30,7 @@ view CellButton(clinic: Clinic, row: Size, month: Size) {
     style.--depth={@depth.round_to(2)}
     aria-label="{clinic.name}, month {month + 1}: {@care.label}{if @is_marked { ", crossed out" } else { "" }}"
     tabindex={if painter.cursor == @place { 0 } else { -1 }}
+    on.pointerenter={painter.inspect(@place)}
     on.pointerdown={painter.press(@place, event)}
     on.pointermove={painter.drag(@place, event)}
     on.pointerup={painter.release(event)}

@@ -12,6 +12,10 @@ const bottom = 140.0
 
 fn y_of(chance: F64) -> F64 { (bottom - chance * (bottom - top)).round_to(1) }
 
+fn tick_label(tick: F64) -> Text {
+  if tick >= 1000.0 { tick.round().to_int_clamped().with_commas() } else { "{tick}" }
+}
+
 // `width` is in the drawing's own units, so it sets the chart's shape and the size of its text.
 pub view PowerChart(
   title: Str,
@@ -35,7 +39,9 @@ pub view PowerChart(
       <text x={left - 6.0} y={y + 3.5} text-anchor="end">"{percent}%"</text>
     }
     for at, tick in across.ticks() key at {
-      <text class="tick" x={x_of(tick)} y={bottom + 16.0} text-anchor="middle">"{tick}"</text>
+      <text class="tick" x={x_of(tick)} y={bottom + 16.0} text-anchor="middle">
+        {tick_label(tick)}
+      </text>
     }
     <text x={(left + @right) / 2.0} y={height - 6.0} text-anchor="middle">{across_label}</text>
     <line class="target" x1={left} x2={@right} y1={y_of(target.power())} y2={y_of(target.power())}/>

@@ -2,6 +2,7 @@
 import icons { Icon }
 import extra/sortable { Sortable }
 import ../findings
+import ../painter
 import ../rules/design { Clinic, max_group_size }
 import ../rules/separation
 import ../rules/totals
@@ -10,7 +11,7 @@ import ../workspace { redesign }
 import ./cells { Cells }
 
 pub view Grid() {
-  <div class="scroller">
+  <div class="scroller" on.pointerleave={if not event.touch { painter.inspect(none) }}>
     <div class="sheet" style.--months={workspace.design.month_count}>
       <MonthHeadings/>
       <Sortable

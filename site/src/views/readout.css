@@ -1,0 +1,11 @@
+.readout {
+  min-height: calc(1lh + 0.625rem);
+  margin: 0;
+  padding-top: 0.625rem;
+  border-top: 1px solid var(--border);
+  font-size: 0.8125rem;
+}
+
+/* Room is kept for the longest line, so that what's below doesn't move as the pointer does. */
+@media (width < 78rem) { .readout { min-height: calc(2lh + 0.75rem); } }
+@media (width < 30rem) { .readout { min-height: calc(3lh + 0.75rem); } }

@@ -1,0 +1,37 @@
+// A line under the grid that says what one cell is worth, or what to do.
+import ../findings
+import ../painter
+import ../rules/estimate { Measurement }
+import ../rules/power
+import ../rules/trimming
+import ../rules/wording
+import ../workspace
+
+pub view Readout() {
+  <p class="readout">
+    if painter.inspected is some(cell)
+        and workspace.design.clinics.get(cell.line) is some(clinic)
+        and clinic.months.get(cell.column) is some(care) {
+      <strong>"{clinic.name}, month {cell.column + 1}: "</strong>
+      if care == :unmeasured {
+        "unmeasured, so it contributes nothing."
+      } else {
+        "{clinic.size.with_noun("person", "people")} with {care.label.lower_ascii()}. "
+        {worth(Measurement { clinic: clinic.id, month: cell.column })}
+      }
+    } else {
+      "Click or drag to paint. The deeper a cell's color, the more the estimate depends on it."
+    }
+  </p>
+}
+
+fn worth(measurement: Measurement) -> Text {
+  information = findings.information else return ""
+  share = findings.shares.get(measurement) else return ""
+  if trimming.is_essential(workspace.design.clinics, measurement) {
+    return "Without them there would be no estimate."
+  }
+
+  chance = power.chance(workspace.assumed, information * (1.0 - share))
+  "Without them, {wording.share(share)}% of the information is lost and the power is {wording.chance(chance, workspace.assumed.target)}."
+}

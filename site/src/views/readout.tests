@@ -1,0 +1,25 @@
+import test_tabs { BrowserTab, css, open_tab }
+import ../reading { cell, enter }
+
+with test_tabs
+
+fn readout(tab: BrowserTab) -> Text { tab.texts(css(".readout")).join("") }
+
+test "the cell under the pointer is explained" {
+  tab = open_tab("/")
+  tab.hover(cell(11, 12))
+  expect readout(tab)
+    == "Kingsway, month 12: 40 people with new care. Without them, 5.1% of the information is lost and the power is 84.7%."
+  tab.click("Unmeasured")
+  expect readout(tab).starts_with("Click or drag to paint.")
+  tab.click(cell(11, 12))
+  expect readout(tab) == "Kingsway, month 12: unmeasured, so it contributes nothing."
+}
+
+test "a cell that the estimate can't do without says so" {
+  tab = open_tab("/")
+  enter(tab, "Clinics", "2")
+  tab.focus(cell(2, 2))
+  expect readout(tab)
+    == "Birchwood, month 2: 25 people with usual care. Without them there would be no estimate."
+}

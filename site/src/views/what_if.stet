@@ -1,0 +1,96 @@
+// Three charts of how the power would change if one guess were wrong.
+import worker
+import ../findings
+import ../rules/axis { Axis }
+import ../rules/power
+import ../rules/sensitivity { Sweep, Sweeps }
+import ../workspace
+import ./chart { Point, PowerChart }
+
+const chart_width = 360.0
+
+var swept: Sweeps? = none
+var is_behind = true
+
+// This fits the model about fifty times, so a worker does it, once the grid has stopped changing.
+task sweep {
+  restart on findings.question
+
+  @is_behind = true
+  await sleep(120ms)
+  asked = findings.question
+  @swept = await worker.run(() => sensitivity.sweeps(asked.clinics, asked.alike))
+    else sensitivity.sweeps(asked.clinics, asked.alike)
+  @is_behind = false
+}
+
+pub view WhatIf() {
+  <section class="what-if" aria-label="What if">
+    if findings.information is some(information) and findings.chance is some(chance) {
+      <ByImprovement information={information} chance={chance}/>
+      if @swept is some(swept) {
+        <SweepChart
+          title="If people are more or less alike"
+          across_label="Correlation in one month (ICC)"
+          swept={swept.by_icc}
+          current={Point { x: workspace.assumed.alike.icc, chance }}
+        />
+        <SweepChart
+          title="If the groups are larger or smaller"
+          across_label="Participants in all"
+          swept={swept.by_people}
+          current={Point { x: F64(findings.counts.people), chance }}
+        />
+      }
+    } else {
+      <p class="panel waiting">"Charts of power appear here once the design has an estimate."</p>
+    }
+  </section>
+}
+
+view ByImprovement(information: F64, chance: F64) {
+  live assumed = workspace.assumed
+  live smallest = power.smallest_detectable(@assumed, information) else @assumed.room()
+  live across = Axis.reaching(min(1.6 * max(@assumed.improvement(), @smallest), @assumed.room()))
+  live curve = List.filled_by(61, at => {
+    x = min(@across.end(), @assumed.room()) * F64(at) / 60.0
+    Point { x, chance: power.chance_at(@assumed, information, x) }
+  })
+
+  <div class="panel by-improvement">
+    <h2>"If the improvement is larger or smaller"</h2>
+    <PowerChart
+      title="Power by the size of the improvement"
+      width={chart_width}
+      across={@across}
+      across_label={
+        if @assumed.outcome == :rate {
+          "Change in percentage points"
+        } else {
+          "Difference in means"
+        }
+      }
+      curve={@curve}
+      current={Point { x: @assumed.improvement(), chance }}
+      target={@assumed.target}
+    />
+  </div>
+}
+
+view SweepChart(title: Str, across_label: Str, swept: Sweep, current: Point) {
+  <div class="panel" aria-busy={@is_behind}>
+    <h2>{title}</h2>
+    <PowerChart
+      title="Power by {across_label}"
+      width={chart_width}
+      across={swept.across}
+      across_label={across_label}
+      curve={swept.samples.map(sample => Point {
+        x: sample.x,
+        chance: power.chance(workspace.assumed, sample.information),
+      })}
+      current={Point { ..current, x: min(current.x, swept.across.end()) }}
+      target={workspace.assumed.target}
+    />
+  </div>
+}
