@@ -1,6 +1,10 @@
 // The Staggered Trial Designer. Its rules are in rules/, and the parts of the page are in views/.
+import router
+import widgets/dialog
+import widgets/toasts
 import widgets/tooltips
 import ./commands
+import ./sharing
 import ./views/grid { Grid }
 import ./views/masthead { Masthead }
 import ./views/readout { Readout }
@@ -10,6 +14,12 @@ import ./views/verdict { Verdict }
 import ./views/what_if { WhatIf }
 
 view Page() {
+  task follow_links {
+    restart on router.url
+
+    await sharing.open_link()
+  }
+
   <div class="page" on.keydown={commands.hear(event)}>
     <Masthead/>
     <main>
@@ -18,6 +28,8 @@ view Page() {
       <Side/>
       <WhatIf/>
     </main>
+    <dialog.ConfirmDialog/>
+    <toasts.ToastList/>
     <tooltips.Tooltips/>
   </div>
 }

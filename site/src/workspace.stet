@@ -1,11 +1,14 @@
-// The plan that's being worked on, and its history.
+// The plan that's being worked on, which is saved in the browser, and its history.
+import storage
 import extra/undo
 import ./rules/assumptions { Assumptions }
 import ./rules/design { Design }
 import ./rules/plan { Plan }
 import ./rules/stroke { Stroke }
 
-var current = plan.example()
+live saved = storage.slot("plan", plan.example(), on.outside_change: forget_history())
+pub live current = @saved.value
+
 var history = undo.History<Plan>.new(max_steps: 200)
 
 // A stroke shows while it's under way, but is only part of the plan once it's finished.
@@ -25,7 +28,19 @@ pub live can_redo = @history.can_redo()
 // makes a field hand in its entry.
 pub fn change(make_change: fn(edit Plan)) {
   end_slide()
-  @history.change(edit @current, make_change)
+  revise(it => @history.change(edit it, make_change))
+}
+
+fn revise(make_change: fn(edit Plan)) {
+  var revised = copy @current
+  make_change(edit revised)
+  @saved.set(revised)
+}
+
+// Another tab has changed the plan, and an Undo here would erase its work.
+fn forget_history() {
+  interrupt()
+  @history.clear()
 }
 
 pub fn redesign(make_change: fn(edit Design)) { change(it => make_change(edit it.design)) }
@@ -34,7 +49,7 @@ pub fn assume(make_change: fn(edit Assumptions)) { change(it => make_change(edit
 
 // All the changes from one drag of a slider are one step.
 pub fn slide(make_change: fn(edit Assumptions)) {
-  if @is_sliding { make_change(edit @current.assumed) } else { assume(make_change) }
+  if @is_sliding { revise(it => make_change(edit it.assumed)) } else { assume(make_change) }
   @is_sliding = true
 }
 
@@ -44,13 +59,13 @@ fn interrupt() { (@pending, @is_sliding) = (none, false) }
 
 // In the middle of a stroke, this takes back just that stroke.
 pub fn step_back() {
-  if @pending is none { @history.undo(edit @current) }
+  if @pending is none { revise(it => @history.undo(edit it)) }
   interrupt()
 }
 
 pub fn step_forward() {
   interrupt()
-  @history.redo(edit @current)
+  revise(it => @history.redo(edit it))
 }
 
 pub fn show_stroke(drawn: Stroke) { @pending = drawn }

@@ -1,4 +1,5 @@
 // What the statistician expects of the outcome, and how she'll test it.
+import json { Json }
 import ./likeness { Likeness }
 
 pub type Percent = F64 where 0.1 <= it <= 99.9
@@ -27,7 +28,7 @@ pub table Target | percent: Int | z: F64 {
 pub fn Target.power(self) -> F64 { F64(@percent) / 100.0 }
 
 // The numbers for both kinds of outcome are kept, so that trying the other kind loses nothing.
-pub data Assumptions {
+pub data Assumptions is Json {
   outcome: Outcome = :rate,
   usual_rate: Percent = 30.0,
   new_rate: Percent = 39.0,

@@ -1,4 +1,5 @@
 // A design says which care each clinic gives in each month, and how many people it measures.
+import json { Json }
 
 // These limits keep the grid readable, and the estimate quick enough to follow a brush.
 pub const max_clinics = 40
@@ -9,10 +10,11 @@ pub type ClinicCount = Int where 1 <= it <= max_clinics
 pub type MonthCount = Int where 1 <= it <= max_months
 pub type GroupSize = Int where 1 <= it <= max_group_size
 
-pub table Care | label: Str {
-  usual        | "Usual care"
-  new          | "New care"
-  unmeasured   | "Unmeasured"
+// `mark` is how a cell is written in a saved plan.
+pub table Care | label: Str   | mark: u8 {
+  usual        | "Usual care" | '0'
+  new          | "New care"   | '1'
+  unmeasured   | "Unmeasured" | '.'
 }
 
 // `size` is the number of people who are measured in each of the clinic's measured months.
@@ -119,4 +121,29 @@ pub fn Design.move(edit self, id: Int, to: Size) {
   from = @row_of(id) else return
   moved = @clinics.remove(from)
   @clinics.insert(min(to, @clinics.size), moved)
+}
+
+// A clinic as it's saved, with its months as text such as "00.11", which keeps a link short.
+pub data SavedClinic is Json { id: Int, name: Text, size: GroupSize, months: Text }
+
+pub Design is StandIn {
+  fn stand_in(self) -> List<SavedClinic> {
+    @clinics.map(clinic => SavedClinic {
+      id: clinic.id,
+      name: clinic.name,
+      size: clinic.size,
+      months: clinic.months.map(care => care.mark).utf8_lossy(),
+    })
+  }
+
+  fn from_stand_in(take saved: List<SavedClinic>) -> Design? {
+    var clinics = List<Clinic>()
+    for row in saved {
+      months = row.months.bytes.filter_map(mark => Care.all.first_where(care => care.mark == mark))
+      if months.size != row.months.size { return none }
+      clinics.push(Clinic { months, size: row.size, name: row.name, id: row.id })
+    }
+
+    Design.of(clinics)
+  }
 }

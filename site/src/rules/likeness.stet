@@ -1,5 +1,6 @@
 // How alike the people at one clinic are. People at different clinics are independent, and each
 // person is measured once. Variances here are in units of one person's variance.
+import json { Json }
 import ./design { GroupSize }
 
 // At 1 a clinic's months could be exact copies of each other, and the model would have no solution.
@@ -18,6 +19,7 @@ pub table Fading | label: Str {
 // `icc` is the correlation between two people at one clinic in one month, and `carryover` is the
 // share of it that's left a month later.
 pub data Likeness { icc: Icc, fading: Fading = :constant, carryover: Carryover = 1.0 }
+pub Likeness is Json
 
 // The correlation between two people at one clinic who are measured this many months apart.
 pub fn Likeness.correlation(self, months_apart: Int) -> F64 {

@@ -1,8 +1,18 @@
 // A plan is everything that the statistician has entered.
+import codec
+import json { Json }
 import ./assumptions { Assumptions }
 import ./design { Care, Clinic, Design, GroupSize }
 
-pub data Plan { design: Design, assumed: Assumptions }
+pub data Plan is Json { design: Design, assumed: Assumptions }
+
+// The whole plan, as text that's safe in a link.
+pub fn Plan.code(self) -> Text { codec.base64_url(json.encode(self)) }
+
+// Returns none if the code is damaged, or if what it holds breaks any of a plan's rules.
+pub fn from_code(code: Str) -> Plan? {
+  json.try_decode<Plan>(try (try codec.from_base64(code)).utf8())
+}
 
 const example_clinics: List<(Text, GroupSize)> = [
   ("Alder Road", 35), ("Birchwood", 25), ("Castle Hill", 40), ("Dockside", 30), ("Elm Park", 30),

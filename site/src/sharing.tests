@@ -1,0 +1,77 @@
+import test_tabs { css, open_blank_tab, open_tab }
+import ./reading { cell, chance, enter, painting }
+
+with test_tabs
+
+// Makes a plan whose power is 54.0% in another browser, and returns its link's address.
+fn colleagues_link() -> Text {
+  tab = open_tab("/", browser: "colleague")
+  enter(tab, "With new care (%)", "36")
+  enter(tab, "Name of Harbor", "Łódź & Co #2")
+  tab.click("Copy link")
+  link = tab.copied() else ""
+  "/#{link.cut('#').1 else ""}"
+}
+
+test "the plan is still there after a reload" {
+  tab = open_tab("/")
+  tab.click(cell(5, 1))
+  tab.type("ICC slider", "0.1")
+  before = chance(tab)
+  tab.reload()
+  expect painting(tab, 5) == "100001111111" and chance(tab) == before
+  expect tab.value(css("#icc")) == "0.1"
+}
+
+test "two tabs share the plan, and neither undoes the other's work" {
+  (first, second) = (open_tab("/"), open_tab("/"))
+  first.click(cell(5, 1))
+  second.click(cell(5, 3))
+  expect painting(first, 5) == "101001111111" and first.is_disabled("Undo")
+  second.click("Undo")
+  expect painting(first, 5) == "100001111111"
+}
+
+test "the page goes on working if it can't save, and says so" {
+  tab = open_tab("/")
+  tab.set_storage_full(true)
+  tab.click(cell(5, 1))
+  tab.click(cell(5, 3))
+  expect painting(tab, 5) == "101001111111"
+  expect tab.has_text(css("body"), "save")
+}
+
+test "a saved plan that can't be read gives the example" {
+  tab = open_blank_tab()
+  tab.store(:local, "plan", `{"design":[]}`)
+  tab.visit("/")
+  expect chance(tab) == "86.5%"
+}
+
+test "a link opens its plan, and a reload then keeps her changes to it" {
+  tab = open_tab(colleagues_link())
+  expect chance(tab) == "54.0%" and tab.is_visible("Remove Łódź & Co #2")
+  enter(tab, "With new care (%)", "39")
+  tab.reload()
+  expect chance(tab) == "86.5%" and not tab.is_visible("Open it")
+}
+
+test "a link asks before it replaces her own plan" {
+  link = colleagues_link()
+  tab = open_tab("/")
+  tab.click(cell(5, 1))
+  tab.visit(link)
+  tab.click("Keep mine")
+  expect painting(tab, 5) == "100001111111"
+  tab.visit(link)
+  tab.click("Open it")
+  expect chance(tab) == "54.0%"
+  tab.click("Undo")
+  expect painting(tab, 5) == "100001111111"
+}
+
+test "a link that was cut short says so" {
+  tab = open_tab(colleagues_link().first_bytes(300))
+  expect tab.is_visible("That link is damaged, so your own plan is shown.")
+    and chance(tab) == "86.5%"
+}
