@@ -23,5 +23,5 @@ live found = estimate.of(@question.clinics, @question.alike)
 pub live information = @found?.information
 pub live chance = @information.map(amount => power.chance(workspace.assumed, amount))
 
-pub live shares = Map.of(@found?.contributions else [], cell => (cell.measurement, cell.share))
+pub live shares = @found?.shares() else Map()
 pub live largest_share = @shares.values().max()

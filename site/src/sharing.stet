@@ -1,19 +1,33 @@
-// Links that carry a whole plan. It's after the #, which a browser never sends to a server.
+// Taking a plan out of the page, and opening one from a link. A link has the whole plan after
+// its #, which a browser never sends to a server.
 import browser
 import router
 import widgets/dialog
 import widgets/toasts
 import ./rules/plan
+import ./rules/report
 import ./workspace
 
 const prefix = "plan="
 
-pub action copy_link() {
-  skip if running
+pub fn copy_link() {
+  page = "{window.location.origin}{window.location.pathname}"
+  copy_text("{page}#{prefix}{workspace.current.code()}", "Copied a link that holds the whole plan.")
+}
 
-  link = "{window.location.origin}{window.location.pathname}#{prefix}{workspace.current.code()}"
-  if await Clipboard.write(link) {
-    toasts.show("Copied a link that holds the whole plan.", kind: :success)
+pub fn copy_paragraph() {
+  copy_text(report.paragraph(workspace.current), "Copied the paragraph.")
+}
+
+pub fn download_cells() {
+  Files.download(File([report.cells_csv(workspace.current)], "staggered-trial.csv"))
+}
+
+action copy_text(text: Text, notice: Text) {
+  queue if running
+
+  if await Clipboard.write(text) {
+    toasts.show(notice, kind: :success)
   } else {
     toasts.show("This browser wouldn't allow the copy.", kind: :error)
   }

@@ -8,7 +8,8 @@ fn colleagues_link() -> Text {
   tab = open_tab("/", browser: "colleague")
   enter(tab, "With new care (%)", "36")
   enter(tab, "Name of Harbor", "Łódź & Co #2")
-  tab.click("Copy link")
+  tab.click("Share")
+  tab.click("Copy a link to this plan")
   link = tab.copied() else ""
   "/#{link.cut('#').1 else ""}"
 }
@@ -74,4 +75,16 @@ test "a link that was cut short says so" {
   tab = open_tab(colleagues_link().first_bytes(300))
   expect tab.is_visible("That link is damaged, so your own plan is shown.")
     and chance(tab) == "86.5%"
+}
+
+test "the paragraph and the table describe the plan as it is now" {
+  tab = open_tab("/")
+  enter(tab, "With new care (%)", "36")
+  tab.click("Share")
+  tab.click("Copy a paragraph for the protocol")
+  expect (tab.copied() else "").ends_with("has 54.0% power to detect a rise from 30% to 36%.")
+  tab.click("Share")
+  tab.click("Download the cells as CSV")
+  lines = tab.downloads()[0].text().replace("\"", "").lines().map(line => "{line}")
+  expect lines.size == 133 and lines[132].starts_with("Kingsway,12,new,40,0.05")
 }

@@ -15,6 +15,10 @@ pub data Contribution { measurement: Measurement, share: F64 }
 // deviation is 1.
 pub data Estimate { information: F64, contributions: List<Contribution> }
 
+pub fn Estimate.shares(self) -> Map<Measurement, F64> {
+  Map.of(@contributions, cell => (cell.measurement, cell.share))
+}
+
 // The measured clinics, in an order that depends only on what they hold. Sums of floats depend on
 // their order, so without this a reordering could change a last digit, or settle a tie differently.
 pub fn standard_order(clinics: [Clinic]) -> List<Clinic> {

@@ -1,5 +1,6 @@
 // The title, and the things that are done to a whole plan.
 import icons { Icon }
+import widgets/menus
 import ../sharing
 import ./layout_picker { LayoutPicker }
 
@@ -13,7 +14,16 @@ pub view Masthead() {
     </hgroup>
     <div class="row actions">
       <button on.click={@is_picking = true}><Icon name={icons.layout_grid}/>"Layouts"</button>
-      <button on.click={sharing.copy_link()}><Icon name={icons.link}/>"Copy link"</button>
+      <menus.Menu>
+        view label() { <Icon name={icons.share_2}/>"Share" }
+        <menus.MenuItem on.click={sharing.copy_link()}>"Copy a link to this plan"</menus.MenuItem>
+        <menus.MenuItem on.click={sharing.copy_paragraph()}>
+          "Copy a paragraph for the protocol"
+        </menus.MenuItem>
+        <menus.MenuItem on.click={sharing.download_cells()}>
+          "Download the cells as CSV"
+        </menus.MenuItem>
+      </menus.Menu>
     </div>
   </header>
   if @is_picking { <LayoutPicker on.close={@is_picking = false}/> }

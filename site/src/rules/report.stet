@@ -1,0 +1,54 @@
+// What leaves the page: a paragraph for a protocol, and a table of the cells.
+import csv
+import ./estimate { Measurement }
+import ./likeness { Likeness }
+import ./plan { Plan }
+import ./power
+import ./totals
+import ./wording
+
+pub fn paragraph(described: Plan) -> Text {
+  (clinics, assumed) = (described.design.clinics, described.assumed)
+  counts = totals.count(clinics)
+  measured = clinics.count(clinic => clinic.is_measured())
+  sentences = [
+    "The study measures {measured.with_noun("clinic", "clinics")} over {described.design.month_count.with_noun("month", "months")}, in {counts.measurements.with_noun("clinic-month", "clinic-months")}.",
+    "It has {counts.people.with_noun("participant", "participants")} ({counts.usual.with_commas()} under usual care and {counts.new.with_commas()} under new care), each measured once.",
+    "We assume an intracluster correlation of {assumed.alike.icc}{between_months(assumed.alike)}.",
+    finding(described),
+  ]
+  sentences.join(" ")
+}
+
+fn between_months(alike: Likeness) -> Text {
+  match alike.fading {
+    :constant => ", both within and between months"
+    :one_step => " within a month, and {alike.carryover} times that between any two months"
+    :gradual =>
+      " within a month, which decays by a factor of {alike.carryover} for each month apart"
+  }
+}
+
+fn finding(described: Plan) -> Text {
+  assumed = described.assumed
+  found = estimate.of(described.design.clinics, assumed.alike)
+    else return "The treatment can't be separated from the calendar month, so its effect can't be estimated."
+  chance = wording.chance(power.chance(assumed, found.information), assumed.target)
+  "By generalized least squares with a separate effect for each month, and a normal approximation, a two-sided test at the {assumed.significance.percent}% level has {chance} power to detect {wording.improvement(assumed)}."
+}
+
+// A row for each cell. The last column is blank if the cell is unmeasured, or there's no estimate.
+pub fn cells_csv(described: Plan) -> Text {
+  shares = estimate.of(described.design.clinics, described.assumed.alike)?.shares() else Map()
+  var writer = csv.Writer.for_people(',')
+  writer.write_row(["clinic", "month", "care", "people", "information_share"])
+  for clinic in described.design.clinics {
+    for month, care in clinic.months {
+      people = if care == :unmeasured { 0 } else { Int(clinic.size) }
+      share = shares.get(Measurement { clinic: clinic.id, month })?.to_fixed(6) else ""
+      writer.write_row([clinic.name, "{month + 1}", care.name, "{people}", share])
+    }
+  }
+
+  writer.take_text()
+}
