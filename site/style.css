@@ -33,6 +33,7 @@ html, body { background: light-dark(#f6f3ee, #141312); }
 }
 
 .masthead h1 { margin: 0; font-size: 1.65rem; line-height: 1.2; }
+.masthead .actions { --gap: 0.375rem; }
 .masthead p { margin: 0; color: var(--muted-foreground); }
 
 main {

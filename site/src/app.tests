@@ -1,5 +1,5 @@
 import test_tabs { css, open_tab }
-import ./reading { cell, chance, figures, shares }
+import ./reading { cell, chance, enter, figures, shares }
 
 with test_tabs
 
@@ -27,4 +27,31 @@ test "each clinic has its total, and the months that compare are marked" {
   tab = open_tab("/")
   expect tab.texts(css(".clinic .total")).join(" ") == "420 300 480 360 360 540 240 420 360 300 480"
   expect tab.texts(css(".months .compared")).join(" ") == "2 3 4 5 6 7 8 9 10 11"
+}
+
+test "the page warns when few clinics are measured" {
+  tab = open_tab("/")
+  enter(tab, "Clinics", "10")
+  expect not tab.has_text(css(".verdict"), "optimistic")
+  tab.click("Unmeasured")
+  tab.drag(cell(10, 1), cell(10, 12))
+  expect tab.has_text(css(".verdict"), "The figure is optimistic with only 9 clinics.")
+}
+
+test "starting over brings back the example, and can be undone" {
+  tab = open_tab("/")
+  expect tab.is_disabled("Start over")
+  enter(tab, "With new care (%)", "36")
+  tab.click("Start over")
+  expect chance(tab) == "86.5%"
+  tab.click("Undo")
+  expect chance(tab) == "54.0%"
+}
+
+test "the method is explained" {
+  tab = open_tab("/")
+  tab.click("How it works")
+  expect tab.is_visible("What it leaves out") and tab.is_visible("Rollout brush")
+  tab.click("Close")
+  expect not tab.is_visible("What it leaves out")
 }

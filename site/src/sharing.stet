@@ -48,7 +48,7 @@ pub fn open_link() {
 }
 
 fn may_replace_with(linked: plan.Plan) -> Bool {
-  if workspace.current == linked or workspace.current == plan.example() { return true }
+  if workspace.current == linked or workspace.is_example { return true }
   await dialog.confirm(
     "Open the plan in this link?",
     detail: "It replaces the one that's saved in this browser. Undo brings yours back, until you reload or close the page.",

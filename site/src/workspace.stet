@@ -21,6 +21,7 @@ live settled = @current.design
 pub live design = if @pending is some(pending) { pending.applied_to(@settled) } else { @settled }
 pub live assumed = @current.assumed
 
+pub live is_example = @current == plan.example()
 pub live can_undo = @history.can_undo()
 pub live can_redo = @history.can_redo()
 

@@ -1,11 +1,21 @@
 // The title, and the things that are done to a whole plan.
 import icons { Icon }
 import widgets/menus
+import widgets/toasts
+import ../rules/plan
 import ../sharing
+import ../workspace
 import ./layout_picker { LayoutPicker }
+import ./method { Method }
+
+fn start_over() {
+  workspace.change(it => it = plan.example())
+  toasts.show("This is the example again. Undo brings your plan back.")
+}
 
 pub view Masthead() {
   var is_picking = false
+  var is_explaining = false
 
   <header class="masthead">
     <hgroup>
@@ -24,7 +34,12 @@ pub view Masthead() {
           "Download the cells as CSV"
         </menus.MenuItem>
       </menus.Menu>
+      <button class="ghost" disabled={workspace.is_example} on.click={start_over()}>
+        "Start over"
+      </button>
+      <button class="ghost" on.click={@is_explaining = true}>"How it works"</button>
     </div>
   </header>
   if @is_picking { <LayoutPicker on.close={@is_picking = false}/> }
+  if @is_explaining { <Method on.close={@is_explaining = false}/> }
 }

@@ -1,0 +1,53 @@
+// A dialog that says how the figures are worked out, what they leave out, and which keys do what.
+import icons { Icon }
+import widgets/dialog
+import widgets/shortcuts
+import ../commands
+
+pub view Method(on.close) {
+  <dialog.Dialog class="method" aria-label="How it works" on.close={on.close()}>
+    <header>
+      <h2>"How it works"</h2>
+      <button class="ghost icon" aria-label="Close" on.click={on.close()}>
+        <Icon name={icons.x}/>
+      </button>
+    </header>
+    <Model/>
+    <h3>"Keys"</h3>
+    <p>"In the grid, the arrows move, Shift and the arrows draw a stroke, and Space paints."</p>
+    <shortcuts.Sheet commands={commands.all}/>
+  </dialog.Dialog>
+}
+
+view Model() {
+  <h3>"The model"</h3>
+  <p class="formula">
+    "a clinic's average = the month's effect + treatment effect × new care + error"
+  </p>
+  <p>
+    "Different people are measured each month, and clinics are independent. "
+    "Two people at one clinic in one month have the correlation ICC. "
+    "In different months it stays at ICC, drops once to ICC × CAC, "
+    "or fades by a factor of CAC for each month apart. "
+    "Generalized least squares gives the variance of the estimated treatment effect, "
+    "and one over that variance is the information."
+  </p>
+  <p>
+    "Each month has an effect of its own, so there's an estimate only if some month measures both kinds of care."
+  </p>
+  <h3>"The shading, and what to drop"</h3>
+  <p>
+    "A cell's number is the percentage of the information that's lost if that cell alone goes unmeasured. "
+    "Cells lean on each other, so the numbers needn't add up to 100. "
+    "To suggest drops, the page removes the least informative cell, fits the model again, and repeats. "
+    "That usually finds a good set, but not always the best."
+  </p>
+  <h3>"What it leaves out"</h3>
+  <p>
+    "The power is the chance of a significant result in the right direction, by a normal approximation with the correlations taken as known. "
+    "That's optimistic when clinics are few. "
+    "A rate is treated as an average, whose variance is the mean of p(1 − p) under the two kinds of care, which is rough for rare events. "
+    "The treatment is assumed to have its whole effect at once, and the same effect everywhere. "
+    "Check a final design by simulation."
+  </p>
+}
