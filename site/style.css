@@ -36,11 +36,8 @@ html, body { background: light-dark(#f6f3ee, #141312); }
 .masthead .actions { --gap: 0.375rem; }
 .masthead p { margin: 0; color: var(--muted-foreground); }
 
-main {
-  display: grid;
-  grid-template: "verdict verdict" "board side" "what-if what-if" / minmax(0, 1fr) 21rem;
-  gap: 0.875rem;
-}
+main { display: flex; flex-direction: column; gap: 0.875rem; }
+.bench { display: grid; grid-template-columns: minmax(0, 1fr) 21rem; gap: 0.875rem; }
 
 /* The steppers would take most of a narrow field. The arrow keys still step. */
 input[type="number"] { appearance: textfield; font-variant-numeric: tabular-nums; }
@@ -53,16 +50,18 @@ input::-webkit-inner-spin-button { appearance: none; }
   background: var(--card);
 }
 
-.board { grid-area: board; display: grid; grid-template-columns: minmax(0, 1fr); gap: 0.625rem; align-content: start; }
+.board { display: grid; grid-template-columns: minmax(0, 1fr); gap: 0.625rem; align-content: start; }
 
-.side { grid-area: side; padding-top: 0.375rem; }
+.side { padding-top: 0.375rem; }
 .side [role="tabpanel"] { padding-top: 0.75rem; }
 
 @media (width < 62rem) {
-  main { grid-template: "verdict" "board" "side" "what-if" / minmax(0, 1fr); }
+  .bench { grid-template-columns: minmax(0, 1fr); }
 }
 
 @media (width < 44rem) {
   .page { padding-inline: 0.5rem; }
   .panel { padding-inline: 0.625rem; }
+  .masthead .actions { --gap: 0.25rem; }
+  .masthead .actions > button { padding-inline: 0.45rem; font-size: 0.8125rem; }
 }

@@ -24,8 +24,10 @@ view Page() {
     <Masthead/>
     <main>
       <Verdict/>
-      <section class="panel board" aria-label="Design"><Toolbar/><Grid/><Readout/></section>
-      <Side/>
+      <div class="bench">
+        <section class="panel board" aria-label="Design"><Toolbar/><Grid/><Readout/></section>
+        <Side/>
+      </div>
       <WhatIf/>
     </main>
     <dialog.ConfirmDialog/>

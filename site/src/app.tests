@@ -55,3 +55,20 @@ test "the method is explained" {
   tab.click("Close")
   expect not tab.is_visible("What it leaves out")
 }
+
+test "the page fits each screen, and the answer stays in sight" {
+  tab = open_tab("/")
+  enter(tab, "Clinics", "30")
+  for width in [360, 800, 1280] {
+    tab.resize(width, 700)
+    tab.focus(cell(1, 1))
+    tab.press("ctrl+end")
+    expect not tab.overflows_horizontally(css("html"))
+    expect 0.0 <= tab.bounding_box(css(".chance")).y < 60.0
+  }
+}
+
+test "random use never breaks the page" {
+  set_time_limit(120s)
+  open_tab("/").run_random_steps(120)
+}

@@ -1,4 +1,9 @@
-.assumptions { display: grid; gap: 0.9rem; }
+.assumptions {
+  display: grid;
+  grid-template-columns: repeat(auto-fit, minmax(17rem, 1fr));
+  gap: 0.9rem 2rem;
+  align-items: start;
+}
 
 fieldset { display: grid; gap: 0.55rem; min-width: 0; margin: 0; padding: 0; border: 0; }
 legend { margin-bottom: 0.45rem; padding: 0; font-weight: 600; }

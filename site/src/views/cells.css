@@ -19,6 +19,7 @@
   transition: background-color 0.15s;
   cursor: crosshair;
   user-select: none;
+  print-color-adjust: exact;
 
   /* A finger that starts sideways paints, and one that starts up or down scrolls. */
   touch-action: pan-y pinch-zoom;

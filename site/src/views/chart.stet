@@ -33,10 +33,14 @@ pub view PowerChart(
   live line = curve.map(point => "{x_of(point.x)},{y_of(point.chance)}").join(" ")
 
   <svg viewBox="0 0 {width} {height}" role="img" aria-label={title}>
-    for percent in [0, 25, 50, 75, 100] {
+    for percent in [0, 25, 50, target.percent, 100] {
       y = y_of(F64(percent) / 100.0)
       <line class="rule" x1={left} x2={@right} y1={y} y2={y}/>
-      <text x={left - 6.0} y={y + 3.5} text-anchor="end">"{percent}%"</text>
+      if percent < 100 or target != :ninety_five {
+        <text class.goal={percent == target.percent} x={left - 6.0} y={y + 3.5} text-anchor="end">
+          "{percent}%"
+        </text>
+      }
     }
     for at, tick in across.ticks() key at {
       <text class="tick" x={x_of(tick)} y={bottom + 16.0} text-anchor="middle">

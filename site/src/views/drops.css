@@ -1,4 +1,4 @@
-.drops { display: grid; gap: 0.7rem; outline: none; }
+.drops { display: grid; gap: 0.7rem; max-width: 28rem; margin-inline: auto; outline: none; }
 .drops[aria-busy="true"] { opacity: 0.45; transition: opacity 0.2s 0.2s; }
 p { margin: 0; }
 

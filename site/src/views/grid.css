@@ -5,6 +5,8 @@
   --cell-least: 0.96rem;
   --handle-width: 1.25rem;
   --name-width: 6.75rem;
+  --size-width: 3.4rem;
+  --total-width: 3.25rem;
   min-width: min-content;
 }
 
@@ -35,9 +37,9 @@
   flex: 1;
   display: grid;
   grid-template-columns:
-    var(--name-width) 3.4rem
+    var(--name-width) var(--size-width)
     minmax(calc(var(--months) * var(--cell-least)), calc(var(--months) * 6rem))
-    3.25rem 1.5rem;
+    var(--total-width) 1.5rem;
   column-gap: 0.25rem;
   align-items: center;
 }
@@ -94,6 +96,8 @@
 .ramps .new { background: linear-gradient(in oklab to right, var(--new-pale), var(--new-deep)); }
 
 @media (width < 44rem) {
-  .sheet { --name-width: 4.25rem; }
+  .sheet { --cell-least: 0.9rem; --name-width: 4.25rem; --size-width: 2.9rem; --total-width: 0rem; }
+  .total { visibility: hidden; overflow: hidden; white-space: nowrap; }
+  .headings > .count { margin-left: -1rem; }
   .clinic input { font-size: 0.8125rem; }
 }

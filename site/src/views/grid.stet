@@ -78,7 +78,7 @@ view ClinicRow(clinic: Clinic) {
       disabled={workspace.design.clinics.size == 1}
       on.click={redesign(it => it.remove(clinic.id))}
     >
-      <Icon name={icons.x}/>
+      <Icon name={icons.trash_2}/>
     </button>
   </div>
 }

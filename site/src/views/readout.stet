@@ -20,7 +20,7 @@ pub view Readout() {
         {worth(Measurement { clinic: clinic.id, month: cell.column })}
       }
     } else {
-      "Click or drag to paint. The deeper a cell's color, the more the estimate depends on it."
+      "Click or drag to paint. The stronger a cell's color, the more the estimate depends on it."
     }
   </p>
 }

@@ -17,6 +17,7 @@
 .swatch[data-brush="rollout"] { background: linear-gradient(45deg, var(--usual) 50%, var(--new) 50%); }
 
 @media (width < 44rem) {
+  .toolbar { column-gap: 0; }
   .segmented { display: grid; grid-template-columns: repeat(4, auto); width: 100%; }
   .segmented button { flex-direction: column; gap: 0.15rem; height: auto; padding: 0.35rem 0.25rem; font-size: 0.8125rem; }
 }

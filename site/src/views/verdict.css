@@ -1,5 +1,4 @@
 .verdict {
-  grid-area: verdict;
   display: grid;
   grid-template-columns: minmax(0, 1fr) auto;
   gap: 0.75rem 2.5rem;
@@ -34,20 +33,33 @@
 dt, dd { margin: 0; white-space: nowrap; }
 .value { font-size: 1.25rem; font-weight: 600; font-variant-numeric: tabular-nums; }
 
-/* The answer stays in sight while she paints the bottom of a tall grid. */
-@media screen and (width >= 75rem) and (height >= 40rem) {
-  .verdict { position: sticky; top: 0; z-index: 2; }
+/* The answer stays in sight while she paints a tall grid, or scrolls down to the assumptions. */
+@media screen and (height >= 36rem) {
+  .verdict, .headline { position: sticky; top: 0; z-index: 2; }
 }
 
+/* Where the figures don't fit beside the answer, each gets a panel, and only the answer stays. */
 @media (width < 75rem) {
-  .verdict { grid-template-columns: minmax(0, 1fr); }
+  .verdict { display: contents; }
+
+  .headline, .figures {
+    box-sizing: content-box;
+    padding: 0.5rem 1.125rem;
+    border: 1px solid var(--border);
+    border-radius: 0.75rem;
+    background: var(--card);
+  }
+
   .figures { grid-template-columns: repeat(4, 1fr); }
+  .figures > div { padding-inline: 0 0.5rem; border: 0; }
 }
 
 @media (width < 44rem) {
-  .headline { height: 6.5rem; gap: 0.75rem; }
-  .chance { font-size: 2.1rem; }
+  .headline, .figures { padding-inline: 0.625rem; }
+  .headline { height: 5.5rem; gap: 0.625rem; font-size: 0.875rem; }
+  .chance { font-size: 2rem; }
+  .reading { gap: 0.3rem; }
+  .advice { font-size: 0.75rem; line-height: 1.25; }
   .figures { grid-template-columns: repeat(2, 1fr); }
-  .detail { white-space: normal; }
-  .figures > div { padding-left: 0.6rem; }
+  .detail { font-size: 0.75rem; }
 }
