@@ -17,5 +17,7 @@ test "the largest study can be painted, ranked and trimmed" with test_tabs {
   tab.click("What to drop")
   wait(1s)
   tab.click(css(".drops .primary"))
-  expect tab.is_visible("Meets the target of 80% power")
+  expect tab.is_visible(
+    "Meets the target of 80% power. The figure is optimistic with only 6 clinics."
+  )
 }
