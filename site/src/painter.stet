@@ -5,8 +5,9 @@ import ./workspace
 
 pub var brush = Brush.new
 
-// The pointer that's drawing. Any other finger is ignored until it lifts.
+// The pointer that's drawing. Any other finger is ignored until its stroke is over.
 var holder: Int? = none
+live is_held = @holder is not none and workspace.pending is not none
 
 // The cell that last had the focus, which may have been removed since.
 var focused = Cell { line: 0, column: 0 }
@@ -59,7 +60,7 @@ fn extend(to: Cell) {
 }
 
 pub fn press(cell: Cell, event: PointerEvent) {
-  if event.button != 0 or (@holder is some(id) and id != event.id) { return }
+  if event.button != 0 or (@is_held and @holder != event.id) { return }
   @holder = event.id
   begin(cell)
 }
@@ -89,7 +90,8 @@ pub fn focus(cell: Cell) { (@focused, @inspected) = (cell, cell) }
 pub fn move_by_key(from: Cell, event: KeyEvent) {
   move = cells.move_for(event.key, event.ctrl or event.meta, false) else return
   event.prevent_default()
-  if @holder is not none { return }
+  if @is_held { return }
+  @holder = none
   to = from.after(move, @last_cell, 10)
   if not event.shift { cancel() } else if workspace.pending is none { begin(from) }
   extend(to)

@@ -99,3 +99,14 @@ test "if every clinic switches at once, the page says why there's no estimate" {
   tab.drag(cell(1, 2), cell(11, 12))
   expect chance(tab) == "86.5%"
 }
+
+test "a stroke ends if another tab removes its clinic, and the keys still work" {
+  (tab, other) = (open_tab("/"), open_tab("/"))
+  hold_stroke(tab, cell(11, 1), cell(9, 2))
+  other.click("Remove Kingsway")
+  tab.pointer_up()
+  expect painting(tab, 10) == "000000000011"
+  tab.press_in(cell(1, 1), "down")
+  tab.press("space")
+  expect painting(tab, 2) == "101111111111"
+}

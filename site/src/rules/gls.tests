@@ -50,3 +50,16 @@ test "clinics of very different sizes keep their digits" {
   expect is_close(found.information, 0.7871173609733628, tolerance: 1e-10)
   expect is_close(found.losses[3][1], 0.7871173609733628, tolerance: 1e-10)
 }
+
+// These answers are from exact fractions too.
+test "the longest study keeps its digits at the extremes of size and likeness" {
+  rows = [
+    "000000111111111111111111111111111111",
+    "000000000000...111111111111111111111",
+    "000000000000000000000000111111111111",
+    ".....0000000000000000000000000000001",
+  ]
+  found = fit_of(sketch(rows, sizes: [10_000, 1, 10_000, 3]).clinics, Likeness { icc: 0.95 })
+  expect is_close(found.information, 900229.8913837065)
+  expect is_close(found.losses[0][6], 25710.309494705107)
+}

@@ -35,3 +35,8 @@ pub fn count(clinics: [Clinic]) -> Totals {
 fn people_with(clinic: Clinic, care: Care) -> Int {
   clinic.size * clinic.months.count(given => given == care)
 }
+
+pub proof fn order_never_changes_the_totals(clinics: [Clinic], reordered: [Clinic]) {
+  require is_permutation(clinics, reordered)
+  claim count(clinics) == count(reordered)
+}
