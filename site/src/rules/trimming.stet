@@ -13,8 +13,8 @@ import ./separation { is_separable }
 // `information` is what's left once this measurement and all those before it have gone.
 pub data Drop { measurement: Measurement, people: Int, information: F64 }
 
-// `information` is what there is with nothing dropped.
-pub data Ranking { information: F64, drops: List<Drop> }
+// `information` is what there is with nothing dropped, and `kept` is what's never dropped.
+pub data Ranking { information: F64, drops: List<Drop>, kept: List<Measurement> = [] }
 
 pub fn rank(clinics: [Clinic], alike: Likeness) -> Ranking? {
   claim (result is none) == not is_separable(clinics)
@@ -44,7 +44,9 @@ fn rank_in_order(clinics: [Clinic], alike: Likeness) -> Ranking {
 
     measurement = weakest(found)
     left = left.map(clinic => clinic_without(clinic, measurement))
-    if not is_separable(left) { return ranking }
+    if not is_separable(left) {
+      return Ranking { ..ranking, kept: found.contributions.map(cell => cell.measurement) }
+    }
 
     // Only one clinic has changed, so the others' series still stand.
     row = left.find_where(clinic => clinic.id == measurement.clinic) else panic("it has a clinic")
@@ -104,6 +106,11 @@ pub fn Ranking.information_after(self, count: Size) -> F64 {
 }
 
 pub fn Ranking.people_saved(self, count: Size) -> Int { @drops[..count].sum(drop => drop.people) }
+
+// How many clinics still have a measurement, once this many drops have been made.
+pub fn Ranking.clinics_left(self, count: Size) -> Size {
+  Set.of(@drops[count..].map(drop => drop.measurement.clinic) + @kept.map(cell => cell.clinic)).size
+}
 
 pub fn Ranking.meets_target(self, assumed: Assumptions, count: Size) -> Bool {
   power.chance(assumed, @information_after(count)) >= assumed.target.power()

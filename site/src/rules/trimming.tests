@@ -41,6 +41,7 @@ test "each drop is the cheapest that's left, and leaves what it says" (study: St
     expect totals.count(left).people - totals.count(after).people == drop.people
     expect is_close(drop.information, slow_information(after, study.alike))
     expect is_close(drop.information, best)
+    expect ranking.clinics_left(done + 1) == after.count(clinic => clinic.is_measured())
   }
 }
 

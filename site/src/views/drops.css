@@ -1,4 +1,4 @@
-.drops { display: grid; gap: 0.7rem; max-width: 28rem; margin-inline: auto; outline: none; }
+.drops { display: grid; gap: 0.5rem; max-width: 28rem; margin-inline: auto; outline: none; }
 .drops[aria-busy="true"] { opacity: 0.45; transition: opacity 0.2s 0.2s; }
 p { margin: 0; }
 
@@ -11,6 +11,6 @@ p { margin: 0; }
 .amount .link { min-height: 0; }
 .amount input { grid-area: 2 / 1 / 3 / 3; width: 100%; }
 
-.outcome { display: grid; grid-template-columns: 1fr auto; gap: 0.2rem 1rem; align-items: baseline; margin: 0; }
+.outcome { display: grid; grid-template-columns: 1fr auto; gap: 0.05rem 1rem; align-items: baseline; margin: 0; }
 dd { margin: 0; text-align: right; font-variant-numeric: tabular-nums; }
 .short { color: var(--short); }

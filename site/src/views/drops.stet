@@ -101,6 +101,8 @@ view Tradeoff(ranking: Ranking) {
     </dd>
     <dt>"Participants saved"</dt>
     <dd><strong>{ranking.people_saved(@count).with_commas()}</strong></dd>
+    <dt>"Clinics still measured"</dt>
+    <dd><strong>"{ranking.clinics_left(@count)} of {ranking.clinics_left(0)}"</strong></dd>
     <dt>"Information kept"</dt>
     <dd>
       <strong>

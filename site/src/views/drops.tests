@@ -26,7 +26,7 @@ test "the suggestion keeps the target, and taking it gives the figures that it p
   expect tab.count(css(".marked")) == 0 and tab.texts(css(".badge")) == ["88"]
   open_drops(tab)
   expect tab.count(css(".marked")) == 88 and chance(tab) == "86.5%"
-  expect outcome(tab) == ["86.5% → 80.2%", "2,820", "84.0%"]
+  expect outcome(tab) == ["86.5% → 80.2%", "2,820", "11 of 11", "84.0%"]
 
   // Of an axis from 0 to 150 and 0% to 100%, the dot is at 88 and 80.17%.
   expect tab.attribute(css(".drops circle"), "cx") == "181.1"
@@ -47,10 +47,12 @@ test "the slider chooses another number, and can go back" {
   tab = open_tab("/")
   open_drops(tab)
   tab.type("How many to drop", "100")
-  expect tab.count(css(".marked")) == 100 and outcome(tab) == ["86.5% → 72.2%", "3,170", "69.2%"]
+  expect tab.count(css(".marked")) == 100
+    and outcome(tab) == ["86.5% → 72.2%", "3,170", "11 of 11", "69.2%"]
   tab.click("Back to 88")
   expect tab.count(css(".marked")) == 88
   tab.type("How many to drop", "130")
+  expect outcome(tab)[2] == "2 of 11"
   tab.click("Drop the 130 crossed out")
   wait(1s)
   expect figures(tab)[1] == "2" and chance(tab) != ""
