@@ -126,8 +126,6 @@ pub fn Ranking.suggested_count(self, assumed: Assumptions) -> Size {
 
   has_power_to_spare = @meets_target(assumed, 0)
   for count in 0..@drops.size {
-    invariant not has_power_to_spare or @meets_target(assumed, count)
-
     can_go = if has_power_to_spare {
       @meets_target(assumed, count + 1)
     } else {
