@@ -110,3 +110,12 @@ test "a stroke ends if another tab removes its clinic, and the keys still work" 
   tab.press("space")
   expect painting(tab, 2) == "101111111111"
 }
+
+test "going to another window gives up a stroke" {
+  tab = open_tab("/")
+  hold_stroke(tab, cell(5, 1), cell(5, 3))
+  tab.hide()
+  tab.show()
+  tab.pointer_up()
+  expect painting(tab, 5) == "000001111111"
+}

@@ -56,3 +56,13 @@ test "the charts stay in range at the ends of what can be entered" {
   for chart in 1..=3 { expect not curve(tab, chart).join(" ").contains("NaN") }
   expect ticks(tab, 2) == "0 0.2 0.4 0.6 0.8 1"
 }
+
+test "the charts follow a change of assumption" {
+  tab = open_tab("/")
+  wait(1s)
+  tab.type("Between months", "Stays the same")
+  wait(1s)
+
+  // An ICC of 0.2 now has 97.9% power.
+  expect curve(tab, 2).last() == "342,12.7"
+}
