@@ -15,7 +15,7 @@ A web page for planning a study in which clinics adopt a new practice at differe
 - **What to drop** crosses out the least informative cells, as many as the target power allows. If the design is already short of the target, it crosses out those that together hold under 1% of the information. The slider picks any other number.
 - **Share** copies a link that holds the whole plan, or a paragraph for the protocol, or downloads the cells as CSV.
 
-The plan is saved in the browser, and is the same in every tab. Undo goes back 200 steps, until the page is reloaded or another tab changes the plan. A study can have up to 40 clinics, 36 months and 10,000 people in a cell, and an ICC of up to 0.95. At that size, ranking the drops takes about three seconds, in the background.
+The plan is saved in the browser, and is the same in every tab. Undo goes back 200 steps, until the page is reloaded or another tab changes the plan. A study can have up to 40 clinics, 36 months and 10,000 people in a cell, and an ICC of up to 0.95. At that size, ranking the drops takes a few seconds, in the background.
 
 ## The model
 
