@@ -12,7 +12,7 @@ A web page for planning a study in which clinics adopt a new practice at differe
 - **Paint** by clicking or dragging, or with the arrows, Shift and Space. The Rollout brush switches each clinic where your line crosses it, so one diagonal draws a whole wedge. **Layouts** compares six standard designs on your clinics.
 - **Enter** each clinic's group size beside its name, and the rest under **Assumptions**. The outcome can be a rate or an average.
 - **A cell's shade and number** are the percentage of the information that's lost if that cell alone goes unmeasured. They needn't add up to 100.
-- **What to drop** crosses out the least informative cells, as many as the target power allows. If the design is already short of the target, it crosses out those that together hold under 1% of the information. The slider picks any other number.
+- **What to drop** crosses out the least informative cells, as many as the target power allows. If the design is already short of the target, it crosses out those that together hold under 1% of the information. The slider picks any other number. They can't be dropped in the middle of a stroke.
 - **Share** copies a link that holds the whole plan, or a paragraph for the protocol, or downloads the cells as CSV.
 
 The plan is saved in the browser, and is the same in every tab. Undo goes back 200 steps, until the page is reloaded or another tab changes the plan. A study can have up to 40 clinics, 36 months and 10,000 people in a cell, and an ICC of up to 0.95. At that size, ranking the drops takes a few seconds, in the background.
@@ -38,7 +38,7 @@ The rules are in site/src/rules, which has no vars or views. The proofs cover ca
 | Unmeasured cells contribute nothing. | The model is given a clinic's measured months and no others. Adding a wholly unmeasured clinic leaves the estimate identical, whatever its size. | That the arithmetic agrees with a fit of the measured cells alone, and that no other cell is shaded. |
 | Participant totals are exact. | The totals for each care, each clinic and the whole study are whole-number sums over the measured cells. | The participants that drops would save. |
 | Reordering the clinics never changes the result. | For any order, the information, every cell's share, the ranking of drops and the totals are identical, to the last bit. Moving a clinic only reorders them. | That each figure is drawn in its own clinic's row. |
-| Suggested drops leave a usable study. | Taking any number of the ranked drops, in order, leaves an estimate, because the ranking checks that before it adds each one. If the design meets its target, the suggested number does too, and one more wouldn't, going by the ranking's own figures. | That those figures are right, and that each drop is the cheapest that's left. |
+| Suggested drops leave a usable study. | Taking any number of the ranked drops, in order, leaves an estimate, because the ranking checks that before it adds each one. A ranking trims the design that it was made for, and refuses any other. If the design meets its target, the suggested number does too, and one more wouldn't, going by the ranking's own figures. | That those figures are right, and that each drop is the cheapest that's left. |
 
 It's also proved that a design is always a full grid whose clinics have their own ids, and that the three plain brushes paint their block and no other cell.
 

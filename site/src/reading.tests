@@ -1,6 +1,16 @@
 // Helpers for reading the page back. The figures that page tests expect were worked out by a
 // separate program, which inverts the whole normal equations once for each cell that's left out.
-import test_tabs { BrowserTab, css }
+import json
+import test_tabs { BrowserTab, css, open_blank_tab }
+import ./rules/plan { Plan }
+
+// Opens the page in a browser that has this plan saved.
+pub fn open_plan(saved: Plan) -> BrowserTab {
+  tab = open_blank_tab()
+  tab.store(:local, "plan", json.encode(saved))
+  tab.visit("/")
+  tab
+}
 
 pub fn chance(tab: BrowserTab) -> Text { tab.texts(css(".chance")).join("") }
 

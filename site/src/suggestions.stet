@@ -22,6 +22,9 @@ pub live suggested_count: Size =
 
 pub live count: Size = @chosen else @suggested_count
 
+// During a stroke, the ranking is of what the grid shows, which isn't yet the plan.
+pub live can_apply = @is_current and @count > 0 and workspace.pending is none
+
 // There are none while the ranking is out of date.
 live drops = if @is_current and @ranking is some(ranking) {
   ranking.drops[..@count].list()
@@ -52,6 +55,7 @@ pub fn set_open(is_open: Bool) { @is_open = is_open }
 pub fn choose(count: Size?) { @chosen = count }
 
 pub fn apply() {
-  taken = @drops
-  workspace.redesign(it => it = trimming.without(it, taken))
+  if not @can_apply { return }
+  trimmed = @ranking?.trimmed(workspace.current.design, @count) else return
+  workspace.redesign(it => it = trimmed)
 }

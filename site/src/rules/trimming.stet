@@ -13,12 +13,20 @@ import ./separation { is_separable }
 // `information` is what's left once this measurement and all those before it have gone.
 pub data Drop { measurement: Measurement, people: Int, information: F64 }
 
+// A ranking holds the clinics that it was made for, since its drops could ruin any other design.
 // `information` is what there is with nothing dropped, and `kept` is what's never dropped.
-pub data Ranking { information: F64, drops: List<Drop>, kept: List<Measurement> = [] }
+pub type Ranking {
+  clinics: List<Clinic>,
+  pub readonly information: F64,
+  pub readonly drops: List<Drop>,
+  kept: List<Measurement>,
+}
+  claim spares_a_comparison(@clinics, @drops)
 
 pub fn rank(clinics: [Clinic], alike: Likeness) -> Ranking? {
   claim (result is none) == not is_separable(clinics)
   claim if result is some(ranking) { spares_a_comparison(clinics, ranking.drops) }
+  claim if result is some(ranking) { ranking.clinics == standard_order(clinics) }
 
   if not is_separable(clinics) { return none }
   rank_in_order(standard_order(clinics), alike)
@@ -26,33 +34,34 @@ pub fn rank(clinics: [Clinic], alike: Likeness) -> Ranking? {
 
 fn rank_in_order(clinics: [Clinic], alike: Likeness) -> Ranking {
   proved require is_separable(clinics)
-  claim spares_a_comparison(clinics, result.drops)
+  claim identical(result.clinics, clinics)
 
   var left = copy clinics.list()
   var study = clinics.map(clinic => Series.of(clinic, alike))
   var found = estimate.from_series(study)
-  var ranking = Ranking { information: found.information, drops: [] }
+  var drops = List<Drop>()
+  information = found.information
   loop {
-    invariant spares_a_comparison(clinics, ranking.drops)
+    invariant spares_a_comparison(clinics, drops)
     invariant left.size == clinics.size
     invariant every row, clinic in left {
       clinic.id == clinics[row].id and every month, care in clinic.months {
-        care == :unmeasured
-          or (clinics[row].gives(care, month) and is_spared(clinic, month, ranking.drops))
+        care == :unmeasured or (clinics[row].gives(care, month) and is_spared(clinic, month, drops))
       }
     }
 
     measurement = weakest(found)
     left = left.map(clinic => clinic_without(clinic, measurement))
     if not is_separable(left) {
-      return Ranking { ..ranking, kept: found.contributions.map(cell => cell.measurement) }
+      kept = found.contributions.map(cell => cell.measurement)
+      return Ranking { clinics: clinics.list(), information, drops, kept }
     }
 
     // Only one clinic has changed, so the others' series still stand.
     row = left.find_where(clinic => clinic.id == measurement.clinic) else panic("it has a clinic")
     study[row] = Series.of(left[row], alike)
     found = estimate.from_series(study)
-    ranking.drops.push(Drop { measurement, people: left[row].size, information: found.information })
+    drops.push(Drop { measurement, people: left[row].size, information: found.information })
   }
 }
 
@@ -89,7 +98,20 @@ spec fn spares_a_comparison(clinics: [Clinic], drops: [Drop]) -> Bool {
   }
 }
 
-pub fn without(before: Design, drops: [Drop]) -> Design {
+// The design without the first `count` drops, or none if it isn't the design that was ranked. This
+// is the only way for the page to take drops.
+pub fn Ranking.trimmed(self, before: Design, count: Size) -> Design? {
+  require count <= @drops.size
+  claim (result is not none) == (standard_order(before.clinics) == @clinics)
+
+  // Whichever ranking and design it's given, the study can still answer its question.
+  claim if result is some(after) { is_separable(after.clinics) }
+
+  if standard_order(before.clinics) != @clinics { return none }
+  without(before, @drops[..count])
+}
+
+fn without(before: Design, drops: [Drop]) -> Design {
   claim if spares_a_comparison(before.clinics, drops) { is_separable(result.clinics) }
 
   before.repainted((row, month) => {
@@ -149,7 +171,7 @@ pub proof fn order_never_changes_the_drops(
   estimate.order_never_matters(clinics, reordered, alike)
 }
 
-// However many of the drops she takes, the study can still answer its question.
+// A design takes any number of its own drops, and can then still answer its question.
 pub proof fn drops_never_lose_the_estimate(
   before: Design,
   alike: Likeness,
@@ -157,5 +179,5 @@ pub proof fn drops_never_lose_the_estimate(
   count: Size,
 ) {
   require identical(rank(before.clinics, alike), some(ranking)), count <= ranking.drops.size
-  claim is_separable(without(before, ranking.drops[..count]).clinics)
+  claim ranking.trimmed(before, count) is some(after) and is_separable(after.clinics)
 }

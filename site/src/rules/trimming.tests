@@ -22,6 +22,17 @@ test "a stepped wedge is worn down to its steps and its two far corners" {
   expect is_close(ranking.information_after(10), 32.96104038) and ranking.drops.size == 18
 }
 
+test "a ranking trims its own design, in any order, and no other" {
+  var drawn = sketch(wedge, sizes: [50, 51, 53, 56])
+  ranking = ranked(drawn)
+  drawn.move(1, 3)
+  expect ranking.trimmed(drawn, 10).map(rows_of) == [".01..", "..01.", "0..01", "01..1"]
+  drawn.resize(1, 49)
+  expect ranking.trimmed(drawn, 10) is none
+  repainted = sketch(["01111", "00111", "00011", "00011"], sizes: [50, 51, 53, 56])
+  expect ranking.trimmed(repainted, 10) is none
+}
+
 test "each drop is the cheapest that's left, and leaves what it says" (study: Study) {
   drawn = Design.of(study.clinics()) else panic("a study is a grid")
   ranking = rank(drawn.clinics, study.alike) else return
@@ -46,10 +57,11 @@ test "each drop is the cheapest that's left, and leaves what it says" (study: St
 }
 
 test "the suggestion stops at the target, or at 99% of the information if it's already short" {
+  clinics = sketch(["00", "01"]).clinics
   measurement = Measurement { clinic: 1, month: 0 }
   drops =
     [39.9, 39.7, 39.5, 31.5, 31.3].map(information => Drop { measurement, people: 1, information })
-  ranking = Ranking { information: 40.0, drops }
+  ranking = Ranking { clinics, information: 40.0, drops, kept: [] }
 
   // Half a standard deviation needs information of 31.4 for 80% power, and 42.0 for 90%.
   assumed = Assumptions { outcome: :average, difference: 5.0, deviation: 10.0 }

@@ -110,11 +110,7 @@ view Tradeoff(ranking: Ranking) {
       </strong>
     </dd>
   </dl>
-  <button
-    class="primary"
-    disabled={@count == 0 or not suggestions.is_current}
-    on.click={drop(event)}
-  >
+  <button class="primary" disabled={not suggestions.can_apply} on.click={drop(event)}>
     if @count == 0 { "Nothing is crossed out" } else { "Drop the {@count} crossed out" }
   </button>
   <p class="caution">

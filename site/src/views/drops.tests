@@ -1,5 +1,9 @@
 import test_tabs { BrowserTab, css, open_tab, wait }
-import ../reading { cell, chance, enter, figures, painting }
+import ../reading { cell, chance, enter, figures, open_plan, painting }
+import ../rules/assumptions { Assumptions }
+import ../rules/likeness { Likeness }
+import ../rules/plan { Plan }
+import ../rules/sketches { sketch }
 
 with test_tabs
 
@@ -90,4 +94,28 @@ test "the same cells are suggested after a reordering, even where clinics tie" {
   wait(1s)
   expect painting(tab, 8) == "000000000001"
   expect (crossed_out(tab), outcome(tab)) == before and not before.0.is_empty()
+}
+
+// While the stroke is held, the grid shows "01", "10" and "0.", whose ranking drops month 2. That's
+// the only comparison in the plan underneath.
+test "drops that were ranked for an unfinished stroke aren't taken from the plan under it" {
+  design = sketch(["01", "00", "0."], sizes: [300, 300, 400])
+  assumed = Assumptions { new_rate: 60.0, alike: Likeness { icc: 0.0 } }
+  tab = open_plan(Plan { design, assumed })
+  open_drops(tab)
+  tab.hover(cell(2, 1))
+  tab.pointer_down()
+  wait(1s)
+  expect painting(tab, 2) == "10" and tab.is_disabled("Drop the 3 crossed out")
+  tab.press("escape")
+  tab.pointer_up()
+  expect [1, 2, 3].map(row => painting(tab, row)) == ["01", "00", "0."]
+  expect chance(tab) == ">99.9%" and tab.is_disabled("Undo")
+
+  // Nor can they be taken before the plan has been ranked again. Its own drops keep month 2.
+  expect tab.is_disabled(css(".drops .primary"))
+  wait(1s)
+  tab.click("Drop the 3 crossed out")
+  expect [1, 2, 3].map(row => painting(tab, row)) == [".1", ".0", ".."]
+  expect chance(tab) == ">99.9%"
 }
