@@ -63,6 +63,36 @@ test "the slider chooses another number, and can go back" {
   expect tab.is_visible("Every measurement is needed for there to be an estimate at all.")
 }
 
+// `double_click` leaves no time between its clicks, so its second finds the button disabled. A
+// person's can come after the next ranking. A click's `detail` is its number in the run of clicks.
+test "a slow double click drops one set of cells, and a fresh click drops the next" {
+  tab = open_tab("/")
+  open_drops(tab)
+  tab.type("How many to drop", "10")
+  tab.click("Drop the 10 crossed out")
+  wait(300ms)
+  expect figures(tab)[1] == "122" and tab.is_enabled("Drop the 78 crossed out")
+  for click_number in ["2", "3"] {
+    tab.fire_event("Drop the 78 crossed out", "click", detail: click_number)
+    expect figures(tab)[1] == "122"
+  }
+
+  tab.fire_event("Drop the 78 crossed out", "click", detail: "1")
+  expect figures(tab)[1] == "44"
+}
+
+test "Enter drops one set of cells, however long it's held" {
+  tab = open_tab("/")
+  open_drops(tab)
+  tab.type("How many to drop", "10")
+  tab.focus("Drop the 10 crossed out")
+  tab.key_down("enter")
+  wait(1s)
+  tab.key_repeat("enter")
+  tab.key_up("enter")
+  expect figures(tab)[1] == "122" and tab.is_enabled("Drop the 78 crossed out")
+}
+
 test "a design that's short of its target is offered only what's nearly free" {
   tab = open_tab("/")
   enter(tab, "With new care (%)", "36")
