@@ -1,6 +1,8 @@
 import random
+import ./likeness { Fading }
 import ./sketches { sketch }
-import ./textbook { Study }
+import ./studies { AnyStudy, largest }
+import ./textbook { Study, is_close, slow_information }
 
 const alike = Likeness { icc: 0.1 }
 
@@ -47,4 +49,38 @@ test "shuffling the clinics changes no digit" (study: Study, seed: u64) {
   var shuffled = study.clinics(), rng = random.new(seed)
   rng.shuffle(edit shuffled)
   expect of(shuffled, study.alike) == of(study.clinics(), study.alike)
+}
+
+// The textbook fits again for each share, so only some are tried, from the first to the last.
+fn expect_textbook_figures(study: AnyStudy, shares_to_try: Size) {
+  clinics = study.design().clinics
+  whole = slow_information(clinics, study.alike)
+  estimated = of(clinics, study.alike)
+  expect (estimated is not none) == (whole > 1e-6)
+  found = estimated else return
+  expect is_close(found.information, whole)
+  expect found.contributions.all(cell => 0.0 <= cell.share <= 1.0)
+  for at in 0..shares_to_try {
+    cell = found.contributions[at * (found.contributions.size - 1) / (shares_to_try - 1)]
+    var fewer = copy clinics
+    for edit clinic in fewer {
+      if clinic.id == cell.measurement.clinic {
+        clinic.months[cell.measurement.month] = :unmeasured
+      }
+    }
+
+    expect cell.share.is_near(1.0 - slow_information(fewer, study.alike) / whole, 1e-7)
+  }
+}
+
+test "a study of any size has the textbook's information and shares" (study: AnyStudy) {
+  set_time_limit(120s)
+  expect_textbook_figures(study, 2)
+}
+
+test "the largest study has the textbook's information and shares, under each kind of likeness" {
+  set_time_limit(120s)
+  for fading in [Fading.constant, :one_step, :gradual] {
+    expect_textbook_figures(AnyStudy { ..largest, alike: Likeness { ..largest.alike, fading } }, 10)
+  }
 }

@@ -1,31 +1,42 @@
 // Generalized least squares the slow way, to check the quick way against. It has one row for each
 // measured cell, whitens them with a Cholesky factor, and takes the months out by Gram-Schmidt. It
-// shares no code with the rules.
+// shares no code with the rules. Clinics are independent, so each is whitened by itself, which makes
+// this quick enough for the largest study.
 import ./design { Care, Clinic, Design, GroupSize }
 import ./likeness { Fading, Likeness }
 
-data Row { clinic: Int, size: F64, month: Int, is_new: Bool }
+data Row { size: F64, month: Int, is_new: Bool }
+
+// One clinic's rows, and the factor of their covariance.
+data Block { rows: List<Row>, factor: List<List<F64>> }
 
 // Returns one over the variance of the treatment's estimate, which is about 0 if there's none.
 pub fn slow_information(clinics: [Clinic], alike: Likeness) -> F64 {
-  var rows = List<Row>()
-  for at, clinic in clinics {
-    for month, care in clinic.months {
-      if care == :unmeasured { continue }
-      rows.push(Row { clinic: at, size: F64(clinic.size), month, is_new: care == :new })
-    }
-  }
-
-  factor = cholesky(rows.map(first => rows.map(second => covariance(first, second, alike))))
+  blocks = clinics.map(clinic => block_of(clinic, alike))
   var basis = List<List<F64>>()
-  for month in Set.of(rows.map(row => row.month)) {
-    column = rest_of(whiten(factor, rows.map(row => indicator(row.month == month))), basis)
+  for month in Set.of(blocks.flat_map(block => block.rows.map(row => row.month))) {
+    column = rest_of(whitened_column(blocks, row => row.month == month), basis)
     length = product(column, column).sqrt()
     basis.push(column.map(entry => entry / length))
   }
 
-  treatment = rest_of(whiten(factor, rows.map(row => indicator(row.is_new))), basis)
+  treatment = rest_of(whitened_column(blocks, row => row.is_new), basis)
   product(treatment, treatment)
+}
+
+fn block_of(clinic: Clinic, alike: Likeness) -> Block {
+  var rows = List<Row>()
+  for month, care in clinic.months {
+    if care == :unmeasured { continue }
+    rows.push(Row { size: F64(clinic.size), month, is_new: care == :new })
+  }
+
+  factor = cholesky(rows.map(first => rows.map(second => covariance(first, second, alike))))
+  Block { rows, factor }
+}
+
+fn whitened_column(blocks: [Block], is_marked: fn(Row) -> Bool) -> List<F64> {
+  blocks.flat_map(block => whiten(block.factor, block.rows.map(row => indicator(is_marked(row)))))
 }
 
 fn indicator(is_true: Bool) -> F64 {
@@ -33,7 +44,6 @@ fn indicator(is_true: Bool) -> F64 {
 }
 
 fn covariance(first: Row, second: Row, alike: Likeness) -> F64 {
-  if first.clinic != second.clinic { return 0.0 }
   if first.month == second.month { return (1.0 + (first.size - 1.0) * alike.icc) / first.size }
   steps = match alike.fading {
     :constant => 0
