@@ -26,7 +26,15 @@ pub fn Clinic.gives(self, care: Care, month: Int) -> Bool {
   @months.get(month) == care
 }
 
-pub fn Clinic.is_measured(self) -> Bool { @months.any(care => care != :unmeasured) }
+pub spec fn Clinic.measures(self, month: Int) -> Bool {
+  @gives(:usual, month) or @gives(:new, month)
+}
+
+pub fn Clinic.is_measured(self) -> Bool {
+  claim result == (@months.has(:usual) or @months.has(:new))
+
+  @months.any(care => care != :unmeasured)
+}
 
 pub type Design { pub readonly month_count: MonthCount, pub readonly clinics: List<Clinic> }
   claim is_grid(@month_count, @clinics)

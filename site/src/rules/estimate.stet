@@ -19,9 +19,18 @@ pub fn Estimate.shares(self) -> Map<Measurement, F64> {
   Map.of(@contributions, cell => (cell.measurement, cell.share))
 }
 
+spec fn has_cell(cells: [Contribution], clinic: Int, month: Int) -> Bool {
+  any cell in cells {
+    cell.measurement.clinic == clinic and cell.measurement.month == month
+  }
+}
+
 // The measured clinics, in an order that depends only on what they hold. Sums of floats depend on
 // their order, so without this a reordering could change a last digit, or settle a tie differently.
 pub fn standard_order(clinics: [Clinic]) -> List<Clinic> {
+  claim is_permutation(result, clinics.filter(clinic => clinic.is_measured()))
+  claim is_separable(result) == is_separable(clinics)
+
   clinics.filter(clinic => clinic.is_measured()).sorted_by(rank)
 }
 
@@ -37,15 +46,64 @@ fn pattern(clinic: Clinic) -> u64 {
 pub fn of(clinics: [Clinic], alike: Likeness) -> Estimate? {
   claim (result is none) == not is_separable(clinics)
 
+  // The fit has every measured cell of every clinic, and no other cell.
+  claim if result is some(found) {
+    every clinic in clinics {
+      every month, care in clinic.months {
+        care == :unmeasured or has_cell(found.contributions, clinic.id, month)
+      }
+    }
+  }
+
+  claim if result is some(found) {
+    every cell in found.contributions {
+      any clinic in clinics {
+        clinic.id == cell.measurement.clinic and clinic.measures(cell.measurement.month)
+      }
+    }
+  }
+
   if not is_separable(clinics) { return none }
-  from_series(standard_order(clinics).map(clinic => Series.of(clinic, alike)))
+  measured = standard_order(clinics)
+  study = measured.map(clinic => Series.of(clinic, alike))
+  found = from_series(study)
+  prove every clinic in clinics { not clinic.is_measured() or measured.has(clinic) }
+  prove every row, clinic in measured {
+    every month, care in clinic.months {
+      care == :unmeasured
+        or (study[row].months.has(month) and has_cell(found.contributions, clinic.id, month))
+    }
+  }
+
+  found
+}
+
+spec fn covers(cells: [Contribution], study: [Series]) -> Bool {
+  every series in study {
+    every month in series.months { has_cell(cells, series.clinic, month) }
+  }
+}
+
+spec fn comes_from(cells: [Contribution], study: [Series]) -> Bool {
+  every cell in cells {
+    any series in study {
+      series.clinic == cell.measurement.clinic and series.months.has(cell.measurement.month)
+    }
+  }
 }
 
 pub fn from_series(study: [Series]) -> Estimate {
+  claim covers(result.contributions, study) and comes_from(result.contributions, study)
+
   fit = gls.fit(study)
   var contributions = List<Contribution>()
   for row, series in study {
+    invariant covers(contributions, study[..row]) and comes_from(contributions, study)
+
     for at, month in series.months {
+      invariant covers(contributions, study[..row]) and comes_from(contributions, study)
+      invariant every done in series.months[..at] { has_cell(contributions, series.clinic, done) }
+
       // Rounding can take a share that's exactly 1 a hair past it.
       share = min(fit.losses[row][at] / fit.information, 1.0)
       contributions.push(Contribution {

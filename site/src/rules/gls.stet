@@ -23,6 +23,13 @@ pub fn Series.of(clinic: Clinic, alike: Likeness) -> Series {
   claim every month in result.months { clinic.gives(:usual, month) or clinic.gives(:new, month) }
   claim every month, care in clinic.months { care == :unmeasured or result.months.has(month) }
 
+  // No month is given twice, and each is given with its own care.
+  claim every at in 1..result.months.size { result.months[at - 1] < result.months[at] }
+  claim result.clinic == clinic.id and result.treatment.size == result.months.size
+  claim every at, month in result.months {
+    result.treatment[at] == if clinic.months[month] == :new { 1.0 } else { 0.0 }
+  }
+
   var months = List<Size>()
   for month, care in clinic.months {
     if care != :unmeasured { months.push(month) }

@@ -1,7 +1,7 @@
 // Generalized least squares the slow way, to check the quick way against. It has one row for each
 // measured cell, whitens them with a Cholesky factor, and takes the months out by Gram-Schmidt. It
-// shares no code with the rules. Clinics are independent, so each is whitened by itself, which makes
-// this quick enough for the largest study.
+// shares no code with the rules. Clinics are independent, so each is whitened by itself, which
+// makes this quick enough for the largest study.
 import ./design { Care, Clinic, Design, GroupSize }
 import ./likeness { Fading, Likeness }
 
