@@ -1,5 +1,5 @@
 import test_tabs { css, open_tab, wait }
-import ./reading { cell, enter, figures }
+import ./reading { cell, chance, enter, figures, shares }
 
 test "the largest study can be painted, ranked and trimmed" with test_tabs {
   set_time_limit(120s)
@@ -10,7 +10,19 @@ test "the largest study can be painted, ranked and trimmed" with test_tabs {
   tab.click("Rollout")
   tab.press_in(cell(1, 2), "shift+ctrl+end")
   tab.press("enter")
-  expect figures(tab)[..2] == ["14,400,000", "1,440"]
+  expect figures(tab)[..3] == ["14,400,000", "1,440", "0.550 points"]
+  expect shares(tab, 1) == "2.3 1.3{" 0.0".repeat(34)}"
+  expect shares(tab, 40) == "{"0.0 ".repeat(34)}1.3 2.3"
+
+  // A rise of one point is small enough for the power to depend on every clinic.
+  enter(tab, "With new care (%)", "31")
+  expect chance(tab) == "46.3%" and figures(tab)[2] == "0.535 points"
+  tab.click("Layouts")
+  cards = tab.texts(css(".choice .result"))
+  expect cards.first() == "46.3% power with 14,400,000 people"
+  expect cards.last() == "6.2% power with 14,400,000 people"
+  tab.press("escape")
+  tab.click("Undo")
   tab.click("Unmeasured")
   tab.click(cell(20, 3))
   expect figures(tab)[..2] == ["14,390,000", "1,439"]

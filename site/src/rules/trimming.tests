@@ -1,6 +1,6 @@
 import ./sketches { rows_of, sketch }
+import ./studies { AnyStudy, largest }
 import ./textbook { Study, is_close, slow_information }
-
 import ./totals
 
 const wedge: List<Str> = ["01111", "00111", "00011", "00001"]
@@ -54,6 +54,34 @@ test "each drop is the cheapest that's left, and leaves what it says" (study: St
     expect is_close(drop.information, best)
     expect ranking.clinics_left(done + 1) == after.count(clinic => clinic.is_measured())
   }
+}
+
+// Compares the ranking's figures with the design that's left, at five places along it.
+fn expect_true_figures(study: AnyStudy) {
+  drawn = study.design()
+  ranking = rank(drawn.clinics, study.alike) else return
+  before = totals.count(drawn.clinics)
+  expect ranking.drops.size + ranking.kept.size == before.measurements
+  for quarter in 0..=4 {
+    count = ranking.drops.size * quarter / 4
+    left = (ranking.trimmed(drawn, count) else panic("it's the design that was ranked")).clinics
+    after = totals.count(left)
+    expect before.measurements - after.measurements == count
+    expect before.people - after.people == ranking.people_saved(count)
+    expect ranking.clinics_left(count) == left.count(clinic => clinic.is_measured())
+    expect is_close(ranking.information_after(count), slow_information(left, study.alike))
+  }
+}
+
+test "the ranking's figures are right for a tall study, and for a long one" (study: AnyStudy) {
+  set_time_limit(120s)
+  expect_true_figures(AnyStudy { ..study, month_count: 3 })
+  expect_true_figures(AnyStudy { ..study, clinic_count: 3 })
+}
+
+test "the ranking's figures are right for the largest study" {
+  set_time_limit(120s)
+  expect_true_figures(largest)
 }
 
 test "the suggestion stops at the target, or at 99% of the information if it's already short" {
