@@ -1,5 +1,6 @@
 // What leaves the page: a paragraph for a protocol, and a table of the cells.
 import csv
+import ./design { Care, Clinic }
 import ./estimate { Measurement }
 import ./likeness { Likeness }
 import ./plan { Plan }
@@ -37,17 +38,56 @@ fn finding(described: Plan) -> Text {
   "By generalized least squares with a separate effect for each month, and a normal approximation, a two-sided test at the {assumed.significance.percent}% level has {chance} power to detect {wording.improvement(assumed)}."
 }
 
+data CellRow { name: Text, cell: Measurement, care: Care, people: Int }
+
+spec fn people_in(rows: [CellRow], care: Care) -> Int {
+  rows.sum(row => if row.care == care { row.people } else { 0 })
+}
+
+fn cell_rows(clinics: [Clinic]) -> List<CellRow> {
+  // Adding up the people gives the page's totals.
+  claim people_in(result, :usual) == totals.count(clinics).usual
+  claim people_in(result, :new) == totals.count(clinics).new
+  claim people_in(result, :unmeasured) == 0
+
+  var rows = List<CellRow>()
+  for at, clinic in clinics {
+    invariant people_in(rows, :usual) == totals.people_given(clinics[..at], :usual)
+    invariant people_in(rows, :new) == totals.people_given(clinics[..at], :new)
+    invariant people_in(rows, :unmeasured) == 0
+
+    rows.extend(clinic_rows(clinic))
+  }
+
+  rows
+}
+
+fn clinic_rows(clinic: Clinic) -> List<CellRow> {
+  claim result.size == clinic.months.size
+  claim every month, row in result {
+    row.care == clinic.months[month]
+      and row.people == if clinic.measures(month) { Int(clinic.size) } else { 0 }
+  }
+
+  claim people_in(result, :usual) == totals.people_given([clinic], :usual)
+  claim people_in(result, :new) == totals.people_given([clinic], :new)
+  claim people_in(result, :unmeasured) == 0
+
+  List.filled_by(clinic.months.size, month => {
+    care = clinic.months[month]
+    people = if care == :unmeasured { 0 } else { Int(clinic.size) }
+    CellRow { name: clinic.name, cell: Measurement { clinic: clinic.id, month }, care, people }
+  })
+}
+
 // A row for each cell. The last column is blank if the cell is unmeasured, or there's no estimate.
 pub fn cells_csv(described: Plan) -> Text {
   shares = estimate.of(described.design.clinics, described.assumed.alike)?.shares() else Map()
   var writer = csv.Writer.for_people(',')
   writer.write_row(["clinic", "month", "care", "people", "information_share"])
-  for clinic in described.design.clinics {
-    for month, care in clinic.months {
-      people = if care == :unmeasured { 0 } else { Int(clinic.size) }
-      share = shares.get(Measurement { clinic: clinic.id, month })?.to_fixed(6) else ""
-      writer.write_row([clinic.name, "{month + 1}", care.name, "{people}", share])
-    }
+  for row in cell_rows(described.design.clinics) {
+    share = shares.get(row.cell)?.to_fixed(6) else ""
+    writer.write_row([row.name, "{row.cell.month + 1}", row.care.name, "{row.people}", share])
   }
 
   writer.take_text()

@@ -1,5 +1,6 @@
 import ./assumptions { Assumptions }
 import ./sketches { sketch }
+import ./studies { AnyStudy, largest }
 
 test "the example's paragraph has its figures" {
   expect paragraph(plan.example())
@@ -26,5 +27,55 @@ test "the table has a row for each cell" {
     "Clinic 1,2,unmeasured,0,",
     "Clinic 2,1,usual,9,1.000000",
     "Clinic 2,2,usual,9,0.000000",
+  ]
+}
+
+fn expect_exact_reports(described: Plan) {
+  clinics = described.design.clinics
+  shares = estimate.of(clinics, described.assumed.alike)?.shares() else Map()
+  rows = csv.rows(cells_csv(described), ',')
+  expect rows.size == 1 + clinics.size * described.design.month_count
+
+  var usual = 0, new = 0
+  for at, clinic in clinics {
+    for month, care in clinic.months {
+      row = rows[1 + at * clinic.months.size + month]
+      expect row[..3] == [clinic.name, "{month + 1}", care.name]
+      expect row[3] == if care == :unmeasured { "0" } else { "{clinic.size}" }
+      match shares.get(Measurement { clinic: clinic.id, month }) {
+        some(share) => expect row[4].to_float() is some(written) and written.is_near(share, 1e-6)
+        none => expect row[4] == ""
+      }
+
+      people = row[3].to_int() else panic("it's a whole number")
+      if row[2] == "usual" { usual += people } else { new += people }
+    }
+  }
+
+  counts = totals.count(clinics)
+  expect (usual, new, usual + new) == (counts.usual, counts.new, counts.people)
+  expect paragraph(described).contains(
+    "It has {(usual + new).with_noun("participant", "participants")} ({usual.with_commas()} under usual care and {new.with_commas()} under new care)"
+  )
+}
+
+test "the table and the paragraph have exact totals, at any size" (study: AnyStudy) {
+  set_time_limit(120s)
+  expect_exact_reports(Plan { design: study.design(), assumed: Assumptions { alike: study.alike } })
+}
+
+test "the table and the paragraph have exact totals with the largest groups" {
+  var design = largest.design()
+  design.resize_all(10_000)
+  expect_exact_reports(Plan { design, assumed: Assumptions {} })
+}
+
+test "no clinic's name can move its people to another column, or run as a formula" {
+  var design = sketch(["0", "1"], sizes: [7, 9])
+  design.rename(1, "St \"Mary\", 12,\nEast")
+  design.rename(2, "=1+1")
+  expect csv.rows(cells_csv(Plan { design, assumed: Assumptions {} }), ',')[1..] == [
+    ["St \"Mary\", 12,\nEast", "1", "usual", "7", "1.000000"],
+    ["'=1+1", "1", "new", "9", "1.000000"],
   ]
 }

@@ -4,7 +4,7 @@ import ./design { Care, Clinic }
 pub data Totals { usual: Int, new: Int, people: Int, measurements: Int }
 
 // The people who get this care, added up a cell at a time.
-spec fn people_given(clinics: [Clinic], care: Care) -> Int {
+pub spec fn people_given(clinics: [Clinic], care: Care) -> Int {
   clinics.sum(clinic => clinic.months.sum(given => if given == care {
     Int(clinic.size)
   } else {
