@@ -21,6 +21,7 @@ test "with nothing to find, the chance is half the significance level" {
     (:one_percent, 0.01),
   ] {
     flat = Assumptions { usual_rate: 30.0, new_rate: 30.0, significance }
+    expect F64(significance.percent) / 100.0 == level
     expect chance(flat, 500.0).is_near(level / 2.0, 1e-12)
   }
 }

@@ -135,6 +135,9 @@ pub fn Ranking.clinics_left(self, count: Size) -> Size {
 }
 
 pub fn Ranking.meets_target(self, assumed: Assumptions, count: Size) -> Bool {
+  claim result
+    == (power.chance(assumed, @information_after(count)) >= F64(assumed.target.percent) / 100.0)
+
   power.chance(assumed, @information_after(count)) >= assumed.target.power()
 }
 
@@ -144,6 +147,10 @@ pub fn Ranking.suggested_count(self, assumed: Assumptions) -> Size {
   claim if @meets_target(assumed, 0) { @meets_target(assumed, result) }
   claim if @meets_target(assumed, 0) and result < @drops.size {
     not @meets_target(assumed, result + 1)
+  }
+
+  claim if not @meets_target(assumed, 0) and result > 0 {
+    @drops[result - 1].information >= 0.99 * @information
   }
 
   has_power_to_spare = @meets_target(assumed, 0)

@@ -84,6 +84,20 @@ test "the ranking's figures are right for the largest study" {
   expect_true_figures(largest)
 }
 
+test "taking the suggestion keeps whichever target was met" (study: Study, assumed: Assumptions) {
+  drawn = Design.of(study.clinics()) else panic("a study is a grid")
+  ranking = rank(drawn.clinics, study.alike) else return
+  trimmed = ranking.trimmed(drawn, ranking.suggested_count(assumed)) else panic("it was ranked")
+  before = slow_information(drawn.clinics, study.alike)
+  after = slow_information(trimmed.clinics, study.alike)
+  goal = F64(assumed.target.percent) / 100.0
+  if power.chance(assumed, before) >= goal {
+    expect power.chance(assumed, after) >= goal - 1e-7
+  } else {
+    expect after >= (0.99 - 1e-7) * before
+  }
+}
+
 test "the suggestion stops at the target, or at 99% of the information if it's already short" {
   clinics = sketch(["00", "01"]).clinics
   measurement = Measurement { clinic: 1, month: 0 }

@@ -5,8 +5,22 @@ import ./separation { Obstacle }
 // A chance is never rounded up to a certainty, or to a target that it misses.
 pub fn chance(power: F64, target: Target) -> Text {
   if power > 0.999 { return ">99.9%" }
+  "{percent_to_show(power, target).to_fixed(1)}%"
+}
+
+fn percent_to_show(power: F64, target: Target) -> F64 {
+  spec goal = F64(target.percent)
+
+  // A miss stays too far below the target to round to it.
+  claim if power < goal / 100.0 { result < goal - 0.09 }
+
+  // Any other chance is left as it is.
+  claim if 0.0 <= power <= 1.0 and (power >= goal / 100.0 or power * 100.0 <= goal - 0.1) {
+    result == power * 100.0
+  }
+
   ceiling = if power < target.power() { F64(target.percent) - 0.1 } else { 100.0 }
-  "{min(power * 100.0, ceiling).to_fixed(1)}%"
+  min(power * 100.0, ceiling)
 }
 
 // A cell's share as a percentage, short enough to fit in the cell.

@@ -1,0 +1,37 @@
+import test_tabs { css, open_tab, wait }
+import ./reading { cell, chance, enter }
+
+with test_tabs
+
+// Each rate gives the example a power that's about 0.02 short of the target.
+test "nowhere on the page is a power rounded up to a target that it misses" {
+  for (target, rate, shown) in [
+    ("80%", "38.212", "79.9%"),
+    ("85%", "38.796", "84.9%"),
+    ("90%", "39.532", "89.9%"),
+    ("95%", "40.624", "94.9%"),
+  ] {
+    tab = open_tab("/", browser: target)
+    tab.type("Target power", target)
+    enter(tab, "With new care (%)", rate)
+    expect chance(tab) == shown and tab.is_visible("Falls short of the target of {target} power")
+
+    // This cell holds next to nothing.
+    tab.hover(cell(1, 8))
+    expect tab.has_text(css(".readout"), "the power is {shown}.")
+
+    tab.click("What to drop")
+    wait(1s)
+    expect tab.has_text(css(".drops .advice"), "The power is already below {target}")
+    tab.type("How many to drop", "1")
+    expect tab.texts(css(".outcome dd"))[0] == "{shown} → {shown}"
+
+    tab.click("Share")
+    tab.click("Copy a paragraph for the protocol")
+    expect (tab.copied() else "").contains("has {shown} power")
+
+    tab.click("Layouts")
+    expect tab.texts(css(".choice .short"))[0] == "{shown} power"
+    tab.close()
+  }
+}
