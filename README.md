@@ -37,8 +37,10 @@ The rules are in site/src/rules, which has no vars or views. The proofs cover ca
 | If the treatment can't be separated from the calendar month, there's no estimate. | There's an estimate exactly when some month measures both kinds of care. There's none if the month alone tells which care a measured clinic gives. | That this is exactly when the least-squares problem has an answer, and that the page says so. |
 | Unmeasured cells contribute nothing. | The model is given a clinic's measured months and no others. Adding a wholly unmeasured clinic leaves the estimate identical, whatever its size. | That the arithmetic agrees with a fit of the measured cells alone, and that no other cell is shaded. |
 | Participant totals are exact. | The totals for each care, each clinic and the whole study are whole-number sums over the measured cells. | The participants that drops would save. |
-| Reordering the clinics never changes the result. | For any order, the information, every cell's share, the ranking of drops and the totals are identical, to the last bit. Moving a clinic only reorders them. | That each figure is drawn in its own clinic's row. |
+| Reordering the clinics never changes the result. | For any order, the information, every cell's share, the ranking of drops and the totals are identical, to the last bit. Moving a clinic only reorders them. | That each figure is drawn in its own clinic's row, and that the charts, the paragraph and the CSV's rows stay the same. |
 | Suggested drops leave a usable study. | Taking any number of the ranked drops, in order, leaves an estimate, because the ranking checks that before it adds each one. A ranking trims the design that it was made for, and refuses any other. If the design meets its target, the suggested number does too, and one more wouldn't, going by the ranking's own figures. | That those figures are right, and that each drop is the cheapest that's left. |
+
+**The rule about reordering is about the painted design,** where a clinic takes its cells along. It doesn't cover what paints by row. The cards in Layouts give out switching months from the top row down, so their figures do follow the order when groups differ in size: in the example, Staircase goes from 74.5% with 1,345 people to 75.1% with 1,360 when Glen Street is moved to the top. The Rollout brush goes by row too, and the Clinics field copies or removes the bottom rows.
 
 It's also proved that a design is always a full grid whose clinics have their own ids, and that the three plain brushes paint their block and no other cell.
 

@@ -40,6 +40,12 @@ pub fn painting(tab: BrowserTab, row: Int) -> Text {
     .join("")
 }
 
+pub fn move_up(tab: BrowserTab, name: Str, rows: Int) {
+  tab.press_in("Move {name}", "space")
+  for _ in 0..rows { tab.press("up") }
+  tab.press("space")
+}
+
 pub fn enter(tab: BrowserTab, field: Str, text: Str) {
   tab.type(field, text)
   tab.press("enter")

@@ -137,6 +137,18 @@ pub proof fn order_never_matters(clinics: [Clinic], reordered: [Clinic], alike: 
   permutation_sorted(first, second, (a, b) => rank(a) < rank(b))
 }
 
+// The page fits a list that's already in standard order, and the reports fit the design's own.
+pub proof fn ordering_first_changes_nothing(clinics: [Clinic], alike: Likeness) {
+  claim identical(standard_order(standard_order(clinics)), standard_order(clinics))
+  claim identical(of(standard_order(clinics), alike), of(clinics, alike))
+
+  once = standard_order(clinics)
+  prove every clinic in once { clinic.is_measured() }
+  prove identical(once.filter(clinic => clinic.is_measured()), once)
+  prove every at in 1..once.size { rank(once[at - 1]) <= rank(once[at]) }
+  prove identical(once.sorted_by(rank), once)
+}
+
 pub proof fn an_unmeasured_clinic_changes_nothing(
   clinics: [Clinic],
   with_idle: [Clinic],

@@ -79,3 +79,12 @@ test "no clinic's name can move its people to another column, or run as a formul
     ["'=1+1", "1", "new", "9", "1.000000"],
   ]
 }
+
+test "reordering keeps the paragraph, and only moves the table's rows" (study: AnyStudy, to: u8) {
+  set_time_limit(120s)
+  before = Plan { design: study.design(), assumed: Assumptions { alike: study.alike } }
+  var after = copy before
+  after.design.move(1, to % 40)
+  expect paragraph(after) == paragraph(before)
+  expect cells_csv(after).lines().sorted() == cells_csv(before).lines().sorted()
+}

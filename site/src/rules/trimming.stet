@@ -178,13 +178,18 @@ pub proof fn order_never_changes_the_drops(
   estimate.order_never_matters(clinics, reordered, alike)
 }
 
-// A design takes any number of its own drops, and can then still answer its question.
+// A design takes any number of its own drops, and can then still answer its question. It's ranked
+// here as the page ranks it, in standard order.
 pub proof fn drops_never_lose_the_estimate(
   before: Design,
   alike: Likeness,
   ranking: Ranking,
   count: Size,
 ) {
-  require identical(rank(before.clinics, alike), some(ranking)), count <= ranking.drops.size
+  require identical(rank(standard_order(before.clinics), alike), some(ranking))
+  require count <= ranking.drops.size
+  claim identical(rank(before.clinics, alike), some(ranking))
   claim ranking.trimmed(before, count) is some(after) and is_separable(after.clinics)
+
+  estimate.ordering_first_changes_nothing(before.clinics, alike)
 }

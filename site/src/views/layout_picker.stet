@@ -19,7 +19,10 @@ pub view LayoutPicker(on.close) {
     <header>
       <hgroup>
         <h2>"Standard layouts"</h2>
-        <p>"Each is worked out for your clinics and assumptions. Pick one to repaint the grid."</p>
+        <p>
+          "Each is worked out for your assumptions, with your clinics switching from the top row down. "
+          "Pick one to repaint the grid."
+        </p>
       </hgroup>
       <button class="ghost icon" aria-label="Close" on.click={on.close()}>
         <Icon name={icons.x}/>

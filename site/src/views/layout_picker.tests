@@ -1,5 +1,5 @@
 import test_tabs { css, open_tab }
-import ../reading { chance, enter, painting }
+import ../reading { chance, enter, move_up, painting }
 
 with test_tabs
 
@@ -21,6 +21,17 @@ test "the layouts are compared on her own clinics, and picking one can be undone
   expect tab.value("People a month at Fairview") == "45"
   tab.click("Undo")
   expect chance(tab) == "86.5%"
+}
+
+// A layout is a new painting, so this is where the rule about reordering stops.
+test "a layout gives out its switches by row, so its figures follow the clinics' order" {
+  tab = open_tab("/")
+  move_up(tab, "Glen Street", 6)
+  expect chance(tab) == "86.5%"
+  tab.click("Layouts")
+  expect tab.texts(css(".choice .result"))[2] == "75.1% power with 1,360 people"
+  tab.click(css(".choice", showing: "Staircase"))
+  expect painting(tab, 1) == "011........." and chance(tab) == "75.1%"
 }
 
 test "a single clinic has no estimate in any layout, and Escape changes nothing" {

@@ -1,5 +1,5 @@
 import test_tabs { BrowserTab, css, open_tab, wait }
-import ../reading { enter }
+import ../reading { enter, move_up }
 
 with test_tabs
 
@@ -65,4 +65,14 @@ test "the charts follow a change of assumption" {
 
   // An ICC of 0.2 now has 97.9% power.
   expect curve(tab, 2).last() == "342,12.7"
+}
+
+test "no chart moves when the clinics are reordered" {
+  tab = open_tab("/")
+  wait(1s)
+  before = [1, 2, 3].map(chart => (curve(tab, chart), dot(tab, chart)))
+  move_up(tab, "Glen Street", 6)
+  wait(1s)
+  expect tab.value(css(".clinics > li:first-child .name")) == "Glen Street"
+  expect [1, 2, 3].map(chart => (curve(tab, chart), dot(tab, chart))) == before
 }
