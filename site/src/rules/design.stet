@@ -60,8 +60,21 @@ pub fn Design.of(take clinics: List<Clinic>) -> Design? {
   Design { month_count, clinics }
 }
 
+// The two differ at most in how their cells are painted.
+pub spec fn Design.has_clinics_of(self, other: Design) -> Bool {
+  @month_count == other.month_count
+    and @clinics.size == other.clinics.size
+    and every row, clinic in @clinics {
+      clinic.id == other.clinics[row].id
+        and clinic.name == other.clinics[row].name
+        and clinic.size == other.clinics[row].size
+    }
+}
+
 // The same clinics, with each cell set to what `paint` gives for its row and month.
 pub fn Design.repainted(self, paint: fn(Size, Size) -> Care) -> Design {
+  claim result.has_clinics_of(self)
+
   clinics = List.filled_by(@clinics.size, row => Clinic {
     ..@clinics[row],
     months: List.filled_by(@month_count, month => paint(row, month)),

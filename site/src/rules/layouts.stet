@@ -11,6 +11,8 @@ pub table Layout | label: Str               | description: Str {
 }
 
 pub fn Layout.applied_to(self, before: Design) -> Design {
+  claim result.has_clinics_of(before)
+
   before.repainted((row, month) => @care_at(row, month, before.clinics.size, before.month_count))
 }
 

@@ -1,3 +1,4 @@
+import ./design { ClinicCount, MonthCount }
 import ./sketches { rows_of, sketch }
 
 fn laid_out(layout: Layout, rows: Size, months: Size) -> List<Text> {
@@ -13,3 +14,14 @@ expect laid_out(:staircase, 5, 6) == ["011...", "0011..", ".0011.", "..0011", ".
 expect laid_out(:waves, 4, 8) == ["00111111", "00111111", "00001111", "00000011"]
 expect laid_out(:baseline, 3, 8) == ["00111111", "00111111", "00000000"]
 expect laid_out(:parallel, 2, 2) == ["11", "00"]
+
+test "at any size, no clinic goes back to usual care or starts before one above it" (
+  layout: Layout,
+  rows: ClinicCount,
+  months: MonthCount,
+) {
+  painted = laid_out(layout, rows, months)
+  expect painted.all(row => not (row.cut('1').1 else "").has('0'))
+  starts = painted.map(row => row.find('1') else months)
+  expect starts == starts.sorted()
+}

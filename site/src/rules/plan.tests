@@ -1,3 +1,4 @@
+import ./studies { AnyStudy }
 import ./textbook { Study }
 
 test "a plan comes back from its code" (study: Study, assumed: Assumptions, name: Text) {
@@ -5,6 +6,27 @@ test "a plan comes back from its code" (study: Study, assumed: Assumptions, name
   design.rename(0, name)
   made = Plan { design, assumed }
   expect from_code(made.code()) == made
+}
+
+test "a plan of any size comes back from its code" (study: AnyStudy, assumed: Assumptions) {
+  made = Plan { design: study.design(), assumed }
+  expect from_code(made.code()) == made
+}
+
+fn is_accepted(clinic_count: Size, month_count: Size, size: Int) -> Bool {
+  months = "0".repeat(month_count)
+  fields = "\"name\":\"A\",\"size\":{size},\"months\":\"{months}\""
+  rows = List.filled_by(clinic_count, id => "\{\"id\":{id},{fields}}")
+  text = `{"design":[` + rows.join(",") + `],"assumed":` + json.encode(Assumptions {}) + "}"
+  from_code(codec.base64_url(text)) is not none
+}
+
+// A link can hold anything, and `is_separable` would miss a comparison in a 37th month.
+test is_accepted {
+  40, 36, 10_000 => true
+  41, 36, 10_000 => false
+  40, 37, 10_000 => false
+  40, 36, 10_001 => false
 }
 
 test "a code that breaks a rule is refused" {

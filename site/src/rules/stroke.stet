@@ -15,7 +15,12 @@ pub data Stroke { brush: Brush, from: Cell, to: Cell }
 
 pub fn Stroke.applied_to(self, before: Design) -> Design {
   spec block = Block.between(@from, @to)
-  claim result.month_count == before.month_count and result.clinics.size == before.clinics.size
+  claim result.has_clinics_of(before)
+  claim every row, clinic in result.clinics {
+    min(@from.line, @to.line) <= row <= max(@from.line, @to.line)
+      or clinic.months == before.clinics[row].months
+  }
+
   claim every row, clinic in result.clinics {
     every month, care in clinic.months {
       if @brush.care is some(painted) {

@@ -86,6 +86,12 @@ fn is_spared(clinic: Clinic, month: Int, drops: [Drop]) -> Bool {
   drops.all(drop => drop.measurement.clinic != clinic.id or drop.measurement.month != month)
 }
 
+spec fn is_dropped(clinic: Clinic, month: Int, drops: [Drop]) -> Bool {
+  any drop in drops {
+    drop.measurement.clinic == clinic.id and drop.measurement.month == month
+  }
+}
+
 // Some month keeps a usual-care cell and a new-care cell, even if all the drops are made.
 spec fn spares_a_comparison(clinics: [Clinic], drops: [Drop]) -> Bool {
   any month in 0..max_months {
@@ -107,7 +113,20 @@ pub fn Ranking.trimmed(self, before: Design, count: Size) -> Design? {
   // Whichever ranking and design it's given, the study can still answer its question.
   claim if result is some(after) { is_separable(after.clinics) }
 
+  // The dropped cells go unmeasured, and nothing else changes.
+  claim if result is some(after) {
+    after.has_clinics_of(before) and every row, clinic in before.clinics {
+      every month, care in clinic.months {
+        after.clinics[row].months[month]
+          == if is_dropped(clinic, month, @drops[..count]) { :unmeasured } else { care }
+      }
+    }
+  }
+
   if standard_order(before.clinics) != @clinics { return none }
+  prove every clinic in @clinics { before.clinics.has(clinic) }
+  prove spares_a_comparison(before.clinics, @drops)
+  prove spares_a_comparison(before.clinics, @drops[..count])
   without(before, @drops[..count])
 }
 

@@ -33,6 +33,18 @@ test "a ranking trims its own design, in any order, and no other" {
   expect ranking.trimmed(repainted, 10) is none
 }
 
+test "a cell is essential exactly if the textbook has no answer without it" (study: Study) {
+  clinics = study.clinics()
+  for row, clinic in clinics {
+    for month in 0..clinic.months.size {
+      var fewer = copy clinics
+      fewer[row].months[month] = :unmeasured
+      has_answer = slow_information(fewer, study.alike) > 1e-6
+      expect is_essential(clinics, Measurement { clinic: clinic.id, month }) == not has_answer
+    }
+  }
+}
+
 test "each drop is the cheapest that's left, and leaves what it says" (study: Study) {
   drawn = Design.of(study.clinics()) else panic("a study is a grid")
   ranking = rank(drawn.clinics, study.alike) else return
