@@ -1,5 +1,8 @@
 import test_tabs { BrowserTab, css, open_tab }
-import ./reading { cell, chance, figures, painting, shares }
+import ./reading { cell, chance, figures, open_plan, painting, shares }
+import ./rules/assumptions { Assumptions }
+import ./rules/plan { Plan }
+import ./rules/sketches { sketch }
 
 with test_tabs
 
@@ -21,6 +24,17 @@ test "a click paints one cell, and can be undone and redone" {
   expect chance(tab) == "86.5%" and tab.is_disabled("Undo")
   tab.press("ctrl+shift+z")
   expect chance(tab) == "84.7%"
+}
+
+test "Undo goes back 200 steps, and no further" {
+  set_time_limit(120s)
+  tab = open_plan(Plan { design: sketch(["0"], sizes: [1]), assumed: Assumptions {} })
+  tab.focus("People a month at Clinic 1")
+  for _ in 0..201 { tab.press("up") }
+  expect figures(tab)[0] == "202"
+  tab.focus(cell(1, 1))
+  for _ in 0..201 { tab.press("ctrl+z") }
+  expect figures(tab)[0] == "2" and tab.is_disabled("Undo")
 }
 
 test "painting a cell as it already is leaves nothing to undo" {
