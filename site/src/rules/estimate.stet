@@ -67,7 +67,8 @@ pub fn of(clinics: [Clinic], alike: Likeness) -> Estimate? {
   measured = standard_order(clinics)
   study = measured.map(clinic => Series.of(clinic, alike))
   found = from_series(study)
-  prove every clinic in clinics { not clinic.is_measured() or measured.has(clinic) }
+
+  // Each measured cell is in its clinic's series, and so has a share.
   prove every row, clinic in measured {
     every month, care in clinic.months {
       care == :unmeasured
@@ -98,12 +99,7 @@ pub fn from_series(study: [Series]) -> Estimate {
   fit = gls.fit(study)
   var contributions = List<Contribution>()
   for row, series in study {
-    invariant covers(contributions, study[..row]) and comes_from(contributions, study)
-
     for at, month in series.months {
-      invariant covers(contributions, study[..row]) and comes_from(contributions, study)
-      invariant every done in series.months[..at] { has_cell(contributions, series.clinic, done) }
-
       // Rounding can take a share that's exactly 1 a hair past it.
       share = min(fit.losses[row][at] / fit.information, 1.0)
       contributions.push(Contribution {

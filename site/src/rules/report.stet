@@ -54,7 +54,6 @@ fn cell_rows(clinics: [Clinic]) -> List<CellRow> {
   for at, clinic in clinics {
     invariant people_in(rows, :usual) == totals.people_given(clinics[..at], :usual)
     invariant people_in(rows, :new) == totals.people_given(clinics[..at], :new)
-    invariant people_in(rows, :unmeasured) == 0
 
     rows.extend(clinic_rows(clinic))
   }

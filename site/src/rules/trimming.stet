@@ -124,6 +124,8 @@ pub fn Ranking.trimmed(self, before: Design, count: Size) -> Design? {
   }
 
   if standard_order(before.clinics) != @clinics { return none }
+
+  // The ranked clinics are all in this design, so the comparison that the drops spare is too.
   prove every clinic in @clinics { before.clinics.has(clinic) }
   prove spares_a_comparison(before.clinics, @drops)
   prove spares_a_comparison(before.clinics, @drops[..count])
