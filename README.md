@@ -30,21 +30,23 @@ The brief leaves these open, so they're decisions, and a statistician should che
 
 ## The rules, and how each is kept
 
-The rules are in site/src/rules, which has no vars or views. The proofs cover calls that return.
+The rules are in site/src/rules, which has no vars or views. The proofs cover calls that return, and stop at that folder: what the page passes to a rule, and what it draws from the answer, are only tested.
 
 | Rule | Proved | Only tested |
 |-|-|-|
 | If the treatment can't be separated from the calendar month, there's no estimate. | There's an estimate exactly when some month measures both kinds of care. There's none if the month alone tells which care a measured clinic gives. | That this is exactly when the least-squares problem has an answer, and that the page says so. |
-| Unmeasured cells contribute nothing. | The model is given a clinic's measured months and no others. Adding a wholly unmeasured clinic leaves the estimate identical, whatever its size. | That the arithmetic agrees with a fit of the measured cells alone, and that no other cell is shaded. |
-| Participant totals are exact. | The totals for each care, each clinic and the whole study are whole-number sums over the measured cells. | The participants that drops would save. |
+| Every measured cell counts, and unmeasured cells contribute nothing. | The model is given each clinic's measured months, once each and with their own care, and no others. Every measured cell of every clinic gets a share, and no other cell does. Adding a wholly unmeasured clinic leaves the estimate identical, whatever its size. | That the arithmetic uses all that it's given, and agrees with a fit of the measured cells alone. |
+| Participant totals are exact. | The totals for each care, each clinic and the whole study are whole-number sums over the measured cells. The rows that are made for the CSV have the clinic's group in each measured cell and 0 in the rest, and add up to those totals. | Writing those numbers into the CSV and the paragraph, and the participants that drops would save. |
 | Reordering the clinics never changes the result. | For any order, the information, every cell's share, the ranking of drops and the totals are identical, to the last bit. Moving a clinic only reorders them. | That each figure is drawn in its own clinic's row, and that the charts, the paragraph and the CSV's rows stay the same. |
-| Suggested drops leave a usable study. | Taking any number of the ranked drops, in order, leaves an estimate, because the ranking checks that before it adds each one. A ranking trims the design that it was made for, and refuses any other. If the design meets its target, the suggested number does too, and one more wouldn't, going by the ranking's own figures. | That those figures are right, and that each drop is the cheapest that's left. |
+| Suggested drops leave a usable study. | Taking any number of the ranked drops, in order, leaves an estimate, and changes only the dropped cells. That rests on two checks that run on every call: the ranking stops before a drop that would lose the estimate, and it refuses to trim a design whose measured clinics aren't the ones that it ranked. It never refuses its own. | That the cells that go are the ones that were crossed out, that none go in the middle of a stroke, and that a double click or a held Enter drops only one set. |
+| The suggested number of drops keeps the target. | If the design meets its target, the suggested number does too, and one more wouldn't. If it doesn't, the suggestion keeps 99% of the information. Both go by the ranking's own figures. | That those figures are right, and that each drop is the cheapest that's left. |
+| A power that misses the target is never rounded up to it. | For each of the four targets, a miss is held more than 0.09 points below the target before it's printed. | Printing it to one decimal place, and that the result, the readout, the drops, the layouts and the paragraph each use her target. |
 
 **The rule about reordering is about the painted design,** where a clinic takes its cells along. It doesn't cover what paints by row. The cards in Layouts give out switching months from the top row down, so their figures do follow the order when groups differ in size: in the example, Staircase goes from 74.5% with 1,345 people to 75.1% with 1,360 when Glen Street is moved to the top. The Rollout brush goes by row too, and the Clinics field copies or removes the bottom rows.
 
-It's also proved that a design is always a full grid whose clinics have their own ids, and that the three plain brushes paint their block and no other cell.
+It's also proved that a design is always a full grid whose clinics have their own ids, that the three plain brushes paint their block and no other cell, that the Rollout brush leaves alone the rows that it doesn't cross, and that no stroke, layout or drop changes a clinic's name or group size.
 
-**The numbers themselves are tested, and not proved.** The information and the shares are compared with a slow, separate least-squares fit on generated studies, with Hussey and Hughes's formula, and with exact fractions at the extremes. Power, the charts, the layouts, the Rollout brush, saving, links and all that's drawn are only tested. Page tests read the figures back, and compare them with answers from a separate program.
+**The numbers themselves are tested, and not proved.** The information and the shares are compared with a slow, separate least-squares fit on generated studies of up to 40 clinics by 36 months, with Hussey and Hughes's formula, and with exact fractions at the extremes. In a large study only some of the shares are compared, and each drop is shown to be the cheapest only in studies of 4 by 5. The correlation is tested for every two of the 36 months. Power, the charts, what the layouts and the Rollout brush paint, saving, links, Undo and all that's drawn are only tested. Page tests read the figures back, up to the largest study, and compare them with answers from a separate program. In random sessions, they compare the totals, the standard error and the shares with the slow fit after every step.
 
 ## The code
 
