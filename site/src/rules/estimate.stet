@@ -63,6 +63,9 @@ pub fn of(clinics: [Clinic], alike: Likeness) -> Estimate? {
     }
   }
 
+  // No cell is in it twice.
+  claim if result is some(found) { found.contributions.size == cell_count(clinics) }
+
   if not is_separable(clinics) { return none }
   measured = standard_order(clinics)
   study = measured.map(clinic => Series.of(clinic, alike))
@@ -76,7 +79,14 @@ pub fn of(clinics: [Clinic], alike: Likeness) -> Estimate? {
     }
   }
 
+  prove study.sum(series => series.months.size) == cell_count(measured)
+  prove cell_count(measured) == cell_count(clinics.filter(clinic => clinic.is_measured()))
+  prove cell_count(clinics.filter(clinic => clinic.is_measured())) == cell_count(clinics)
   found
+}
+
+spec fn cell_count(clinics: [Clinic]) -> Int {
+  clinics.sum(clinic => clinic.months.count(care => care != :unmeasured))
 }
 
 spec fn covers(cells: [Contribution], study: [Series]) -> Bool {
@@ -95,6 +105,7 @@ spec fn comes_from(cells: [Contribution], study: [Series]) -> Bool {
 
 pub fn from_series(study: [Series]) -> Estimate {
   claim covers(result.contributions, study) and comes_from(result.contributions, study)
+  claim result.contributions.size == study.sum(series => series.months.size)
 
   fit = gls.fit(study)
   var contributions = List<Contribution>()

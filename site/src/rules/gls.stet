@@ -25,6 +25,7 @@ pub fn Series.of(clinic: Clinic, alike: Likeness) -> Series {
 
   // No month is given twice, and each is given with its own care.
   claim every at in 1..result.months.size { result.months[at - 1] < result.months[at] }
+  claim result.months.size == clinic.months.count(care => care != :unmeasured)
   claim result.clinic == clinic.id and result.treatment.size == result.months.size
   claim every at, month in result.months {
     result.treatment[at] == if clinic.months[month] == :new { 1.0 } else { 0.0 }
