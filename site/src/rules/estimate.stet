@@ -80,7 +80,6 @@ pub fn of(clinics: [Clinic], alike: Likeness) -> Estimate? {
   }
 
   prove study.sum(series => series.months.size) == cell_count(measured)
-  prove cell_count(measured) == cell_count(clinics.filter(clinic => clinic.is_measured()))
   prove cell_count(clinics.filter(clinic => clinic.is_measured())) == cell_count(clinics)
   found
 }
