@@ -42,3 +42,12 @@ test "a single clinic has no estimate in any layout, and Escape changes nothing"
   tab.press("escape")
   expect not tab.is_visible(css(".choice")) and painting(tab, 1) == "011111111111"
 }
+
+test "a double click on a card paints that layout, and nothing more" {
+  tab = open_tab("/")
+  tab.click("Layouts")
+  card = css(".choice", showing: "Three waves")
+  expect tab.bounding_box(card).overlaps(tab.bounding_box(css(".clinics")))
+  tab.double_click(card)
+  expect painting(tab, 9) == "000000000111" and chance(tab) == "79.9%"
+}
