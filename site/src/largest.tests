@@ -24,6 +24,7 @@ test "the largest study can be painted, ranked and trimmed" with test_tabs {
   tab.press("escape")
   tab.click("Undo")
   tab.click("Unmeasured")
+  wait(600ms)  // The grid takes no press just after a dialog has closed.
   tab.click(cell(20, 3))
   expect figures(tab)[..2] == ["14,390,000", "1,439"]
   tab.click("What to drop")

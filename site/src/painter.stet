@@ -31,6 +31,21 @@ task cancel_on_leaving {
   }
 }
 
+// A double press that closes a dialog ends on whatever was under it. Stet drops that click, but not
+// the pointer events that draw a stroke, so those are ignored for the same half second.
+task pause_after_dialogs {
+  loop {
+    await Window.wait_for_match("dialog[open]")
+    pause()
+  }
+}
+
+action pause() {
+  restart if running
+
+  await sleep(500ms)
+}
+
 fn nearest_cell(line: Int, column: Int) -> Cell {
   Cell { line: line.clamp(0, @last_cell.line), column: column.clamp(0, @last_cell.column) }
 }
@@ -60,7 +75,7 @@ fn extend(to: Cell) {
 }
 
 pub fn press(cell: Cell, event: PointerEvent) {
-  if event.button != 0 or (@is_held and @holder != event.id) { return }
+  if event.button != 0 or pause.running or (@is_held and @holder != event.id) { return }
   @holder = event.id
   begin(cell)
 }
