@@ -26,7 +26,7 @@ pub live can_undo = @history.can_undo()
 pub live can_redo = @history.can_redo()
 
 // Makes one step that can be undone. A stroke goes on, since the press that begins one may be what
-// makes a field hand in its entry.
+// makes a field hand in its entry, unless that moves the cells that the stroke was aimed at.
 pub fn change(make_change: fn(edit Plan)) {
   end_slide()
   revise(it => @history.change(edit it, make_change))
@@ -35,6 +35,7 @@ pub fn change(make_change: fn(edit Plan)) {
 fn revise(make_change: fn(edit Plan)) {
   var revised = copy @current
   make_change(edit revised)
+  if revised.design.shape() != @settled.shape() { cancel_stroke() }
   @saved.set(revised)
 }
 

@@ -108,6 +108,11 @@ pub fn Design.set_clinic_count(edit self, count: ClinicCount) {
   }
 }
 
+// Which clinic is in each row, and how many months there are.
+pub fn Design.shape(self) -> (List<Int>, MonthCount) {
+  (@clinics.map(clinic => clinic.id), @month_count)
+}
+
 pub fn Design.row_of(self, id: Int) -> Size? { @clinics.find_where(clinic => clinic.id == id) }
 
 // The last clinic stays.
