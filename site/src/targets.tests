@@ -1,5 +1,5 @@
 import test_tabs { css, open_tab, wait }
-import ./reading { cell, chance, enter }
+import ./reading { cell, chance, enter, figures }
 
 with test_tabs
 
@@ -34,4 +34,11 @@ test "nowhere on the page is a power rounded up to a target that it misses" {
     expect tab.texts(css(".choice .short"))[0] == "{shown} power"
     tab.close()
   }
+}
+
+test "the smallest detectable improvement meets the target when it's entered" {
+  tab = open_tab("/")
+  points = figures(tab)[3].cut(' ').0.to_float() else panic("it's a number")
+  enter(tab, "With new care (%)", (30.0 + points).to_fixed(2))
+  expect tab.is_visible("Meets the target of 80% power")
 }
