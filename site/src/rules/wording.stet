@@ -1,5 +1,6 @@
 // How figures and findings are put into words.
 import ./assumptions { Assumptions, Target }
+import ./power
 import ./separation { Obstacle }
 
 // A chance is never rounded up to a certainty, or to a target that it misses.
@@ -37,6 +38,11 @@ pub fn figure(number: F64) -> Text {
 // An amount in the outcome's units.
 pub fn amount(number: F64, assumed: Assumptions) -> Text {
   if assumed.outcome == :rate { "{figure(number)} points" } else { figure(number) }
+}
+
+pub fn smallest_detectable(assumed: Assumptions, information: F64) -> Text {
+  least = power.smallest_detectable(assumed, information) else return "None"
+  amount(least, assumed)
 }
 
 pub fn improvement(assumed: Assumptions) -> Text {

@@ -18,3 +18,16 @@ test "a power that just misses a target is shown below it, and one that meets it
     }
   }
 }
+
+test "the smallest detectable improvement has the target power as it's printed, and 1% less hasn't" (
+  assumed: Assumptions,
+  size: u16,
+) {
+  information = (F64(size) + 1.0) / 4.0
+  text = smallest_detectable(assumed, information)
+  expect (text == "None") == (power.smallest_detectable(assumed, information) is none)
+  shown = text.cut(' ').0.to_float() else return
+  goal = F64(assumed.target.percent) / 100.0
+  expect power.chance_at(assumed, information, shown) >= goal - 1e-12
+  expect power.chance_at(assumed, information, 0.99 * shown) < goal
+}

@@ -68,13 +68,12 @@ view Figures() {
     if findings.information is some(information) {
       assumed = workspace.assumed
       error = power.standard_error(assumed, information)
-      smallest = power.smallest_detectable(assumed, information)
       <Figure name="Standard error" value={wording.amount(error, assumed)}>
         "{100 - assumed.significance.percent}% interval ±{wording.figure(error * assumed.significance.z)}"
       </Figure>
       <Figure
         name="Smallest detectable"
-        value={smallest.map(least => wording.amount(least, assumed)) else "None"}
+        value={wording.smallest_detectable(assumed, information)}
       >
         "with {assumed.target.percent}% power"
       </Figure>
