@@ -8,7 +8,7 @@ test "the example's result is shown" {
   expect chance(tab) == "86.5%"
   expect tab.is_visible("chance of detecting a rise from 30% to 39%")
   expect tab.is_visible("Meets the target of 80% power")
-  expect figures(tab) == ["4,260", "132", "2.94 points", "8.21 points"]
+  expect figures(tab) == ["4,260", "132", "2.94 points", "8.22 points"]
   expect tab.texts(css(".figures .detail"))
     == ["2,125 usual, 2,135 new", "of 132 clinic-months", "95% interval ±5.76", "with 80% power"]
 }

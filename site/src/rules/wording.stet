@@ -32,17 +32,21 @@ pub fn share(part: F64) -> Text {
 // A number to three significant digits, whatever the outcome's scale.
 pub fn figure(number: F64) -> Text {
   if number == 0.0 { return "0" }
-  number.to_fixed((2.0 - number.abs().log10().floor()).to_int_clamped(0, 12))
+  number.to_fixed(places_for(number))
 }
+
+fn places_for(number: F64) -> Int { (2.0 - number.abs().log10().floor()).to_int_clamped(0, 12) }
 
 // An amount in the outcome's units.
 pub fn amount(number: F64, assumed: Assumptions) -> Text {
   if assumed.outcome == :rate { "{figure(number)} points" } else { figure(number) }
 }
 
+// It's rounded up, since anything smaller would miss the target.
 pub fn smallest_detectable(assumed: Assumptions, information: F64) -> Text {
   least = power.smallest_detectable(assumed, information) else return "None"
-  amount(least, assumed)
+  scale = 10.0.powi(places_for(least))
+  amount((least * scale).ceil() / scale, assumed)
 }
 
 pub fn improvement(assumed: Assumptions) -> Text {
