@@ -81,3 +81,12 @@ test "each drag of a slider is one step" {
   tab.click("Undo")
   expect tab.value(icc) == "0.05" and tab.is_disabled("Undo")
 }
+
+test "with equal rates, the false alarms in both directions add up to the test's level" {
+  tab = open_tab("/")
+  enter(tab, "With new care (%)", "30")
+  for (level, half) in [("10%", "5.0%"), ("5%", "2.5%"), ("1%", "0.5%")] {
+    tab.type("Two-sided level", level)
+    expect chance(tab) == half and tab.has_text(css(".claim"), "false alarm in each direction")
+  }
+}
