@@ -88,3 +88,14 @@ test "reordering keeps the paragraph, and only moves the table's rows" (study: A
   expect paragraph(after) == paragraph(before)
   expect cells_csv(after).lines().sorted() == cells_csv(before).lines().sorted()
 }
+
+test "a paragraph gives a power exactly when there's an improvement to detect" (
+  assumed: Assumptions,
+  has_equal_rates: Bool,
+) {
+  new_rate = if has_equal_rates { assumed.usual_rate } else { assumed.new_rate }
+  text =
+    paragraph(Plan { design: sketch(["0", "1"]), assumed: Assumptions { ..assumed, new_rate } })
+  expect text.contains("power to detect")
+    == (assumed.outcome == :average or new_rate != assumed.usual_rate)
+}
