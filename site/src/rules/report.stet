@@ -34,6 +34,10 @@ fn finding(described: Plan) -> Text {
   assumed = described.assumed
   found = estimate.of(described.design.clinics, assumed.alike)
     else return "The treatment can't be separated from the calendar month, so its effect can't be estimated."
+  if assumed.improvement() == 0.0 {
+    return "Both rates are {assumed.usual_rate}%, so there's no improvement to detect."
+  }
+
   chance = wording.chance(power.chance(assumed, found.information), assumed.target)
   "By generalized least squares with a separate effect for each month, and a normal approximation, a two-sided test at the {assumed.significance.percent}% level has {chance} power to detect {wording.improvement(assumed)}."
 }

@@ -37,7 +37,7 @@ view Chance(chance: F64) {
   <div class="reading" class.short={not @is_enough}>
     <p class="claim">
       if workspace.assumed.improvement() == 0.0 {
-        "chance of a false alarm, as the two rates are equal"
+        "chance of a false alarm in each direction, as the rates are equal"
       } else {
         "chance of detecting " <strong>{wording.improvement(workspace.assumed)}</strong>
       }
