@@ -149,3 +149,13 @@ test "drops that were ranked for an unfinished stroke aren't taken from the plan
   expect [1, 2, 3].map(row => painting(tab, row)) == [".1", ".0", ".."]
   expect chance(tab) == ">99.9%"
 }
+
+test "drops that leave few clinics come with the warning, before they're taken" {
+  tab = open_tab("/")
+  enter(tab, "With new care (%)", "60")
+  open_drops(tab)
+  expect outcome(tab)[0] == ">99.9% → 95.8%" and outcome(tab)[2] == "4 of 11"
+  expect tab.has_text(css(".drops"), "optimistic with only 4 clinics")
+  tab.type("How many to drop", "88")
+  expect outcome(tab)[2] == "11 of 11" and not tab.has_text(css(".drops"), "optimistic")
+}
