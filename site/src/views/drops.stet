@@ -113,6 +113,9 @@ view Tradeoff(ranking: Ranking) {
   <button class="primary" disabled={not suggestions.can_apply} on.click={drop(event)}>
     if @count == 0 { "Nothing is crossed out" } else { "Drop the {@count} crossed out" }
   </button>
+  if wording.caveat(ranking.clinics_left(@count)) is some(caveat) {
+    <p class="caution short">"The power that's left is {caveat}."</p>
+  }
   <p class="caution">
     "A thinner design leans harder on your assumptions about how alike people are."
   </p>

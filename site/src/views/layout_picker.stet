@@ -22,6 +22,9 @@ pub view LayoutPicker(on.close) {
         <p>
           "Each is worked out for your assumptions, with your clinics switching from the top row down. "
           "Pick one to repaint the grid."
+          if wording.caveat(workspace.design.clinics.size) is some(caveat) {
+            " The powers are {caveat}."
+          }
         </p>
       </hgroup>
       <button class="ghost icon" aria-label="Close" on.click={on.close()}>

@@ -5,9 +5,6 @@ import ../rules/power
 import ../rules/wording
 import ../workspace
 
-// Below this, the normal approximation overstates the power by enough to say so.
-const few_clinics = 10
-
 pub view Verdict() {
   <section class="panel verdict" aria-label="Result">
     <div class="headline" role="status">
@@ -30,7 +27,6 @@ pub view Verdict() {
 
 view Chance(chance: F64) {
   live target = workspace.assumed.target
-  live clinic_count = findings.question.clinics.size
   live is_enough = chance >= @target.power()
 
   <p class="chance" class.short={not @is_enough}>{wording.chance(chance, @target)}</p>
@@ -48,8 +44,8 @@ view Chance(chance: F64) {
     </div>
     <p class="advice">
       "{if @is_enough { "Meets" } else { "Falls short of" }} the target of {@target.percent}% power"
-      if @clinic_count < few_clinics {
-        ". The figure is optimistic with only {@clinic_count} clinics."
+      if wording.caveat(findings.question.clinics.size) is some(caveat) {
+        ". The figure is {caveat}."
       }
     </p>
   </div>
