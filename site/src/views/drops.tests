@@ -159,3 +159,15 @@ test "drops that leave few clinics come with the warning, before they're taken" 
   tab.type("How many to drop", "88")
   expect outcome(tab)[2] == "11 of 11" and not tab.has_text(css(".drops"), "optimistic")
 }
+
+test "a number that's chosen just after an Undo doesn't jump to the suggested one" {
+  tab = open_tab("/")
+  open_drops(tab)
+  tab.click(cell(5, 1))
+  tab.click("Undo")
+  tab.type("How many to drop", "10")
+  expect tab.is_enabled("Drop the 10 crossed out")
+  wait(1s)
+  tab.click(css(".drops .primary"))
+  expect figures(tab)[1] == "122"
+}
