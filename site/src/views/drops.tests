@@ -1,5 +1,5 @@
 import test_tabs { BrowserTab, css, open_tab, wait }
-import ../reading { cell, chance, enter, figures, open_plan, painting }
+import ../reading { cell, chance, enter, figures, move_up, open_plan, painting }
 import ../rules/assumptions { Assumptions }
 import ../rules/likeness { Likeness }
 import ../rules/plan { Plan }
@@ -170,4 +170,25 @@ test "a number that's chosen just after an Undo doesn't jump to the suggested on
   wait(1s)
   tab.click(css(".drops .primary"))
   expect figures(tab)[1] == "122"
+}
+
+type Aside = rename | reorder | give_up_stroke | paint_as_is | paint | resize
+
+test "her number is kept for as long as the ranking is the same, and no longer" {
+  aside = each(Aside.all)
+  tab = open_tab("/")
+  open_drops(tab)
+  tab.type("How many to drop", "10")
+  match aside {
+    :rename => enter(tab, "Name of Harbor", "Port")
+    :reorder => move_up(tab, "Harbor", 2)
+    :give_up_stroke => for key in ["shift+down", "escape"] { tab.press_in(cell(5, 1), key) }
+    :paint_as_is => tab.click(cell(1, 12))
+    :paint => tab.click(cell(5, 1))
+    :resize => enter(tab, "People a month at Harbor", "36")
+  }
+
+  wait(1s)
+  expect tab.is_enabled(css(".drops .primary"))
+  expect (tab.count(css(".marked")) == 10) == (aside is not :paint | :resize)
 }
