@@ -9,7 +9,8 @@ import ./workspace
 var answered: Question? = none
 pub var ranking: Ranking? = none
 
-// The number of drops that she has asked for, in place of the suggested number.
+// The number of drops that she has asked for, in place of the suggested number. It lasts until a
+// ranking comes whose drops are different.
 var chosen: Size? = none
 
 // Whether the drops are being looked at, and so are marked on the grid.
@@ -46,7 +47,8 @@ task rank {
   asked = findings.question
   found = await worker.run(() => trimming.rank(asked.clinics, asked.alike))
     else trimming.rank(asked.clinics, asked.alike)
-  (@answered, @ranking, @chosen) = (asked, found, none)
+  if found?.drops != @ranking?.drops { @chosen = none }
+  (@answered, @ranking) = (asked, found)
 }
 
 pub fn set_open(is_open: Bool) { @is_open = is_open }
