@@ -1,3 +1,4 @@
+import csv
 import test_tabs { css, open_blank_tab, open_tab }
 import ./reading { cell, chance, enter, painting }
 
@@ -87,4 +88,20 @@ test "the paragraph and the table describe the plan as it is now" {
   tab.click("Download the cells as CSV")
   lines = tab.downloads()[0].text().replace("\"", "").lines().map(line => "{line}")
   expect lines.size == 133 and lines[132].starts_with("Kingsway,12,new,40,0.05")
+}
+
+// Without the mark, Excel reads the file in the computer's own encoding. Without the ', it reads
+// 007 as 7 and 3-4 as a date.
+test "the table's names are marked so that a spreadsheet keeps them" {
+  tab = open_tab("/")
+  for (before, name) in [("Alder Road", "Łódź"), ("Birchwood", "007"), ("Castle Hill", "3-4")] {
+    enter(tab, "Name of {before}", name)
+  }
+
+  tab.click("Share")
+  tab.click("Download the cells as CSV")
+  file = tab.downloads()[0]
+  expect file.body[..3] == [0xef, 0xbb, 0xbf]
+  rows = csv.rows(file.text(), ',')
+  expect [0, 1, 13, 25].map(at => rows[at][0]) == ["clinic", "Łódź", "'007", "'3-4"]
 }
