@@ -20,7 +20,8 @@ pub fn copy_paragraph() {
 }
 
 pub fn download_cells() {
-  Files.download(File([report.cells_csv(workspace.current)], "staggered-trial.csv"))
+  // Excel reads the file as UTF-8 only if it begins with this mark.
+  Files.download(File(["\u{feff}", report.cells_csv(workspace.current)], "staggered-trial.csv"))
 }
 
 action copy_text(text: Text, notice: Text) {

@@ -87,7 +87,7 @@ fn clinic_rows(clinic: Clinic) -> List<CellRow> {
 // A row for each cell. The last column is blank if the cell is unmeasured, or there's no estimate.
 pub fn cells_csv(described: Plan) -> Text {
   shares = estimate.of(described.design.clinics, described.assumed.alike)?.shares() else Map()
-  var writer = csv.Writer.for_people(',')
+  var writer = csv.Writer.for_people(',', [:words])
   writer.write_row(["clinic", "month", "care", "people", "information_share"])
   for row in cell_rows(described.design.clinics) {
     share = shares.get(row.cell)?.to_fixed(6) else ""
