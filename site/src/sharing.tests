@@ -1,5 +1,5 @@
 import csv
-import test_tabs { css, open_blank_tab, open_tab }
+import test_tabs { css, open_blank_tab, open_tab, wait }
 import ./reading { cell, chance, enter, painting }
 
 with test_tabs
@@ -104,4 +104,17 @@ test "the table's names are marked so that a spreadsheet keeps them" {
   expect file.body[..3] == [0xef, 0xbb, 0xbf]
   rows = csv.rows(file.text(), ',')
   expect [0, 1, 13, 25].map(at => rows[at][0]) == ["clinic", "Łódź", "'007", "'3-4"]
+}
+
+test "a link's question says that a change in her other tab ends Undo" {
+  link = colleagues_link()
+  hers = open_tab("/")
+  hers.click(cell(5, 1))
+  linked = open_tab(link)
+  question = linked.texts(css("dialog")).join("")
+  linked.click("Open it")
+  wait(1s)
+  hers.click(cell(6, 1))
+  expect painting(linked, 5) == "000001111111" and linked.is_disabled("Undo")
+  expect question.contains("another tab")
 }
