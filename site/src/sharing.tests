@@ -118,3 +118,17 @@ test "a link's question says that a change in her other tab ends Undo" {
   expect painting(linked, 5) == "000001111111" and linked.is_disabled("Undo")
   expect question.contains("another tab")
 }
+
+test "wherever her whole plan is replaced, she's told of each thing that ends Undo" {
+  (is_by_link, ending) = (each(true, false), each("reload", "another tab"))
+  (tab, other) = (open_tab("/"), open_tab("/"))
+  tab.click(cell(5, 1))
+  if is_by_link { tab.visit(colleagues_link()) } else { tab.click("Start over") }
+  told = tab.screen()
+  if is_by_link { tab.click("Open it") }
+  expect tab.is_enabled("Undo")
+  wait(1s)
+  if ending == "reload" { tab.reload() } else { other.click(cell(6, 1)) }
+  expect tab.is_disabled("Undo")
+  expect told.contains(ending)
+}
