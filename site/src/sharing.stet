@@ -52,7 +52,7 @@ fn may_replace_with(linked: plan.Plan) -> Bool {
   if workspace.current == linked or workspace.is_example { return true }
   await dialog.confirm(
     "Open the plan in this link?",
-    detail: "It replaces the one that's saved in this browser. Undo brings yours back, until you reload or close the page.",
+    detail: "It replaces the one that's saved in this browser. {workspace.undo_promise}",
     accept: "Open it",
     decline: "Keep mine",
   )

@@ -11,6 +11,9 @@ pub live current = @saved.value
 
 var history = undo.History<Plan>.new(max_steps: 200)
 
+// This is said wherever the whole plan is replaced, since the history then has its only copy.
+pub const undo_promise = "Undo brings your plan back, until you reload or close this page, or make a change in another tab."
+
 // A stroke shows while it's under way, but is only part of the plan once it's finished.
 pub var pending: Stroke? = none
 

@@ -10,7 +10,7 @@ import ./method { Method }
 
 fn start_over() {
   workspace.change(it => it = plan.example())
-  toasts.show("This is the example again. Undo brings your plan back.")
+  toasts.show("This is the example again. {workspace.undo_promise}", duration: 10s)
 }
 
 pub view Masthead() {
