@@ -43,11 +43,17 @@ test "the page goes on working if it can't save, and says so" {
   expect tab.has_text(css("body"), "save")
 }
 
-test "a saved plan that can't be read gives the example" {
+test "a saved plan that can't be read gives the example, and the page says so" {
   tab = open_blank_tab()
   tab.store(:local, "plan", `{"design":[]}`)
   tab.visit("/")
-  expect chance(tab) == "86.5%"
+  expect chance(tab) == "86.5%" and tab.has_text(css("body"), "couldn't be read")
+
+  // Her next change doesn't destroy the text, and a plan that's sound gets no notice.
+  tab.click(cell(5, 1))
+  expect tab.stored(:local, "plan.unread") == `{"design":[]}`
+  tab.reload()
+  expect not tab.has_text(css("body"), "couldn't be read")
 }
 
 test "a link opens its plan, and a reload then keeps her changes to it" {
