@@ -1,5 +1,6 @@
 // The plan that's being worked on, which is saved in the browser, and its history.
 import storage
+import widgets/toasts
 import extra/undo
 import ./rules/assumptions { Assumptions }
 import ./rules/design { Design }
@@ -27,6 +28,16 @@ pub live assumed = @current.assumed
 pub live is_example = @current == plan.example()
 pub live can_undo = @history.can_undo()
 pub live can_redo = @history.can_redo()
+
+task report_unreadable {
+  run while @saved.is_unreadable
+
+  toasts.show(
+    "The plan that's saved in this browser couldn't be read, so the example is shown.",
+    kind: :error,
+    duration: 0s,
+  )
+}
 
 // Makes one step that can be undone. A stroke goes on, since the press that begins one may be what
 // makes a field hand in its entry, unless that moves the cells that the stroke was aimed at.
