@@ -23,3 +23,23 @@ test "a cell that the estimate can't do without says so" {
   expect readout(tab)
     == "Birchwood, month 2: 25 people with usual care. Without them there would be no estimate."
 }
+
+// With 36 months the cells are too narrow for their numbers, so only the readout has them.
+test "in a tall grid, the readout and the cell that it explains are both in sight" {
+  set_time_limit(120s)
+  tab = open_tab("/")
+  enter(tab, "Clinics", "30")
+  enter(tab, "Months", "36")
+  for width in [1280, 800, 360] {
+    tab.resize(width, 700)
+    tab.focus(cell(1, 1))
+    var row = 1
+    for (key, rows) in [("down", 1), ("pagedown", 10), ("down", 1), ("pagedown", 10), ("down", 1)] {
+      tab.press(key)
+      row += rows
+      (line, focused) = (tab.bounding_box(css(".readout")), tab.bounding_box(cell(row, 1)))
+      expect line.y + line.height <= 701.0
+      expect 0.0 <= focused.y and focused.y + focused.height <= line.y + 1.0
+    }
+  }
+}
