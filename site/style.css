@@ -18,7 +18,8 @@
   --short: light-dark(#b0283c, #ff8c9a);
 }
 
-html { scroll-padding-top: 7.5rem; }
+/* The focus stays clear of the answer above and the readout below. */
+html { scroll-padding-block: 7.5rem 5.5rem; }
 html, body { background: light-dark(#f6f3ee, #141312); }
 
 .page { max-width: 92rem; margin-inline: auto; padding: 1rem 1.5rem 2.5rem; }

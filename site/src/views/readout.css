@@ -9,3 +9,14 @@
 /* Room is kept for the longest line, so that what's below doesn't move as the pointer does. */
 @media (width < 78rem) { .readout { min-height: calc(2lh + 0.75rem); } }
 @media (width < 30rem) { .readout { min-height: calc(3lh + 0.75rem); } }
+
+/* It stays in sight under a tall grid, whose cells may be too narrow to show their numbers. */
+@media screen and (height >= 36rem) {
+  .readout {
+    position: sticky;
+    bottom: 0.5rem;
+    z-index: 1;
+    background: var(--card);
+    box-shadow: 0 0.5rem var(--card);
+  }
+}
