@@ -55,6 +55,11 @@ pub fn have_own_ids(clinics: [Clinic]) -> Bool {
 pub fn Design.of(take clinics: List<Clinic>) -> Design? {
   claim if result is some(design) { design.clinics == clinics }
 
+  // Refusing a sound grid would lose a saved plan.
+  claim if clinics.first() is some(first) and 1 <= first.months.size <= max_months {
+    (result is not none) == is_grid(first.months.size, clinics)
+  }
+
   month_count = try MonthCount.of((try clinics.first()).months.size)
   if not is_grid(month_count, clinics) { return none }
   Design { month_count, clinics }
@@ -86,6 +91,12 @@ pub fn Design.repainted(self, paint: fn(Size, Size) -> Care) -> Design {
 // Months that are added go on as each clinic's last month does.
 pub fn Design.set_month_count(edit self, count: MonthCount) {
   claim @month_count == count and @clinics.size == old @clinics.size
+  claim every row, before in old @clinics {
+    identical(@clinics[row], Clinic { ..before, months: @clinics[row].months })
+      and every month in 0..min(count, before.months.size) {
+        @clinics[row].months[month] == before.months[month]
+      }
+  }
 
   last = @month_count - 1
   @clinics = @clinics.map(clinic => Clinic {
@@ -99,6 +110,7 @@ pub fn Design.set_month_count(edit self, count: MonthCount) {
 // Clinics are added or removed at the bottom. A new one starts as a copy of the one above it.
 pub fn Design.set_clinic_count(edit self, count: ClinicCount) {
   claim @clinics.size == count and @month_count == old @month_count
+  claim every row in 0..min(count, old @clinics.size) { @clinics[row] == (old @clinics)[row] }
 
   if count < @clinics.size { @clinics.truncate(count) }
   while @clinics.size < count {
@@ -117,21 +129,34 @@ pub fn Design.row_of(self, id: Int) -> Size? { @clinics.find_where(clinic => cli
 
 // The last clinic stays.
 pub fn Design.remove(edit self, id: Int) {
+  claim every clinic in old @clinics { clinic.id == id or @clinics.has(clinic) }
+
   row = @row_of(id) else return
   if @clinics.size > 1 { @clinics.remove(row) }
 }
 
 pub fn Design.rename(edit self, id: Int, name: Str) {
+  claim @clinics.size == old @clinics.size and every row, before in old @clinics {
+    @clinics[row] == if before.id == id { Clinic { ..before, name } } else { before }
+  }
+
   row = @row_of(id) else return
   @clinics[row].name = name
 }
 
 pub fn Design.resize(edit self, id: Int, size: GroupSize) {
+  claim @clinics.size == old @clinics.size and every row, before in old @clinics {
+    @clinics[row] == if before.id == id { Clinic { ..before, size } } else { before }
+  }
+
   row = @row_of(id) else return
   @clinics[row].size = size
 }
 
 pub fn Design.resize_all(edit self, size: GroupSize) {
+  claim @clinics.size == old @clinics.size
+    and every row, before in old @clinics { @clinics[row] == Clinic { ..before, size } }
+
   @clinics = @clinics.map(clinic => Clinic { ..clinic, size })
 }
 

@@ -145,6 +145,9 @@ fn without(before: Design, drops: [Drop]) -> Design {
 pub const nearly_all = 0.99
 
 pub fn Ranking.information_after(self, count: Size) -> F64 {
+  claim if count == 0 { identical(result, @information) }
+  claim every at, drop in @drops { count != at + 1 or identical(result, drop.information) }
+
   if count == 0 { @information } else { @drops[count - 1].information }
 }
 
@@ -172,6 +175,10 @@ pub fn Ranking.suggested_count(self, assumed: Assumptions) -> Size {
 
   claim if not @meets_target(assumed, 0) and result > 0 {
     @drops[result - 1].information >= 0.99 * @information
+  }
+
+  claim if not @meets_target(assumed, 0) and result < @drops.size {
+    not (@drops[result].information >= 0.99 * @information)
   }
 
   has_power_to_spare = @meets_target(assumed, 0)

@@ -67,10 +67,7 @@ view Figures() {
       <Figure name="Standard error" value={wording.amount(error, assumed)}>
         "{100 - assumed.significance.percent}% interval ±{wording.figure(error * assumed.significance.z)}"
       </Figure>
-      <Figure
-        name="Smallest detectable"
-        value={wording.smallest_detectable(assumed, information)}
-      >
+      <Figure name="Smallest detectable" value={wording.smallest_detectable(assumed, information)}>
         "with {assumed.target.percent}% power"
       </Figure>
     } else {
