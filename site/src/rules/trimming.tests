@@ -82,6 +82,13 @@ fn expect_true_figures(study: AnyStudy) {
     expect before.people - after.people == ranking.people_saved(count)
     expect ranking.clinics_left(count) == left.count(clinic => clinic.is_measured())
     expect is_close(ranking.information_after(count), slow_information(left, study.alike))
+
+    // The next drop is the cheapest by a fresh fit, whose shares estimate.tests checks.
+    if count < ranking.drops.size {
+      fresh = estimate.of(left, study.alike) else panic("drops leave an estimate")
+      least = fresh.contributions.map(cell => cell.share).min() else panic("it has cells")
+      expect is_close(ranking.information_after(count + 1), (1.0 - least) * fresh.information)
+    }
   }
 }
 
