@@ -7,15 +7,23 @@ A web page for planning a study in which clinics adopt a new practice at differe
     stet prove
     stet release        # writes the site to site/dist
 
+## Questions for the owner
+
+The spec doesn't settle these, so please decide them before a release.
+
+1. **Should the Layouts cards ignore the clinics' order?** They give out switching months from the top row down, so she chooses who goes first, but a card's figure changes when she reorders clinics of different sizes. With three clinics of 200 and eight of 10, Staircase has 53% power in one order and 75% in another. Giving the months out in a fixed order would keep the cards still, and the grid would then not always show a wedge.
+2. **Should the suggested drops keep a least number of clinics?** They go as far as the normal approximation allows. For a rise from 30% to 60%, the example is cut to 6 measurements at 4 clinics, with "95.8%" power and a warning. That warning counts every measured clinic, even one that adds no information. The suggestion could stop at ten clinics, or the power could allow for how few there are.
+3. **Should a replaced plan be kept?** After Start over or a link, only Undo has the old plan, and a reload or a change in another tab loses it. The page says so. It could save that plan too, and offer it back.
+
 ## Using it
 
-- **Paint** by clicking or dragging, or with the arrows, Shift and Space. The Rollout brush switches each clinic where your line crosses it, so one diagonal draws a whole wedge. **Layouts** compares six standard designs on your clinics.
+- **Paint** by clicking or dragging, or with the arrows, Shift and Space. The Rollout brush switches each clinic where your line crosses it, so one diagonal draws a whole wedge. A stroke is given up if the grid changes shape under it, and a press doesn't paint for half a second after a dialog closes. **Layouts** compares six standard designs on your clinics.
 - **Enter** each clinic's group size beside its name, and the rest under **Assumptions**. The outcome can be a rate or an average.
 - **A cell's shade and number** are the percentage of the information that's lost if that cell alone goes unmeasured. They needn't add up to 100.
-- **What to drop** crosses out the least informative cells, as many as the target power allows. If the design is already short of the target, it crosses out those that together hold under 1% of the information. The slider picks any other number. They can't be dropped in the middle of a stroke.
-- **Share** copies a link that holds the whole plan, or a paragraph for the protocol, or downloads the cells as CSV.
+- **What to drop** crosses out the least informative cells, as many as the target power allows. If the design is already short of the target, it crosses out those that together hold under 1% of the information. The slider picks any other number, which lasts until the ranking changes. They can't be dropped in the middle of a stroke.
+- **Share** copies a link that holds the whole plan, or a paragraph for the protocol, or downloads the cells as CSV. That's written for a spreadsheet, so it begins with a byte-order mark, and a name such as 007 or =1+1 has a ' before it.
 
-The plan is saved in the browser, and is the same in every tab. Undo goes back 200 steps, until the page is reloaded or another tab changes the plan. A study can have up to 40 clinics, 36 months and 10,000 people in a cell, and an ICC of up to 0.95. At that size, ranking the drops takes a few seconds, in the background.
+The plan is saved in the browser, and is the same in every tab. If it can't be read, the page says so and shows the example. Undo goes back 200 steps, until the page is reloaded or another tab changes the plan. A study can have up to 40 clinics, 36 months and 10,000 people in a cell, and an ICC of up to 0.95. At that size, ranking the drops takes a few seconds, in the background.
 
 ## The model
 
@@ -24,7 +32,7 @@ The brief leaves these open, so they're decisions, and a statistician should che
 - Different people are measured each month, so each counts once in the totals. There are no cohorts. A clinic's group is the same size in every measured month.
 - The estimate is by generalized least squares on the clinics' monthly averages, with a fixed effect for each month and one treatment effect, which is immediate and constant.
 - The correlation between a clinic's months stays the same (exchangeable), drops once (nested exchangeable) or fades month by month (discrete-time decay).
-- Power is the chance that a two-sided test is significant in the right direction, by a normal approximation with known correlations. That's optimistic when clinics are few, and the page says so below ten. A power that misses the target is never rounded up to it.
+- Power is the chance that a two-sided test is significant in the right direction, by a normal approximation with known correlations. That's optimistic when clinics are few, and below ten the result, the drops, the layouts and the paragraph all say so. A power that misses the target is never rounded up to it, and the smallest detectable improvement is never rounded down.
 - A rate is treated as an average whose variance is the mean of p(1 − p) under the two kinds of care.
 - Drops are chosen one at a time, with a new fit after each, so another set of the same size may lose less. They may empty a whole clinic, and the panel says how many are left.
 
@@ -39,14 +47,14 @@ The rules are in site/src/rules, which has no vars or views. The proofs cover ca
 | Participant totals are exact. | The totals for each care, each clinic and the whole study are whole-number sums over the measured cells. The rows that are made for the CSV have the clinic's group in each measured cell and 0 in the rest, and add up to those totals. | Writing those numbers into the CSV and the paragraph, and the participants that drops would save. |
 | Reordering the clinics never changes the result. | For any order, the information, every cell's share, the ranking of drops and the totals are identical, to the last bit. Moving a clinic only reorders them. | That each figure is drawn in its own clinic's row, and that the charts, the paragraph and the CSV's rows stay the same. |
 | Suggested drops leave a usable study. | Taking any number of the ranked drops, in order, leaves an estimate, and changes only the dropped cells. That rests on two checks that run on every call: the ranking stops before a drop that would lose the estimate, and it refuses to trim a design whose measured clinics aren't the ones that it ranked. It never refuses its own. | That the cells that go are the ones that were crossed out, that none go in the middle of a stroke, and that a double click or a held Enter drops only one set. |
-| The suggested number of drops keeps the target. | If the design meets its target, the suggested number does too, and one more wouldn't. If it doesn't, the suggestion keeps 99% of the information. Both go by the ranking's own figures. | That those figures are right, and that each drop is the cheapest that's left. |
-| A power that misses the target is never rounded up to it. | For each of the four targets, a miss is held more than 0.09 points below the target before it's printed. | Printing it to one decimal place, and that the result, the readout, the drops, the layouts and the paragraph each use her target. |
+| The suggested number of drops keeps the target. | If the design meets its target, the suggested number does too, and one more wouldn't. If it doesn't, the suggestion keeps 99% of the information, and one more wouldn't. Both go by the ranking's own figures. | That those figures are right, and that each drop is the cheapest that's left. |
+| A power that misses the target is never rounded up to it. | For each of the four targets, a miss is held more than 0.09 points below the target before it's printed. | Printing it to one decimal place, and that the result, the readout, the drops, the layouts and the paragraph each use her target. That the smallest detectable improvement meets it, as printed. |
 
 **The rule about reordering is about the painted design,** where a clinic takes its cells along. It doesn't cover what paints by row. The cards in Layouts give out switching months from the top row down, so their figures do follow the order when groups differ in size: in the example, Staircase goes from 74.5% with 1,345 people to 75.1% with 1,360 when Glen Street is moved to the top. The Rollout brush goes by row too, and the Clinics field copies or removes the bottom rows.
 
-It's also proved that a design is always a full grid whose clinics have their own ids, that the three plain brushes paint their block and no other cell, that the Rollout brush leaves alone the rows that it doesn't cross, and that no stroke, layout or drop changes a clinic's name or group size.
+It's also proved that a design is always a full grid whose clinics have their own ids, that the three plain brushes paint their block and no other cell, that the Rollout brush leaves alone the rows that it doesn't cross, and that no stroke, layout or drop changes a clinic's name or group size. Changing the number of months or clinics keeps the cells that remain, removing a clinic keeps the others, and renaming or resizing changes nothing else.
 
-**The numbers themselves are tested, and not proved.** The information and the shares are compared with a slow, separate least-squares fit on generated studies of up to 40 clinics by 36 months, with Hussey and Hughes's formula, and with exact fractions at the extremes. In a large study only some of the shares are compared, and each drop is shown to be the cheapest only in studies of 4 by 5. The correlation is tested for every two of the 36 months. Power, the charts, what the layouts and the Rollout brush paint, saving, links, Undo and all that's drawn are only tested. Page tests read the figures back, up to the largest study, and compare them with answers from a separate program. In random sessions, they compare the totals, the standard error and the shares with the slow fit after every step.
+**The numbers themselves are tested, and not proved.** The information and the shares are compared with a slow, separate least-squares fit on generated studies of up to 40 clinics by 36 months, with Hussey and Hughes's formula, and with exact fractions at the extremes. In a large study only some of the shares are compared, and four of the drops are shown to be the cheapest. Every drop is, in studies of 4 by 5. The correlation is tested for every two of the 36 months. Power, the charts, what the layouts and the Rollout brush paint, saving, links, Undo and all that's drawn are only tested. Page tests read the figures back, up to the largest study, and compare them with answers from a separate program. In random sessions, they compare the totals, the standard error and the shares with the slow fit after every step.
 
 ## The code
 
