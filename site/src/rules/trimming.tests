@@ -68,6 +68,13 @@ test "each drop is the cheapest that's left, and leaves what it says" (study: St
   }
 }
 
+// Every choice for the 14th drop loses over 99.99%. The best was worked out to 50 digits.
+test "a drop that loses nearly everything still leaves the most that it can" {
+  drawn = sketch(["00001", "00100", "1.100", "00000"], sizes: [751, 6394, 4500, 1])
+  ranking = rank(drawn.clinics, Likeness { icc: 0.95 }) else panic("it's separable")
+  expect is_close(ranking.information_after(14), 2.1051597523040058)
+}
+
 // Compares the ranking's figures with the design that's left, at five places along it.
 fn expect_true_figures(study: AnyStudy) {
   drawn = study.design()
