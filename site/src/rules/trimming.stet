@@ -65,9 +65,9 @@ fn rank_in_order(clinics: [Clinic], alike: Likeness) -> Ranking {
   }
 }
 
-// Shares that differ only by rounding count as a tie, which goes to the first.
+// Cells tie if they'd leave the same information to ten digits, and a tie goes to the first.
 fn weakest(found: Estimate) -> Measurement {
-  least = found.contributions.min_by(cell => (cell.share * 1e10).to_int_clamped())
+  least = found.contributions.min_by(cell => (-(1.0 - cell.share).ln() * 1e10).to_int_clamped())
   least?.measurement else panic("a design that has an estimate has measurements")
 }
 
