@@ -7,13 +7,27 @@ A web page for planning a study in which clinics adopt a new practice at differe
     stet prove
     stet release        # writes the site to site/dist
 
-## Questions for the owner
+## A question for the owner
 
-The spec doesn't settle these, so please decide them before a release.
+**What should happen when she picks the oldest of five earlier plans, and the plan that it replaces isn't among them?** Picking shouldn't remove a plan from the list, but a sixth pushes out the oldest. Here the picked plan leaves the list, since it's now on the screen, and it's kept again if it's replaced. Sparing it would lose the fourth plan with only four newer ones, which must never happen.
 
-1. **Should the Layouts cards ignore the clinics' order?** They give out switching months from the top row down, so she chooses who goes first, but a card's figure changes when she reorders clinics of different sizes. With three clinics of 200 and eight of 10, Staircase has 53% power in one order and 75% in another. Giving the months out in a fixed order would keep the cards still, and the grid would then not always show a wedge.
-2. **Should the suggested drops keep a least number of clinics?** They go as far as the normal approximation allows. For a rise from 30% to 60%, the example is cut to 6 measurements at 4 clinics, with "95.8%" power and a warning. That warning counts every measured clinic, even one that adds no information. The suggestion could stop at ten clinics, or the power could allow for how few there are.
-3. **Should a replaced plan be kept?** After Start over or a link, only Undo has the old plan, and a reload or a change in another tab loses it. The page says so. It could save that plan too, and offer it back.
+## The owner's rules
+
+**The suggested drops keep ten clinics.** They never take the clinics that count below ten, or below what the design had if that was fewer. They're still as many as the target (or the 1% allowance) and this rule permit.
+
+- A clinic **counts** if it's measured in some month in which another clinic is measured too. Otherwise the month effects absorb all that it tells us.
+- The suggestion stops before the first ranked drop that would both lower the number that count and leave it below ten, even if the design is short of its target. When this alone stops it, the panel says so and gives the number of clinics. The slider can go further, and she can drop those cells.
+- The few-clinics warning in the result, the drops, the paragraph and Earlier plans goes by the clinics that count. "Clinics still measured" and the paragraph's first sentence give those that are measured, and the warning in Layouts goes by the grid's rows.
+
+**Replacing her plan never loses it unannounced.** It comes back exactly as it was, unless five newer ones have pushed it out.
+
+- When Start over, a link or an earlier plan replaces her plan with a different one, the replaced plan is kept whole in this browser. It lasts through reloads, and is the same in every tab.
+- Five are kept, newest first, and a sixth pushes out the oldest. One that's already kept moves to the front. The untouched example is never kept, and a link that's declined or damaged keeps nothing.
+- **Earlier plans** lists each one's clinics, months, participants, and power or "No estimate", and is off when none is kept. Picking one is one step for Undo, and leaves it in the list. Undo and Redo never change the list.
+- The link's question and Start over's notice say where her plan will be. If the browser can't store it, the page says so and doesn't list it. The plan is still replaced, and only Undo has the old one.
+- A kept plan that can't be read is left out, and harms neither the others nor her current plan. Links, the paragraph and the CSV hold nothing of the earlier plans.
+
+**The Layouts cards give out switching months from the top row down,** since that's how she chooses who goes first. The rule about reordering is about the painted design.
 
 ## Using it
 
