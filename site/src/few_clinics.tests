@@ -1,5 +1,8 @@
 import test_tabs { css, open_tab, wait }
-import ./reading { cell, enter }
+import ./reading { cell, chance, enter, figures, open_plan }
+import ./rules/assumptions { Assumptions }
+import ./rules/plan { Plan }
+import ./rules/sketches { sketch }
 
 with test_tabs
 
@@ -19,4 +22,31 @@ test "a power comes with the warning exactly when it's for fewer than ten clinic
 
   warning = "optimistic with only {clinic_count} clinics"
   expect places.map(text => text.contains(warning)) == List.filled(4, clinic_count < 10)
+}
+
+test "a clinic that's alone in its month is measured, but doesn't count toward the ten" {
+  wedge = List.filled_by(9, row => "{"0".repeat(row + 1)}{"1".repeat(9 - row)}.")
+  rows = wedge + ["..........1"]
+  design = sketch(rows.map(row => row[..]), sizes: List.filled(10, 30))
+  tab = open_plan(Plan { design, assumed: Assumptions {} })
+  expect chance(tab) == "73.0%" and figures(tab)[0] == "2,730"
+  expect tab.has_text(css(".verdict"), "The figure is optimistic with only 9 clinics.")
+
+  tab.click("Share")
+  tab.click("Copy a paragraph for the protocol")
+  paragraph = tab.copied() else ""
+  expect paragraph.starts_with("The study measures 10 clinics")
+  expect paragraph.ends_with("That figure is optimistic with only 9 clinics.")
+
+  tab.click("What to drop")
+  wait(1s)
+  expect tab.count(css(".marked")) == 25 and tab.name_of(cell(10, 11)).ends_with("crossed out")
+  expect tab.texts(css(".outcome dd"))[0] == "73.0% → 72.6%"
+  tab.type("How many to drop", "0")
+  expect tab.texts(css(".outcome dd"))[2] == "10 of 10"
+  expect tab.has_text(css(".drops"), "optimistic with only 9 clinics")
+
+  // The layouts measure all ten together.
+  tab.click("Layouts")
+  expect not tab.has_text(css("dialog.layouts"), "optimistic")
 }

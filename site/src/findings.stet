@@ -1,4 +1,5 @@
 // What the rules make of the plan that's on the screen.
+import ./rules/counting
 import ./rules/design { Clinic }
 import ./rules/estimate
 import ./rules/likeness { Likeness }
@@ -17,6 +18,7 @@ pub live question = Question {
 }
 
 pub live counts = totals.count(workspace.design.clinics)
+pub live clinics_that_count = counting.clinics_that_count(@question.clinics)
 pub live obstacle = separation.obstacle(workspace.design.clinics)
 live found = estimate.of(@question.clinics, @question.alike)
 

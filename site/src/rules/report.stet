@@ -1,5 +1,6 @@
 // What leaves the page: a paragraph for a protocol, and a table of the cells.
 import csv
+import ./counting { clinics_that_count }
 import ./design { Care, Clinic }
 import ./estimate { Measurement }
 import ./likeness { Likeness }
@@ -16,7 +17,7 @@ pub fn paragraph(described: Plan) -> Text {
     "The study measures {measured.with_noun("clinic", "clinics")} over {described.design.month_count.with_noun("month", "months")}, in {counts.measurements.with_noun("clinic-month", "clinic-months")}.",
     "It has {counts.people.with_noun("participant", "participants")} ({counts.usual.with_commas()} under usual care and {counts.new.with_commas()} under new care), each measured once.",
     "We assume an intracluster correlation of {assumed.alike.icc}{between_months(assumed.alike)}.",
-    finding(described, measured),
+    finding(described),
   ]
   sentences.join(" ")
 }
@@ -30,7 +31,7 @@ fn between_months(alike: Likeness) -> Text {
   }
 }
 
-fn finding(described: Plan, measured_clinics: Int) -> Text {
+fn finding(described: Plan) -> Text {
   assumed = described.assumed
   found = estimate.of(described.design.clinics, assumed.alike)
     else return "The treatment can't be separated from the calendar month, so its effect can't be estimated."
@@ -39,7 +40,8 @@ fn finding(described: Plan, measured_clinics: Int) -> Text {
   }
 
   chance = wording.chance(power.chance(assumed, found.information), assumed.target)
-  warning = wording.caveat(measured_clinics).map(caveat => " That figure is {caveat}.") else ""
+  counted = clinics_that_count(described.design.clinics)
+  warning = wording.caveat(counted).map(caveat => " That figure is {caveat}.") else ""
   "By generalized least squares with a separate effect for each month, and a normal approximation, a two-sided test at the {assumed.significance.percent}% level has {chance} power to detect {wording.improvement(assumed)}.{warning}"
 }
 

@@ -24,6 +24,18 @@ pub fn slow_information(clinics: [Clinic], alike: Likeness) -> F64 {
   product(treatment, treatment)
 }
 
+// The number of clinics that count, found a month at a time.
+pub fn slow_counting(clinics: [Clinic]) -> Size {
+  var ids = Set<Int>()
+  for month in 0..(clinics.first()?.months.size else 0) {
+    measured = clinics.filter(clinic => clinic.months[month] != :unmeasured)
+    if measured.size < 2 { continue }
+    for clinic in measured { ids.add(clinic.id) }
+  }
+
+  ids.size
+}
+
 fn block_of(clinic: Clinic, alike: Likeness) -> Block {
   var rows = List<Row>()
   for month, care in clinic.months {

@@ -3,6 +3,7 @@
 // That's the method of Rezaei-Darzi, Grantham, Forbes and Kasza (2023). It's greedy, so some other
 // set of the same size may lose less.
 import ./assumptions { Assumptions }
+import ./counting { clinics_that_count }
 import ./design { Clinic, Design, have_own_ids, max_months }
 import ./estimate { Estimate, Measurement, standard_order }
 import ./gls { Series }
@@ -10,14 +11,16 @@ import ./likeness { Likeness }
 import ./power
 import ./separation { is_separable }
 
-// `information` is what's left once this measurement and all those before it have gone.
-pub data Drop { measurement: Measurement, people: Int, information: F64 }
+// `information` is what's left once this measurement and all those before it have gone, and
+// `counting` is how many clinics still count then.
+pub data Drop { measurement: Measurement, people: Int, information: F64, counting: Size }
 
 // A ranking holds the clinics that it was made for, since its drops could ruin any other design.
-// `information` is what there is with nothing dropped, and `kept` is what's never dropped.
+// `information` and `counting` are for nothing dropped, and `kept` is what's never dropped.
 pub type Ranking {
   clinics: List<Clinic>,
   pub readonly information: F64,
+  counting: Size,
   pub readonly drops: List<Drop>,
   kept: List<Measurement>,
 }
@@ -40,7 +43,7 @@ fn rank_in_order(clinics: [Clinic], alike: Likeness) -> Ranking {
   var study = clinics.map(clinic => Series.of(clinic, alike))
   var found = estimate.from_series(study)
   var drops = List<Drop>()
-  information = found.information
+  (information, counting) = (found.information, clinics_that_count(clinics))
   loop {
     invariant spares_a_comparison(clinics, drops)
     invariant left.size == clinics.size
@@ -54,14 +57,19 @@ fn rank_in_order(clinics: [Clinic], alike: Likeness) -> Ranking {
     left = left.map(clinic => clinic_without(clinic, measurement))
     if not is_separable(left) {
       kept = found.contributions.map(cell => cell.measurement)
-      return Ranking { clinics: clinics.list(), information, drops, kept }
+      return Ranking { clinics: clinics.list(), information, counting, drops, kept }
     }
 
     // Only one clinic has changed, so the others' series still stand.
     row = left.find_where(clinic => clinic.id == measurement.clinic) else panic("it has a clinic")
     study[row] = Series.of(left[row], alike)
     found = estimate.from_series(study)
-    drops.push(Drop { measurement, people: left[row].size, information: found.information })
+    drops.push(Drop {
+      measurement,
+      people: left[row].size,
+      information: found.information,
+      counting: clinics_that_count(left),
+    })
   }
 }
 
@@ -149,6 +157,10 @@ pub fn Ranking.information_after(self, count: Size) -> F64 {
   claim every at, drop in @drops { count != at + 1 or identical(result, drop.information) }
 
   if count == 0 { @information } else { @drops[count - 1].information }
+}
+
+pub fn Ranking.counting_after(self, count: Size) -> Size {
+  if count == 0 { @counting } else { @drops[count - 1].counting }
 }
 
 pub fn Ranking.people_saved(self, count: Size) -> Int { @drops[..count].sum(drop => drop.people) }

@@ -1,6 +1,6 @@
 import ./sketches { rows_of, sketch }
 import ./studies { AnyStudy, largest }
-import ./textbook { Study, is_close, slow_information }
+import ./textbook { Study, is_close, slow_counting, slow_information }
 import ./totals
 
 const wedge: List<Str> = ["01111", "00111", "00011", "00001"]
@@ -65,6 +65,7 @@ test "each drop is the cheapest that's left, and leaves what it says" (study: St
     expect is_close(drop.information, slow_information(after, study.alike))
     expect is_close(drop.information, best)
     expect ranking.clinics_left(done + 1) == after.count(clinic => clinic.is_measured())
+    expect ranking.counting_after(done + 1) == slow_counting(after)
   }
 }
 
@@ -88,6 +89,7 @@ fn expect_true_figures(study: AnyStudy) {
     expect before.measurements - after.measurements == count
     expect before.people - after.people == ranking.people_saved(count)
     expect ranking.clinics_left(count) == left.count(clinic => clinic.is_measured())
+    expect ranking.counting_after(count) == slow_counting(left)
     expect is_close(ranking.information_after(count), slow_information(left, study.alike))
 
     // The next drop is the cheapest by a fresh fit, whose shares estimate.tests checks.
@@ -127,9 +129,14 @@ test "taking the suggestion keeps whichever target was met" (study: Study, assum
 test "the suggestion stops at the target, or at 99% of the information if it's already short" {
   clinics = sketch(["00", "01"]).clinics
   measurement = Measurement { clinic: 1, month: 0 }
-  drops =
-    [39.9, 39.7, 39.5, 31.5, 31.3].map(information => Drop { measurement, people: 1, information })
-  ranking = Ranking { clinics, information: 40.0, drops, kept: [] }
+  drops = [39.9, 39.7, 39.5, 31.5, 31.3].map(information => Drop {
+    measurement,
+    people: 1,
+    information,
+    counting: 2,
+  })
+
+  ranking = Ranking { clinics, information: 40.0, counting: 2, drops, kept: [] }
 
   // Half a standard deviation needs information of 31.4 for 80% power, and 42.0 for 90%.
   assumed = Assumptions { outcome: :average, difference: 5.0, deviation: 10.0 }

@@ -1,5 +1,6 @@
 // How figures and findings are put into words.
 import ./assumptions { Assumptions, Target }
+import ./counting { enough_clinics }
 import ./power
 import ./separation { Obstacle }
 
@@ -24,12 +25,9 @@ fn percent_to_show(power: F64, target: Target) -> F64 {
   min(power * 100.0, ceiling)
 }
 
-// Below this, the normal approximation overstates the power by enough to say so.
-const few_clinics = 10
-
-// The words that have to go with a power for this many measured clinics. One clinic has no power.
+// The words that have to go with a power for this many clinics. One clinic has no power.
 pub fn caveat(clinic_count: Int) -> Text? {
-  if 1 < clinic_count < few_clinics { "optimistic with only {clinic_count} clinics" } else { none }
+  if 1 < clinic_count < enough_clinics { "optimistic with only {clinic_count} clinics" } else { none }
 }
 
 // A cell's share as a percentage, short enough to fit in the cell.

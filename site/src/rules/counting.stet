@@ -1,0 +1,27 @@
+// Which clinics count. If a clinic is alone in each month that it's measured, those months' effects
+// absorb all that it tells us, so it does nothing to make the normal approximation hold.
+import ./design { Clinic, max_months }
+
+// With fewer clinics that count, the normal approximation overstates the power by enough to say so.
+pub const enough_clinics = 10
+
+// Whether the clinic is measured in some month in which another clinic is measured too.
+pub spec fn counts_among(clinic: Clinic, clinics: [Clinic]) -> Bool {
+  any month in 0..max_months {
+    clinic.measures(month)
+      and any other in clinics { other.id != clinic.id and other.measures(month) }
+  }
+}
+
+pub fn clinics_that_count(clinics: [Clinic]) -> Size {
+  claim result == clinics.count(clinic => counts_among(clinic, clinics))
+
+  clinics.count(clinic => any month in 0..max_months {
+    has_cell(clinic, month)
+      and clinics.any(other => other.id != clinic.id and has_cell(other, month))
+  })
+}
+
+fn has_cell(clinic: Clinic, month: Int) -> Bool {
+  clinic.months.get(month) is some(care) and care != :unmeasured
+}
