@@ -29,8 +29,8 @@ test "the largest study can be painted, ranked and trimmed" with test_tabs {
   expect figures(tab)[..2] == ["14,390,000", "1,439"]
   tab.click("What to drop")
   wait(1s)
+  expect tab.has_text(css(".drops .advice"), "The suggestion stops there to keep 10 clinics.")
   tab.click(css(".drops .primary"))
-  expect tab.is_visible(
-    "Meets the target of 80% power. The figure is optimistic with only 6 clinics."
-  )
+  expect tab.is_visible("Meets the target of 80% power")
+  expect tab.texts(css(".clinic .total")).count(total => total != "0") == 10
 }

@@ -3,7 +3,7 @@
 // That's the method of Rezaei-Darzi, Grantham, Forbes and Kasza (2023). It's greedy, so some other
 // set of the same size may lose less.
 import ./assumptions { Assumptions }
-import ./counting { clinics_that_count }
+import ./counting { clinics_that_count, enough_clinics }
 import ./design { Clinic, Design, have_own_ids, max_months }
 import ./estimate { Estimate, Measurement, standard_order }
 import ./gls { Series }
@@ -177,34 +177,63 @@ pub fn Ranking.meets_target(self, assumed: Assumptions, count: Size) -> Bool {
   power.chance(assumed, @information_after(count)) >= assumed.target.power()
 }
 
-// How many of the drops to suggest: as many as the target allows, or else the nearly free ones.
-pub fn Ranking.suggested_count(self, assumed: Assumptions) -> Size {
-  claim result <= @drops.size
-  claim if @meets_target(assumed, 0) { @meets_target(assumed, result) }
-  claim if @meets_target(assumed, 0) and result < @drops.size {
-    not @meets_target(assumed, result + 1)
+// Whether this many drops keep the target, or are nearly free if the design is already short of it.
+fn Ranking.can_afford(self, assumed: Assumptions, count: Size) -> Bool {
+  claim if @meets_target(assumed, 0) { result == @meets_target(assumed, count) }
+  claim if not @meets_target(assumed, 0) {
+    result == (@information_after(count) >= 0.99 * @information)
   }
 
+  if @meets_target(assumed, 0) { return @meets_target(assumed, count) }
+  @information_after(count) >= nearly_all * @information
+}
+
+// Whether the drop after this many would lower the clinics that count, and leave too few.
+fn Ranking.next_costs_a_clinic(self, count: Size) -> Bool {
+  claim result == (@counting_after(count + 1) < min(@counting_after(count), 10))
+
+  left = @counting_after(count + 1)
+  left < @counting_after(count) and left < enough_clinics
+}
+
+// How many of the drops to suggest: all those before the first that costs too much or a clinic.
+pub fn Ranking.suggested_count(self, assumed: Assumptions) -> Size {
+  claim result <= @drops.size
+  claim every count in 0..result {
+    @can_afford(assumed, count + 1) and not @next_costs_a_clinic(count)
+  }
+
+  claim if result < @drops.size {
+    not @can_afford(assumed, result + 1) or @next_costs_a_clinic(result)
+  }
+
+  claim if @meets_target(assumed, 0) { @meets_target(assumed, result) }
   claim if not @meets_target(assumed, 0) and result > 0 {
     @drops[result - 1].information >= 0.99 * @information
   }
 
-  claim if not @meets_target(assumed, 0) and result < @drops.size {
-    not (@drops[result].information >= 0.99 * @information)
-  }
+  claim @counting_after(result) >= min(@counting_after(0), 10)
 
-  has_power_to_spare = @meets_target(assumed, 0)
   for count in 0..@drops.size {
-    can_go = if has_power_to_spare {
-      @meets_target(assumed, count + 1)
-    } else {
-      @information_after(count + 1) >= nearly_all * @information
-    }
-
-    if not can_go { return count }
+    if not @can_afford(assumed, count + 1) or @next_costs_a_clinic(count) { return count }
   }
 
   @drops.size
+}
+
+// The number of clinics that the suggestion stops to keep, if nothing else would have stopped it.
+pub fn Ranking.clinics_stopped_for(self, assumed: Assumptions) -> Size? {
+  spec last = @suggested_count(assumed)
+  claim (result is not none)
+    == (last < @drops.size and @next_costs_a_clinic(last) and @can_afford(assumed, last + 1))
+  claim if result is some(clinics) { clinics == @counting_after(last) }
+
+  count = @suggested_count(assumed)
+  if count < @drops.size and @can_afford(assumed, count + 1) {
+    @counting_after(count)
+  } else {
+    none
+  }
 }
 
 pub proof fn order_never_changes_the_drops(

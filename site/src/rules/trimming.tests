@@ -1,3 +1,5 @@
+import ./assumptions { Target }
+import ./design { ClinicCount }
 import ./sketches { rows_of, sketch }
 import ./studies { AnyStudy, largest }
 import ./textbook { Study, is_close, slow_counting, slow_information }
@@ -142,4 +144,67 @@ test "the suggestion stops at the target, or at 99% of the information if it's a
   assumed = Assumptions { outcome: :average, difference: 5.0, deviation: 10.0 }
   expect ranking.suggested_count(assumed) == 4
   expect ranking.suggested_count(Assumptions { ..assumed, target: :ninety }) == 2
+}
+
+// The suggested count and the clinics that it stops for, if the drops leave these many that count.
+// The power allows four drops for a target of 80%. It's short of 90%, where two are nearly free.
+fn stop_for(counts: [Size; 6], target: Target) -> (Size, Size?) {
+  measurement = Measurement { clinic: 1, month: 0 }
+  left = [39.9, 39.7, 39.5, 31.5, 31.3]
+  drops = List.filled_by(5, at => Drop {
+    measurement,
+    people: 1,
+    information: left[at],
+    counting: counts[at + 1],
+  })
+
+  clinics = sketch(["00", "01"]).clinics
+  ranking = Ranking { clinics, information: 40.0, counting: counts[0], drops, kept: [] }
+  assumed = Assumptions { outcome: :average, difference: 5.0, deviation: 10.0, target }
+  (ranking.suggested_count(assumed), ranking.clinics_stopped_for(assumed))
+}
+
+test stop_for {
+  [12, 11, 10, 9, 9, 9], :eighty    => (2, 10)
+  [12, 11, 9, 9, 9, 9], :eighty     => (1, 11)
+  [10, 9, 9, 9, 9, 9], :eighty      => (0, 10)
+  [6, 6, 6, 6, 5, 5], :eighty       => (3, 6)
+  [12, 12, 11, 10, 10, 10], :eighty => (4, none)
+  [10, 10, 10, 10, 10, 9], :eighty  => (4, none)
+  [6, 6, 5, 5, 5, 5], :ninety       => (1, 6)
+  [6, 6, 6, 5, 5, 5], :ninety       => (2, none)
+}
+
+// The studies have up to 14 clinics, so that they fall on both sides of ten.
+test "the suggestion is the longest run of drops that the target and the clinics permit" (
+  study: AnyStudy,
+  assumed: Assumptions,
+) {
+  set_time_limit(120s)
+  clinic_count = ClinicCount(2 + study.clinic_count % 13)
+  drawn = AnyStudy { ..study, clinic_count, month_count: 4 }.design()
+  ranking = rank(drawn.clinics, study.alike) else return
+  suggested = ranking.suggested_count(assumed)
+  least = min(slow_counting(drawn.clinics), 10)
+  expect slow_counting(without(drawn, ranking.drops[..suggested]).clinics) >= least
+  if suggested == ranking.drops.size {
+    expect ranking.clinics_stopped_for(assumed) is none
+    return
+  }
+
+  further = without(drawn, ranking.drops[..suggested + 1]).clinics
+  before = slow_information(drawn.clinics, study.alike)
+  after = slow_information(further, study.alike)
+  goal = F64(assumed.target.percent) / 100.0
+  margin = if power.chance(assumed, before) >= goal {
+    power.chance(assumed, after) - goal
+  } else {
+    after / before - 0.99
+  }
+
+  if ranking.clinics_stopped_for(assumed) is none {
+    expect margin < 1e-7
+  } else {
+    expect margin > -1e-7 and slow_counting(further) < least
+  }
 }

@@ -29,26 +29,28 @@ view Advice(ranking: Ranking) {
   live count = suggestions.suggested_count
   live cells = @count.with_noun("measurement", "measurements")
   live target = workspace.assumed.target.percent
+  live has_target = ranking.meets_target(workspace.assumed, 0)
+  live stopped_for = ranking.clinics_stopped_for(workspace.assumed)
 
   <p class="advice">
-    match (ranking.meets_target(workspace.assumed, 0), @count) {
-      (
-        true,
-        0,
-      ) => "Dropping even the least informative measurement would take the power below {@target}%."
-      (true, _) => {
+    if @count > 0 {
+      if @has_target {
         <strong>"{@cells} can go"</strong>
         ", the least informative first, and the power is still at least {@target}%."
-      }
-      (
-        false,
-        0,
-      ) => "The power is already below {@target}%, and each measurement holds over 1% of the information."
-      (false, _) => {
+      } else {
         "The power is already below {@target}%, but "
         <strong>"{@cells} can go"</strong>
         " for under 1% of the information."
       }
+
+      if @stopped_for is some(clinics) { " The suggestion stops there to keep {clinics} clinics." }
+    } else if @stopped_for is some(clinics) {
+      "No drops are suggested, to keep {clinics} clinics. "
+      "Even the first drop would leave fewer that count."
+    } else if @has_target {
+      "Dropping even the least informative measurement would take the power below {@target}%."
+    } else {
+      "The power is already below {@target}%, and each measurement holds over 1% of the information."
     }
   </p>
 }

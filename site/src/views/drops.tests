@@ -14,6 +14,8 @@ fn open_drops(tab: BrowserTab) {
 
 fn outcome(tab: BrowserTab) -> List<Text> { tab.texts(css(".outcome dd")) }
 
+fn advice(tab: BrowserTab) -> Text { tab.texts(css(".drops .advice")).join("") }
+
 // The crossed-out cells' names, in an order that doesn't depend on the rows'.
 fn crossed_out(tab: BrowserTab) -> List<Text> {
   var names = List<Text>()
@@ -31,6 +33,8 @@ test "the suggestion keeps the target, and taking it gives the figures that it p
   open_drops(tab)
   expect tab.count(css(".marked")) == 88 and chance(tab) == "86.5%"
   expect outcome(tab) == ["86.5% → 80.2%", "2,820", "11 of 11", "84.0%"]
+  expect advice(tab)
+    == "88 measurements can go, the least informative first, and the power is still at least 80%."
 
   // Of an axis from 0 to 150 and 0% to 100%, the dot is at 88 and 80.17%.
   expect tab.attribute(css(".drops circle"), "cx") == "181.1"
@@ -136,6 +140,7 @@ test "drops that were ranked for an unfinished stroke aren't taken from the plan
   tab.hover(cell(2, 1))
   tab.pointer_down()
   wait(1s)
+  tab.type("How many to drop", "3")
   expect painting(tab, 2) == "10" and tab.is_disabled("Drop the 3 crossed out")
   tab.press("escape")
   tab.pointer_up()
@@ -145,6 +150,7 @@ test "drops that were ranked for an unfinished stroke aren't taken from the plan
   // Nor can they be taken before the plan has been ranked again. Its own drops keep month 2.
   expect tab.is_disabled(css(".drops .primary"))
   wait(1s)
+  tab.type("How many to drop", "3")
   tab.click("Drop the 3 crossed out")
   expect [1, 2, 3].map(row => painting(tab, row)) == [".1", ".0", ".."]
   expect chance(tab) == ">99.9%"
@@ -154,10 +160,70 @@ test "drops that leave few clinics come with the warning, before they're taken" 
   tab = open_tab("/")
   enter(tab, "With new care (%)", "60")
   open_drops(tab)
+  tab.type("How many to drop", "126")
   expect outcome(tab)[0] == ">99.9% → 95.8%" and outcome(tab)[2] == "4 of 11"
   expect tab.has_text(css(".drops"), "optimistic with only 4 clinics")
   tab.type("How many to drop", "88")
   expect outcome(tab)[2] == "11 of 11" and not tab.has_text(css(".drops"), "optimistic")
+}
+
+test "the suggestion stops to keep ten clinics, and she can drop more" {
+  tab = open_tab("/")
+  enter(tab, "With new care (%)", "45")
+  open_drops(tab)
+  expect tab.count(css(".marked")) == 114 and tab.texts(css(".badge")) == ["114"]
+  expect outcome(tab) == [">99.9% → 93.9%", "3,665", "10 of 11", "48.1%"]
+  expect advice(tab).ends_with("at least 80%. The suggestion stops there to keep 10 clinics.")
+  expect not tab.has_text(css(".drops"), "optimistic")
+
+  tab.type("How many to drop", "120")
+  expect outcome(tab)[0] == ">99.9% → 80.5%" and outcome(tab)[2] == "7 of 11"
+  expect tab.has_text(css(".drops"), "optimistic with only 7 clinics")
+  tab.click("Drop the 120 crossed out")
+  expect chance(tab) == "80.5%" and figures(tab)[1] == "12"
+}
+
+test "when the clinics alone rule out every drop, they're given as the reason" {
+  tab = open_tab("/")
+  enter(tab, "With new care (%)", "60")
+  open_drops(tab)
+  tab.click("Drop the 114 crossed out")
+  wait(1s)
+  expect figures(tab)[..2] == ["595", "18"] and tab.is_disabled("Nothing is crossed out")
+  expect advice(tab)
+    == "No drops are suggested, to keep 10 clinics. Even the first drop would leave fewer that count."
+}
+
+test "a design of six clinics keeps them all, unless the target stops the drops first" {
+  rows = ["0111111", "0011111", "0001111", "0000111", "0000011", "0000001"]
+  design = sketch(rows, sizes: [35, 25, 40, 30, 30, 45])
+  tab = open_plan(Plan { design, assumed: Assumptions { new_rate: 50.0 } })
+  open_drops(tab)
+  expect tab.count(css(".marked")) == 32
+  expect outcome(tab)[..3] == ["98.9% → 90.8%", "1,105", "6 of 6"]
+  expect advice(tab).ends_with("The suggestion stops there to keep 6 clinics.")
+  expect tab.has_text(css(".drops"), "optimistic with only 6 clinics")
+
+  tab.click("Assumptions")
+  enter(tab, "With new care (%)", "45")
+  open_drops(tab)
+  expect outcome(tab)[0] == "89.2% → 81.5%"
+  expect advice(tab)
+    == "25 measurements can go, the least informative first, and the power is still at least 80%."
+}
+
+// Months 1 and 2 compare nothing, so their cells tie with no information, and the first goes first.
+test "a design that's short of its target keeps its clinics too" {
+  design = sketch(["0..", ".0.", ".0.", "..0", "..1"])
+  tab = open_plan(Plan { design, assumed: Assumptions {} })
+  open_drops(tab)
+  expect advice(tab)
+    == "The power is already below 80%, but 1 measurement can go for under 1% of the information. The suggestion stops there to keep 4 clinics."
+  tab.click("Drop the 1 crossed out")
+  wait(1s)
+  expect painting(tab, 1) == "..."
+  expect advice(tab)
+    == "No drops are suggested, to keep 4 clinics. Even the first drop would leave fewer that count."
 }
 
 test "a number that's chosen just after an Undo doesn't jump to the suggested one" {

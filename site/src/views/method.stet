@@ -42,6 +42,10 @@ view Model() {
     "To suggest drops, the page removes the least informative cell, fits the model again, and repeats. "
     "That usually finds a good set, but not always the best."
   </p>
+  <p>
+    "A clinic counts if it's measured in some month in which another clinic is measured too. "
+    "The suggestion keeps ten that count, or all of them if there are fewer, and the slider can go further."
+  </p>
   <h3>"What it leaves out"</h3>
   <p>
     "The power is the chance of a significant result in the right direction, by a normal approximation with the correlations taken as known. "
