@@ -3,7 +3,7 @@
 // That's the method of Rezaei-Darzi, Grantham, Forbes and Kasza (2023). It's greedy, so some other
 // set of the same size may lose less.
 import ./assumptions { Assumptions }
-import ./counting { clinics_that_count, enough_clinics }
+import ./counting { clinics_that_count, counts_among, enough_clinics }
 import ./design { Clinic, Design, have_own_ids, max_months }
 import ./estimate { Estimate, Measurement, standard_order }
 import ./gls { Series }
@@ -25,6 +25,7 @@ pub type Ranking {
   kept: List<Measurement>,
 }
   claim spares_a_comparison(@clinics, @drops)
+  claim @counting == counting_without(@clinics, []) and has_true_counts(@clinics, @drops)
 
 pub fn rank(clinics: [Clinic], alike: Likeness) -> Ranking? {
   claim (result is none) == not is_separable(clinics)
@@ -44,14 +45,11 @@ fn rank_in_order(clinics: [Clinic], alike: Likeness) -> Ranking {
   var found = estimate.from_series(study)
   var drops = List<Drop>()
   (information, counting) = (found.information, clinics_that_count(clinics))
+  proof count_what_is_left(clinics, clinics, [])
   loop {
     invariant spares_a_comparison(clinics, drops)
-    invariant left.size == clinics.size
-    invariant every row, clinic in left {
-      clinic.id == clinics[row].id and every month, care in clinic.months {
-        care == :unmeasured or (clinics[row].gives(care, month) and is_spared(clinic, month, drops))
-      }
-    }
+    invariant is_left_of(left, clinics, drops)
+    invariant has_true_counts(clinics, drops)
 
     measurement = weakest(found)
     left = left.map(clinic => clinic_without(clinic, measurement))
@@ -70,6 +68,8 @@ fn rank_in_order(clinics: [Clinic], alike: Likeness) -> Ranking {
       information: found.information,
       counting: clinics_that_count(left),
     })
+
+    proof count_what_is_left(left, clinics, drops)
   }
 }
 
@@ -112,6 +112,66 @@ spec fn spares_a_comparison(clinics: [Clinic], drops: [Drop]) -> Bool {
   }
 }
 
+// `left` is these clinics with just the dropped cells unmeasured.
+spec fn is_left_of(left: [Clinic], clinics: [Clinic], drops: [Drop]) -> Bool {
+  left.size == clinics.size and every row, clinic in clinics {
+    left[row].id == clinic.id
+      and left[row].months.size == clinic.months.size
+      and every month, care in clinic.months {
+        left[row].months[month] == if is_spared(clinic, month, drops) { care } else { :unmeasured }
+      }
+  }
+}
+
+spec fn still_measures(clinic: Clinic, month: Int, drops: [Drop]) -> Bool {
+  clinic.measures(month) and is_spared(clinic, month, drops)
+}
+
+spec fn still_counts(clinic: Clinic, clinics: [Clinic], drops: [Drop]) -> Bool {
+  any month in 0..max_months {
+    still_measures(clinic, month, drops) and any other in clinics {
+      other.id != clinic.id and still_measures(other, month, drops)
+    }
+  }
+}
+
+spec fn counting_without(clinics: [Clinic], drops: [Drop]) -> Int {
+  clinics.count(clinic => still_counts(clinic, clinics, drops))
+}
+
+spec fn has_true_counts(clinics: [Clinic], drops: [Drop]) -> Bool {
+  every at, drop in drops { drop.counting == counting_without(clinics, drops[..at + 1]) }
+}
+
+proof fn count_what_is_left(left: [Clinic], clinics: [Clinic], drops: [Drop]) {
+  require is_left_of(left, clinics, drops)
+  claim clinics_that_count(left) == counting_without(clinics, drops)
+
+  prove every row, clinic in clinics {
+    counts_among(left[row], left) == still_counts(clinic, clinics, drops)
+  }
+}
+
+proof fn count_in_standard_order(clinics: [Clinic], drops: [Drop]) {
+  claim counting_without(standard_order(clinics), drops) == counting_without(clinics, drops)
+
+  ordered = standard_order(clinics)
+  measured = clinics.filter(clinic => clinic.is_measured())
+  prove every clinic in ordered { clinics.has(clinic) }
+  prove every clinic in clinics { not clinic.is_measured() or ordered.has(clinic) }
+  prove every clinic in ordered {
+    still_counts(clinic, ordered, drops) == still_counts(clinic, clinics, drops)
+  }
+
+  prove counting_without(ordered, drops)
+    == ordered.count(clinic => still_counts(clinic, clinics, drops))
+  prove counting_without(ordered, drops)
+    == measured.count(clinic => still_counts(clinic, clinics, drops))
+  prove every clinic in clinics {
+    clinic.is_measured() or not still_counts(clinic, clinics, drops)
+  }
+}
+
 // The design without the first `count` drops, or none if it isn't the design that was ranked. This
 // is the only way for the page to take drops.
 pub fn Ranking.trimmed(self, before: Design, count: Size) -> Design? {
@@ -131,13 +191,24 @@ pub fn Ranking.trimmed(self, before: Design, count: Size) -> Design? {
     }
   }
 
+  // The ranking's counts of clinics are those of the design itself.
+  claim if result is some(after) {
+    clinics_that_count(before.clinics) == @counting_after(0)
+      and clinics_that_count(after.clinics) == @counting_after(count)
+  }
+
   if standard_order(before.clinics) != @clinics { return none }
 
   // The ranked clinics are all in this design, so the comparison that the drops spare is too.
   prove every clinic in @clinics { before.clinics.has(clinic) }
   prove spares_a_comparison(before.clinics, @drops)
   prove spares_a_comparison(before.clinics, @drops[..count])
-  without(before, @drops[..count])
+  after = without(before, @drops[..count])
+  proof count_what_is_left(before.clinics, before.clinics, [])
+  proof count_what_is_left(after.clinics, before.clinics, @drops[..count])
+  proof count_in_standard_order(before.clinics, [])
+  proof count_in_standard_order(before.clinics, @drops[..count])
+  after
 }
 
 fn without(before: Design, drops: [Drop]) -> Design {
@@ -261,4 +332,15 @@ pub proof fn drops_never_lose_the_estimate(
   claim ranking.trimmed(before, count) is some(after) and is_separable(after.clinics)
 
   estimate.ordering_first_changes_nothing(before.clinics, alike)
+}
+
+// The harm would be to advise a study that has too few clinics for its power to be believed.
+pub proof fn the_suggestion_keeps_enough_clinics(
+  before: Design,
+  ranking: Ranking,
+  assumed: Assumptions,
+) {
+  claim if ranking.trimmed(before, ranking.suggested_count(assumed)) is some(after) {
+    clinics_that_count(after.clinics) >= min(clinics_that_count(before.clinics), 10)
+  }
 }

@@ -27,7 +27,11 @@ fn percent_to_show(power: F64, target: Target) -> F64 {
 
 // The words that have to go with a power for this many clinics. One clinic has no power.
 pub fn caveat(clinic_count: Int) -> Text? {
-  if 1 < clinic_count < enough_clinics { "optimistic with only {clinic_count} clinics" } else { none }
+  if 1 < clinic_count < enough_clinics {
+    "optimistic with only {clinic_count} clinics"
+  } else {
+    none
+  }
 }
 
 // A cell's share as a percentage, short enough to fit in the cell.

@@ -44,9 +44,7 @@ view Chance(chance: F64) {
     </div>
     <p class="advice">
       "{if @is_enough { "Meets" } else { "Falls short of" }} the target of {@target.percent}% power"
-      if wording.caveat(findings.clinics_that_count) is some(caveat) {
-        ". The figure is {caveat}."
-      }
+      if wording.caveat(findings.clinics_that_count) is some(caveat) { ". The figure is {caveat}." }
     </p>
   </div>
 }
