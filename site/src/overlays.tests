@@ -5,7 +5,7 @@ import ./rules/plan
 
 with test_tabs
 
-type Overlay = first_card | last_row_card | keep_mine | open_it
+type Overlay = first_card | last_row_card | keep_mine | open_it | earlier_plan
 
 // Opens the dialog, and returns the control that closes it.
 fn show(tab: BrowserTab, overlay: Overlay) -> Text {
@@ -13,6 +13,9 @@ fn show(tab: BrowserTab, overlay: Overlay) -> Text {
   linked.assumed.new_rate = 36.0
   if overlay is :keep_mine | :open_it {
     tab.visit("/#plan={linked.code()}")
+  } else if overlay == :earlier_plan {
+    tab.click("Start over")
+    tab.click("Earlier plans")
   } else {
     tab.click("Layouts")
   }
@@ -22,6 +25,7 @@ fn show(tab: BrowserTab, overlay: Overlay) -> Text {
     :last_row_card => css(".choice", showing: "Three waves")
     :keep_mine => "Keep mine"
     :open_it => "Open it"
+    :earlier_plan => css(".entry")
   }
 }
 

@@ -39,7 +39,7 @@ pub fn open_link() {
   fragment = router.fragment()
   code = fragment.strip_prefix(prefix) else return
   match plan.from_code(code) {
-    some(linked) => if await may_replace_with(linked) { workspace.change(it => it = linked) }
+    some(linked) => if await may_replace_with(linked) { workspace.replace_with(linked) }
     none =>
       toasts.show("That link is damaged, so your own plan is shown.", kind: :error, duration: 0s)
   }

@@ -2,8 +2,10 @@
 import storage
 import extra/undo
 import widgets/toasts
+import ./keeping
 import ./rules/assumptions { Assumptions }
 import ./rules/design { Design }
+import ./rules/earlier
 import ./rules/plan { Plan }
 import ./rules/stroke { Stroke }
 
@@ -44,6 +46,12 @@ task report_unreadable {
 pub fn change(make_change: fn(edit Plan)) {
   end_slide()
   revise(it => @history.change(edit it, make_change))
+}
+
+// Puts a whole plan in place of hers, which is kept first.
+pub fn replace_with(next: Plan) {
+  if earlier.is_lost(@current, next) { keeping.keep(@current) }
+  change(it => it = next)
 }
 
 fn revise(make_change: fn(edit Plan)) {

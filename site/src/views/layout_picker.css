@@ -5,6 +5,8 @@ h2, p { margin: 0; }
 .choices { display: grid; grid-template-columns: repeat(auto-fill, minmax(13.5rem, 1fr)); gap: 0.75rem; }
 
 .choice {
+  --thumbnail-height: 6.5rem;
+
   display: grid;
   grid-template: auto auto 1fr auto / minmax(0, 1fr);
   gap: 0.2rem;
@@ -17,12 +19,8 @@ h2, p { margin: 0; }
 }
 
 .choice:hover { border-color: var(--foreground); }
-.choice svg { width: 100%; height: 6.5rem; margin-bottom: 0.3rem; }
+.choice strong { margin-top: 0.3rem; }
 small { color: var(--muted-foreground); line-height: 1.3; }
 .result { font-size: 0.875rem; }
 b { color: var(--enough); }
 b.short { color: var(--short); }
-
-[data-care="usual"] { fill: var(--usual); }
-[data-care="new"] { fill: var(--new); }
-[data-care="unmeasured"] { fill: var(--muted); }

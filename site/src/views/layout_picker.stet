@@ -1,13 +1,13 @@
 // A dialog that compares the standard layouts on her own clinics, and paints the one she picks.
 import icons { Icon }
 import widgets/dialog
-import ../rules/design { Design }
 import ../rules/estimate
 import ../rules/layouts { Layout }
 import ../rules/power
 import ../rules/totals
 import ../rules/wording
 import ../workspace
+import ./thumbnail { Thumbnail }
 
 pub view LayoutPicker(on.close) {
   fn pick(layout: Layout) {
@@ -58,18 +58,4 @@ view Choice(layout: Layout, on.pick) {
       " with {totals.count(@laid_out.clinics).people.with_commas()} people"
     </span>
   </button>
-}
-
-view Thumbnail(drawn: Design) {
-  <svg
-    viewBox="0 0 {drawn.month_count} {drawn.clinics.size}"
-    preserveAspectRatio="none"
-    aria-hidden="true"
-  >
-    for row, clinic in drawn.clinics key row {
-      for month, care in clinic.months key month {
-        <rect x={month} y={row} width="0.9" height="0.86" data-care={care.name}/>
-      }
-    }
-  </svg>
 }

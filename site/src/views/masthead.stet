@@ -2,19 +2,22 @@
 import icons { Icon }
 import widgets/menus
 import widgets/toasts
+import ../keeping
 import ../rules/plan
 import ../sharing
 import ../workspace
 import ./layout_picker { LayoutPicker }
 import ./method { Method }
+import ./plan_picker { PlanPicker }
 
 fn start_over() {
-  workspace.change(it => it = plan.example())
+  workspace.replace_with(plan.example())
   toasts.show("This is the example again. {workspace.undo_promise}", duration: 10s)
 }
 
 pub view Masthead() {
   var is_picking = false
+  var is_looking_back = false
   var is_explaining = false
 
   <header class="masthead">
@@ -37,9 +40,13 @@ pub view Masthead() {
       <button class="ghost" disabled={workspace.is_example} on.click={start_over()}>
         "Start over"
       </button>
+      <button class="ghost" disabled={keeping.plans.is_empty()} on.click={@is_looking_back = true}>
+        "Earlier plans"
+      </button>
       <button class="ghost" on.click={@is_explaining = true}>"How it works"</button>
     </div>
   </header>
   if @is_picking { <LayoutPicker on.close={@is_picking = false}/> }
+  if @is_looking_back { <PlanPicker on.close={@is_looking_back = false}/> }
   if @is_explaining { <Method on.close={@is_explaining = false}/> }
 }

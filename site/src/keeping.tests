@@ -1,0 +1,188 @@
+import json
+import test_tabs { BrowserTab, css, open_tab }
+import ./reading { cell, chance, enter, move_up, open_plan, painting }
+import ./rules/assumptions { Assumptions, Percent }
+import ./rules/sketches { sketch }
+
+with test_tabs
+
+// Plans are told apart by their new rate, which is 39% in the example.
+fn with_rate(rate: Int) -> Plan {
+  Plan { ..plan.example(), assumed: Assumptions { new_rate: Percent(F64(rate)) } }
+}
+
+fn rate_in(text: Str) -> Int {
+  words = text.cut_text("from 30% to ").1 else panic("it names the rates")
+  words.cut('%').0.to_int() else panic("the rate is whole")
+}
+
+fn shown(tab: BrowserTab) -> Int { rate_in(tab.texts(css(".claim")).join("")) }
+
+fn listed(tab: BrowserTab) -> List<Int> {
+  if tab.is_disabled("Earlier plans") { return [] }
+  tab.click("Earlier plans")
+  rates = tab.texts(css(".entry .result")).map(text => rate_in(text))
+  tab.click("Close")
+  rates
+}
+
+fn pick(tab: BrowserTab, place: Int) {
+  tab.click("Earlier plans")
+  tab.click(css("dialog li:nth-child({place}) .entry"))
+}
+
+fn accept_link(tab: BrowserTab, linked: Plan) {
+  tab.visit("/#plan={linked.code()}")
+  if tab.is_visible("Open it") { tab.click("Open it") }
+}
+
+test "a plan that Start over replaces outlasts a reload, and is listed in every tab" {
+  (tab, already_open) = (open_tab("/"), open_tab("/"))
+  expect tab.is_disabled("Earlier plans")
+  enter(tab, "With new care (%)", "45")
+  enter(tab, "Name of Alder Road", "Łódź")
+  tab.click("Start over")
+  expect listed(already_open) == [45] and listed(open_tab("/")) == [45]
+  tab.reload()
+  expect chance(tab) == "86.5%" and tab.is_disabled("Start over")
+
+  tab.click("Earlier plans")
+  expect tab.texts(css(".entry .extent")) == ["11 clinics, 12 months, 4,260 participants"]
+  expect tab.texts(css(".entry .result")) == [">99.9% power for a rise from 30% to 45%"]
+  expect tab.has_text(css(".entry .names"), "Łódź, Birchwood")
+  tab.click(css(".entry"))
+  expect shown(tab) == 45 and tab.is_visible("Remove Łódź") and listed(tab) == [45]
+}
+
+test "a plan comes back with its cells, names, sizes, order and assumptions" {
+  tab = open_tab("/")
+  tab.click(cell(5, 1))
+  enter(tab, "Name of Harbor", "Łódź \"2\"")
+  enter(tab, "People a month at Juniper", "77")
+  move_up(tab, "Kingsway", 3)
+  tab.type("ICC slider", "0.1")
+  tab.type("Target power", "90%")
+  before = tab.stored(:local, "plan")
+  tab.click("Start over")
+  tab.reload()
+  expect tab.stored(:local, "plan") != before
+  pick(tab, 1)
+  expect tab.stored(:local, "plan") == before and painting(tab, 5) == "100001111111"
+}
+
+test "picking keeps the plan that it replaces, and Undo and Redo leave the list alone" {
+  tab = open_plan(with_rate(50))
+  for rate in [41, 42] { accept_link(tab, with_rate(rate)) }
+  tab.reload()
+  expect shown(tab) == 42 and listed(tab) == [41, 50]
+  pick(tab, 2)
+  expect shown(tab) == 50 and listed(tab) == [42, 41, 50]
+  tab.click("Undo")
+  expect shown(tab) == 42 and listed(tab) == [42, 41, 50] and tab.is_disabled("Undo")
+  tab.click("Redo")
+  expect shown(tab) == 50 and listed(tab) == [42, 41, 50]
+
+  // It's already the plan, so nothing is replaced.
+  pick(tab, 3)
+  expect listed(tab) == [42, 41, 50]
+  tab.click("Undo")
+  expect shown(tab) == 42
+}
+
+test "five plans are kept, and one that's replaced again moves to the front" {
+  set_time_limit(120s)
+  tab = open_tab("/")
+  for rate in 41..=47 { accept_link(tab, with_rate(rate)) }
+  expect listed(tab) == [46, 45, 44, 43, 42]
+  accept_link(tab, with_rate(44))
+  expect listed(tab) == [47, 46, 45, 44, 43]
+  tab.click("Start over")
+  expect listed(tab) == [44, 47, 46, 45, 43]
+
+  // The oldest stays when it's picked, unless the plan that it replaces is a sixth.
+  pick(tab, 5)
+  expect shown(tab) == 43 and listed(tab) == [44, 47, 46, 45, 43]
+  enter(tab, "With new care (%)", "48")
+  pick(tab, 5)
+  expect shown(tab) == 43 and listed(tab) == [48, 44, 47, 46, 45]
+}
+
+test "a link that's declined, damaged or to her own plan keeps nothing" {
+  tab = open_plan(with_rate(50))
+  tab.visit("/#plan={with_rate(41).code()}")
+  tab.click("Keep mine")
+  tab.visit("/#plan={with_rate(41).code()[..300]}")
+  accept_link(tab, with_rate(50))
+  expect shown(tab) == 50 and listed(tab) == []
+  accept_link(tab, plan.example())
+  expect shown(tab) == 39 and listed(tab) == [50]
+}
+
+test "each entry is worked out from its own cells and assumptions" {
+  tab = open_plan(Plan { design: sketch(["01.", "01."]), assumed: Assumptions {} })
+  rows = ["0111111", "0011111", "0001111", "0000111", "0000011", "0000001"]
+  design = sketch(rows, sizes: [35, 25, 40, 30, 30, 45])
+  accept_link(tab, Plan { design, assumed: Assumptions { new_rate: 45.0 } })
+  accept_link(tab, with_rate(30))
+  accept_link(tab, Plan {
+    ..plan.example(),
+    assumed: Assumptions { new_rate: 39.532, target: :ninety },
+  })
+
+  tab.click("Start over")
+  tab.click("Earlier plans")
+  expect tab.texts(css(".entry .extent"))[2..]
+    == ["6 clinics, 7 months, 1,435 participants", "2 clinics, 3 months, 40 participants"]
+  expect tab.texts(css(".entry .result")) == [
+    "89.9% power for a rise from 30% to 39.532%",
+    "2.5% power, but the rates are equal",
+    "89.2% power for a rise from 30% to 45%, optimistic with only 6 clinics",
+    "No estimate",
+  ]
+}
+
+test "a kept plan that can't be read harms neither the others nor her plan" {
+  tab = open_plan(with_rate(50))
+  lines = [41, 42, 43].map(rate => json.encode(with_rate(rate)))
+  tab.store(:local, "earlier-plans", "{lines[0]}\n{lines[1][..200]}\n{lines[2]}")
+  tab.reload()
+  expect shown(tab) == 50 and listed(tab) == [41, 43]
+  pick(tab, 2)
+  expect shown(tab) == 43 and listed(tab) == [50, 41, 43]
+}
+
+test "her plan is kept as another tab left it, and each tab adds to the other's list" {
+  first = open_plan(with_rate(50))
+  second = open_tab("/#plan={with_rate(41).code()}")
+  first.click("Start over")
+  enter(first, "With new care (%)", "51")
+  second.click("Open it")
+  expect shown(first) == 41 and listed(first) == [51, 50]
+
+  // The list changes while she's looking at it.
+  first.click("Earlier plans")
+  second.click("Start over")
+  first.click(css(".entry", showing: "from 30% to 50%"))
+  expect shown(second) == 50 and listed(second) == [41, 51, 50]
+}
+
+fn all_that_is_shared(tab: BrowserTab) -> List<Text> {
+  var shared = List<Text>()
+  for item in ["Copy a link to this plan", "Copy a paragraph for the protocol"] {
+    tab.click("Share")
+    tab.click(item)
+    shared.push(tab.copied() else panic("it was copied"))
+  }
+
+  tab.click("Share")
+  tab.click("Download the cells as CSV")
+  shared + [tab.downloads()[0].text()]
+}
+
+test "the link, the paragraph and the table hold nothing of the earlier plans" {
+  fresh = all_that_is_shared(open_tab("/"))
+  tab = open_tab("/")
+  enter(tab, "Name of Harbor", "Secret")
+  tab.click("Start over")
+  expect listed(tab) == [39] and all_that_is_shared(tab) == fresh
+}
