@@ -2,8 +2,8 @@
 .drops[aria-busy="true"] { opacity: 0.45; transition: opacity 0.2s 0.2s; }
 p { margin: 0; }
 
-/* Three lines are kept for it, so that the slider below stays where it is. */
-.advice { min-height: 3lh; line-height: 1.4; }
+/* Four lines are kept for it, so that the slider below stays where it is. */
+.advice { min-height: 4lh; line-height: 1.4; }
 .caution, label, dt, .link { font-size: 0.8125rem; font-weight: 400; }
 .caution, label, dt { color: var(--muted-foreground); }
 
