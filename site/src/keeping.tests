@@ -1,5 +1,5 @@
 import json
-import test_tabs { BrowserTab, css, open_tab }
+import test_tabs { BrowserTab, css, open_tab, wait }
 import ./reading { cell, chance, enter, move_up, open_plan, painting }
 import ./rules/assumptions { Assumptions, Percent }
 import ./rules/sketches { sketch }
@@ -164,6 +164,59 @@ test "her plan is kept as another tab left it, and each tab adds to the other's 
   second.click("Start over")
   first.click(css(".entry", showing: "from 30% to 50%"))
   expect shown(second) == 50 and listed(second) == [41, 51, 50]
+}
+
+type Way = start_over | link | earlier_plan
+
+// Returns the link's question, or else nothing.
+fn replace_by(tab: BrowserTab, way: Way) -> Text {
+  match way {
+    :start_over => tab.click("Start over")
+    :earlier_plan => pick(tab, 1)
+    :link => tab.visit("/#plan={with_rate(41).code()}")
+  }
+
+  question = tab.texts(css("dialog.confirm")).join("")
+  if way == :link { tab.click("Open it") }
+  question
+}
+
+test "she's told where her plan will be" {
+  way = each(Way.start_over, Way.link)
+  tab = open_plan(with_rate(50))
+  told = replace_by(tab, way) + tab.screen()
+  expect told.contains("kept in Earlier plans") and not told.contains("store")
+  expect listed(tab) == [50] and tab.stored(:local, trial_key) is none
+}
+
+test "if the browser can't store her plan, the page says so and promises nothing" {
+  way = each(Way.all)
+  tab = open_plan(with_rate(49))
+  accept_link(tab, with_rate(50))
+  tab.set_storage_full(true)
+  question = replace_by(tab, way)
+  expect question.contains("this browser can't store") == (way == :link)
+  expect not (question + tab.screen()).contains("kept")
+
+  // The notice stays, and what it says of Undo is true.
+  wait(1m)
+  expect tab.has_text(css(".toasts"), "couldn't store the plan that was replaced. Undo brings")
+  expect shown(tab) != 50 and listed(tab) == [49]
+  tab.click("Undo")
+  expect shown(tab) == 50
+
+  tab.set_storage_full(false)
+  tab.click("Start over")
+  expect listed(tab) == [50, 49]
+}
+
+test "if the browser fills up while a link's question is open, she's told after all" {
+  tab = open_plan(with_rate(50))
+  tab.visit("/#plan={with_rate(41).code()}")
+  tab.set_storage_full(true)
+  tab.click("Open it")
+  expect tab.has_text(css(".toasts"), "couldn't store the plan that was replaced")
+  expect listed(tab) == []
 }
 
 fn all_that_is_shared(tab: BrowserTab) -> List<Text> {

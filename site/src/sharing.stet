@@ -4,6 +4,7 @@ import browser
 import router
 import widgets/dialog
 import widgets/toasts
+import ./keeping
 import ./rules/plan
 import ./rules/report
 import ./workspace
@@ -50,9 +51,15 @@ pub fn open_link() {
 
 fn may_replace_with(linked: plan.Plan) -> Bool {
   if workspace.current == linked or workspace.is_example { return true }
+  fate = if keeping.has_room_for(workspace.current) {
+    "It replaces yours, which will be kept in Earlier plans."
+  } else {
+    "It replaces yours, which this browser can't store."
+  }
+
   await dialog.confirm(
     "Open the plan in this link?",
-    detail: "It replaces the one that's saved in this browser. {workspace.undo_promise}",
+    detail: "{fate} {workspace.undo_promise}",
     accept: "Open it",
     decline: "Keep mine",
   )

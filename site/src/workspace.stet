@@ -14,7 +14,7 @@ pub live current = @saved.value
 
 var history = undo.History<Plan>.new(max_steps: 200)
 
-// This is said wherever the whole plan is replaced, since the history then has its only copy.
+// This is said wherever the whole plan is replaced. If it can't be kept, Undo has its only copy.
 pub const undo_promise = "Undo brings your plan back, until you reload or close this page, or make a change in another tab."
 
 // A stroke shows while it's under way, but is only part of the plan once it's finished.
@@ -48,10 +48,20 @@ pub fn change(make_change: fn(edit Plan)) {
   revise(it => @history.change(edit it, make_change))
 }
 
-// Puts a whole plan in place of hers, which is kept first.
-pub fn replace_with(next: Plan) {
-  if earlier.is_lost(@current, next) { keeping.keep(@current) }
+// Puts a whole plan in place of hers, which is kept first. If the browser won't store hers, this
+// says so and returns false.
+pub fn replace_with(next: Plan) -> ignorable Bool {
+  is_safe = not earlier.is_lost(@current, next) or keeping.keep(@current)
   change(it => it = next)
+  if not is_safe {
+    toasts.show(
+      "This browser couldn't store the plan that was replaced. {undo_promise}",
+      kind: :error,
+      duration: 0s,
+    )
+  }
+
+  is_safe
 }
 
 fn revise(make_change: fn(edit Plan)) {

@@ -11,8 +11,11 @@ import ./method { Method }
 import ./plan_picker { PlanPicker }
 
 fn start_over() {
-  workspace.replace_with(plan.example())
-  toasts.show("This is the example again. {workspace.undo_promise}", duration: 10s)
+  if not workspace.replace_with(plan.example()) { return }
+  toasts.show(
+    "This is the example again, and yours is kept in Earlier plans. {workspace.undo_promise}",
+    duration: 10s,
+  )
 }
 
 pub view Masthead() {
