@@ -219,6 +219,25 @@ test "if the browser fills up while a link's question is open, she's told after 
   expect listed(tab) == []
 }
 
+test "a tab that has missed another's writes loses neither its plan nor its list" {
+  tab = open_plan(with_rate(50))
+  tab.store(:local, "plan", json.encode(with_rate(51)), is_heard: false)
+  tab.store(:local, key, json.encode(with_rate(49)), is_heard: false)
+  tab.click("Start over")
+  expect listed(tab) == [51, 49]
+  tab.click("Undo")
+  expect shown(tab) == 51
+}
+
+test "changes that couldn't be saved are kept with her plan, once there's room" {
+  tab = open_plan(with_rate(50))
+  tab.set_storage_full(true)
+  enter(tab, "With new care (%)", "51")
+  tab.set_storage_full(false)
+  tab.click("Start over")
+  expect listed(tab) == [51]
+}
+
 fn all_that_is_shared(tab: BrowserTab) -> List<Text> {
   var shared = List<Text>()
   for item in ["Copy a link to this plan", "Copy a paragraph for the protocol"] {

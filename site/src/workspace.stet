@@ -51,6 +51,8 @@ pub fn change(make_change: fn(edit Plan)) {
 // Puts a whole plan in place of hers, which is kept first. If the browser won't store hers, this
 // says so and returns false.
 pub fn replace_with(next: Plan) -> ignorable Bool {
+  // It's the saved plan that's about to be overwritten, even if this tab hasn't heard of it yet.
+  @saved.read_again()
   is_safe = not earlier.is_lost(@current, next) or keeping.keep(@current)
   change(it => it = next)
   if not is_safe {
