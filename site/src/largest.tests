@@ -1,5 +1,11 @@
+import json
 import test_tabs { css, open_tab, wait }
-import ./reading { cell, chance, enter, figures, shares }
+import ./reading { cell, chance, enter, figures, open_plan, shares }
+import ./rules/assumptions { Assumptions }
+import ./rules/earlier { Earlier }
+import ./rules/plan { Plan }
+import ./rules/studies { AnyStudy, largest }
+import ./rules/totals
 
 test "the largest study can be painted, ranked and trimmed" with test_tabs {
   set_time_limit(120s)
@@ -33,4 +39,26 @@ test "the largest study can be painted, ranked and trimmed" with test_tabs {
   tab.click(css(".drops .primary"))
   expect tab.is_visible("Meets the target of 80% power")
   expect tab.texts(css(".clinic .total")).count(total => total != "0") == 10
+}
+
+test "five of the largest plans can be kept, listed and picked" with test_tabs {
+  set_time_limit(120s)
+  plans = List.filled_by(5, seed => Plan {
+    design: AnyStudy { ..largest, seed: u64(seed) }.design(),
+    assumed: Assumptions {},
+  })
+
+  var kept = Earlier()
+  for replaced in reverse plans[1..] { kept.keep(replaced) }
+  tab = open_plan(plans[0])
+  tab.store(:local, "earlier-plans", kept.text())
+  tab.click("Start over")
+  tab.resize(360, 700)
+  tab.click("Earlier plans")
+  expect tab.texts(css(".entry .extent")) == plans.map(
+    listed => "40 clinics, 36 months, {totals.count(listed.design.clinics).people.with_commas()} participants"
+  )
+  expect not tab.overflows_horizontally(css("dialog"))
+  tab.click(css("dialog li:last-child .entry"))
+  expect tab.stored(:local, "plan") == json.encode(plans[4])
 }

@@ -95,11 +95,15 @@ fn interrupt() { (@pending, @is_sliding) = (none, false) }
 
 // In the middle of a stroke, this takes back just that stroke.
 pub fn step_back() {
+  claim keeping.keep never called
+
   if @pending is none { revise(it => @history.undo(edit it)) }
   interrupt()
 }
 
 pub fn step_forward() {
+  claim keeping.keep never called
+
   interrupt()
   revise(it => @history.redo(edit it))
 }
