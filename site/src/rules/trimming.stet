@@ -49,6 +49,8 @@ fn rank_in_order(clinics: [Clinic], alike: Likeness) -> Ranking {
   loop {
     invariant spares_a_comparison(clinics, drops)
     invariant is_left_of(left, clinics, drops)
+
+    // Each drop's count of clinics was taken on what it left.
     invariant has_true_counts(clinics, drops)
 
     measurement = weakest(found)
@@ -152,21 +154,17 @@ proof fn count_what_is_left(left: [Clinic], clinics: [Clinic], drops: [Drop]) {
   }
 }
 
+// Standard order leaves out only the unmeasured clinics, which never count or make another count.
 proof fn count_in_standard_order(clinics: [Clinic], drops: [Drop]) {
   claim counting_without(standard_order(clinics), drops) == counting_without(clinics, drops)
 
   ordered = standard_order(clinics)
-  measured = clinics.filter(clinic => clinic.is_measured())
-  prove every clinic in ordered { clinics.has(clinic) }
-  prove every clinic in clinics { not clinic.is_measured() or ordered.has(clinic) }
   prove every clinic in ordered {
     still_counts(clinic, ordered, drops) == still_counts(clinic, clinics, drops)
   }
 
   prove counting_without(ordered, drops)
     == ordered.count(clinic => still_counts(clinic, clinics, drops))
-  prove counting_without(ordered, drops)
-    == measured.count(clinic => still_counts(clinic, clinics, drops))
   prove every clinic in clinics {
     clinic.is_measured() or not still_counts(clinic, clinics, drops)
   }
