@@ -34,7 +34,7 @@ A web page for planning a study in which clinics adopt a new practice at differe
 - **Paint** by clicking or dragging, or with the arrows, Shift and Space. The Rollout brush switches each clinic where your line crosses it, so one diagonal draws a whole wedge. A stroke is given up if the grid changes shape under it, and a press doesn't paint for half a second after a dialog closes. **Layouts** compares six standard designs on your clinics.
 - **Enter** each clinic's group size beside its name, and the rest under **Assumptions**. The outcome can be a rate or an average.
 - **A cell's shade and number** are the percentage of the information that's lost if that cell alone goes unmeasured. They needn't add up to 100.
-- **What to drop** crosses out the least informative cells, as many as the target power allows. If the design is already short of the target, it crosses out those that together hold under 1% of the information. The slider picks any other number, which lasts until the ranking changes. They can't be dropped in the middle of a stroke.
+- **What to drop** crosses out the least informative cells, as many as the target power and the rule of ten clinics allow. If the design is already short of the target, it crosses out those that together hold under 1% of the information. The slider picks any other number, which lasts until the ranking changes. They can't be dropped in the middle of a stroke.
 - **Share** copies a link that holds the whole plan, or a paragraph for the protocol, or downloads the cells as CSV. That's written for a spreadsheet, so it begins with a byte-order mark, and a name such as 007 or =1+1 has a ' before it.
 
 The plan is saved in the browser, and is the same in every tab. If it can't be read, the page says so and shows the example. Undo goes back 200 steps, until the page is reloaded or another tab changes the plan. A study can have up to 40 clinics, 36 months and 10,000 people in a cell, and an ICC of up to 0.95. At that size, ranking the drops takes a few seconds, in the background.
@@ -46,7 +46,7 @@ The brief leaves these open, so they're decisions, and a statistician should che
 - Different people are measured each month, so each counts once in the totals. There are no cohorts. A clinic's group is the same size in every measured month.
 - The estimate is by generalized least squares on the clinics' monthly averages, with a fixed effect for each month and one treatment effect, which is immediate and constant.
 - The correlation between a clinic's months stays the same (exchangeable), drops once (nested exchangeable) or fades month by month (discrete-time decay).
-- Power is the chance that a two-sided test is significant in the right direction, by a normal approximation with known correlations. That's optimistic when clinics are few, and below ten the result, the drops, the layouts and the paragraph all say so. A power that misses the target is never rounded up to it, and the smallest detectable improvement is never rounded down.
+- Power is the chance that a two-sided test is significant in the right direction, by a normal approximation with known correlations. That's optimistic when clinics are few, and below ten the page says so, as the owner's rules set out. A power that misses the target is never rounded up to it, and the smallest detectable improvement is never rounded down.
 - A rate is treated as an average whose variance is the mean of p(1 − p) under the two kinds of care.
 - Drops are chosen one at a time, with a new fit after each, so another set of the same size may lose less. They may empty a whole clinic, and the panel says how many are left.
 
@@ -61,7 +61,9 @@ The rules are in site/src/rules, which has no vars or views. The proofs cover ca
 | Participant totals are exact. | The totals for each care, each clinic and the whole study are whole-number sums over the measured cells. The rows that are made for the CSV have the clinic's group in each measured cell and 0 in the rest, and add up to those totals. | Writing those numbers into the CSV and the paragraph, and the participants that drops would save. |
 | Reordering the clinics never changes the result. | For any order, the information, every cell's share, the ranking of drops and the totals are identical, to the last bit. Moving a clinic only reorders them. | That each figure is drawn in its own clinic's row, and that the charts, the paragraph and the CSV's rows stay the same. |
 | Suggested drops leave a usable study. | Taking any number of the ranked drops, in order, leaves an estimate, and changes only the dropped cells. That rests on two checks that run on every call: the ranking stops before a drop that would lose the estimate, and it refuses to trim a design whose measured clinics aren't the ones that it ranked. It never refuses its own. | That the cells that go are the ones that were crossed out, that none go in the middle of a stroke, and that a double click or a held Enter drops only one set. |
-| The suggested number of drops keeps the target. | If the design meets its target, the suggested number does too, and one more wouldn't. If it doesn't, the suggestion keeps 99% of the information, and one more wouldn't. Both go by the ranking's own figures. | That those figures are right, and that each drop is the cheapest that's left. |
+| The suggested number of drops keeps the target. | If the design meets its target, it still does after each suggested drop. If it doesn't, each leaves 99% of the information. One more would break that, or the rule of ten clinics. The power and the information are the ranking's own figures. | That those figures are right, and that each drop is the cheapest that's left. |
+| The suggested drops keep ten clinics. | The design that's left has at least ten clinics that count, or as many as it had if that was fewer. The ranking's count after any number of drops is that of the design that's left. The clinics are the reason for stopping exactly when the next drop would break this rule and no other. | The panel's words, and that each few-clinics warning is given the right count. |
+| Replacing her plan never loses it unannounced. | The list has at most five plans, none twice, and never the example. Keeping any other plan puts it first, unchanged, with the rest in their order. Only the fifth can be pushed out, and only by a plan that wasn't listed. Undo and Redo never keep a plan, which rests on Stet's experimental model of a page. | That Start over, a link and a pick each keep her plan when they should. Storing the list and reading it back, in several tabs, with a damaged plan or in a full browser. The notices, and the figures in the list. |
 | A power that misses the target is never rounded up to it. | For each of the four targets, a miss is held more than 0.09 points below the target before it's printed. | Printing it to one decimal place, and that the result, the readout, the drops, the layouts and the paragraph each use her target. That the smallest detectable improvement meets it, as printed. |
 
 **The rule about reordering is about the painted design,** where a clinic takes its cells along. It doesn't cover what paints by row. The cards in Layouts give out switching months from the top row down, so their figures do follow the order when groups differ in size: in the example, Staircase goes from 74.5% with 1,345 people to 75.1% with 1,360 when Glen Street is moved to the top. The Rollout brush goes by row too, and the Clinics field copies or removes the bottom rows.
@@ -76,8 +78,9 @@ It's also proved that a design is always a full grid whose clinics have their ow
 |-|-|
 | rules/ | The design, the statistics and the wording. Start with design.stet, gls.stet and trimming.stet. |
 | workspace.stet | The plan, its history and its saving. |
+| keeping.stet | The earlier plans, which are stored as a line of JSON each. |
 | findings.stet, suggestions.stet | What the rules make of the plan. |
 | painter.stet, commands.stet, sharing.stet | Strokes, shortcuts and links. |
 | views/ | The parts of the page, with their styles and tests. |
 
-The page uses Stet's look, icons, extra/sortable, extra/undo, and the dialog, menus, tabs, toasts, tooltips and shortcuts widgets. The grid isn't an extra/data_table, since that edits records by typing, and can't have its rows dragged into order or its cells painted. It does use that package's rules for moving among cells. Stet has no part for charts, so those are plain SVG.
+The page uses Stet's look, icons, extra/sortable, extra/undo, and the dialog, menus, tabs, toasts, tooltips and shortcuts widgets. The grid isn't an extra/data_table, since that edits records by typing, and can't have its rows dragged into order or its cells painted. It does use that package's rules for moving among cells. Earlier plans is a list of up to five buttons, and not a table. It isn't kept in a storage.slot, which would go on listing a plan that it had failed to save. Stet has no part for charts, so those are plain SVG.
