@@ -7,11 +7,22 @@ A web page for planning a study in which clinics adopt a new practice at differe
     stet prove
     stet release        # writes the site to site/dist
 
-## A question for the owner
-
-**What should happen when she picks the oldest of five earlier plans, and the plan that it replaces isn't among them?** Picking shouldn't remove a plan from the list, but a sixth pushes out the oldest. Here the picked plan leaves the list, since it's now on the screen, and it's kept again if it's replaced. Sparing it would lose the fourth plan with only four newer ones, which must never happen.
-
 ## The owner's rules
+
+**The effect can build up.** **Months to full effect** (K) is a whole number from 1 to 12, and is 1 at first. A clinic in its Nth month in a row of new care has the fraction N/K of the effect, up to the whole. Usual care has none, and restarts the count. Nothing is counted before month 1.
+
+- The model fits these fractions as known. Her improvement, the standard error and the smallest detectable are of the full effect.
+- There's an estimate exactly when some month has two measured cells with different fractions. The marked months, their legend and the advice follow that.
+- The result, the shares, the readout, the drops, the charts, Layouts and Earlier plans all follow K. A fourth chart has the power for each K that has an estimate.
+- When K is above 1, the result also gives the improvement that an analysis with one immediate effect would find on average, and its power. It says so if that's in the wrong direction, or if that analysis has no estimate, as when no month measures both kinds of care. The drops don't go by these figures.
+- When K is above 1, the paragraph describes the build-up, and Earlier plans names K. The CSV's last column, months_of_new_care, always has N for every cell, and 0 for usual care.
+
+**Leaving a cell unmeasured never changes how long any clinic has had new care.** An unmeasured cell has a care, and counts toward N, though it adds no participants and no data. So the power that the drops or the readout promise is the power that she gets. When K is 1, that care changes no figure and no suggested drop.
+
+- The Unmeasured brush and the drops leave a cell's care as it was. The other brushes make it measured. Added months and clinics copy the care too.
+- In Layouts, unmeasured cells have usual care before the clinic's switch, and new care from then on, the bedding-in month included.
+- In saved plans, links and earlier plans from before there was a K, it's 1, and an unmeasured cell has the care of the month before, or usual care in month 1.
+- The grid shows each unmeasured cell's care, and which cells are still building up, by more than color alone. The readout gives both.
 
 **The suggested drops keep ten clinics.** They never take the clinics that count below ten, or below what the design had if that was fewer. They're still as many as the target (or the 1% allowance) and this rule permit.
 
@@ -24,6 +35,7 @@ A web page for planning a study in which clinics adopt a new practice at differe
 - When Start over, a link or an earlier plan replaces her plan with a different one, the replaced plan is kept whole in this browser. It lasts through reloads, and is the same in every tab.
 - Five are kept, newest first, and a sixth pushes out the oldest. One that's already kept moves to the front. The untouched example is never kept, and a link that's declined or damaged keeps nothing.
 - **Earlier plans** lists each one's clinics, months, participants, and power or "No estimate", and is off when none is kept. Picking one is one step for Undo, and leaves it in the list. Undo and Redo never change the list.
+- Picking the oldest of five pushes it off the list if the plan that it replaces is a sixth. It's then on the screen, and is kept again if it's replaced.
 - The link's question and Start over's notice say where her plan will be. If the browser can't store it, the page says so and doesn't list it. The plan is still replaced, and only Undo has the old one.
 - A kept plan that can't be read is left out, and harms neither the others nor her current plan. Links, the paragraph and the CSV hold nothing of the earlier plans.
 
