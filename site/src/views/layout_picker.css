@@ -1,5 +1,5 @@
 dialog.layouts { width: min(52rem, 100vw - 1.5rem); max-width: none; }
-header { display: flex; gap: 1rem; align-items: start; justify-content: space-between; }
+header { display: flex; flex-wrap: nowrap; gap: 1rem; align-items: start; justify-content: space-between; }
 h2, p { margin: 0; }
 
 .choices { display: grid; grid-template-columns: repeat(auto-fill, minmax(13.5rem, 1fr)); gap: 0.75rem; }

@@ -51,3 +51,13 @@ test "a double click on a card paints that layout, and nothing more" {
   tab.double_click(card)
   expect painting(tab, 9) == "000000000111" and chance(tab) == "79.9%"
 }
+
+test "the close button is beside the heading, at any width" {
+  tab = open_tab("/")
+  tab.click("Layouts")
+  for width in [1280, 800, 360] {
+    tab.resize(width, 700)
+    (heading, close) = (tab.bounding_box(css("dialog h2")), tab.bounding_box("Close"))
+    expect close.y < heading.y + heading.height and close.x >= heading.x + heading.width
+  }
+}
