@@ -59,7 +59,7 @@ test "a double press on a dialog does what one press does, and a later press pai
     else panic("the control is over the grid")
 
   press_at(tab, control, x, y, by_finger)
-  unmeasured = css(".cell[data-care=unmeasured]")
+  unmeasured = css(".cell.unmeasured")
   after_one = tab.count(unmeasured)
   wait(200ms)
   press_at(tab, css(".page"), x + 3.0, y + 2.0, by_finger)

@@ -3,6 +3,7 @@
 import json
 import test_tabs { BrowserTab, css, open_blank_tab }
 import ./rules/plan { Plan }
+import ./rules/sketches { dotted }
 
 // Opens the page in a browser that has this plan saved.
 pub fn open_plan(saved: Plan) -> BrowserTab {
@@ -25,20 +26,22 @@ pub fn shares(tab: BrowserTab, row: Int) -> Text {
   tab.texts(css(".clinics > li:nth-child({row}) .cell span")).join(" ")
 }
 
-// One row's painting, with 0 for usual care, 1 for new care and . for unmeasured.
-pub fn painting(tab: BrowserTab, row: Int) -> Text {
+// One row's cells, with 0 for usual care, 1 for new care, and u or n if that's unmeasured.
+pub fn marks(tab: BrowserTab, row: Int) -> Text {
   month_count = tab.count(css(".months .month"))
-  List
-    .filled_by(
-      month_count,
-      month => match tab.attribute(cell(row, month + 1), "data-care") else "" {
-        "usual" => "0"
-        "new" => "1"
-        else => "."
-      },
-    )
-    .join("")
+  List.filled_by(month_count, month => mark(tab, cell(row, month + 1))).join("")
 }
+
+fn mark(tab: BrowserTab, target: Str) -> Text {
+  classes = tab.attribute(target, "class") else ""
+  is_measured = not classes.contains("unmeasured")
+  if classes.contains("usual") { return if is_measured { "0" } else { "u" } }
+  if classes.contains("new") { return if is_measured { "1" } else { "n" } }
+  panic("every cell has a care")
+}
+
+// The same, with . for every unmeasured cell.
+pub fn painting(tab: BrowserTab, row: Int) -> Text { dotted(marks(tab, row)) }
 
 pub fn move_up(tab: BrowserTab, name: Str, rows: Int) {
   tab.press_in("Move {name}", "space")

@@ -2,7 +2,7 @@
 // drawn. All but the strokes are done by the keys, so they can come in the middle of one.
 import random
 import test_tabs { BrowserTab, css, wait }
-import ./reading { cell, chance, enter, figures, move_up, open_plan, painting, shares }
+import ./reading { cell, chance, enter, figures, move_up, open_plan, marks, shares }
 import ./rules/assumptions { Assumptions }
 import ./rules/design { Clinic, GroupSize }
 import ./rules/likeness { Likeness }
@@ -21,7 +21,7 @@ const drop_button = ".drops .primary"
 fn field(row: Int, class: Str) -> Text { css(".clinics > li:nth-child({row}) input.{class}") }
 
 fn drawn_clinics(tab: BrowserTab) -> List<Clinic> {
-  rows = [1, 2, 3].map(row => painting(tab, row))
+  rows = [1, 2, 3].map(row => marks(tab, row))
   sizes = [1, 2, 3].map(row => GroupSize(tab.value(field(row, "count")).to_int() else 0))
   sketch(rows.map(row => row[..]), sizes: sizes).clinics
 }
@@ -34,7 +34,7 @@ fn shows(text: Str, wanted: F64) -> Bool {
 
 fn expect_true_figures(tab: BrowserTab) {
   clinics = drawn_clinics(tab)
-  people = clinics.map(clinic => clinic.size * clinic.months.count(care => care != :unmeasured))
+  people = clinics.map(clinic => clinic.size * clinic.months.count(painted => painted.is_measured))
   shown = figures(tab)
   expect tab.texts(css(".clinic .total")) == people.map(total => total.with_commas())
   expect shown[0] == people.sum().with_commas()
@@ -50,10 +50,10 @@ fn expect_true_figures(tab: BrowserTab) {
   expect shows(shown[2], 10.0 / whole.sqrt())
   for row, clinic in clinics {
     var numbers = shares(tab, row + 1).words().list().reversed().map(number => "{number}")
-    for month, care in clinic.months {
-      if care == :unmeasured { continue }
+    for month, painted in clinic.months {
+      if not painted.is_measured { continue }
       var fewer = copy clinics
-      fewer[row].months[month] = :unmeasured
+      fewer[row].months[month].is_measured = false
       expect shows(numbers.pop() else "", 100.0 * (1.0 - slow_information(fewer, alike) / whole))
     }
 
@@ -69,7 +69,7 @@ fn try_drops(tab: BrowserTab) {
   for row in 0..3 {
     for month in 0..3 {
       is_marked = tab.name_of(cell(row + 1, month + 1)).ends_with("crossed out")
-      if is_marked { wanted[row].months[month] = :unmeasured }
+      if is_marked { wanted[row].months[month].is_measured = false }
     }
   }
 

@@ -23,5 +23,5 @@ pub fn clinics_that_count(clinics: [Clinic]) -> Size {
 }
 
 fn has_cell(clinic: Clinic, month: Int) -> Bool {
-  clinic.months.get(month) is some(care) and care != :unmeasured
+  clinic.months.get(month) is some(cell) and cell.is_measured
 }

@@ -10,30 +10,35 @@ pub type ClinicCount = Int where 1 <= it <= max_clinics
 pub type MonthCount = Int where 1 <= it <= max_months
 pub type GroupSize = Int where 1 <= it <= max_group_size
 
-// `mark` is how a cell is written in a saved plan.
-pub table Care | label: Str   | mark: u8 {
-  usual        | "Usual care" | '0'
-  new          | "New care"   | '1'
-  unmeasured   | "Unmeasured" | '.'
+pub table Care | label: Str {
+  usual        | "Usual care"
+  new          | "New care"
+}
+
+// One cell of the grid. Its care goes on whether or not anybody measures it.
+pub data ClinicMonth { care: Care, is_measured: Bool = true }
+
+pub fn ClinicMonth.unmeasured(self) -> ClinicMonth {
+  ClinicMonth { care: @care, is_measured: false }
 }
 
 // `size` is the number of people who are measured in each of the clinic's measured months.
-pub data Clinic { months: List<Care>, size: GroupSize, name: Text, id: Int }
+pub data Clinic { months: List<ClinicMonth>, size: GroupSize, name: Text, id: Int }
 
-pub fn Clinic.gives(self, care: Care, month: Int) -> Bool {
-  claim result == (0 <= month < @months.size and @months[month] == care)
+pub fn Clinic.measures_under(self, care: Care, month: Int) -> Bool {
+  claim result == (@measures(month) and @months[month].care == care)
 
-  @months.get(month) == care
+  @months.get(month) == ClinicMonth { care }
 }
 
 pub spec fn Clinic.measures(self, month: Int) -> Bool {
-  @gives(:usual, month) or @gives(:new, month)
+  0 <= month < @months.size and @months[month].is_measured
 }
 
 pub fn Clinic.is_measured(self) -> Bool {
-  claim result == (@months.has(:usual) or @months.has(:new))
+  claim result == any month in 0..@months.size { @measures(month) }
 
-  @months.any(care => care != :unmeasured)
+  @months.any(cell => cell.is_measured)
 }
 
 pub type Design { pub readonly month_count: MonthCount, pub readonly clinics: List<Clinic> }
@@ -77,7 +82,7 @@ pub spec fn Design.has_clinics_of(self, other: Design) -> Bool {
 }
 
 // The same clinics, with each cell set to what `paint` gives for its row and month.
-pub fn Design.repainted(self, paint: fn(Size, Size) -> Care) -> Design {
+pub fn Design.repainted(self, paint: fn(Size, Size) -> ClinicMonth) -> Design {
   claim result.has_clinics_of(self)
 
   clinics = List.filled_by(@clinics.size, row => Clinic {
@@ -174,8 +179,28 @@ pub fn Design.move(edit self, id: Int, to: Size) {
   @clinics.insert(min(to, @clinics.size), moved)
 }
 
-// A clinic as it's saved, with its months as text such as "00.11", which keeps a link short.
+// A clinic as it's saved, with its months as text such as "00n11", which keeps a link short.
 pub data SavedClinic is Json { id: Int, name: Text, size: GroupSize, months: Text }
+
+fn mark_of(cell: ClinicMonth) -> u8 {
+  match cell.care {
+    :usual => if cell.is_measured { '0' } else { 'u' }
+    :new => if cell.is_measured { '1' } else { 'n' }
+  }
+}
+
+fn cell_of(mark: u8, care_before: Care) -> ClinicMonth? {
+  match mark {
+    '0' => ClinicMonth { care: :usual }
+    '1' => ClinicMonth { care: :new }
+    'u' => ClinicMonth { care: :usual, is_measured: false }
+    'n' => ClinicMonth { care: :new, is_measured: false }
+
+    // This was written before unmeasured cells had a care.
+    '.' => ClinicMonth { care: care_before, is_measured: false }
+    else => none
+  }
+}
 
 pub Design is StandIn {
   fn stand_in(self) -> List<SavedClinic> {
@@ -183,15 +208,18 @@ pub Design is StandIn {
       id: clinic.id,
       name: clinic.name,
       size: clinic.size,
-      months: clinic.months.map(care => care.mark).utf8_lossy(),
+      months: clinic.months.map(mark_of).utf8_lossy(),
     })
   }
 
   fn from_stand_in(take saved: List<SavedClinic>) -> Design? {
     var clinics = List<Clinic>()
     for row in saved {
-      months = row.months.bytes.filter_map(mark => Care.all.first_where(care => care.mark == mark))
-      if months.size != row.months.size { return none }
+      var months = List<ClinicMonth>()
+      for mark in row.months.bytes {
+        months.push(try cell_of(mark, months.last()?.care else :usual))
+      }
+
       clinics.push(Clinic { months, size: row.size, name: row.name, id: row.id })
     }
 

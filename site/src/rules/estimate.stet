@@ -36,10 +36,14 @@ pub fn standard_order(clinics: [Clinic]) -> List<Clinic> {
 
 fn rank(clinic: Clinic) -> (u64, Int, Int) { (pattern(clinic), clinic.size, clinic.id) }
 
-// The clinic's months as the digits of a number, which is quick to compare.
+// The clinic's months as the digits of a number, which is quick to compare. All unmeasured cells
+// have one digit, so that their care can't settle a tie between drops.
 fn pattern(clinic: Clinic) -> u64 {
   var digits: u64 = 0
-  for care in clinic.months { digits = digits *% 3 +% u64(Int(care)) }
+  for cell in clinic.months {
+    digits = digits *% 3 +% if cell.is_measured { u64(Int(cell.care)) } else { 2 }
+  }
+
   digits
 }
 
@@ -49,8 +53,8 @@ pub fn of(clinics: [Clinic], alike: Likeness) -> Estimate? {
   // The fit has every measured cell of every clinic, and no other cell.
   claim if result is some(found) {
     every clinic in clinics {
-      every month, care in clinic.months {
-        care == :unmeasured or has_cell(found.contributions, clinic.id, month)
+      every month, cell in clinic.months {
+        not cell.is_measured or has_cell(found.contributions, clinic.id, month)
       }
     }
   }
@@ -73,8 +77,8 @@ pub fn of(clinics: [Clinic], alike: Likeness) -> Estimate? {
 
   // Each measured cell is in its clinic's series, and so has a share.
   prove every row, clinic in measured {
-    every month, care in clinic.months {
-      care == :unmeasured
+    every month, cell in clinic.months {
+      not cell.is_measured
         or (study[row].months.has(month) and has_cell(found.contributions, clinic.id, month))
     }
   }
@@ -85,7 +89,7 @@ pub fn of(clinics: [Clinic], alike: Likeness) -> Estimate? {
 }
 
 spec fn cell_count(clinics: [Clinic]) -> Int {
-  clinics.sum(clinic => clinic.months.count(care => care != :unmeasured))
+  clinics.sum(clinic => clinic.months.count(cell => cell.is_measured))
 }
 
 spec fn covers(cells: [Contribution], study: [Series]) -> Bool {
@@ -162,6 +166,6 @@ pub proof fn an_unmeasured_clinic_changes_nothing(
   alike: Likeness,
 ) {
   require with_idle == clinics + [idle]
-  require every care in idle.months { care == :unmeasured }
+  require every cell in idle.months { not cell.is_measured }
   claim identical(of(clinics, alike), of(with_idle, alike))
 }

@@ -1,4 +1,5 @@
 import random
+import ./design { Care, ClinicMonth }
 import ./likeness { Fading }
 import ./sketches { sketch }
 import ./studies { AnyStudy, largest }
@@ -32,16 +33,17 @@ test "every measured cell has a share from 0 to 1, and no other cell has one" (s
   expect found.information > 0.0
   expect found.contributions.all(cell => 0.0 <= cell.share <= 1.0)
   for clinic in clinics {
-    for month, care in clinic.months {
+    for month, painted in clinic.months {
       wanted = Measurement { clinic: clinic.id, month }
       count = found.contributions.count(cell => cell.measurement == wanted)
-      expect count == if care == :unmeasured { 0 } else { 1 }
+      expect count == if painted.is_measured { 1 } else { 0 }
     }
   }
 }
 
-test "an unmeasured month at the end changes nothing" (study: Study) {
-  longer = study.clinics().map(clinic => Clinic { ..clinic, months: clinic.months + [:unmeasured] })
+test "an unmeasured month at the end changes nothing" (study: Study, care: Care) {
+  last = ClinicMonth { care, is_measured: false }
+  longer = study.clinics().map(clinic => Clinic { ..clinic, months: clinic.months + [last] })
   expect of(longer, study.alike) == of(study.clinics(), study.alike)
 }
 
@@ -65,7 +67,7 @@ fn expect_textbook_figures(study: AnyStudy, shares_to_try: Size) {
     var fewer = copy clinics
     for edit clinic in fewer {
       if clinic.id == cell.measurement.clinic {
-        clinic.months[cell.measurement.month] = :unmeasured
+        clinic.months[cell.measurement.month].is_measured = false
       }
     }
 

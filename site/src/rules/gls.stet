@@ -20,23 +20,23 @@ pub type Series {
 }
 
 pub fn Series.of(clinic: Clinic, alike: Likeness) -> Series {
-  claim every month in result.months { clinic.gives(:usual, month) or clinic.gives(:new, month) }
-  claim every month, care in clinic.months { care == :unmeasured or result.months.has(month) }
+  claim every month in result.months { clinic.measures(month) }
+  claim every month, cell in clinic.months { not cell.is_measured or result.months.has(month) }
 
   // No month is given twice, and each is given with its own care.
   claim every at in 1..result.months.size { result.months[at - 1] < result.months[at] }
-  claim result.months.size == clinic.months.count(care => care != :unmeasured)
+  claim result.months.size == clinic.months.count(cell => cell.is_measured)
   claim result.clinic == clinic.id and result.treatment.size == result.months.size
   claim every at, month in result.months {
-    result.treatment[at] == if clinic.months[month] == :new { 1.0 } else { 0.0 }
+    result.treatment[at] == if clinic.months[month].care == :new { 1.0 } else { 0.0 }
   }
 
   var months = List<Size>()
-  for month, care in clinic.months {
-    if care != :unmeasured { months.push(month) }
+  for month, cell in clinic.months {
+    if cell.is_measured { months.push(month) }
   }
 
-  treatment = months.map(month => if clinic.gives(:new, month) { 1.0 } else { 0.0 })
+  treatment = months.map(month => if clinic.measures_under(:new, month) { 1.0 } else { 0.0 })
   covariance = Matrix.filled_by(
     months.size,
     (row, column) => alike.covariance(clinic.size, months[row], months[column]),

@@ -36,7 +36,7 @@ test "each loss is what the textbook loses when that cell isn't measured" (study
   for row, losses in fit_of(clinics, study.alike).losses {
     for at, month in Series.of(clinics[row], study.alike).months {
       var fewer = copy clinics
-      fewer[row].months[month] = :unmeasured
+      fewer[row].months[month].is_measured = false
       loss = whole - slow_information(fewer, study.alike)
       expect (losses[at] - loss).abs() <= 1e-7 * max(whole, 1.0)
     }

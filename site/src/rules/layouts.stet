@@ -1,5 +1,5 @@
 // The standard ways to lay out a study, for any number of clinics and months.
-import ./design { Care, Design }
+import ./design { Care, ClinicMonth, Design }
 
 pub table Layout | label: Str               | description: Str {
   wedge          | "Stepped wedge"          | "Clinics switch in turn, and all are measured throughout."
@@ -13,21 +13,27 @@ pub table Layout | label: Str               | description: Str {
 pub fn Layout.applied_to(self, before: Design) -> Design {
   claim result.has_clinics_of(before)
 
-  before.repainted((row, month) => @care_at(row, month, before.clinics.size, before.month_count))
+  before.repainted((row, month) => @cell_at(row, month, before.clinics.size, before.month_count))
 }
 
-fn Layout.care_at(self, row: Int, month: Int, rows: Int, months: Int) -> Care {
+fn Layout.cell_at(self, row: Int, month: Int, rows: Int, months: Int) -> ClinicMonth {
   // Switches are spread evenly over the months that follow the first.
   step = 1 + (2 * row + 1) * (months - 1) / (2 * rows)
   is_treated = row < rows.ceil_div(2)
-  match self {
-    :wedge => switching(month, step)
-    :bedding_in => if month == step { :unmeasured } else { switching(month, step) }
-    :staircase => if step - 2 <= month < step + 2 { switching(month, step) } else { :unmeasured }
+  care: Care = match self {
+    :wedge | :bedding_in | :staircase => switching(month, step)
     :waves => switching(month, ((3 * row / rows + 1) * months).ceil_div(4))
     :baseline => if is_treated { switching(month, months.ceil_div(4)) } else { :usual }
     :parallel => if is_treated { :new } else { :usual }
   }
+
+  is_measured = match self {
+    :bedding_in => month != step
+    :staircase => step - 2 <= month < step + 2
+    else => true
+  }
+
+  ClinicMonth { care, is_measured }
 }
 
 fn switching(month: Int, first_new_month: Int) -> Care {

@@ -2,7 +2,7 @@
 import codec
 import json { Json }
 import ./assumptions { Assumptions }
-import ./design { Care, Clinic, Design, GroupSize }
+import ./design { Clinic, ClinicMonth, Design, GroupSize }
 
 pub data Plan is Json { design: Design, assumed: Assumptions }
 
@@ -24,7 +24,8 @@ const example_clinics: List<(Text, GroupSize)> = [
 pub fn example() -> Plan {
   clinics = List.filled_by(example_clinics.size, row => {
     (name, size) = example_clinics[row]
-    months = List.filled_by(12, month => if month > row { Care.new } else { Care.usual })
+    months =
+      List.filled_by(12, month => ClinicMonth { care: if month > row { :new } else { :usual } })
     Clinic { months, size, name, id: row + 1 }
   })
 

@@ -1,3 +1,4 @@
+import ./sketches { marks_of }
 import ./studies { AnyStudy }
 import ./textbook { Study }
 
@@ -43,4 +44,16 @@ test "a code that breaks a rule is refused" {
   }
 
   expect from_code(example().code()[..200]) is none
+}
+
+fn read_marks(months: Str) -> Text? {
+  text = json.fill(`{"design":[{"id":1,"name":"A","size":5,"months":?}],"assumed":{}}`, months)
+  from_code(codec.base64_url(text)).map(found => marks_of(found.design).join(""))
+}
+
+// A dot is an unmeasured cell from before those had a care.
+test read_marks {
+  "..0.1..0." => "uu0u1nn0u"
+  "1u0n"      => "1u0n"
+  "1x"        => none
 }

@@ -45,9 +45,10 @@ fn finding(described: Plan) -> Text {
   "By generalized least squares with a separate effect for each month, and a normal approximation, a two-sided test at the {assumed.significance.percent}% level has {chance} power to detect {wording.improvement(assumed)}.{warning}"
 }
 
-data CellRow { name: Text, cell: Measurement, care: Care, people: Int }
+// `care` is the one that's measured, and so is none for an unmeasured cell.
+data CellRow { name: Text, cell: Measurement, care: Care?, people: Int }
 
-spec fn people_in(rows: [CellRow], care: Care) -> Int {
+spec fn people_in(rows: [CellRow], care: Care?) -> Int {
   rows.sum(row => if row.care == care { row.people } else { 0 })
 }
 
@@ -55,7 +56,7 @@ fn cell_rows(clinics: [Clinic]) -> List<CellRow> {
   // Adding up the people gives the page's totals.
   claim people_in(result, :usual) == totals.count(clinics).usual
   claim people_in(result, :new) == totals.count(clinics).new
-  claim people_in(result, :unmeasured) == 0
+  claim people_in(result, none) == 0
 
   var rows = List<CellRow>()
   for at, clinic in clinics {
@@ -71,17 +72,18 @@ fn cell_rows(clinics: [Clinic]) -> List<CellRow> {
 fn clinic_rows(clinic: Clinic) -> List<CellRow> {
   claim result.size == clinic.months.size
   claim every month, row in result {
-    row.care == clinic.months[month]
+    row.care == (if clinic.measures(month) { some(clinic.months[month].care) } else { none })
       and row.people == if clinic.measures(month) { Int(clinic.size) } else { 0 }
   }
 
   claim people_in(result, :usual) == totals.people_given([clinic], :usual)
   claim people_in(result, :new) == totals.people_given([clinic], :new)
-  claim people_in(result, :unmeasured) == 0
+  claim people_in(result, none) == 0
 
   List.filled_by(clinic.months.size, month => {
-    care = clinic.months[month]
-    people = if care == :unmeasured { 0 } else { Int(clinic.size) }
+    cell = clinic.months[month]
+    care: Care? = if cell.is_measured { cell.care } else { none }
+    people = if cell.is_measured { Int(clinic.size) } else { 0 }
     CellRow { name: clinic.name, cell: Measurement { clinic: clinic.id, month }, care, people }
   })
 }
@@ -93,7 +95,8 @@ pub fn cells_csv(described: Plan) -> Text {
   writer.write_row(["clinic", "month", "care", "people", "information_share"])
   for row in cell_rows(described.design.clinics) {
     share = shares.get(row.cell)?.to_fixed(6) else ""
-    writer.write_row([row.name, "{row.cell.month + 1}", row.care.name, "{row.people}", share])
+    care = row.care?.name else "unmeasured"
+    writer.write_row([row.name, "{row.cell.month + 1}", care, "{row.people}", share])
   }
 
   writer.take_text()

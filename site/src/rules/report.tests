@@ -38,10 +38,11 @@ fn expect_exact_reports(described: Plan) {
 
   var usual = 0, new = 0
   for at, clinic in clinics {
-    for month, care in clinic.months {
+    for month, cell in clinic.months {
       row = rows[1 + at * clinic.months.size + month]
-      expect row[..3] == [clinic.name, "{month + 1}", care.name]
-      expect row[3] == if care == :unmeasured { "0" } else { "{clinic.size}" }
+      care = if cell.is_measured { cell.care.name } else { "unmeasured" }
+      expect row[..3] == [clinic.name, "{month + 1}", care]
+      expect row[3] == if cell.is_measured { "{clinic.size}" } else { "0" }
       match shares.get(Measurement { clinic: clinic.id, month }) {
         some(share) => expect row[4].to_float() is some(written) and written.is_near(share, 1e-6)
         none => expect row[4] == ""

@@ -4,21 +4,23 @@
 // clinic gives, those effects can imitate any treatment effect, and there's nothing to estimate.
 // That's a question about the painting, so it's answered by looking, and never by testing whether
 // a rounded number is near zero.
-import ./design { Clinic, max_months }
+import ./design { Clinic, ClinicMonth, max_months }
 
 // Why a design has no estimate.
 pub type Obstacle = nothing_measured | no_usual_care | no_new_care | tied_to_calendar
 
 // Whether both kinds of care are measured in this month.
 pub fn has_comparison(clinics: [Clinic], month: Int) -> Bool {
-  clinics.any(clinic => clinic.gives(:usual, month))
-    and clinics.any(clinic => clinic.gives(:new, month))
+  clinics.any(clinic => clinic.measures_under(:usual, month))
+    and clinics.any(clinic => clinic.measures_under(:new, month))
 }
 
 pub fn is_separable(clinics: [Clinic]) -> Bool {
   claim result == any month in 0..max_months {
     any first in clinics {
-      any second in clinics { first.gives(:usual, month) and second.gives(:new, month) }
+      any second in clinics {
+        first.measures_under(:usual, month) and second.measures_under(:new, month)
+      }
     }
   }
 
@@ -29,8 +31,8 @@ pub fn obstacle(clinics: [Clinic]) -> Obstacle? {
   claim (result is none) == is_separable(clinics)
 
   if is_separable(clinics) { return none }
-  has_usual = clinics.any(clinic => clinic.months.has(:usual))
-  has_new = clinics.any(clinic => clinic.months.has(:new))
+  has_usual = clinics.any(clinic => clinic.months.has(ClinicMonth { care: :usual }))
+  has_new = clinics.any(clinic => clinic.months.has(ClinicMonth { care: :new }))
   name_obstacle(has_usual, has_new)
 }
 
@@ -47,7 +49,7 @@ pub proof fn a_calendar_is_never_separable(clinics: [Clinic], calendar: [Bool]) 
   require calendar.size == max_months
   require every clinic in clinics {
     every month in 0..max_months {
-      not clinic.gives(if calendar[month] { :usual } else { :new }, month)
+      not clinic.measures_under(if calendar[month] { :usual } else { :new }, month)
     }
   }
 

@@ -1,9 +1,10 @@
-// Tests draw a design as rows of text, with 0 for usual care, 1 for new care and . for unmeasured.
-import ./design { Care, Clinic, Design, GroupSize }
+// Tests draw a design as rows of text, with 0 for usual care and 1 for new care. An unmeasured cell
+// is u or n by its care, or . where that doesn't matter.
+import ./design { Clinic, ClinicMonth, Design, GroupSize }
 
 pub fn sketch(rows: [Str], sizes: [GroupSize] = []) -> Design {
   clinics = List.filled_by(rows.size, row => Clinic {
-    months: rows[row].bytes.map(care_of),
+    months: rows[row].bytes.map(cell_of),
     size: sizes.get(row) else 10,
     name: "Clinic {row + 1}",
     id: row + 1,
@@ -12,18 +13,25 @@ pub fn sketch(rows: [Str], sizes: [GroupSize] = []) -> Design {
   Design.of(clinics) else panic("the sketch isn't a grid")
 }
 
-table care_of(mark: u8) -> Care {
-  '0'  => :usual
-  '1'  => :new
-  else => :unmeasured
+fn cell_of(mark: u8) -> ClinicMonth {
+  ClinicMonth {
+    care: if mark is '1' | 'n' { :new } else { :usual },
+    is_measured: mark is '0' | '1',
+  }
 }
 
-table mark_of(care: Care) -> Str {
-  :usual      => "0"
-  :new        => "1"
-  :unmeasured => "."
+fn mark_of(cell: ClinicMonth) -> Str {
+  match cell.care {
+    :usual => if cell.is_measured { "0" } else { "u" }
+    :new => if cell.is_measured { "1" } else { "n" }
+  }
 }
 
-pub fn rows_of(drawn: Design) -> List<Text> {
+pub fn marks_of(drawn: Design) -> List<Text> {
   drawn.clinics.map(clinic => clinic.months.map(mark_of).join(""))
 }
+
+// The rows with . for every unmeasured cell.
+pub fn rows_of(drawn: Design) -> List<Text> { marks_of(drawn).map(marks => dotted(marks)) }
+
+pub fn dotted(marks: Str) -> Text { marks.replace("u", ".").replace("n", ".") }

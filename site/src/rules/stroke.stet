@@ -1,16 +1,16 @@
 // What one stroke of a brush does to a design.
 import extra/data_table/cells { Block, Cell }
-import ./design { Care, Design }
+import ./design { ClinicMonth, Design }
 
-pub table Brush | label: Str   | care: Care? {
-  usual         | "Usual care" | :usual
-  new           | "New care"   | :new
-  unmeasured    | "Unmeasured" | :unmeasured
-  rollout       | "Rollout"    | none
+pub table Brush | label: Str {
+  usual         | "Usual care"
+  new           | "New care"
+  unmeasured    | "Unmeasured"
+  rollout       | "Rollout"
 }
 
-// A brush that has a care fills the block between the stroke's ends. The rollout brush repaints
-// each row that the stroke crosses, switching from usual to new care where it crosses.
+// The rollout brush repaints each row that the stroke crosses, switching from usual to new care
+// where it crosses. The others fill the block between the stroke's ends.
 pub data Stroke { brush: Brush, from: Cell, to: Cell }
 
 pub fn Stroke.applied_to(self, before: Design) -> Design {
@@ -22,30 +22,37 @@ pub fn Stroke.applied_to(self, before: Design) -> Design {
   }
 
   claim every row, clinic in result.clinics {
-    every month, care in clinic.months {
-      if @brush.care is some(painted) {
-        care
-          == if block.has(Cell { line: row, column: month }) {
-            painted
-          } else {
-            before.clinics[row].months[month]
-          }
+    every month, cell in clinic.months {
+      was = before.clinics[row].months[month]
+      is_inside = block.has(Cell { line: row, column: month })
+      match @brush {
+        :rollout => cell.is_measured or row < block.top or row > block.bottom
+        _ if not is_inside => cell == was
+        :usual => cell.is_measured and cell.care == :usual
+        :new => cell.is_measured and cell.care == :new
+        :unmeasured => not cell.is_measured and cell.care == was.care
       }
     }
   }
 
-  before.repainted((row, month) => @care_at(row, month) else before.clinics[row].months[month])
+  before.repainted((row, month) => @painted(row, month, before.clinics[row].months[month]))
 }
 
-// Returns none for a cell that the stroke leaves alone.
-fn Stroke.care_at(self, row: Size, month: Size) -> Care? {
+fn Stroke.painted(self, row: Size, month: Size, before: ClinicMonth) -> ClinicMonth {
   block = Block.between(@from, @to)
-  if @brush.care is some(care) {
-    return if block.has(Cell { line: row, column: month }) { care } else { none }
+  is_reached = if @brush == :rollout {
+    block.top <= row <= block.bottom
+  } else {
+    block.has(Cell { line: row, column: month })
   }
 
-  if row < block.top or row > block.bottom { return none }
-  if month < @crossing(row) { :usual } else { :new }
+  if not is_reached { return before }
+  match @brush {
+    :usual => ClinicMonth { care: :usual }
+    :new => ClinicMonth { care: :new }
+    :unmeasured => before.unmeasured()
+    :rollout => ClinicMonth { care: if month < @crossing(row) { :usual } else { :new } }
+  }
 }
 
 // The month nearest to where the line between the stroke's ends crosses this row.

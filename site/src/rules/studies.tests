@@ -1,7 +1,7 @@
 // Studies of any size that the page accepts, for a test to generate. The cells come from a seed,
 // since generated lists are seldom long.
 import random
-import ./design { Care, Clinic, ClinicCount, Design, GroupSize, MonthCount }
+import ./design { Care, Clinic, ClinicCount, ClinicMonth, Design, GroupSize, MonthCount }
 import ./likeness { Likeness }
 
 pub data AnyStudy { clinic_count: ClinicCount, month_count: MonthCount, seed: u64, alike: Likeness }
@@ -21,10 +21,10 @@ pub fn AnyStudy.design(self) -> Design {
   rng.shuffle(edit ids)
   unmeasured_share = 0.9 * rng.float()
   for id in ids {
-    var months = List<Care>()
+    var months = List<ClinicMonth>()
     for _ in 0..@month_count {
       care = if rng.chance(0.5) { Care.new } else { Care.usual }
-      months.push(if rng.chance(unmeasured_share) { :unmeasured } else { care })
+      months.push(ClinicMonth { care, is_measured: not rng.chance(unmeasured_share) })
     }
 
     size = GroupSize(1 + rng.below(10.pow(1 + rng.below(4))))

@@ -2,7 +2,7 @@
 // measured cell, whitens them with a Cholesky factor, and takes the months out by Gram-Schmidt. It
 // shares no code with the rules. Clinics are independent, so each is whitened by itself, which
 // makes this quick enough for the largest study.
-import ./design { Care, Clinic, Design, GroupSize }
+import ./design { Clinic, ClinicMonth, Design, GroupSize }
 import ./likeness { Fading, Likeness }
 
 data Row { size: F64, month: Int, is_new: Bool }
@@ -28,7 +28,7 @@ pub fn slow_information(clinics: [Clinic], alike: Likeness) -> F64 {
 pub fn slow_counting(clinics: [Clinic]) -> Size {
   var ids = Set<Int>()
   for month in 0..(clinics.first()?.months.size else 0) {
-    measured = clinics.filter(clinic => clinic.months[month] != :unmeasured)
+    measured = clinics.filter(clinic => clinic.months[month].is_measured)
     if measured.size < 2 { continue }
     for clinic in measured { ids.add(clinic.id) }
   }
@@ -38,9 +38,9 @@ pub fn slow_counting(clinics: [Clinic]) -> Size {
 
 fn block_of(clinic: Clinic, alike: Likeness) -> Block {
   var rows = List<Row>()
-  for month, care in clinic.months {
-    if care == :unmeasured { continue }
-    rows.push(Row { size: F64(clinic.size), month, is_new: care == :new })
+  for month, cell in clinic.months {
+    if not cell.is_measured { continue }
+    rows.push(Row { size: F64(clinic.size), month, is_new: cell.care == :new })
   }
 
   factor = cholesky(rows.map(first => rows.map(second => covariance(first, second, alike))))
@@ -108,12 +108,12 @@ pub fn is_close(found: F64, wanted: F64, tolerance: F64 = 1e-7) -> Bool {
 
 // A small study for a test to generate. Any size and any likeness that the page accepts can come
 // up.
-pub data Study { rows: [([Care; 5], GroupSize); 4], alike: Likeness }
+pub data Study { rows: [([ClinicMonth; 5], GroupSize); 4], alike: Likeness }
 
 pub fn Study.clinics(self) -> List<Clinic> {
   var clinics = List<Clinic>()
   for id, (months, size) in @rows {
-    clinics.push(Clinic { months: months.map(care => care), size, name: "", id })
+    clinics.push(Clinic { months: months.map(cell => cell), size, name: "", id })
   }
 
   clinics

@@ -3,16 +3,16 @@ import ./design { Care, Clinic }
 
 pub data Totals { usual: Int, new: Int, people: Int, measurements: Int }
 
-// The people who get this care, added up a cell at a time.
+// The people who are measured under this care, added up a cell at a time.
 pub spec fn people_given(clinics: [Clinic], care: Care) -> Int {
-  clinics.sum(clinic => clinic.months.sum(given => if given == care {
+  clinics.sum(clinic => clinic.months.sum(cell => if cell.is_measured and cell.care == care {
     Int(clinic.size)
   } else {
     0
   }))
 }
 
-fn measured_months(clinic: Clinic) -> Int { clinic.months.count(care => care != :unmeasured) }
+fn measured_months(clinic: Clinic) -> Int { clinic.months.count(cell => cell.is_measured) }
 
 pub fn people_at(clinic: Clinic) -> Int {
   claim result == people_given([clinic], :usual) + people_given([clinic], :new)
@@ -24,8 +24,7 @@ pub fn count(clinics: [Clinic]) -> Totals {
   claim result.usual == people_given(clinics, :usual)
   claim result.new == people_given(clinics, :new)
   claim result.people == result.usual + result.new
-  claim result.measurements
-    == clinics.sum(clinic => clinic.months.count(care => care != :unmeasured))
+  claim result.measurements == clinics.sum(clinic => clinic.months.count(cell => cell.is_measured))
 
   usual = clinics.sum(clinic => people_with(clinic, :usual))
   new = clinics.sum(clinic => people_with(clinic, :new))
@@ -33,7 +32,7 @@ pub fn count(clinics: [Clinic]) -> Totals {
 }
 
 fn people_with(clinic: Clinic, care: Care) -> Int {
-  clinic.size * clinic.months.count(given => given == care)
+  clinic.size * clinic.months.count(cell => cell.is_measured and cell.care == care)
 }
 
 pub proof fn order_never_changes_the_totals(clinics: [Clinic], reordered: [Clinic]) {

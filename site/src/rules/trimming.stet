@@ -4,7 +4,7 @@
 // set of the same size may lose less.
 import ./assumptions { Assumptions }
 import ./counting { clinics_that_count, counts_among, enough_clinics }
-import ./design { Clinic, Design, have_own_ids, max_months }
+import ./design { Clinic, ClinicMonth, Design, have_own_ids, max_months }
 import ./estimate { Estimate, Measurement, standard_order }
 import ./gls { Series }
 import ./likeness { Likeness }
@@ -83,7 +83,7 @@ fn weakest(found: Estimate) -> Measurement {
 
 fn clinic_without(clinic: Clinic, measurement: Measurement) -> Clinic {
   var changed = clinic
-  if clinic.id == measurement.clinic { changed.months[measurement.month] = :unmeasured }
+  if clinic.id == measurement.clinic { changed.months[measurement.month].is_measured = false }
   changed
 }
 
@@ -106,10 +106,10 @@ spec fn is_dropped(clinic: Clinic, month: Int, drops: [Drop]) -> Bool {
 spec fn spares_a_comparison(clinics: [Clinic], drops: [Drop]) -> Bool {
   any month in 0..max_months {
     (any clinic in clinics {
-      clinic.gives(:usual, month) and is_spared(clinic, month, drops)
+      clinic.measures_under(:usual, month) and is_spared(clinic, month, drops)
     })
       and (any clinic in clinics {
-        clinic.gives(:new, month) and is_spared(clinic, month, drops)
+        clinic.measures_under(:new, month) and is_spared(clinic, month, drops)
       })
   }
 }
@@ -119,8 +119,9 @@ spec fn is_left_of(left: [Clinic], clinics: [Clinic], drops: [Drop]) -> Bool {
   left.size == clinics.size and every row, clinic in clinics {
     left[row].id == clinic.id
       and left[row].months.size == clinic.months.size
-      and every month, care in clinic.months {
-        left[row].months[month] == if is_spared(clinic, month, drops) { care } else { :unmeasured }
+      and every month, cell in clinic.months {
+        left[row].months[month]
+          == if is_spared(clinic, month, drops) { cell } else { cell.unmeasured() }
       }
   }
 }
@@ -182,9 +183,11 @@ pub fn Ranking.trimmed(self, before: Design, count: Size) -> Design? {
   // The dropped cells go unmeasured, and nothing else changes.
   claim if result is some(after) {
     after.has_clinics_of(before) and every row, clinic in before.clinics {
-      every month, care in clinic.months {
-        after.clinics[row].months[month]
-          == if is_dropped(clinic, month, @drops[..count]) { :unmeasured } else { care }
+      every month, cell in clinic.months {
+        after.clinics[row].months[month] == ClinicMonth {
+          care: cell.care,
+          is_measured: cell.is_measured and not is_dropped(clinic, month, @drops[..count]),
+        }
       }
     }
   }
@@ -214,7 +217,8 @@ fn without(before: Design, drops: [Drop]) -> Design {
 
   before.repainted((row, month) => {
     clinic = before.clinics[row]
-    if is_spared(clinic, month, drops) { clinic.months[month] } else { :unmeasured }
+    cell = clinic.months[month]
+    if is_spared(clinic, month, drops) { cell } else { cell.unmeasured() }
   })
 }
 

@@ -1,6 +1,6 @@
 import ./assumptions { Target }
 import ./design { ClinicCount }
-import ./sketches { rows_of, sketch }
+import ./sketches { marks_of, rows_of, sketch }
 import ./studies { AnyStudy, largest }
 import ./textbook { Study, is_close, slow_counting, slow_information }
 import ./totals
@@ -20,7 +20,7 @@ test "a bare comparison has nothing to drop" { expect ranked(sketch(["0", "1"]))
 test "a stepped wedge is worn down to its steps and its two far corners" {
   drawn = sketch(wedge, sizes: [50, 51, 53, 56])
   ranking = ranked(drawn)
-  expect rows_of(without(drawn, ranking.drops[..10])) == ["01..1", ".01..", "..01.", "0..01"]
+  expect marks_of(without(drawn, ranking.drops[..10])) == ["01nn1", "u01nn", "uu01n", "0uu01"]
   expect is_close(ranking.information_after(10), 32.96104038) and ranking.drops.size == 18
 }
 
@@ -40,7 +40,7 @@ test "a cell is essential exactly if the textbook has no answer without it" (stu
   for row, clinic in clinics {
     for month in 0..clinic.months.size {
       var fewer = copy clinics
-      fewer[row].months[month] = :unmeasured
+      fewer[row].months[month].is_measured = false
       has_answer = slow_information(fewer, study.alike) > 1e-6
       expect is_essential(clinics, Measurement { clinic: clinic.id, month }) == not has_answer
     }
@@ -54,10 +54,10 @@ test "each drop is the cheapest that's left, and leaves what it says" (study: St
     left = without(drawn, ranking.drops[..done]).clinics
     var best = 0.0
     for row, clinic in left {
-      for month, care in clinic.months {
-        if care == :unmeasured { continue }
+      for month, cell in clinic.months {
+        if not cell.is_measured { continue }
         var fewer = copy left
-        fewer[row].months[month] = :unmeasured
+        fewer[row].months[month].is_measured = false
         best = max(best, slow_information(fewer, study.alike))
       }
     }

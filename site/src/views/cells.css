@@ -32,12 +32,12 @@
 }
 
 .cell.deep { color: light-dark(#fff, #000); --corner: var(--pale); }
-.cell[data-care="usual"] { --pale: var(--usual-pale); --deep: var(--usual-deep); }
-.cell[data-care="new"] { --pale: var(--new-pale); --deep: var(--new-deep); }
-.cell[data-care="unmeasured"] { background: var(--unmeasured); }
+.cell.usual { --pale: var(--usual-pale); --deep: var(--usual-deep); }
+.cell.new { --pale: var(--new-pale); --deep: var(--new-deep); }
+.cell.unmeasured { background: var(--unmeasured); }
 
 /* New care has a folded corner too, for those who can't tell the hues apart. */
-.cell[data-care="new"]::before {
+.cell.new::before {
   content: "";
   position: absolute;
   inset: 0 auto auto 0;

@@ -15,7 +15,7 @@ pub view Cells(clinic: Clinic, row: Size) {
 
 view CellButton(clinic: Clinic, row: Size, month: Size) {
   live place = Cell { line: row, column: month }
-  live care = clinic.months[month]
+  live cell = clinic.months[month]
   live measurement = Measurement { clinic: clinic.id, month }
   live is_marked = suggestions.marked.has(@measurement)
   live share = findings.shares.get(@measurement)
@@ -23,12 +23,12 @@ view CellButton(clinic: Clinic, row: Size, month: Size) {
 
   <button
     id={painter.id_of(@place)}
-    class="plain cell"
+    class="plain cell {@cell.care.name}"
     class.deep={@depth > 0.68}
     class.marked={@is_marked}
-    data-care={@care.name}
+    class.unmeasured={not @cell.is_measured}
     style.--depth={@depth.round_to(2)}
-    aria-label="{clinic.name}, month {month + 1}: {@care.label}{if @is_marked { ", crossed out" } else { "" }}"
+    aria-label="{clinic.name}, month {month + 1}: {@cell.care.label}{if @cell.is_measured { "" } else { ", unmeasured" }}{if @is_marked { ", crossed out" } else { "" }}"
     tabindex={if painter.cursor == @place { 0 } else { -1 }}
     on.pointerenter={painter.inspect(@place)}
     on.pointerdown={painter.press(@place, event)}

@@ -11,12 +11,13 @@ pub view Readout() {
   <p class="readout">
     if painter.inspected is some(cell)
         and workspace.design.clinics.get(cell.line) is some(clinic)
-        and clinic.months.get(cell.column) is some(care) {
+        and clinic.months.get(cell.column) is some(painted) {
       <strong>"{clinic.name}, month {cell.column + 1}: "</strong>
-      if care == :unmeasured {
-        "unmeasured, so it contributes nothing."
+      care = painted.care.label.lower_ascii()
+      if not painted.is_measured {
+        "unmeasured {care}. It adds no people and no data."
       } else {
-        "{clinic.size.with_noun("person", "people")} with {care.label.lower_ascii()}. "
+        "{clinic.size.with_noun("person", "people")} with {care}. "
         {worth(Measurement { clinic: clinic.id, month: cell.column })}
       }
     } else {

@@ -13,7 +13,9 @@ test "the cell under the pointer is explained" {
   tab.click("Unmeasured")
   expect readout(tab).starts_with("Click or drag to paint.")
   tab.click(cell(11, 12))
-  expect readout(tab) == "Kingsway, month 12: unmeasured, so it contributes nothing."
+  expect readout(tab) == "Kingsway, month 12: unmeasured new care. It adds no people and no data."
+  tab.click(cell(11, 11))
+  expect readout(tab).starts_with("Kingsway, month 11: unmeasured usual care.")
 }
 
 test "a cell that the estimate can't do without says so" {

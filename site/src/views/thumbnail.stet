@@ -8,8 +8,15 @@ pub view Thumbnail(drawn: Design) {
     aria-hidden="true"
   >
     for row, clinic in drawn.clinics key row {
-      for month, care in clinic.months key month {
-        <rect x={month} y={row} width="0.9" height="0.86" data-care={care.name}/>
+      for month, cell in clinic.months key month {
+        <rect
+          x={month}
+          y={row}
+          width="0.9"
+          height="0.86"
+          data-care={cell.care.name}
+          class.unmeasured={not cell.is_measured}
+        />
       }
     }
   </svg>
