@@ -55,6 +55,7 @@ test "the brush and the drops leave each cell's care, which outlasts a reload" {
   tab.drag(cell(1, 1), cell(1, 2))
   expect tab.name_of(cell(1, 1)) == "Alder Road, month 1: Usual care, unmeasured"
   expect tab.name_of(cell(1, 2)) == "Alder Road, month 2: New care, unmeasured"
+  expect tab.is_visible("Unmeasured usual care") and tab.is_visible("Unmeasured new care")
   tab.reload()
   expect marks(tab, 1) == "un1111111111"
 

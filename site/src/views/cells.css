@@ -32,12 +32,18 @@
 }
 
 .cell.deep { color: light-dark(#fff, #000); --corner: var(--pale); }
-.cell.usual { --pale: var(--usual-pale); --deep: var(--usual-deep); }
-.cell.new { --pale: var(--new-pale); --deep: var(--new-deep); }
-.cell.unmeasured { background: var(--unmeasured); }
+.usual { --pale: var(--usual-pale); --deep: var(--usual-deep); }
+.new { --pale: var(--new-pale); --deep: var(--new-deep); }
+
+/* An unmeasured cell has a dot in place of its number, and only a trace of its care's hue. */
+.cell.unmeasured, .sample.unmeasured {
+  background:
+    radial-gradient(circle, color-mix(in oklab, var(--pale), var(--deep) 70%) 1.5px, transparent 2px),
+    color-mix(in oklab, var(--pale) 25%, transparent) padding-box;
+}
 
 /* New care has a folded corner too, for those who can't tell the hues apart. */
-.cell.new::before {
+.new::before {
   content: "";
   position: absolute;
   inset: 0 auto auto 0;
@@ -61,4 +67,15 @@
 
 @container (width < 1.3rem) {
   .cell span { opacity: 0; }
+}
+
+.sample {
+  position: relative;
+  flex: none;
+  width: 1.5rem;
+  height: 1.1rem;
+  border-radius: 4px;
+  background: var(--pale);
+  box-shadow: 0 0 0 1px var(--border);
+  print-color-adjust: exact;
 }

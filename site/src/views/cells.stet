@@ -2,7 +2,7 @@
 import extra/data_table/cells { Cell }
 import ../findings
 import ../painter
-import ../rules/design { Clinic }
+import ../rules/design { Care, Clinic }
 import ../rules/estimate { Measurement }
 import ../rules/wording
 import ../suggestions
@@ -42,6 +42,11 @@ view CellButton(clinic: Clinic, row: Size, month: Size) {
   >
     if @share is some(part) { <span>{wording.share(part)}</span> }
   </button>
+}
+
+// An unmeasured cell, as the legend shows it.
+pub view UnmeasuredSample(care: Care) {
+  <span class="sample unmeasured {care.name}" aria-hidden="true"></span>
 }
 
 // The most informative cell is the deepest. With no estimate, all cells get the same light shade.

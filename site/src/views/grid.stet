@@ -3,12 +3,12 @@ import icons { Icon }
 import extra/sortable { Sortable }
 import ../findings
 import ../painter
-import ../rules/design { Clinic, max_group_size }
+import ../rules/design { Care, Clinic, max_group_size }
 import ../rules/separation
 import ../rules/totals
 import ../rules/wording
 import ../workspace { redesign }
-import ./cells { Cells }
+import ./cells { Cells, UnmeasuredSample }
 
 pub view Grid() {
   <div class="scroller" on.pointerleave={if not event.touch { painter.inspect(none) }}>
@@ -98,5 +98,10 @@ view Legend() {
       <span class="month compared" aria-hidden="true">"#"</span>
       "A month that has both kinds of care"
     </p>
+  </div>
+  <div class="legend">
+    for care in Care.all {
+      <p><UnmeasuredSample care={care}/>"Unmeasured {care.label.lower_ascii()}"</p>
+    }
   </div>
 }
