@@ -2,6 +2,7 @@
 import ./rules/counting
 import ./rules/design { Clinic }
 import ./rules/estimate
+import ./rules/exposure { BuildUp }
 import ./rules/likeness { Likeness }
 import ./rules/power
 import ./rules/separation
@@ -10,17 +11,18 @@ import ./workspace
 
 // All that a fit of the model depends on. Reordering the clinics, or changing any other assumption,
 // leaves this as it was, and so fits nothing again.
-pub data Question { clinics: List<Clinic>, alike: Likeness }
+pub data Question { clinics: List<Clinic>, alike: Likeness, build_up: BuildUp }
 
 pub live question = Question {
   clinics: estimate.standard_order(workspace.design.clinics),
   alike: workspace.assumed.alike,
+  build_up: workspace.assumed.build_up,
 }
 
 pub live counts = totals.count(workspace.design.clinics)
 pub live clinics_that_count = counting.clinics_that_count(@question.clinics)
-pub live obstacle = separation.obstacle(workspace.design.clinics)
-live found = estimate.of(@question.clinics, @question.alike)
+pub live obstacle = separation.obstacle(workspace.design.clinics, @question.build_up)
+live found = estimate.of(@question.clinics, @question.alike, @question.build_up)
 
 pub live information = @found?.information
 pub live chance = @information.map(amount => power.chance(workspace.assumed, amount))

@@ -5,6 +5,8 @@ import test_tabs { BrowserTab, css, open_blank_tab }
 import ./rules/plan { Plan }
 import ./rules/sketches { dotted }
 
+pub const months_to_full = "Months to full effect"
+
 // Opens the page in a browser that has this plan saved.
 pub fn open_plan(saved: Plan) -> BrowserTab {
   tab = open_blank_tab()
@@ -35,8 +37,14 @@ pub fn marks(tab: BrowserTab, row: Int) -> Text {
 fn mark(tab: BrowserTab, target: Str) -> Text {
   classes = tab.attribute(target, "class") else ""
   is_measured = not classes.contains("unmeasured")
-  if classes.contains("usual") { return if is_measured { "0" } else { "u" } }
-  if classes.contains("new") { return if is_measured { "1" } else { "n" } }
+  if classes.contains("usual") {
+    return if is_measured { "0" } else { "u" }
+  }
+
+  if classes.contains("new") {
+    return if is_measured { "1" } else { "n" }
+  }
+
   panic("every cell has a care")
 }
 

@@ -5,6 +5,7 @@ import test_tabs { BrowserTab, css, wait }
 import ./reading { cell, chance, enter, figures, move_up, open_plan, marks, shares }
 import ./rules/assumptions { Assumptions }
 import ./rules/design { Clinic, GroupSize }
+import ./rules/exposure { BuildUp }
 import ./rules/likeness { Likeness }
 import ./rules/plan { Plan }
 import ./rules/sketches { sketch }
@@ -32,14 +33,14 @@ fn shows(text: Str, wanted: F64) -> Bool {
   text.to_float() is some(shown) and shown.is_near(wanted, 0.5 * 0.1.powi(places) + 1e-6)
 }
 
-fn expect_true_figures(tab: BrowserTab) {
+fn expect_true_figures(tab: BrowserTab, build_up: BuildUp) {
   clinics = drawn_clinics(tab)
   people = clinics.map(clinic => clinic.size * clinic.months.count(painted => painted.is_measured))
   shown = figures(tab)
   expect tab.texts(css(".clinic .total")) == people.map(total => total.with_commas())
   expect shown[0] == people.sum().with_commas()
 
-  whole = slow_information(clinics, alike)
+  whole = slow_information(clinics, alike, build_up)
   has_estimate = whole > 1e-6
   expect tab.has_text(css(".verdict"), "No estimate") == not has_estimate
   if not has_estimate {
@@ -54,7 +55,10 @@ fn expect_true_figures(tab: BrowserTab) {
       if not painted.is_measured { continue }
       var fewer = copy clinics
       fewer[row].months[month].is_measured = false
-      expect shows(numbers.pop() else "", 100.0 * (1.0 - slow_information(fewer, alike) / whole))
+      expect shows(
+        numbers.pop() else "",
+        100.0 * (1.0 - slow_information(fewer, alike, build_up) / whole),
+      )
     }
 
     expect numbers.is_empty()
@@ -81,9 +85,11 @@ fn try_drops(tab: BrowserTab) {
 // The steps come from a few seeds, since 200 generated sessions take minutes in a browser.
 test "the figures always fit the grid, and drops always leave an estimate" {
   set_time_limit(120s)
-  var rng = random.new(each(0..8)), is_held = false
+  seed = each(0..12)
+  build_up = if seed < 8 { BuildUp(1) } else { BuildUp(2 + seed % 2) }
+  var rng = random.new(seed), is_held = false
   design = sketch(["011", "001", "00."], sizes: [30, 45, 400])
-  assumed = Assumptions { outcome: :average, difference: 15.0, deviation: 10.0, alike }
+  assumed = Assumptions { outcome: :average, difference: 15.0, deviation: 10.0, alike, build_up }
   tab = open_plan(Plan { design, assumed })
   tab.click("What to drop")
   for _ in 0..24 {
@@ -104,6 +110,6 @@ test "the figures always fit the grid, and drops always leave an estimate" {
       :drop => try_drops(tab)
     }
 
-    expect_true_figures(tab)
+    expect_true_figures(tab, build_up)
   }
 }

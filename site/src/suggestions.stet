@@ -45,8 +45,8 @@ task rank {
   // A stroke or a slider changes the question many times a second.
   await sleep(120ms)
   asked = findings.question
-  found = await worker.run(() => trimming.rank(asked.clinics, asked.alike))
-    else trimming.rank(asked.clinics, asked.alike)
+  found = await worker.run(() => trimming.rank(asked.clinics, asked.alike, asked.build_up))
+    else trimming.rank(asked.clinics, asked.alike, asked.build_up)
   if found?.drops != @ranking?.drops { @chosen = none }
   (@answered, @ranking) = (asked, found)
 }
@@ -58,6 +58,7 @@ pub fn choose(count: Size?) { @chosen = count }
 
 pub fn apply() {
   if not @can_apply { return }
-  trimmed = @ranking?.trimmed(workspace.current.design, @count) else return
+  trimmed =
+    @ranking?.trimmed(workspace.current.design, workspace.assumed.build_up, @count) else return
   workspace.redesign(it => it = trimmed)
 }

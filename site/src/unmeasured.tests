@@ -1,7 +1,7 @@
 // The care of unmeasured cells, and plans from before they had one.
 import codec
 import test_tabs { BrowserTab, css, open_blank_tab, open_tab, wait }
-import ./reading { cell, chance, marks }
+import ./reading { cell, chance, enter, marks, months_to_full }
 
 with test_tabs
 
@@ -39,14 +39,17 @@ fn open_old_plan(source: Source) -> BrowserTab {
   tab
 }
 
-test "in an old plan, an unmeasured cell has the care of the month before" {
+test "an old plan has no build-up, and its unmeasured cells have the care of the month before" {
   tab = open_old_plan(each(Source.all))
   expect chance(tab) == "72.8%" and marks(tab, 2) == "00u111111111"
+  expect tab.value(months_to_full) == "1"
+  enter(tab, months_to_full, "3")
+  expect chance(tab) == "50.2%"
   tab.click("Layouts")
   tab.click(css(".choice", showing: "Wedge with bedding-in"))
-  expect chance(tab) == "72.8%" and marks(tab, 2) == "00n111111111"
+  expect chance(tab) == "60.6%" and marks(tab, 2) == "00n111111111"
   tab.click("Undo")
-  expect marks(tab, 2) == "00u111111111"
+  expect chance(tab) == "50.2%" and marks(tab, 2) == "00u111111111"
 }
 
 test "the brush and the drops leave each cell's care, which outlasts a reload" {

@@ -1,5 +1,6 @@
 // What the statistician expects of the outcome, and how she'll test it.
 import json { Json }
+import ./exposure { BuildUp }
 import ./likeness { Likeness }
 
 pub type Percent = F64 where 0.1 <= it <= 99.9
@@ -34,12 +35,13 @@ pub data Assumptions is Json {
   new_rate: Percent = 39.0,
   difference: Amount = 2.0,
   deviation: Amount = 10.0,
+  build_up: BuildUp = 1,
   alike: Likeness = Likeness { icc: 0.05, fading: :gradual, carryover: 0.95 },
   significance: Significance = :five_percent,
   target: Target = :eighty,
 }
 
-// The size of the improvement, in the outcome's own units, which for a rate are percentage points.
+// The size of the full improvement, in the outcome's units, which for a rate are percentage points.
 pub fn Assumptions.improvement(self) -> F64 {
   match @outcome {
     :rate => (@new_rate - @usual_rate).abs()

@@ -17,11 +17,6 @@ pub fn clinics_that_count(clinics: [Clinic]) -> Size {
   claim result == clinics.count(clinic => counts_among(clinic, clinics))
 
   clinics.count(clinic => any month in 0..max_months {
-    has_cell(clinic, month)
-      and clinics.any(other => other.id != clinic.id and has_cell(other, month))
+    clinic.measures(month) and clinics.any(other => other.id != clinic.id and other.measures(month))
   })
-}
-
-fn has_cell(clinic: Clinic, month: Int) -> Bool {
-  clinic.months.get(month) is some(cell) and cell.is_measured
 }

@@ -29,6 +29,9 @@ test "a clinic that doesn't count tells nothing about the treatment" (study: Stu
   for clinic in clinics {
     others = clinics.filter(other => other.id != clinic.id)
     if clinics_that_count(others) < clinics_that_count(clinics) { continue }
-    expect is_close(slow_information(others, study.alike), slow_information(clinics, study.alike))
+    expect is_close(
+      slow_information(others, study.alike, study.build_up),
+      slow_information(clinics, study.alike, study.build_up),
+    )
   }
 }

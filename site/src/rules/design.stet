@@ -25,13 +25,7 @@ pub fn ClinicMonth.unmeasured(self) -> ClinicMonth {
 // `size` is the number of people who are measured in each of the clinic's measured months.
 pub data Clinic { months: List<ClinicMonth>, size: GroupSize, name: Text, id: Int }
 
-pub fn Clinic.measures_under(self, care: Care, month: Int) -> Bool {
-  claim result == (@measures(month) and @months[month].care == care)
-
-  @months.get(month) == ClinicMonth { care }
-}
-
-pub spec fn Clinic.measures(self, month: Int) -> Bool {
+pub fn Clinic.measures(self, month: Int) -> Bool {
   0 <= month < @months.size and @months[month].is_measured
 }
 

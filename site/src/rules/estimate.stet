@@ -1,5 +1,6 @@
 // What a design can tell about the treatment, and how much of that rests on each cell.
 import ./design { Clinic, have_own_ids }
+import ./exposure { BuildUp }
 import ./gls { Series }
 import ./likeness { Likeness }
 import ./separation { is_separable }
@@ -29,7 +30,9 @@ spec fn has_cell(cells: [Contribution], clinic: Int, month: Int) -> Bool {
 // their order, so without this a reordering could change a last digit, or settle a tie differently.
 pub fn standard_order(clinics: [Clinic]) -> List<Clinic> {
   claim is_permutation(result, clinics.filter(clinic => clinic.is_measured()))
-  claim is_separable(result) == is_separable(clinics)
+  claim every build_up: BuildUp {
+    is_separable(result, build_up) == is_separable(clinics, build_up)
+  }
 
   clinics.filter(clinic => clinic.is_measured()).sorted_by(rank)
 }
@@ -47,8 +50,8 @@ fn pattern(clinic: Clinic) -> u64 {
   digits
 }
 
-pub fn of(clinics: [Clinic], alike: Likeness) -> Estimate? {
-  claim (result is none) == not is_separable(clinics)
+pub fn of(clinics: [Clinic], alike: Likeness, build_up: BuildUp) -> Estimate? {
+  claim (result is none) == not is_separable(clinics, build_up)
 
   // The fit has every measured cell of every clinic, and no other cell.
   claim if result is some(found) {
@@ -70,9 +73,9 @@ pub fn of(clinics: [Clinic], alike: Likeness) -> Estimate? {
   // No cell is in it twice.
   claim if result is some(found) { found.contributions.size == cell_count(clinics) }
 
-  if not is_separable(clinics) { return none }
+  if not is_separable(clinics, build_up) { return none }
   measured = standard_order(clinics)
-  study = measured.map(clinic => Series.of(clinic, alike))
+  study = measured.map(clinic => Series.of(clinic, alike, build_up))
   found = from_series(study)
 
   // Each measured cell is in its clinic's series, and so has a share.
@@ -126,10 +129,15 @@ pub fn from_series(study: [Series]) -> Estimate {
   Estimate { information: fit.information, contributions }
 }
 
-pub proof fn order_never_matters(clinics: [Clinic], reordered: [Clinic], alike: Likeness) {
+pub proof fn order_never_matters(
+  clinics: [Clinic],
+  reordered: [Clinic],
+  alike: Likeness,
+  build_up: BuildUp,
+) {
   require is_permutation(clinics, reordered), have_own_ids(clinics)
   claim identical(standard_order(clinics), standard_order(reordered))
-  claim identical(of(clinics, alike), of(reordered, alike))
+  claim identical(of(clinics, alike, build_up), of(reordered, alike, build_up))
 
   first = standard_order(clinics)
   second = standard_order(reordered)
@@ -148,9 +156,9 @@ pub proof fn order_never_matters(clinics: [Clinic], reordered: [Clinic], alike: 
 }
 
 // The page fits a list that's already in standard order, and the reports fit the design's own.
-pub proof fn ordering_first_changes_nothing(clinics: [Clinic], alike: Likeness) {
+pub proof fn ordering_first_changes_nothing(clinics: [Clinic], alike: Likeness, build_up: BuildUp) {
   claim identical(standard_order(standard_order(clinics)), standard_order(clinics))
-  claim identical(of(standard_order(clinics), alike), of(clinics, alike))
+  claim identical(of(standard_order(clinics), alike, build_up), of(clinics, alike, build_up))
 
   once = standard_order(clinics)
   prove every clinic in once { clinic.is_measured() }
@@ -164,8 +172,9 @@ pub proof fn an_unmeasured_clinic_changes_nothing(
   with_idle: [Clinic],
   idle: Clinic,
   alike: Likeness,
+  build_up: BuildUp,
 ) {
   require with_idle == clinics + [idle]
   require every cell in idle.months { not cell.is_measured }
-  claim identical(of(clinics, alike), of(with_idle, alike))
+  claim identical(of(clinics, alike, build_up), of(with_idle, alike, build_up))
 }

@@ -8,14 +8,14 @@ import ./textbook { Study, is_close, slow_information }
 const alike = Likeness { icc: 0.1 }
 
 fn shares_in(rows: [Str]) -> List<Text> {
-  found = of(sketch(rows).clinics, alike) else return []
+  found = of(sketch(rows).clinics, alike, 1) else return []
   found.contributions
     .sorted_by(cell => (cell.measurement.clinic, cell.measurement.month))
     .map(cell => cell.share.to_fixed(3))
 }
 
 test "a design that's tied to the calendar has no estimate" {
-  expect of(sketch(["011", "011"]).clinics, alike) is none
+  expect of(sketch(["011", "011"]).clinics, alike, 1) is none
 }
 
 test "the only comparison holds everything, and a month's only measurement holds nothing" {
@@ -29,7 +29,7 @@ test "a stepped wedge's shares are the same turned half way round (Kasza and For
 
 test "every measured cell has a share from 0 to 1, and no other cell has one" (study: Study) {
   clinics = study.clinics()
-  found = of(clinics, study.alike) else return
+  found = of(clinics, study.alike, study.build_up) else return
   expect found.information > 0.0
   expect found.contributions.all(cell => 0.0 <= cell.share <= 1.0)
   for clinic in clinics {
@@ -44,20 +44,21 @@ test "every measured cell has a share from 0 to 1, and no other cell has one" (s
 test "an unmeasured month at the end changes nothing" (study: Study, care: Care) {
   last = ClinicMonth { care, is_measured: false }
   longer = study.clinics().map(clinic => Clinic { ..clinic, months: clinic.months + [last] })
-  expect of(longer, study.alike) == of(study.clinics(), study.alike)
+  expect of(longer, study.alike, study.build_up) == of(study.clinics(), study.alike, study.build_up)
 }
 
 test "shuffling the clinics changes no digit" (study: Study, seed: u64) {
   var shuffled = study.clinics(), rng = random.new(seed)
   rng.shuffle(edit shuffled)
-  expect of(shuffled, study.alike) == of(study.clinics(), study.alike)
+  expect of(shuffled, study.alike, study.build_up)
+    == of(study.clinics(), study.alike, study.build_up)
 }
 
 // The textbook fits again for each share, so only some are tried, from the first to the last.
 fn expect_textbook_figures(study: AnyStudy, shares_to_try: Size) {
   clinics = study.design().clinics
-  whole = slow_information(clinics, study.alike)
-  estimated = of(clinics, study.alike)
+  whole = slow_information(clinics, study.alike, study.build_up)
+  estimated = of(clinics, study.alike, study.build_up)
   expect (estimated is not none) == (whole > 1e-6)
   found = estimated else return
   expect is_close(found.information, whole)
@@ -71,7 +72,10 @@ fn expect_textbook_figures(study: AnyStudy, shares_to_try: Size) {
       }
     }
 
-    expect cell.share.is_near(1.0 - slow_information(fewer, study.alike) / whole, 1e-7)
+    expect cell.share.is_near(
+      1.0 - slow_information(fewer, study.alike, study.build_up) / whole,
+      1e-7,
+    )
   }
 }
 
@@ -82,7 +86,9 @@ test "a study of any size has the textbook's information and shares" (study: Any
 
 test "the largest study has the textbook's information and shares, under each kind of likeness" {
   set_time_limit(120s)
+  build_up = each(1, 12)
   for fading in [Fading.constant, :one_step, :gradual] {
-    expect_textbook_figures(AnyStudy { ..largest, alike: Likeness { ..largest.alike, fading } }, 10)
+    study = AnyStudy { ..largest, alike: Likeness { ..largest.alike, fading }, build_up }
+    expect_textbook_figures(study, 10)
   }
 }

@@ -1,17 +1,18 @@
 // Generalized least squares for the model
 //
-//     a clinic's average in a month = that month's effect + treatment effect × new care + error
+//     a clinic's average in a month = that month's effect + full effect × its fraction + error
 //
 // The *information* about the treatment effect is one over the variance of its estimate. With W for
-// the inverse of the errors' covariance, Z for the month indicators and x for the new-care
-// indicator, it's x′Qx, where Q = W − WZ(Z′WZ)⁻¹Z′W. Clinics are independent, so W has a block for
+// the inverse of the errors' covariance, Z for the month indicators and x for the fractions of the
+// effect, it's x′Qx, where Q = W − WZ(Z′WZ)⁻¹Z′W. Clinics are independent, so W has a block for
 // each, and no matrix here is larger than the number of months.
 import ./design { Clinic }
+import ./exposure { BuildUp, fraction_of_effect }
 import ./likeness { Likeness }
 import ./matrix { Factor, Matrix, dot }
 
 // One clinic as the model sees it. It has an entry for each measured month and for no other, which
-// is why an unmeasured cell can't contribute anything.
+// is why an unmeasured cell can't add any data.
 pub type Series {
   pub readonly clinic: Int,
   pub readonly months: List<Size>,
@@ -19,16 +20,16 @@ pub type Series {
   precision: Matrix,
 }
 
-pub fn Series.of(clinic: Clinic, alike: Likeness) -> Series {
+pub fn Series.of(clinic: Clinic, alike: Likeness, build_up: BuildUp) -> Series {
   claim every month in result.months { clinic.measures(month) }
   claim every month, cell in clinic.months { not cell.is_measured or result.months.has(month) }
 
-  // No month is given twice, and each is given with its own care.
+  // No month is given twice, and each is given with its own fraction of the effect.
   claim every at in 1..result.months.size { result.months[at - 1] < result.months[at] }
   claim result.months.size == clinic.months.count(cell => cell.is_measured)
   claim result.clinic == clinic.id and result.treatment.size == result.months.size
   claim every at, month in result.months {
-    result.treatment[at] == if clinic.months[month].care == :new { 1.0 } else { 0.0 }
+    identical(result.treatment[at], fraction_of_effect(clinic, month, build_up))
   }
 
   var months = List<Size>()
@@ -36,7 +37,7 @@ pub fn Series.of(clinic: Clinic, alike: Likeness) -> Series {
     if cell.is_measured { months.push(month) }
   }
 
-  treatment = months.map(month => if clinic.measures_under(:new, month) { 1.0 } else { 0.0 })
+  treatment = months.map(month => fraction_of_effect(clinic, month, build_up))
   covariance = Matrix.filled_by(
     months.size,
     (row, column) => alike.covariance(clinic.size, months[row], months[column]),

@@ -3,8 +3,13 @@ import codec
 import json { Json }
 import ./assumptions { Assumptions }
 import ./design { Clinic, ClinicMonth, Design, GroupSize }
+import ./estimate { Estimate }
 
 pub data Plan is Json { design: Design, assumed: Assumptions }
+
+pub fn Plan.estimate(self) -> Estimate? {
+  estimate.of(@design.clinics, @assumed.alike, @assumed.build_up)
+}
 
 // The whole plan, as text that's safe in a link.
 pub fn Plan.code(self) -> Text { codec.base64_url(json.encode(self)) }

@@ -39,6 +39,9 @@ test "a code that breaks a rule is refused" {
     (`"id":2,`, `"id":1,`),
     (`"size":35`, `"size":0`),
     (`"icc":0.05`, `"icc":1`),
+    (`"build_up":1`, `"build_up":0`),
+    (`"build_up":1`, `"build_up":13`),
+    (`"build_up":1`, `"build_up":2.5`),
   ] {
     expect from_code(codec.base64_url(text.replace(good, bad))) is none
   }

@@ -33,7 +33,7 @@ fn between_months(alike: Likeness) -> Text {
 
 fn finding(described: Plan) -> Text {
   assumed = described.assumed
-  found = estimate.of(described.design.clinics, assumed.alike)
+  found = described.estimate()
     else return "The treatment can't be separated from the calendar month, so its effect can't be estimated."
   if assumed.improvement() == 0.0 {
     return "Both rates are {assumed.usual_rate}%, so there's no improvement to detect."
@@ -90,7 +90,7 @@ fn clinic_rows(clinic: Clinic) -> List<CellRow> {
 
 // A row for each cell. The last column is blank if the cell is unmeasured, or there's no estimate.
 pub fn cells_csv(described: Plan) -> Text {
-  shares = estimate.of(described.design.clinics, described.assumed.alike)?.shares() else Map()
+  shares = described.estimate()?.shares() else Map()
   var writer = csv.Writer.for_people(',', [:words])
   writer.write_row(["clinic", "month", "care", "people", "information_share"])
   for row in cell_rows(described.design.clinics) {

@@ -32,7 +32,8 @@ test "the table has a row for each cell" {
 
 fn expect_exact_reports(described: Plan) {
   clinics = described.design.clinics
-  shares = estimate.of(clinics, described.assumed.alike)?.shares() else Map()
+  shares =
+    estimate.of(clinics, described.assumed.alike, described.assumed.build_up)?.shares() else Map()
   rows = csv.rows(cells_csv(described), ',')
   expect rows.size == 1 + clinics.size * described.design.month_count
 
@@ -62,7 +63,10 @@ fn expect_exact_reports(described: Plan) {
 
 test "the table and the paragraph have exact totals, at any size" (study: AnyStudy) {
   set_time_limit(120s)
-  expect_exact_reports(Plan { design: study.design(), assumed: Assumptions { alike: study.alike } })
+  expect_exact_reports(Plan {
+    design: study.design(),
+    assumed: Assumptions { alike: study.alike, build_up: study.build_up },
+  })
 }
 
 test "the table and the paragraph have exact totals with the largest groups" {
@@ -83,7 +87,11 @@ test "no clinic's name can move its people to another column, or run as a formul
 
 test "reordering keeps the paragraph, and only moves the table's rows" (study: AnyStudy, to: u8) {
   set_time_limit(120s)
-  before = Plan { design: study.design(), assumed: Assumptions { alike: study.alike } }
+  before = Plan {
+    design: study.design(),
+    assumed: Assumptions { alike: study.alike, build_up: study.build_up },
+  }
+
   var after = copy before
   after.design.move(1, to % 40)
   expect paragraph(after) == paragraph(before)

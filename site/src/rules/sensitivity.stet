@@ -2,6 +2,7 @@
 import ./axis { Axis }
 import ./design { Clinic, max_group_size }
 import ./estimate
+import ./exposure { BuildUp }
 import ./likeness { Likeness, max_icc }
 import ./totals
 
@@ -11,17 +12,20 @@ pub data Sweeps { by_icc: Sweep, by_people: Sweep }
 
 const sample_count = 24
 
-pub fn sweeps(clinics: [Clinic], alike: Likeness) -> Sweeps? {
-  Sweeps { by_icc: try by_icc(clinics, alike), by_people: try by_people(clinics, alike) }
+pub fn sweeps(clinics: [Clinic], alike: Likeness, build_up: BuildUp) -> Sweeps? {
+  Sweeps {
+    by_icc: try by_icc(clinics, alike, build_up),
+    by_people: try by_people(clinics, alike, build_up),
+  }
 }
 
-fn by_icc(clinics: [Clinic], alike: Likeness) -> Sweep? {
+fn by_icc(clinics: [Clinic], alike: Likeness, build_up: BuildUp) -> Sweep? {
   across = Axis.reaching((2.0 * alike.icc).clamp(0.2, 1.0))
   var samples = List<Sample>()
   for at in 0..=sample_count {
     // Power changes fastest near 0, so the samples are closest there.
     icc = min(across.end(), max_icc) * (F64(at) / F64(sample_count)).powi(2)
-    found = try estimate.of(clinics, Likeness { ..alike, icc })
+    found = try estimate.of(clinics, Likeness { ..alike, icc }, build_up)
     samples.push(Sample { x: icc, information: found.information })
   }
 
@@ -29,7 +33,7 @@ fn by_icc(clinics: [Clinic], alike: Likeness) -> Sweep? {
 }
 
 // Every group is scaled by the same factor, up to twice its size, and rounded to whole people.
-fn by_people(clinics: [Clinic], alike: Likeness) -> Sweep? {
+fn by_people(clinics: [Clinic], alike: Likeness, build_up: BuildUp) -> Sweep? {
   var samples = List<Sample>()
   for at in 1..=sample_count {
     scaled = clinics.map(clinic => Clinic {
@@ -37,7 +41,7 @@ fn by_people(clinics: [Clinic], alike: Likeness) -> Sweep? {
       size: (2 * at * clinic.size).ceil_div(sample_count).clamp(1, max_group_size),
     })
 
-    found = try estimate.of(scaled, alike)
+    found = try estimate.of(scaled, alike, build_up)
     samples.push(Sample { x: F64(totals.count(scaled).people), information: found.information })
   }
 

@@ -5,10 +5,11 @@ import ./textbook { is_close, slow_information }
 test "every point of the largest study's charts has the textbook's information" {
   set_time_limit(120s)
   clinics = largest.design().clinics
-  swept = sweeps(clinics, largest.alike) else panic("it's separable")
+  swept = sweeps(clinics, largest.alike, largest.build_up) else panic("it's separable")
   expect swept.by_icc.samples.size == 25 and swept.by_people.samples.size == 24
   for sample in swept.by_icc.samples {
-    wanted = slow_information(clinics, Likeness { ..largest.alike, icc: sample.x })
+    wanted =
+      slow_information(clinics, Likeness { ..largest.alike, icc: sample.x }, largest.build_up)
     expect is_close(sample.information, wanted)
   }
 
@@ -20,8 +21,8 @@ test "every point of the largest study's charts has the textbook's information" 
     })
 
     expect sample.x == F64(totals.count(scaled).people)
-    expect is_close(sample.information, slow_information(scaled, largest.alike))
+    expect is_close(sample.information, slow_information(scaled, largest.alike, largest.build_up))
   }
 }
 
-expect sweeps(sketch(["01", "01"]).clinics, largest.alike) is none
+expect sweeps(sketch(["01", "01"]).clinics, largest.alike, largest.build_up) is none

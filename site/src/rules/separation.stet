@@ -1,36 +1,46 @@
 // Whether the treatment can be told apart from the calendar.
 //
-// The model gives each month an effect of its own. If the month alone tells which care a measured
-// clinic gives, those effects can imitate any treatment effect, and there's nothing to estimate.
-// That's a question about the painting, so it's answered by looking, and never by testing whether
-// a rounded number is near zero.
+// The model gives each month an effect of its own. If the month alone tells what fraction of the
+// effect a measured clinic has, those effects can imitate any treatment effect, and there's nothing
+// to estimate. That's a question about the painting, so it's answered by counting months, and never
+// by testing whether a rounded number is near zero.
 import ./design { Clinic, ClinicMonth, max_months }
+import ./exposure { BuildUp, steps_taken }
 
 // Why a design has no estimate.
 pub type Obstacle = nothing_measured | no_usual_care | no_new_care | tied_to_calendar
 
-// Whether both kinds of care are measured in this month.
-pub fn has_comparison(clinics: [Clinic], month: Int) -> Bool {
-  clinics.any(clinic => clinic.measures_under(:usual, month))
-    and clinics.any(clinic => clinic.measures_under(:new, month))
+// Whether both are measured in this month, with different fractions of the effect.
+pub spec fn are_compared(first: Clinic, second: Clinic, month: Int, build_up: BuildUp) -> Bool {
+  first.measures(month)
+    and second.measures(month)
+    and steps_taken(first, month, build_up) != steps_taken(second, month, build_up)
 }
 
-pub fn is_separable(clinics: [Clinic]) -> Bool {
+pub fn has_comparison(clinics: [Clinic], month: Int, build_up: BuildUp) -> Bool {
+  claim result == any first in clinics {
+    any second in clinics { are_compared(first, second, month, build_up) }
+  }
+
+  first = clinics.first_where(clinic => clinic.measures(month)) else return false
+  steps = steps_taken(first, month, build_up)
+  clinics.any(other => other.measures(month) and steps_taken(other, month, build_up) != steps)
+}
+
+pub fn is_separable(clinics: [Clinic], build_up: BuildUp) -> Bool {
   claim result == any month in 0..max_months {
     any first in clinics {
-      any second in clinics {
-        first.measures_under(:usual, month) and second.measures_under(:new, month)
-      }
+      any second in clinics { are_compared(first, second, month, build_up) }
     }
   }
 
-  any month in 0..max_months { has_comparison(clinics, month) }
+  any month in 0..max_months { has_comparison(clinics, month, build_up) }
 }
 
-pub fn obstacle(clinics: [Clinic]) -> Obstacle? {
-  claim (result is none) == is_separable(clinics)
+pub fn obstacle(clinics: [Clinic], build_up: BuildUp) -> Obstacle? {
+  claim (result is none) == is_separable(clinics, build_up)
 
-  if is_separable(clinics) { return none }
+  if is_separable(clinics, build_up) { return none }
   has_usual = clinics.any(clinic => clinic.months.has(ClinicMonth { care: :usual }))
   has_new = clinics.any(clinic => clinic.months.has(ClinicMonth { care: :new }))
   name_obstacle(has_usual, has_new)
@@ -44,14 +54,14 @@ table name_obstacle(has_usual: Bool, has_new: Bool) -> Obstacle {
 }
 
 // The harm would be to report as the treatment's doing what a calendar could explain by itself.
-// `calendar` says which months are new-care months.
-pub proof fn a_calendar_is_never_separable(clinics: [Clinic], calendar: [Bool]) {
+// `calendar` says how many steps of the effect go with each month.
+pub proof fn a_calendar_is_never_separable(clinics: [Clinic], build_up: BuildUp, calendar: [Int]) {
   require calendar.size == max_months
   require every clinic in clinics {
     every month in 0..max_months {
-      not clinic.measures_under(if calendar[month] { :usual } else { :new }, month)
+      not clinic.measures(month) or steps_taken(clinic, month, build_up) == calendar[month]
     }
   }
 
-  claim not is_separable(clinics)
+  claim not is_separable(clinics, build_up)
 }

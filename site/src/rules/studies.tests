@@ -2,9 +2,16 @@
 // since generated lists are seldom long.
 import random
 import ./design { Care, Clinic, ClinicCount, ClinicMonth, Design, GroupSize, MonthCount }
+import ./exposure { BuildUp }
 import ./likeness { Likeness }
 
-pub data AnyStudy { clinic_count: ClinicCount, month_count: MonthCount, seed: u64, alike: Likeness }
+pub data AnyStudy {
+  clinic_count: ClinicCount,
+  month_count: MonthCount,
+  seed: u64,
+  alike: Likeness,
+  build_up: BuildUp,
+}
 
 // Its likeness is still strong after 35 months.
 pub const largest = AnyStudy {
@@ -12,9 +19,11 @@ pub const largest = AnyStudy {
   month_count: 36,
   seed: 1,
   alike: Likeness { icc: 0.2, fading: :gradual, carryover: 0.97 },
+  build_up: 12,
 }
 
-// Groups are as likely to be of a few people as of thousands, and the ids are in no order.
+// Groups are as likely to be of a few people as of thousands, and the ids are in no order. Some
+// clinics keep changing their care, and others keep to one for longer than any build-up.
 pub fn AnyStudy.design(self) -> Design {
   var rng = random.new(@seed), clinics = List<Clinic>()
   var ids = List.filled_by(@clinic_count, at => at + 1)
@@ -22,8 +31,13 @@ pub fn AnyStudy.design(self) -> Design {
   unmeasured_share = 0.9 * rng.float()
   for id in ids {
     var months = List<ClinicMonth>()
-    for _ in 0..@month_count {
-      care = if rng.chance(0.5) { Care.new } else { Care.usual }
+    var care = Care.usual
+    restlessness = if rng.chance(0.5) { 1.0 } else { 0.2 }
+    for month in 0..@month_count {
+      if month == 0 or rng.chance(restlessness) {
+        care = if rng.chance(0.5) { :new } else { :usual }
+      }
+
       months.push(ClinicMonth { care, is_measured: not rng.chance(unmeasured_share) })
     }
 

@@ -3,24 +3,25 @@
 // shares no code with the rules. Clinics are independent, so each is whitened by itself, which
 // makes this quick enough for the largest study.
 import ./design { Clinic, ClinicMonth, Design, GroupSize }
+import ./exposure { BuildUp }
 import ./likeness { Fading, Likeness }
 
-data Row { size: F64, month: Int, is_new: Bool }
+data Row { size: F64, month: Int, fraction: F64 }
 
 // One clinic's rows, and the factor of their covariance.
 data Block { rows: List<Row>, factor: List<List<F64>> }
 
 // Returns one over the variance of the treatment's estimate, which is about 0 if there's none.
-pub fn slow_information(clinics: [Clinic], alike: Likeness) -> F64 {
-  blocks = clinics.map(clinic => block_of(clinic, alike))
+pub fn slow_information(clinics: [Clinic], alike: Likeness, build_up: Int) -> F64 {
+  blocks = clinics.map(clinic => block_of(clinic, alike, build_up))
   var basis = List<List<F64>>()
   for month in Set.of(blocks.flat_map(block => block.rows.map(row => row.month))) {
-    column = rest_of(whitened_column(blocks, row => row.month == month), basis)
+    column = rest_of(whitened_column(blocks, row => indicator(row.month == month)), basis)
     length = product(column, column).sqrt()
     basis.push(column.map(entry => entry / length))
   }
 
-  treatment = rest_of(whitened_column(blocks, row => row.is_new), basis)
+  treatment = rest_of(whitened_column(blocks, row => row.fraction), basis)
   product(treatment, treatment)
 }
 
@@ -36,19 +37,20 @@ pub fn slow_counting(clinics: [Clinic]) -> Size {
   ids.size
 }
 
-fn block_of(clinic: Clinic, alike: Likeness) -> Block {
-  var rows = List<Row>()
+fn block_of(clinic: Clinic, alike: Likeness, build_up: Int) -> Block {
+  var rows = List<Row>(), in_a_row = 0.0
   for month, cell in clinic.months {
+    in_a_row = if cell.care == :new { in_a_row + 1.0 } else { 0.0 }
     if not cell.is_measured { continue }
-    rows.push(Row { size: F64(clinic.size), month, is_new: cell.care == :new })
+    rows.push(Row { size: F64(clinic.size), month, fraction: min(in_a_row / F64(build_up), 1.0) })
   }
 
   factor = cholesky(rows.map(first => rows.map(second => covariance(first, second, alike))))
   Block { rows, factor }
 }
 
-fn whitened_column(blocks: [Block], is_marked: fn(Row) -> Bool) -> List<F64> {
-  blocks.flat_map(block => whiten(block.factor, block.rows.map(row => indicator(is_marked(row)))))
+fn whitened_column(blocks: [Block], entry: fn(Row) -> F64) -> List<F64> {
+  blocks.flat_map(block => whiten(block.factor, block.rows.map(row => entry(row))))
 }
 
 fn indicator(is_true: Bool) -> F64 {
@@ -106,9 +108,9 @@ pub fn is_close(found: F64, wanted: F64, tolerance: F64 = 1e-7) -> Bool {
   (found - wanted).abs() <= tolerance * max(wanted.abs(), 1.0)
 }
 
-// A small study for a test to generate. Any size and any likeness that the page accepts can come
-// up.
-pub data Study { rows: [([ClinicMonth; 5], GroupSize); 4], alike: Likeness }
+// A small study for a test to generate. Any size, likeness and build-up that the page accepts can
+// come up.
+pub data Study { rows: [([ClinicMonth; 5], GroupSize); 4], alike: Likeness, build_up: BuildUp }
 
 pub fn Study.clinics(self) -> List<Clinic> {
   var clinics = List<Clinic>()

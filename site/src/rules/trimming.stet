@@ -6,48 +6,52 @@ import ./assumptions { Assumptions }
 import ./counting { clinics_that_count, counts_among, enough_clinics }
 import ./design { Clinic, ClinicMonth, Design, have_own_ids, max_months }
 import ./estimate { Estimate, Measurement, standard_order }
+import ./exposure { BuildUp }
 import ./gls { Series }
 import ./likeness { Likeness }
 import ./power
-import ./separation { is_separable }
+import ./separation { are_compared, is_separable }
 
 // `information` is what's left once this measurement and all those before it have gone, and
 // `counting` is how many clinics still count then.
 pub data Drop { measurement: Measurement, people: Int, information: F64, counting: Size }
 
-// A ranking holds the clinics that it was made for, since its drops could ruin any other design.
-// `information` and `counting` are for nothing dropped, and `kept` is what's never dropped.
+// A ranking holds the clinics and the build-up that it was made for, since its drops could ruin any
+// other. `information` and `counting` are for nothing dropped, and `kept` is what's never dropped.
 pub type Ranking {
   clinics: List<Clinic>,
+  build_up: BuildUp,
   pub readonly information: F64,
   counting: Size,
   pub readonly drops: List<Drop>,
   kept: List<Measurement>,
 }
-  claim spares_a_comparison(@clinics, @drops)
+  claim spares_a_comparison(@clinics, @build_up, @drops)
   claim @counting == counting_without(@clinics, []) and has_true_counts(@clinics, @drops)
 
-pub fn rank(clinics: [Clinic], alike: Likeness) -> Ranking? {
-  claim (result is none) == not is_separable(clinics)
-  claim if result is some(ranking) { spares_a_comparison(clinics, ranking.drops) }
-  claim if result is some(ranking) { ranking.clinics == standard_order(clinics) }
+pub fn rank(clinics: [Clinic], alike: Likeness, build_up: BuildUp) -> Ranking? {
+  claim (result is none) == not is_separable(clinics, build_up)
+  claim if result is some(ranking) { spares_a_comparison(clinics, build_up, ranking.drops) }
+  claim if result is some(ranking) {
+    ranking.clinics == standard_order(clinics) and ranking.build_up == build_up
+  }
 
-  if not is_separable(clinics) { return none }
-  rank_in_order(standard_order(clinics), alike)
+  if not is_separable(clinics, build_up) { return none }
+  rank_in_order(standard_order(clinics), alike, build_up)
 }
 
-fn rank_in_order(clinics: [Clinic], alike: Likeness) -> Ranking {
-  proved require is_separable(clinics)
-  claim identical(result.clinics, clinics)
+fn rank_in_order(clinics: [Clinic], alike: Likeness, build_up: BuildUp) -> Ranking {
+  proved require is_separable(clinics, build_up)
+  claim identical(result.clinics, clinics) and result.build_up == build_up
 
   var left = copy clinics.list()
-  var study = clinics.map(clinic => Series.of(clinic, alike))
+  var study = clinics.map(clinic => Series.of(clinic, alike, build_up))
   var found = estimate.from_series(study)
   var drops = List<Drop>()
   (information, counting) = (found.information, clinics_that_count(clinics))
   proof count_what_is_left(clinics, clinics, [])
   loop {
-    invariant spares_a_comparison(clinics, drops)
+    invariant spares_a_comparison(clinics, build_up, drops)
     invariant is_left_of(left, clinics, drops)
 
     // Each drop's count of clinics was taken on what it left.
@@ -55,14 +59,14 @@ fn rank_in_order(clinics: [Clinic], alike: Likeness) -> Ranking {
 
     measurement = weakest(found)
     left = left.map(clinic => clinic_without(clinic, measurement))
-    if not is_separable(left) {
+    if not is_separable(left, build_up) {
       kept = found.contributions.map(cell => cell.measurement)
-      return Ranking { clinics: clinics.list(), information, counting, drops, kept }
+      return Ranking { clinics: clinics.list(), build_up, information, counting, drops, kept }
     }
 
     // Only one clinic has changed, so the others' series still stand.
     row = left.find_where(clinic => clinic.id == measurement.clinic) else panic("it has a clinic")
-    study[row] = Series.of(left[row], alike)
+    study[row] = Series.of(left[row], alike, build_up)
     found = estimate.from_series(study)
     drops.push(Drop {
       measurement,
@@ -88,8 +92,8 @@ fn clinic_without(clinic: Clinic, measurement: Measurement) -> Clinic {
 }
 
 // Whether there would be no estimate without this measurement.
-pub fn is_essential(clinics: [Clinic], measurement: Measurement) -> Bool {
-  not is_separable(clinics.map(clinic => clinic_without(clinic, measurement)))
+pub fn is_essential(clinics: [Clinic], build_up: BuildUp, measurement: Measurement) -> Bool {
+  not is_separable(clinics.map(clinic => clinic_without(clinic, measurement)), build_up)
 }
 
 fn is_spared(clinic: Clinic, month: Int, drops: [Drop]) -> Bool {
@@ -102,15 +106,16 @@ spec fn is_dropped(clinic: Clinic, month: Int, drops: [Drop]) -> Bool {
   }
 }
 
-// Some month keeps a usual-care cell and a new-care cell, even if all the drops are made.
-spec fn spares_a_comparison(clinics: [Clinic], drops: [Drop]) -> Bool {
+// Some month keeps two cells with different fractions, even if all the drops are made.
+spec fn spares_a_comparison(clinics: [Clinic], build_up: BuildUp, drops: [Drop]) -> Bool {
   any month in 0..max_months {
-    (any clinic in clinics {
-      clinic.measures_under(:usual, month) and is_spared(clinic, month, drops)
-    })
-      and (any clinic in clinics {
-        clinic.measures_under(:new, month) and is_spared(clinic, month, drops)
-      })
+    any first in clinics {
+      any second in clinics {
+        are_compared(first, second, month, build_up)
+          and is_spared(first, month, drops)
+          and is_spared(second, month, drops)
+      }
+    }
   }
 }
 
@@ -171,14 +176,15 @@ proof fn count_in_standard_order(clinics: [Clinic], drops: [Drop]) {
   }
 }
 
-// The design without the first `count` drops, or none if it isn't the design that was ranked. This
+// The design without the first `count` drops, or none if it isn't the study that was ranked. This
 // is the only way for the page to take drops.
-pub fn Ranking.trimmed(self, before: Design, count: Size) -> Design? {
+pub fn Ranking.trimmed(self, before: Design, build_up: BuildUp, count: Size) -> Design? {
   require count <= @drops.size
-  claim (result is not none) == (standard_order(before.clinics) == @clinics)
+  claim (result is not none)
+    == (standard_order(before.clinics) == @clinics and build_up == @build_up)
 
   // Whichever ranking and design it's given, the study can still answer its question.
-  claim if result is some(after) { is_separable(after.clinics) }
+  claim if result is some(after) { is_separable(after.clinics, build_up) }
 
   // The dropped cells go unmeasured, and nothing else changes.
   claim if result is some(after) {
@@ -198,12 +204,12 @@ pub fn Ranking.trimmed(self, before: Design, count: Size) -> Design? {
       and clinics_that_count(after.clinics) == @counting_after(count)
   }
 
-  if standard_order(before.clinics) != @clinics { return none }
+  if standard_order(before.clinics) != @clinics or build_up != @build_up { return none }
 
   // The ranked clinics are all in this design, so the comparison that the drops spare is too.
   prove every clinic in @clinics { before.clinics.has(clinic) }
-  prove spares_a_comparison(before.clinics, @drops)
-  prove spares_a_comparison(before.clinics, @drops[..count])
+  prove spares_a_comparison(before.clinics, build_up, @drops)
+  prove spares_a_comparison(before.clinics, build_up, @drops[..count])
   after = without(before, @drops[..count])
   proof count_what_is_left(before.clinics, before.clinics, [])
   proof count_what_is_left(after.clinics, before.clinics, @drops[..count])
@@ -213,7 +219,11 @@ pub fn Ranking.trimmed(self, before: Design, count: Size) -> Design? {
 }
 
 fn without(before: Design, drops: [Drop]) -> Design {
-  claim if spares_a_comparison(before.clinics, drops) { is_separable(result.clinics) }
+  claim every build_up: BuildUp {
+    if spares_a_comparison(before.clinics, build_up, drops) {
+      is_separable(result.clinics, build_up)
+    }
+  }
 
   before.repainted((row, month) => {
     clinic = before.clinics[row]
@@ -313,11 +323,12 @@ pub proof fn order_never_changes_the_drops(
   clinics: [Clinic],
   reordered: [Clinic],
   alike: Likeness,
+  build_up: BuildUp,
 ) {
   require is_permutation(clinics, reordered), have_own_ids(clinics)
-  claim identical(rank(clinics, alike), rank(reordered, alike))
+  claim identical(rank(clinics, alike, build_up), rank(reordered, alike, build_up))
 
-  estimate.order_never_matters(clinics, reordered, alike)
+  estimate.order_never_matters(clinics, reordered, alike, build_up)
 }
 
 // A design takes any number of its own drops, and can then still answer its question. It's ranked
@@ -325,15 +336,17 @@ pub proof fn order_never_changes_the_drops(
 pub proof fn drops_never_lose_the_estimate(
   before: Design,
   alike: Likeness,
+  build_up: BuildUp,
   ranking: Ranking,
   count: Size,
 ) {
-  require identical(rank(standard_order(before.clinics), alike), some(ranking))
+  require identical(rank(standard_order(before.clinics), alike, build_up), some(ranking))
   require count <= ranking.drops.size
-  claim identical(rank(before.clinics, alike), some(ranking))
-  claim ranking.trimmed(before, count) is some(after) and is_separable(after.clinics)
+  claim identical(rank(before.clinics, alike, build_up), some(ranking))
+  claim ranking.trimmed(before, build_up, count) is some(after)
+    and is_separable(after.clinics, build_up)
 
-  estimate.ordering_first_changes_nothing(before.clinics, alike)
+  estimate.ordering_first_changes_nothing(before.clinics, alike, build_up)
 }
 
 // The harm would be to advise a study that has too few clinics for its power to be believed.
@@ -342,7 +355,8 @@ pub proof fn the_suggestion_keeps_enough_clinics(
   ranking: Ranking,
   assumed: Assumptions,
 ) {
-  claim if ranking.trimmed(before, ranking.suggested_count(assumed)) is some(after) {
+  claim if ranking.trimmed(before, assumed.build_up, ranking.suggested_count(assumed))
+      is some(after) {
     clinics_that_count(after.clinics) >= min(clinics_that_count(before.clinics), 10)
   }
 }

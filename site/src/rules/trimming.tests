@@ -8,10 +8,10 @@ import ./totals
 const wedge: List<Str> = ["01111", "00111", "00011", "00001"]
 const alike = Likeness { icc: 0.1, fading: :gradual, carryover: 0.8 }
 
-fn ranked(drawn: Design) -> Ranking { rank(drawn.clinics, alike) else panic("it's separable") }
+fn ranked(drawn: Design) -> Ranking { rank(drawn.clinics, alike, 1) else panic("it's separable") }
 
 test "a design with no estimate has no suggestions" {
-  expect rank(sketch(["01", "01"]).clinics, alike) is none
+  expect rank(sketch(["01", "01"]).clinics, alike, 1) is none
 }
 
 test "a bare comparison has nothing to drop" { expect ranked(sketch(["0", "1"])).drops.is_empty() }
@@ -28,11 +28,12 @@ test "a ranking trims its own design, in any order, and no other" {
   var drawn = sketch(wedge, sizes: [50, 51, 53, 56])
   ranking = ranked(drawn)
   drawn.move(1, 3)
-  expect ranking.trimmed(drawn, 10).map(rows_of) == [".01..", "..01.", "0..01", "01..1"]
+  expect ranking.trimmed(drawn, 1, 10).map(rows_of) == [".01..", "..01.", "0..01", "01..1"]
+  expect ranking.trimmed(drawn, 2, 10) is none
   drawn.resize(1, 49)
-  expect ranking.trimmed(drawn, 10) is none
+  expect ranking.trimmed(drawn, 1, 10) is none
   repainted = sketch(["01111", "00111", "00011", "00011"], sizes: [50, 51, 53, 56])
-  expect ranking.trimmed(repainted, 10) is none
+  expect ranking.trimmed(repainted, 1, 10) is none
 }
 
 test "a cell is essential exactly if the textbook has no answer without it" (study: Study) {
@@ -41,15 +42,16 @@ test "a cell is essential exactly if the textbook has no answer without it" (stu
     for month in 0..clinic.months.size {
       var fewer = copy clinics
       fewer[row].months[month].is_measured = false
-      has_answer = slow_information(fewer, study.alike) > 1e-6
-      expect is_essential(clinics, Measurement { clinic: clinic.id, month }) == not has_answer
+      has_answer = slow_information(fewer, study.alike, study.build_up) > 1e-6
+      expect is_essential(clinics, study.build_up, Measurement { clinic: clinic.id, month })
+        == not has_answer
     }
   }
 }
 
 test "each drop is the cheapest that's left, and leaves what it says" (study: Study) {
   drawn = Design.of(study.clinics()) else panic("a study is a grid")
-  ranking = rank(drawn.clinics, study.alike) else return
+  ranking = rank(drawn.clinics, study.alike, study.build_up) else return
   for done, drop in ranking.drops {
     left = without(drawn, ranking.drops[..done]).clinics
     var best = 0.0
@@ -58,13 +60,13 @@ test "each drop is the cheapest that's left, and leaves what it says" (study: St
         if not cell.is_measured { continue }
         var fewer = copy left
         fewer[row].months[month].is_measured = false
-        best = max(best, slow_information(fewer, study.alike))
+        best = max(best, slow_information(fewer, study.alike, study.build_up))
       }
     }
 
     after = without(drawn, ranking.drops[..done + 1]).clinics
     expect totals.count(left).people - totals.count(after).people == drop.people
-    expect is_close(drop.information, slow_information(after, study.alike))
+    expect is_close(drop.information, slow_information(after, study.alike, study.build_up))
     expect is_close(drop.information, best)
     expect ranking.clinics_left(done + 1) == after.count(clinic => clinic.is_measured())
     expect ranking.counting_after(done + 1) == slow_counting(after)
@@ -74,29 +76,33 @@ test "each drop is the cheapest that's left, and leaves what it says" (study: St
 // Every choice for the 14th drop loses over 99.99%. The best was worked out to 50 digits.
 test "a drop that loses nearly everything still leaves the most that it can" {
   drawn = sketch(["00001", "00100", "1.100", "00000"], sizes: [751, 6394, 4500, 1])
-  ranking = rank(drawn.clinics, Likeness { icc: 0.95 }) else panic("it's separable")
+  ranking = rank(drawn.clinics, Likeness { icc: 0.95 }, 1) else panic("it's separable")
   expect is_close(ranking.information_after(14), 2.1051597523040058)
 }
 
 // Compares the ranking's figures with the design that's left, at five places along it.
 fn expect_true_figures(study: AnyStudy) {
   drawn = study.design()
-  ranking = rank(drawn.clinics, study.alike) else return
+  ranking = rank(drawn.clinics, study.alike, study.build_up) else return
   before = totals.count(drawn.clinics)
   expect ranking.drops.size + ranking.kept.size == before.measurements
   for quarter in 0..=4 {
     count = ranking.drops.size * quarter / 4
-    left = (ranking.trimmed(drawn, count) else panic("it's the design that was ranked")).clinics
+    left = (ranking.trimmed(drawn, study.build_up, count)
+      else panic("it's the design that was ranked")).clinics
     after = totals.count(left)
     expect before.measurements - after.measurements == count
     expect before.people - after.people == ranking.people_saved(count)
     expect ranking.clinics_left(count) == left.count(clinic => clinic.is_measured())
     expect ranking.counting_after(count) == slow_counting(left)
-    expect is_close(ranking.information_after(count), slow_information(left, study.alike))
+    expect is_close(
+      ranking.information_after(count),
+      slow_information(left, study.alike, study.build_up),
+    )
 
     // The next drop is the cheapest by a fresh fit, whose shares estimate.tests checks.
     if count < ranking.drops.size {
-      fresh = estimate.of(left, study.alike) else panic("drops leave an estimate")
+      fresh = estimate.of(left, study.alike, study.build_up) else panic("drops leave an estimate")
       least = fresh.contributions.map(cell => cell.share).min() else panic("it has cells")
       expect is_close(ranking.information_after(count + 1), (1.0 - least) * fresh.information)
     }
@@ -111,15 +117,16 @@ test "the ranking's figures are right for a tall study, and for a long one" (stu
 
 test "the ranking's figures are right for the largest study" {
   set_time_limit(120s)
-  expect_true_figures(largest)
+  expect_true_figures(AnyStudy { ..largest, build_up: each(1, 12) })
 }
 
 test "taking the suggestion keeps whichever target was met" (study: Study, assumed: Assumptions) {
   drawn = Design.of(study.clinics()) else panic("a study is a grid")
-  ranking = rank(drawn.clinics, study.alike) else return
-  trimmed = ranking.trimmed(drawn, ranking.suggested_count(assumed)) else panic("it was ranked")
-  before = slow_information(drawn.clinics, study.alike)
-  after = slow_information(trimmed.clinics, study.alike)
+  ranking = rank(drawn.clinics, study.alike, study.build_up) else return
+  trimmed = ranking.trimmed(drawn, study.build_up, ranking.suggested_count(assumed))
+    else panic("it was ranked")
+  before = slow_information(drawn.clinics, study.alike, study.build_up)
+  after = slow_information(trimmed.clinics, study.alike, study.build_up)
   goal = F64(assumed.target.percent) / 100.0
   if power.chance(assumed, before) >= goal {
     expect power.chance(assumed, after) >= goal - 1e-7
@@ -138,7 +145,7 @@ test "the suggestion stops at the target, or at 99% of the information if it's a
     counting: 2,
   })
 
-  ranking = Ranking { clinics, information: 40.0, counting: 2, drops, kept: [] }
+  ranking = Ranking { clinics, build_up: 1, information: 40.0, counting: 2, drops, kept: [] }
 
   // Half a standard deviation needs information of 31.4 for 80% power, and 42.0 for 90%.
   assumed = Assumptions { outcome: :average, difference: 5.0, deviation: 10.0 }
@@ -159,7 +166,15 @@ fn stop_for(counts: [Size; 6], target: Target) -> (Size, Size?) {
   })
 
   clinics = sketch(["00", "01"]).clinics
-  ranking = Ranking { clinics, information: 40.0, counting: counts[0], drops, kept: [] }
+  ranking = Ranking {
+    clinics,
+    build_up: 1,
+    information: 40.0,
+    counting: counts[0],
+    drops,
+    kept: [],
+  }
+
   assumed = Assumptions { outcome: :average, difference: 5.0, deviation: 10.0, target }
   (ranking.suggested_count(assumed), ranking.clinics_stopped_for(assumed))
 }
@@ -183,7 +198,7 @@ test "the suggestion is the longest run of drops that the target and the clinics
   set_time_limit(120s)
   clinic_count = ClinicCount(2 + study.clinic_count % 13)
   drawn = AnyStudy { ..study, clinic_count, month_count: 4 }.design()
-  ranking = rank(drawn.clinics, study.alike) else return
+  ranking = rank(drawn.clinics, study.alike, study.build_up) else return
   suggested = ranking.suggested_count(assumed)
   least = min(slow_counting(drawn.clinics), 10)
   expect slow_counting(without(drawn, ranking.drops[..suggested]).clinics) >= least
@@ -193,8 +208,8 @@ test "the suggestion is the longest run of drops that the target and the clinics
   }
 
   further = without(drawn, ranking.drops[..suggested + 1]).clinics
-  before = slow_information(drawn.clinics, study.alike)
-  after = slow_information(further, study.alike)
+  before = slow_information(drawn.clinics, study.alike, study.build_up)
+  after = slow_information(further, study.alike, study.build_up)
   goal = F64(assumed.target.percent) / 100.0
   margin = if power.chance(assumed, before) >= goal {
     power.chance(assumed, after) - goal
@@ -207,4 +222,22 @@ test "the suggestion is the longest run of drops that the target and the clinics
   } else {
     expect margin > -1e-7 and slow_counting(further) < least
   }
+}
+
+// The groups are of one size, so that drops often tie.
+test "with no build-up, the care of unmeasured cells changes no figure and no drop" (study: Study) {
+  var drawn = Design.of(study.clinics()) else panic("a study is a grid")
+  drawn.resize_all(30)
+  other = drawn.repainted((row, month) => {
+    cell = drawn.clinics[row].months[month]
+    if cell.is_measured { cell } else { ClinicMonth { care: :new, is_measured: false } }
+  })
+
+  expect estimate.of(other.clinics, study.alike, 1) == estimate.of(drawn.clinics, study.alike, 1)
+  expect rank(other.clinics, study.alike, 1)?.drops == rank(drawn.clinics, study.alike, 1)?.drops
+}
+
+test "a tie between two clinics goes the same way, whatever their unmeasured care" {
+  drawn = sketch([each("u01", "n01"), each("u01", "n01"), "u00"])
+  expect ranked(drawn).drops == ranked(sketch([".01", ".01", ".00"])).drops
 }

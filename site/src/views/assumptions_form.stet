@@ -1,6 +1,7 @@
 // The fields for the outcome, the likeness of people at one clinic, and the test.
 import ../rules/assumptions { Outcome, Significance, Target }
 import ../rules/design { max_group_size }
+import ../rules/exposure { max_build_up }
 import ../rules/likeness { Fading, max_icc }
 import ../workspace { assume, redesign, slide }
 
@@ -77,7 +78,22 @@ view Improvement() {
         </label>
       }
     </div>
+    <BuildUp/>
   </fieldset>
+}
+
+view BuildUp() {
+  <div class="dial">
+    <label for="build-up">"Months to full effect"</label>
+    <input
+      id="build-up"
+      type="number"
+      min="1"
+      max={max_build_up}
+      value={workspace.assumed.build_up}
+      on.change={assume(it => it.build_up = value)}
+    />
+  </div>
 }
 
 view GroupSize() {

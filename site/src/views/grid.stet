@@ -38,7 +38,9 @@ view MonthHeadings() {
       for month in 0..workspace.design.month_count {
         <span
           class="month"
-          class.compared={separation.has_comparison(workspace.design.clinics, month)}
+          class.compared={separation.has_comparison(
+            workspace.design.clinics, month, workspace.assumed.build_up,
+          )}
         >
           "{month + 1}"
         </span>

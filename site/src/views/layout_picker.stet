@@ -40,7 +40,7 @@ pub view LayoutPicker(on.close) {
 view Choice(layout: Layout, on.pick) {
   live assumed = workspace.assumed
   live laid_out = layout.applied_to(workspace.design)
-  live found = estimate.of(@laid_out.clinics, @assumed.alike)
+  live found = estimate.of(@laid_out.clinics, @assumed.alike, @assumed.build_up)
 
   <button class="plain choice" on.click={on.pick()}>
     <Thumbnail drawn={@laid_out}/>

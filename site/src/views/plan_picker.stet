@@ -3,7 +3,6 @@ import icons { Icon }
 import widgets/dialog
 import ../keeping
 import ../rules/counting { clinics_that_count }
-import ../rules/estimate
 import ../rules/plan { Plan }
 import ../rules/power
 import ../rules/totals
@@ -37,7 +36,7 @@ pub view PlanPicker(on.close) {
 
 view Entry(kept: Plan, on.pick) {
   live clinics = kept.design.clinics
-  live found = estimate.of(@clinics, kept.assumed.alike)
+  live found = kept.estimate()
 
   <button class="plain entry" on.click={on.pick()}>
     <Thumbnail drawn={kept.design}/>

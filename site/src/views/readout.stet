@@ -29,7 +29,7 @@ pub view Readout() {
 fn worth(measurement: Measurement) -> Text {
   information = findings.information else return ""
   share = findings.shares.get(measurement) else return ""
-  if trimming.is_essential(workspace.design.clinics, measurement) {
+  if trimming.is_essential(workspace.design.clinics, workspace.assumed.build_up, measurement) {
     return "Without them there would be no estimate."
   }
 

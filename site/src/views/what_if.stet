@@ -19,8 +19,8 @@ task sweep {
   @is_behind = true
   await sleep(120ms)
   asked = findings.question
-  @swept = await worker.run(() => sensitivity.sweeps(asked.clinics, asked.alike))
-    else sensitivity.sweeps(asked.clinics, asked.alike)
+  @swept = await worker.run(() => sensitivity.sweeps(asked.clinics, asked.alike, asked.build_up))
+    else sensitivity.sweeps(asked.clinics, asked.alike, asked.build_up)
   @is_behind = false
 }
 

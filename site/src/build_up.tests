@@ -1,0 +1,113 @@
+// An effect that takes months to build up. The figures are the owner's.
+import test_tabs { BrowserTab, css, open_tab, wait }
+import ./reading { cell, chance, enter, figures, months_to_full, open_plan, shares }
+import ./rules/examples { interrupted, late_start }
+import ./rules/plan { Plan }
+import ./rules/sketches { sketch }
+
+with test_tabs
+
+fn open_example(build_up: Int) -> BrowserTab {
+  tab = open_tab("/")
+  enter(tab, months_to_full, "{build_up}")
+  tab
+}
+
+fn outcome(tab: BrowserTab) -> List<Text> { tab.texts(css(".outcome dd")) }
+
+test "the months to full effect are checked, saved and undone" {
+  tab = open_tab("/")
+  for text in ["0", "13", "2.5", ""] {
+    tab.type(months_to_full, text)
+    tab.press("tab")
+    expect chance(tab) == "86.5%" and tab.value(months_to_full) == "1" and tab.is_disabled("Undo")
+  }
+
+  enter(tab, months_to_full, "12")
+  expect chance(tab) == "14.0%"
+  tab.click("Undo")
+  expect chance(tab) == "86.5%" and tab.value(months_to_full) == "1"
+  tab.click("Redo")
+  tab.reload()
+  expect chance(tab) == "14.0%" and tab.value(months_to_full) == "12"
+}
+
+test "the result, the shares, the drops and the layouts follow the build-up" {
+  tab = open_example(3)
+  expect chance(tab) == "61.4%" and figures(tab) == ["4,260", "132", "4.00 points", "11.3 points"]
+  expect shares(tab, 1).starts_with("3.9 0.2 0.5 3.2 ")
+  tab.click("What to drop")
+  wait(1s)
+  expect tab.count(css(".marked")) == 36 and outcome(tab)[0] == "61.4% → 60.9%"
+  tab.click("Layouts")
+  expect tab.texts(css(".choice b"))
+    == ["61.4%", "60.6%", "28.3%", "56.8%", "49.2%", "37.1%"].map(power => "{power} power")
+}
+
+test "the drops give the power that they promised, after a reload and through a link too" {
+  tab = open_example(3)
+  enter(tab, "With new care (%)", "43")
+  tab.click("What to drop")
+  wait(1s)
+  expect outcome(tab) == ["89.7% → 80.4%", "3,150", "11 of 11", "76.4%"]
+  tab.click("Drop the 99 crossed out")
+  expect chance(tab) == "80.4%" and figures(tab)[..2] == ["1,110", "33"]
+  tab.reload()
+  tab.click("Share")
+  tab.click("Copy a link to this plan")
+  colleague = open_tab("/#{(tab.copied() else "").cut('#').1 else ""}", browser: "colleague")
+  for shown in [tab, colleague] {
+    expect chance(shown) == "80.4%" and figures(shown)[..2] == ["1,110", "33"]
+  }
+}
+
+test "drops that were ranked for another build-up are neither marked nor taken" {
+  tab = open_example(3)
+  tab.click("What to drop")
+  wait(1s)
+  tab.click("Undo")
+  expect tab.count(css(".marked")) == 0 and tab.is_disabled(css(".drops .primary"))
+  wait(1s)
+  expect tab.is_enabled("Drop the 88 crossed out")
+}
+
+test "an unmeasured month of new care counts, so the readout's promise is kept" {
+  (build_up, if_new, if_usual) = each((3, "61.3%", "59.7%"), (1, "85.6%", "85.6%"))
+  tab = open_example(build_up)
+  tab.hover(cell(1, 2))
+  expect tab.has_text(css(".readout"), "the power is {if_new}.")
+  tab.click("Unmeasured")
+  tab.click(cell(1, 2))
+  expect chance(tab) == if_new and figures(tab)[0] == "4,225"
+  for brush in ["Usual care", "Unmeasured"] {
+    tab.click(brush)
+    tab.click(cell(1, 2))
+  }
+
+  expect chance(tab) == if_usual and figures(tab)[0] == "4,225"
+}
+
+test "a build-up gives an estimate where only new care is measured" {
+  tab = open_plan(late_start(1))
+  expect tab.has_text(css(".verdict"), "No estimate") and tab.count(css(".months .compared")) == 0
+  enter(tab, months_to_full, "2")
+  expect chance(tab) == "10.5%" and figures(tab)[2] == "2.83"
+  expect tab.texts(css(".months .compared")) == ["2"]
+  tab.hover(cell(2, 2))
+  expect tab.has_text(css(".readout"), "Without them there would be no estimate.")
+  tab.hover(cell(2, 3))
+  expect tab.has_text(css(".readout"), "the power is 10.5%.")
+}
+
+test "clinics that began new care together have no estimate at any build-up" {
+  tab = open_plan(Plan { ..late_start(1), design: sketch(["111", "n11"], sizes: [100, 100]) })
+  for build_up in 1..=12 {
+    enter(tab, months_to_full, "{build_up}")
+    expect tab.has_text(css(".verdict"), "No estimate") and chance(tab) == ""
+  }
+}
+
+test "usual care restarts the count" {
+  tab = open_plan(interrupted())
+  expect chance(tab) == "78.2%" and figures(tab)[0] == "1,100" and figures(tab)[2] == "1.10"
+}

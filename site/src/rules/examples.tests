@@ -1,0 +1,24 @@
+// Small plans from the owner's cases, for the tests of the rules and of the page.
+import ./assumptions { Assumptions }
+import ./exposure { BuildUp }
+import ./likeness { Likeness }
+import ./plan { Plan }
+import ./sketches { sketch }
+
+const independent = Assumptions { outcome: :average, alike: Likeness { icc: 0.0 } }
+
+// Only new care is measured, but the second clinic began it a month later.
+pub fn late_start(build_up: BuildUp) -> Plan {
+  Plan {
+    design: sketch(["111", "u11"], sizes: [100, 100]),
+    assumed: Assumptions { ..independent, build_up },
+  }
+}
+
+// The first clinic goes back to usual care for a month.
+pub fn interrupted() -> Plan {
+  Plan {
+    design: sketch(["1n1011", "000000"], sizes: [100, 100]),
+    assumed: Assumptions { ..independent, difference: 3.0, build_up: 3 },
+  }
+}
