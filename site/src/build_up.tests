@@ -76,6 +76,7 @@ test "an unmeasured month of new care counts, so the readout's promise is kept" 
   tab = open_example(build_up)
   tab.hover(cell(1, 2))
   expect tab.has_text(css(".readout"), "the power is {if_new}.")
+  expect tab.has_text(css(".readout"), "month 1 of") == (build_up == 3)
   tab.click("Unmeasured")
   tab.click(cell(1, 2))
   expect chance(tab) == if_new and figures(tab)[0] == "4,225"
@@ -110,4 +111,43 @@ test "clinics that began new care together have no estimate at any build-up" {
 test "usual care restarts the count" {
   tab = open_plan(interrupted())
   expect chance(tab) == "78.2%" and figures(tab)[0] == "1,100" and figures(tab)[2] == "1.10"
+}
+
+test "the grid and the readout show which cells are still building up" {
+  tab = open_plan(interrupted())
+  expect tab.is_visible("Still building up, to the fraction that the bar shows")
+  bars = [1, 2, 5, 6].map(month => css(".cell:nth-child({month}) .progress"))
+  expect bars.map(bar => tab.attribute(bar, "style") else "")
+    == ["0.33", "0.67", "0.33", "0.67"].map(fraction => "--fraction: {fraction};")
+  expect tab.count(css(".cell .progress")) == 4
+  expect tab.name_of(cell(1, 2))
+    == "Clinic 1, month 2: New care, unmeasured, month 2 of 3 to full effect"
+  for (month, words) in [
+    (1, "100 people with new care, in month 1 of 3."),
+    (2, "unmeasured new care, in month 2 of 3."),
+    (3, "100 people with new care, at full effect."),
+    (4, "100 people with usual care."),
+  ] {
+    tab.hover(cell(1, month))
+    expect tab.has_text(css(".readout"), "Clinic 1, month {month}: {words}")
+  }
+
+  enter(tab, months_to_full, "1")
+  expect tab.count(css(".progress")) == 0
+}
+
+test "the marked months, their legend and the advice go by the fractions" {
+  tab = open_example(3)
+  expect tab.texts(css(".months .compared")).join(" ") == "2 3 4 5 6 7 8 9 10 11 12"
+  expect tab.has_text(css(".board"), "A month that measures different fractions of the effect")
+  tab.click("Rollout")
+  for (month, remedy) in [(7, "Have some clinics switch earlier."), (1, "or start some later.")] {
+    tab.drag(cell(1, month), cell(11, month))
+    expect tab.has_text(css(".headline"), "No month measures two fractions of the effect.")
+    expect tab.has_text(css(".headline"), remedy)
+  }
+
+  enter(tab, months_to_full, "1")
+  expect tab.has_text(css(".board"), "A month that has both kinds of care")
+  expect tab.has_text(css(".headline"), "Nobody is measured under usual care.")
 }

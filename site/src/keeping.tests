@@ -141,6 +141,20 @@ test "each entry is worked out from its own cells and assumptions" {
   ]
 }
 
+test "an entry has its own build-up, and names it even if it has no estimate" {
+  tab = open_plan(Plan { design: sketch(["01", "01"]), assumed: Assumptions { build_up: 2 } })
+  accept_link(tab, Plan { ..plan.example(), assumed: Assumptions { build_up: 3 } })
+  tab.click("Start over")
+  tab.click("Earlier plans")
+  expect tab.texts(css(".entry .extent")) == [
+    "11 clinics, 12 months, 4,260 participants, 3 months to full effect",
+    "2 clinics, 2 months, 40 participants, 2 months to full effect",
+  ]
+  expect tab.texts(css(".entry b")) == ["61.4% power", "No estimate"]
+  tab.click(css("dialog li:first-child .entry"))
+  expect chance(tab) == "61.4%"
+}
+
 test "a kept plan that can't be read harms neither the others nor her plan" {
   tab = open_plan(with_rate(50))
   lines = [41, 42, 43].map(rate => json.encode(with_rate(rate)))

@@ -1,6 +1,7 @@
 // How figures and findings are put into words.
 import ./assumptions { Assumptions, Target }
 import ./counting { enough_clinics }
+import ./exposure { BuildUp }
 import ./power
 import ./separation { Obstacle }
 
@@ -68,11 +69,18 @@ pub fn improvement(assumed: Assumptions) -> Text {
   "{movement} from {assumed.usual_rate}% to {assumed.new_rate}%"
 }
 
-pub table advice(obstacle: Obstacle) -> Str {
-  :nothing_measured => "Nothing is measured. Paint usual care and new care in the same month."
-  :no_usual_care    => "Nobody is measured under usual care. Paint some in a month that has new care."
-  :no_new_care      => "Nobody is measured under new care. Paint some in a month that has usual care."
-  :tied_to_calendar => "No month has both kinds of care. Have some clinics switch earlier than others."
+// Says how far a cell's effect has got, or returns none if it has no effect or all of it.
+pub fn building_up(months_of_new_care: Int, build_up: BuildUp) -> Text? {
+  if 0 < months_of_new_care < build_up { "month {months_of_new_care} of {build_up}" } else { none }
+}
+
+pub table advice(obstacle: Obstacle, build_up: BuildUp) -> Str {
+  :nothing_measured | _ => "Nothing is measured. Paint usual care and new care in the same month."
+  :no_usual_care    | 1 => "Nobody is measured under usual care. Paint some in a month that has new care."
+  :no_usual_care    | _ => "No month measures two fractions of the effect. Paint usual care, or start some later."
+  :no_new_care      | _ => "Nobody is measured under new care. Paint some in a month that has usual care."
+  :tied_to_calendar | 1 => "No month has both kinds of care. Have some clinics switch earlier than others."
+  :tied_to_calendar | _ => "No month measures two fractions of the effect. Have some clinics switch earlier."
 }
 
 expect chance(0.87654, :eighty) == "87.7%"
@@ -81,3 +89,6 @@ expect chance(0.8, :eighty) == "80.0%"
 expect chance(0.99996, :eighty) == ">99.9%"
 expect [0.0, 0.0234, 0.0996, 1.0].map(share) == ["0.0", "2.3", "10", "100"]
 expect [0.0, 0.012345, 2.5, 1234.6].map(figure) == ["0", "0.0123", "2.50", "1235"]
+
+expect [0, 1, 2, 3, 4].map(months => building_up(months, 3) else "")
+  == ["", "month 1 of 3", "month 2 of 3", "", ""]

@@ -54,6 +54,14 @@
   opacity: 0.65;
 }
 
+.progress {
+  position: absolute;
+  inset: auto 2px 2px;
+  height: 3px;
+  border-radius: 2px;
+  background: linear-gradient(to right, currentColor calc(var(--fraction) * 100%), color-mix(in oklab, currentColor 25%, transparent) 0);
+}
+
 /* A cell that's suggested for dropping fades and is crossed out, so what's left stands clear. */
 .cell.marked {
   --stroke: transparent calc(50% - 0.8px), var(--deep) 50%, transparent calc(50% + 0.8px);
@@ -63,6 +71,7 @@
     color-mix(in oklab, var(--pale) 30%, transparent) padding-box;
 }
 
+.cell.marked .progress, .unmeasured .progress { color: var(--deep); }
 .cell.marked span, .cell.marked::before { opacity: 0; }
 
 @container (width < 1.3rem) {

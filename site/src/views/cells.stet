@@ -4,8 +4,10 @@ import ../findings
 import ../painter
 import ../rules/design { Care, Clinic }
 import ../rules/estimate { Measurement }
+import ../rules/exposure
 import ../rules/wording
 import ../suggestions
+import ../workspace
 
 pub view Cells(clinic: Clinic, row: Size) {
   <div class="cells">
@@ -20,6 +22,13 @@ view CellButton(clinic: Clinic, row: Size, month: Size) {
   live is_marked = suggestions.marked.has(@measurement)
   live share = findings.shares.get(@measurement)
   live depth = depth_of(@share, findings.largest_share)
+  live build_up = workspace.assumed.build_up
+  live stage = wording.building_up(exposure.months_of_new_care(clinic, month), @build_up)
+  live notes = [
+    if @cell.is_measured { "" } else { ", unmeasured" },
+    @stage.map(stage => ", {stage} to full effect") else "",
+    if @is_marked { ", crossed out" } else { "" },
+  ].join("")
 
   <button
     id={painter.id_of(@place)}
@@ -28,7 +37,7 @@ view CellButton(clinic: Clinic, row: Size, month: Size) {
     class.marked={@is_marked}
     class.unmeasured={not @cell.is_measured}
     style.--depth={@depth.round_to(2)}
-    aria-label="{clinic.name}, month {month + 1}: {@cell.care.label}{if @cell.is_measured { "" } else { ", unmeasured" }}{if @is_marked { ", crossed out" } else { "" }}"
+    aria-label="{clinic.name}, month {month + 1}: {@cell.care.label}{@notes}"
     tabindex={if painter.cursor == @place { 0 } else { -1 }}
     on.pointerenter={painter.inspect(@place)}
     on.pointerdown={painter.press(@place, event)}
@@ -41,7 +50,20 @@ view CellButton(clinic: Clinic, row: Size, month: Size) {
     on.blur={painter.blur(@place)}
   >
     if @share is some(part) { <span>{wording.share(part)}</span> }
+    if @stage is not none {
+      <Progress fraction={exposure.fraction_of_effect(clinic, month, @build_up)}/>
+    }
   </button>
+}
+
+// A bar that's filled as far as the effect has built up.
+view Progress(fraction: F64) {
+  <i class="progress" style.--fraction={fraction.round_to(2)}></i>
+}
+
+// A cell that's building up, as the legend shows it.
+pub view BuildingSample() {
+  <span class="sample new" aria-hidden="true"><Progress fraction={0.5}/></span>
 }
 
 // An unmeasured cell, as the legend shows it.

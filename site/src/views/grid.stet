@@ -8,7 +8,7 @@ import ../rules/separation
 import ../rules/totals
 import ../rules/wording
 import ../workspace { redesign }
-import ./cells { Cells, UnmeasuredSample }
+import ./cells { BuildingSample, Cells, UnmeasuredSample }
 
 pub view Grid() {
   <div class="scroller" on.pointerleave={if not event.touch { painter.inspect(none) }}>
@@ -86,6 +86,8 @@ view ClinicRow(clinic: Clinic) {
 }
 
 view Legend() {
+  live builds_up = workspace.assumed.build_up > 1
+
   <div class="legend">
     if findings.largest_share is some(largest) {
       <p class="scale">
@@ -98,12 +100,17 @@ view Legend() {
     }
     <p>
       <span class="month compared" aria-hidden="true">"#"</span>
-      "A month that has both kinds of care"
+      if @builds_up {
+        "A month that measures different fractions of the effect"
+      } else {
+        "A month that has both kinds of care"
+      }
     </p>
   </div>
   <div class="legend">
     for care in Care.all {
       <p><UnmeasuredSample care={care}/>"Unmeasured {care.label.lower_ascii()}"</p>
     }
+    if @builds_up { <p><BuildingSample/>"Still building up, to the fraction that the bar shows"</p> }
   </div>
 }

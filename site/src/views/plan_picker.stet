@@ -45,6 +45,7 @@ view Entry(kept: Plan, on.pick) {
         "{@clinics.size.with_noun("clinic", "clinics")}, "
         "{kept.design.month_count.with_noun("month", "months")}, "
         {totals.count(@clinics).people.with_noun("participant", "participants")}
+        if kept.assumed.build_up > 1 { ", {kept.assumed.build_up} months to full effect" }
       </strong>
       <span class="result">
         if @found is some(found) {

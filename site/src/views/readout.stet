@@ -1,7 +1,9 @@
 // A line under the grid that says what one cell is worth, or what to do.
 import ../findings
 import ../painter
+import ../rules/design { Clinic }
 import ../rules/estimate { Measurement }
+import ../rules/exposure
 import ../rules/power
 import ../rules/trimming
 import ../rules/wording
@@ -13,7 +15,7 @@ pub view Readout() {
         and workspace.design.clinics.get(cell.line) is some(clinic)
         and clinic.months.get(cell.column) is some(painted) {
       <strong>"{clinic.name}, month {cell.column + 1}: "</strong>
-      care = painted.care.label.lower_ascii()
+      care = care_in(clinic, cell.column)
       if not painted.is_measured {
         "unmeasured {care}. It adds no people and no data."
       } else {
@@ -24,6 +26,13 @@ pub view Readout() {
       "Click or drag to paint. The stronger a cell's color, the more the estimate depends on it."
     }
   </p>
+}
+
+fn care_in(clinic: Clinic, month: Size) -> Text {
+  care = clinic.months[month].care.label.lower_ascii()
+  (months, build_up) = (exposure.months_of_new_care(clinic, month), workspace.assumed.build_up)
+  if wording.building_up(months, build_up) is some(stage) { return "{care}, in {stage}" }
+  if months > 0 and build_up > 1 { "{care}, at full effect" } else { care }
 }
 
 fn worth(measurement: Measurement) -> Text {

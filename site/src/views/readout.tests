@@ -1,5 +1,5 @@
 import test_tabs { BrowserTab, css, open_tab }
-import ../reading { cell, enter }
+import ../reading { cell, enter, months_to_full }
 
 with test_tabs
 
@@ -43,5 +43,18 @@ test "in a tall grid, the readout and the cell that it explains are both in sigh
       expect line.y + line.height <= 701.0
       expect 0.0 <= focused.y and focused.y + focused.height <= line.y + 1.0
     }
+  }
+}
+
+test "the readout keeps its height, so nothing moves as the pointer does" {
+  tab = open_tab("/")
+  enter(tab, months_to_full, "12")
+  for width in [1280, 1000, 800, 500, 360] {
+    tab.resize(width, 700)
+    tab.hover(css("h1"))
+    idle = tab.bounding_box(css(".readout")).height
+    tab.hover(cell(1, 12))
+    expect readout(tab).contains("month 11 of 12")
+    expect tab.bounding_box(css(".readout")).height.is_near(idle, 0.5)
   }
 }

@@ -17,7 +17,7 @@ pub view Verdict() {
               "No estimate: the treatment can't be separated from the calendar month."
             </strong>
           </p>
-          <p class="advice">{wording.advice(obstacle)}</p>
+          <p class="advice">{wording.advice(obstacle, workspace.assumed.build_up)}</p>
         </div>
       }
     </div>
