@@ -1,7 +1,7 @@
 // An effect that takes months to build up. The figures are the owner's.
 import test_tabs { BrowserTab, css, open_tab, wait }
 import ./reading { cell, chance, enter, figures, months_to_full, open_plan, shares }
-import ./rules/examples { interrupted, late_start }
+import ./rules/examples { interrupted, late_start, misleading }
 import ./rules/plan { Plan }
 import ./rules/sketches { sketch }
 
@@ -11,6 +11,11 @@ fn open_example(build_up: Int) -> BrowserTab {
   tab = open_tab("/")
   enter(tab, months_to_full, "{build_up}")
   tab
+}
+
+fn if_ignored(tab: BrowserTab) -> Text {
+  words = tab.texts(css(".verdict .if-ignored")).join("")
+  words.replace("An analysis that ignores the build-up ", "")
 }
 
 fn outcome(tab: BrowserTab) -> List<Text> { tab.texts(css(".outcome dd")) }
@@ -36,6 +41,7 @@ test "the result, the shares, the drops and the layouts follow the build-up" {
   tab = open_example(3)
   expect chance(tab) == "61.4%" and figures(tab) == ["4,260", "132", "4.00 points", "11.3 points"]
   expect shares(tab, 1).starts_with("3.9 0.2 0.5 3.2 ")
+  expect if_ignored(tab) == "would find 4.66 points on average, with 35.4% power."
   tab.click("What to drop")
   wait(1s)
   expect tab.count(css(".marked")) == 36 and outcome(tab)[0] == "61.4% → 60.9%"
@@ -58,6 +64,9 @@ test "the drops give the power that they promised, after a reload and through a 
   colleague = open_tab("/#{(tab.copied() else "").cut('#').1 else ""}", browser: "colleague")
   for shown in [tab, colleague] {
     expect chance(shown) == "80.4%" and figures(shown)[..2] == ["1,110", "33"]
+
+    // It's 79.996%, which mustn't be rounded up to the target.
+    expect if_ignored(shown) == "would find 12.6 points on average, with 79.9% power."
   }
 }
 
@@ -94,6 +103,7 @@ test "a build-up gives an estimate where only new care is measured" {
   enter(tab, months_to_full, "2")
   expect chance(tab) == "10.5%" and figures(tab)[2] == "2.83"
   expect tab.texts(css(".months .compared")) == ["2"]
+  expect if_ignored(tab) == "has no estimate, as no month measures both kinds of care."
   tab.hover(cell(2, 2))
   expect tab.has_text(css(".readout"), "Without them there would be no estimate.")
   tab.hover(cell(2, 3))
@@ -111,6 +121,45 @@ test "clinics that began new care together have no estimate at any build-up" {
 test "usual care restarts the count" {
   tab = open_plan(interrupted())
   expect chance(tab) == "78.2%" and figures(tab)[0] == "1,100" and figures(tab)[2] == "1.10"
+  expect if_ignored(tab) == "would find 1.75 on average, with 69.7% power."
+}
+
+test "an analysis that ignores the build-up can find the wrong direction" {
+  tab = open_plan(misleading())
+  expect chance(tab) == "13.5%"
+  expect if_ignored(tab) == "would find 0.198 in the wrong direction on average, with 0.7% power."
+
+  // Equal rates have no direction to get wrong.
+  tab.click("A yes-or-no rate")
+  enter(tab, "With new care (%)", "30")
+  expect if_ignored(tab) == "would find 0 points on average, with 2.5% power."
+}
+
+test "a fall is found in the right direction too, and nothing is said with no build-up" {
+  tab = open_example(3)
+  enter(tab, "With usual care (%)", "70")
+  enter(tab, "With new care (%)", "61")
+  expect if_ignored(tab) == "would find 4.66 points on average, with 35.4% power."
+  enter(tab, months_to_full, "1")
+  expect not tab.has_text(css("body"), "ignores the build-up")
+}
+
+test "a stroke that changes what's said of that analysis doesn't move the grid" {
+  set_time_limit(120s)
+  tab = open_plan(misleading())
+  tab.click("A yes-or-no rate")
+  for width in [360, 520, 720, 970, 1280] {
+    tab.resize(width, 900)
+    tab.focus(cell(2, 1))
+    before = tab.bounding_box(cell(2, 1))
+    for (brush, words) in [("n", "no estimate"), ("u", "would find")] {
+      for key in [brush, "shift+end"] { tab.press(key) }
+      expect if_ignored(tab).contains(words) and tab.bounding_box(cell(2, 1)).y == before.y
+      for key in ["escape", "home"] { tab.press(key) }
+    }
+
+    expect not tab.overflows_horizontally(css("html"))
+  }
 }
 
 test "the grid and the readout show which cells are still building up" {

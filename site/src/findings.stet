@@ -3,6 +3,7 @@ import ./rules/counting
 import ./rules/design { Clinic }
 import ./rules/estimate
 import ./rules/exposure { BuildUp }
+import ./rules/ignoring
 import ./rules/likeness { Likeness }
 import ./rules/power
 import ./rules/separation
@@ -26,6 +27,8 @@ live found = estimate.of(@question.clinics, @question.alike, @question.build_up)
 
 pub live information = @found?.information
 pub live chance = @information.map(amount => power.chance(workspace.assumed, amount))
+
+pub live if_ignored = ignoring.of(@question.clinics, @question.alike, @question.build_up)
 
 pub live shares = @found?.shares() else Map()
 pub live largest_share = @shares.values().max()

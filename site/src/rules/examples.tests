@@ -22,3 +22,11 @@ pub fn interrupted() -> Plan {
     assumed: Assumptions { ..independent, difference: 3.0, build_up: 3 },
   }
 }
+
+// The gap between the clinics is wider once both have new care, which misleads a plain analysis.
+pub fn misleading() -> Plan {
+  Plan {
+    design: sketch(["11111", "00111"], sizes: [1000, 1000]),
+    assumed: Assumptions { outcome: :average, alike: Likeness { icc: 0.1 }, build_up: 5 },
+  }
+}

@@ -114,3 +114,16 @@ pub fn fit(study: [Series]) -> Fit {
   for series in study { information += calendar.information_in(series) }
   Fit { information, losses: study.map(series => calendar.losses_in(series)) }
 }
+
+// Returns x′Qy, for two treatments x and y of the same measurements. If x is fitted where the truth
+// is y, the estimate averages x′Qy / x′Qx of the true effect.
+pub fn overlap(first: [Series], second: [Series]) -> F64 {
+  (first_calendar, second_calendar) = (Calendar.fit(first), Calendar.fit(second))
+  var total = 0.0
+  for row, series in first {
+    weighted = series.precision.times(second_calendar.residuals(second[row]))
+    total += dot(first_calendar.residuals(series), weighted)
+  }
+
+  total
+}

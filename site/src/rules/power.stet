@@ -9,7 +9,17 @@ pub fn chance(assumed: Assumptions, information: F64) -> F64 {
 }
 
 pub fn chance_at(assumed: Assumptions, information: F64, improvement: F64) -> F64 {
-  z = improvement * information.sqrt() / assumed.deviation_at(improvement) - assumed.significance.z
+  chance_of_passing(assumed, improvement * information.sqrt() / assumed.deviation_at(improvement))
+}
+
+// The chance for an analysis that finds only this part of the improvement, on average.
+pub fn chance_with_part(assumed: Assumptions, information: F64, part: F64) -> F64 {
+  chance_of_passing(assumed, part * assumed.improvement() / standard_error(assumed, information))
+}
+
+// `errors` is the estimate's average, in standard errors.
+fn chance_of_passing(assumed: Assumptions, errors: F64) -> F64 {
+  z = errors - assumed.significance.z
   (-z / 2.0.sqrt()).erfc() / 2.0
 }
 

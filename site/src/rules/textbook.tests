@@ -13,6 +13,18 @@ data Block { rows: List<Row>, factor: List<List<F64>> }
 
 // Returns one over the variance of the treatment's estimate, which is about 0 if there's none.
 pub fn slow_information(clinics: [Clinic], alike: Likeness, build_up: Int) -> F64 {
+  treatment = treatment_beyond_months(clinics, alike, build_up)
+  product(treatment, treatment)
+}
+
+// What a fit of an immediate effect finds, if the outcomes are the fractions and have no noise.
+pub fn slow_part_found(clinics: [Clinic], alike: Likeness, build_up: Int) -> F64 {
+  fitted = treatment_beyond_months(clinics, alike, 1)
+  outcomes = treatment_beyond_months(clinics, alike, build_up)
+  product(fitted, outcomes) / product(fitted, fitted)
+}
+
+fn treatment_beyond_months(clinics: [Clinic], alike: Likeness, build_up: Int) -> List<F64> {
   blocks = clinics.map(clinic => block_of(clinic, alike, build_up))
   var basis = List<List<F64>>()
   for month in Set.of(blocks.flat_map(block => block.rows.map(row => row.month))) {
@@ -21,8 +33,7 @@ pub fn slow_information(clinics: [Clinic], alike: Likeness, build_up: Int) -> F6
     basis.push(column.map(entry => entry / length))
   }
 
-  treatment = rest_of(whitened_column(blocks, row => row.fraction), basis)
-  product(treatment, treatment)
+  rest_of(whitened_column(blocks, row => row.fraction), basis)
 }
 
 // The number of clinics that count, found a month at a time.

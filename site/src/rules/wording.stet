@@ -2,6 +2,7 @@
 import ./assumptions { Assumptions, Target }
 import ./counting { enough_clinics }
 import ./exposure { BuildUp }
+import ./ignoring { Finding }
 import ./power
 import ./separation { Obstacle }
 
@@ -67,6 +68,15 @@ pub fn improvement(assumed: Assumptions) -> Text {
 
   movement = if assumed.direction() < 0.0 { "a fall" } else { "a rise" }
   "{movement} from {assumed.usual_rate}% to {assumed.new_rate}%"
+}
+
+pub fn if_ignored(assumed: Assumptions, finding: Finding?) -> Text {
+  subject = "An analysis that ignores the build-up"
+  found = finding else return "{subject} has no estimate, as no month measures both kinds of care."
+  average = found.part * assumed.improvement()
+  direction = if average < 0.0 { " in the wrong direction" } else { "" }
+  percent = chance(power.chance_with_part(assumed, found.information, found.part), assumed.target)
+  "{subject} would find {amount(average.abs(), assumed)}{direction} on average, with {percent} power."
 }
 
 // Says how far a cell's effect has got, or returns none if it has no effect or all of it.

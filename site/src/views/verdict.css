@@ -33,6 +33,18 @@
 dt, dd { margin: 0; white-space: nowrap; }
 .value { font-size: 1.25rem; font-weight: 600; font-variant-numeric: tabular-nums; }
 
+/* Room is kept for its longest wording, for the same reason as the headline's. */
+.if-ignored {
+  grid-column: 1 / -1;
+  box-sizing: content-box;
+  min-height: 1lh;
+  margin: 0;
+  padding-top: 0.5rem;
+  border-top: 1px solid var(--border);
+  font-size: 0.875rem;
+  line-height: 1.35;
+}
+
 /* The answer stays in sight while she paints a tall grid, or scrolls down to the assumptions. */
 @media screen and (height >= 36rem) {
   .verdict, .headline { position: sticky; top: 0; z-index: 2; }
@@ -42,7 +54,7 @@ dt, dd { margin: 0; white-space: nowrap; }
 @media (width < 75rem) {
   .verdict { display: contents; }
 
-  .headline, .figures {
+  .headline, .figures, .if-ignored {
     box-sizing: content-box;
     padding: 0.5rem 1.125rem;
     border: 1px solid var(--border);
@@ -54,8 +66,11 @@ dt, dd { margin: 0; white-space: nowrap; }
   .figures > div { padding-inline: 0 0.5rem; border: 0; }
 }
 
+@media (width < 60rem) { .if-ignored { min-height: 2lh; } }
+@media (width < 32rem) { .if-ignored { min-height: 3lh; } }
+
 @media (width < 44rem) {
-  .headline, .figures { padding-inline: 0.625rem; }
+  .headline, .figures, .if-ignored { padding-inline: 0.625rem; }
   .headline { height: 5.5rem; gap: 0.625rem; font-size: 0.875rem; }
   .chance { font-size: 2rem; }
   .reading { gap: 0.3rem; }

@@ -22,6 +22,9 @@ pub view Verdict() {
       }
     </div>
     <Figures/>
+    if workspace.assumed.build_up > 1 {
+      <p class="if-ignored">{wording.if_ignored(workspace.assumed, findings.if_ignored)}</p>
+    }
   </section>
 }
 
