@@ -1,14 +1,14 @@
-// How the information would change if the likeness or the group sizes turned out differently.
+// How the information would change if the likeness, the group sizes or the build-up were different.
 import ./axis { Axis }
 import ./design { Clinic, max_group_size }
 import ./estimate
-import ./exposure { BuildUp }
+import ./exposure { BuildUp, max_build_up }
 import ./likeness { Likeness, max_icc }
 import ./totals
 
 pub data Sample { x: F64, information: F64 }
 pub data Sweep { across: Axis, samples: List<Sample> }
-pub data Sweeps { by_icc: Sweep, by_people: Sweep }
+pub data Sweeps { by_icc: Sweep, by_people: Sweep, by_build_up: Sweep }
 
 const sample_count = 24
 
@@ -16,6 +16,7 @@ pub fn sweeps(clinics: [Clinic], alike: Likeness, build_up: BuildUp) -> Sweeps? 
   Sweeps {
     by_icc: try by_icc(clinics, alike, build_up),
     by_people: try by_people(clinics, alike, build_up),
+    by_build_up: by_build_up(clinics, alike),
   }
 }
 
@@ -46,4 +47,15 @@ fn by_people(clinics: [Clinic], alike: Likeness, build_up: BuildUp) -> Sweep? {
   }
 
   Sweep { across: Axis.reaching(max(samples[sample_count - 1].x, 5.0)), samples }
+}
+
+// A build-up that has no estimate is left out.
+fn by_build_up(clinics: [Clinic], alike: Likeness) -> Sweep {
+  var samples = List<Sample>()
+  for months in 1..=max_build_up {
+    found = estimate.of(clinics, alike, months) else continue
+    samples.push(Sample { x: F64(months), information: found.information })
+  }
+
+  Sweep { across: Axis { step: 1.0, step_count: max_build_up }, samples }
 }

@@ -23,6 +23,12 @@ test "every point of the largest study's charts has the textbook's information" 
     expect sample.x == F64(totals.count(scaled).people)
     expect is_close(sample.information, slow_information(scaled, largest.alike, largest.build_up))
   }
+
+  expect swept.by_build_up.samples.size == 12
+  for at, sample in swept.by_build_up.samples {
+    expect sample.x == F64(at + 1)
+    expect is_close(sample.information, slow_information(clinics, largest.alike, at + 1))
+  }
 }
 
 expect sweeps(sketch(["01", "01"]).clinics, largest.alike, largest.build_up) is none

@@ -1,6 +1,7 @@
 // A line chart of power against some other quantity, with the target and the current choice.
 import ../rules/assumptions { Target }
 import ../rules/axis { Axis }
+import ../rules/wording
 
 pub data Point { x: F64, chance: F64 }
 
@@ -25,6 +26,7 @@ pub view PowerChart(
   curve: List<Point>,
   current: Point,
   target: Target,
+  labels_points: Bool = false,
 ) {
   live right = width - right_margin
 
@@ -50,6 +52,15 @@ pub view PowerChart(
     <text x={(left + @right) / 2.0} y={height - 6.0} text-anchor="middle">{across_label}</text>
     <line class="target" x1={left} x2={@right} y1={y_of(target.power())} y2={y_of(target.power())}/>
     <polyline class="curve" points={@line}/>
+    if labels_points {
+      for at, point in curve key at {
+        (x, y) = (x_of(point.x), y_of(point.chance))
+        <circle class="point" cx={x} cy={y} r="2.5"/>
+        <text class="power" x={x} y={y - 7.0} text-anchor="middle">
+          {wording.chance(point.chance, target)}
+        </text>
+      }
+    }
     <g class="current" class.short={current.chance < target.power()}>
       <line x1={x_of(current.x)} x2={x_of(current.x)} y1={y_of(current.chance)} y2={bottom}/>
       <circle cx={x_of(current.x)} cy={y_of(current.chance)} r="4.5"/>

@@ -1,4 +1,4 @@
-// Three charts of how the power would change if one guess were wrong.
+// Four charts of how the power would change if one guess were wrong.
 import worker
 import ../findings
 import ../rules/axis { Axis }
@@ -12,7 +12,7 @@ const chart_width = 360.0
 var swept: Sweeps? = none
 var is_behind = true
 
-// This fits the model about fifty times, so a worker does it, once the grid has stopped changing.
+// This fits the model about sixty times, so a worker does it, once the grid has stopped changing.
 task sweep {
   restart on findings.question
 
@@ -40,6 +40,13 @@ pub view WhatIf() {
           across_label="Participants in all"
           swept={swept.by_people}
           current={Point { x: F64(findings.counts.people), chance }}
+        />
+        <SweepChart
+          title="If the effect builds up faster or slower"
+          across_label="Months to full effect"
+          swept={swept.by_build_up}
+          current={Point { x: F64(workspace.assumed.build_up), chance }}
+          labels_points
         />
       }
     } else {
@@ -77,7 +84,13 @@ view ByImprovement(information: F64, chance: F64) {
   </div>
 }
 
-view SweepChart(title: Str, across_label: Str, swept: Sweep, current: Point) {
+view SweepChart(
+  title: Str,
+  across_label: Str,
+  swept: Sweep,
+  current: Point,
+  labels_points: Bool = false,
+) {
   <div class="panel" aria-busy={@is_behind}>
     <h2>{title}</h2>
     <PowerChart
@@ -91,6 +104,7 @@ view SweepChart(title: Str, across_label: Str, swept: Sweep, current: Point) {
       })}
       current={Point { ..current, x: min(current.x, swept.across.end()) }}
       target={workspace.assumed.target}
+      labels_points={labels_points}
     />
   </div>
 }

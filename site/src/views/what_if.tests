@@ -1,5 +1,6 @@
 import test_tabs { BrowserTab, css, open_tab, wait }
-import ../reading { enter, move_up }
+import ../reading { enter, months_to_full, move_up, open_plan }
+import ../rules/examples { late_start }
 
 with test_tabs
 
@@ -10,7 +11,7 @@ fn curve(tab: BrowserTab, chart: Int) -> List<Text> {
 }
 
 fn dot(tab: BrowserTab, chart: Int) -> Text {
-  circle = css(".what-if > :nth-child({chart}) circle")
+  circle = css(".what-if > :nth-child({chart}) .current circle")
   "{tab.attribute(circle, "cx") else ""},{tab.attribute(circle, "cy") else ""}"
 }
 
@@ -40,7 +41,7 @@ test "the charts pass through powers that were worked out separately" {
 test "with no estimate there are no charts" {
   tab = open_tab("/")
   wait(1s)
-  expect tab.count(css(".what-if svg")) == 3
+  expect tab.count(css(".what-if svg")) == 4
   enter(tab, "Clinics", "1")
   expect tab.count(css(".what-if svg")) == 0
 }
@@ -53,7 +54,7 @@ test "the charts stay in range at the ends of what can be entered" {
   enter(tab, css("#common-size"), "1")
   wait(1s)
   expect tab.texts(css(".figures .value"))[3] == "None"
-  for chart in 1..=3 { expect not curve(tab, chart).join(" ").contains("NaN") }
+  for chart in 1..=4 { expect not curve(tab, chart).join(" ").contains("NaN") }
   expect ticks(tab, 2) == "0 0.2 0.4 0.6 0.8 1"
 }
 
@@ -70,9 +71,41 @@ test "the charts follow a change of assumption" {
 test "no chart moves when the clinics are reordered" {
   tab = open_tab("/")
   wait(1s)
-  before = [1, 2, 3].map(chart => (curve(tab, chart), dot(tab, chart)))
+  before = [1, 2, 3, 4].map(chart => (curve(tab, chart), dot(tab, chart)))
   move_up(tab, "Glen Street", 6)
   wait(1s)
   expect tab.value(css(".clinics > li:first-child .name")) == "Glen Street"
-  expect [1, 2, 3].map(chart => (curve(tab, chart), dot(tab, chart))) == before
+  expect [1, 2, 3, 4].map(chart => (curve(tab, chart), dot(tab, chart))) == before
+}
+
+test "the fourth chart has the power for each build-up, and the others follow hers" {
+  tab = open_tab("/")
+  wait(1s)
+  powers = tab.texts(css(".what-if .power"))
+  expect [1, 2, 3, 6, 12].map(months => powers[months - 1])
+    == ["86.5%", "73.0%", "61.4%", "35.0%", "14.0%"]
+  expect curve(tab, 4).size == 12 and dot(tab, 4) == "63.3,27.5"
+
+  enter(tab, months_to_full, "3")
+  wait(1s)
+  expect tab.texts(css(".what-if .power")) == powers
+  expect dot(tab, 4) == "114,60.2" and curve(tab, 4)[2] == dot(tab, 4)
+  expect dot(tab, 2) == "114,60.2" and curve(tab, 2)[12] == dot(tab, 2)
+  expect dot(tab, 3) == "167.5,60.2" and curve(tab, 3)[11] == dot(tab, 3)
+}
+
+test "the fourth chart begins at the first build-up that has an estimate" {
+  tab = open_plan(late_start(2))
+  wait(1s)
+  expect curve(tab, 4).size == 11 and curve(tab, 4)[0] == dot(tab, 4)
+  expect dot(tab, 4).starts_with("88.7,") and tab.texts(css(".what-if .power"))[0] == "10.5%"
+}
+
+test "the page keeps its height when the charts go, so it can't scroll under the brush" {
+  tab = open_tab("/")
+  tab.resize(1280, 700)
+  wait(1s)
+  before = tab.bounding_box(css(".what-if")).height
+  enter(tab, "Clinics", "1")
+  expect tab.bounding_box(css(".what-if")).height == before
 }
