@@ -200,3 +200,16 @@ test "the marked months, their legend and the advice go by the fractions" {
   expect tab.has_text(css(".board"), "A month that has both kinds of care")
   expect tab.has_text(css(".headline"), "Nobody is measured under usual care.")
 }
+
+test "the taller result doesn't hide the cell that has the focus" {
+  set_time_limit(120s)
+  tab = open_example(3)
+  enter(tab, "Clinics", "30")
+  tab.resize(1280, 700)
+  tab.focus(cell(30, 1))
+  for row in reverse 10..30 {
+    tab.press("up")
+    result = tab.bounding_box(css(".verdict"))
+    expect tab.bounding_box(cell(row, 1)).y >= result.y + result.height
+  }
+}

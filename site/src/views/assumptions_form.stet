@@ -84,7 +84,7 @@ view Improvement() {
 
 view BuildUp() {
   <div class="dial">
-    <label for="build-up">"Months to full effect"</label>
+    <label class="alone" for="build-up">"Months to full effect"</label>
     <input
       id="build-up"
       type="number"

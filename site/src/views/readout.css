@@ -7,8 +7,8 @@
 }
 
 /* Room is kept for the longest line, so that what's below doesn't move as the pointer does. */
-@media (width < 78rem) { .readout { min-height: calc(2lh + 0.75rem); } }
-@media (width < 30rem) { .readout { min-height: calc(3lh + 0.75rem); } }
+@media (width < 84rem) { .readout { min-height: calc(2lh + 0.75rem); } }
+@media (width < 33rem) { .readout { min-height: calc(3lh + 0.75rem); } }
 
 /* It stays in sight under a tall grid, whose cells may be too narrow to show their numbers. */
 @media screen and (height >= 36rem) {

@@ -49,7 +49,8 @@ test "in a tall grid, the readout and the cell that it explains are both in sigh
 test "the readout keeps its height, so nothing moves as the pointer does" {
   tab = open_tab("/")
   enter(tab, months_to_full, "12")
-  for width in [1280, 1000, 800, 500, 360] {
+  enter(tab, css("#common-size"), "10000")
+  for width in [1344, 1248, 992, 800, 528, 480, 360] {
     tab.resize(width, 700)
     tab.hover(css("h1"))
     idle = tab.bounding_box(css(".readout")).height
