@@ -1,4 +1,5 @@
 // An effect that takes months to build up. The figures are the owner's.
+import csv
 import test_tabs { BrowserTab, css, open_tab, wait }
 import ./reading { cell, chance, enter, figures, months_to_full, open_plan, shares }
 import ./rules/examples { interrupted, late_start, misleading }
@@ -68,6 +69,12 @@ test "the drops give the power that they promised, after a reload and through a 
     // It's 79.996%, which mustn't be rounded up to the target.
     expect if_ignored(shown) == "would find 12.6 points on average, with 79.9% power."
   }
+
+  tab.click("Share")
+  tab.click("Download the cells as CSV")
+  birchwood = csv.rows(tab.downloads()[0].text(), ',').filter(row => row[0] == "Birchwood")
+  expect birchwood.filter(row => row[2] != "unmeasured").map(row => row[1]) == ["2", "5", "6"]
+  expect birchwood.map(row => row[5]).join(" ") == "0 0 1 2 3 4 5 6 7 8 9 10"
 }
 
 test "drops that were ranked for another build-up are neither marked nor taken" {

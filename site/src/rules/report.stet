@@ -3,6 +3,7 @@ import csv
 import ./counting { clinics_that_count }
 import ./design { Care, Clinic }
 import ./estimate { Measurement }
+import ./exposure { BuildUp, months_of_new_care }
 import ./likeness { Likeness }
 import ./plan { Plan }
 import ./power
@@ -13,13 +14,18 @@ pub fn paragraph(described: Plan) -> Text {
   (clinics, assumed) = (described.design.clinics, described.assumed)
   counts = totals.count(clinics)
   measured = clinics.count(clinic => clinic.is_measured())
-  sentences = [
+  var sentences: List<Text> = [
     "The study measures {measured.with_noun("clinic", "clinics")} over {described.design.month_count.with_noun("month", "months")}, in {counts.measurements.with_noun("clinic-month", "clinic-months")}.",
     "It has {counts.people.with_noun("participant", "participants")} ({counts.usual.with_commas()} under usual care and {counts.new.with_commas()} under new care), each measured once.",
     "We assume an intracluster correlation of {assumed.alike.icc}{between_months(assumed.alike)}.",
-    finding(described),
   ]
+  if assumed.build_up > 1 { sentences.push(about_build_up(assumed.build_up)) }
+  sentences.push(finding(described))
   sentences.join(" ")
+}
+
+fn about_build_up(build_up: BuildUp) -> Text {
+  "We assume that the effect grows in equal steps over {build_up} months of new care. The analysis models this, and the power is for the full effect."
 }
 
 fn between_months(alike: Likeness) -> Text {
@@ -46,7 +52,7 @@ fn finding(described: Plan) -> Text {
 }
 
 // `care` is the one that's measured, and so is none for an unmeasured cell.
-data CellRow { name: Text, cell: Measurement, care: Care?, people: Int }
+data CellRow { name: Text, cell: Measurement, care: Care?, people: Int, months_of_new_care: Int }
 
 spec fn people_in(rows: [CellRow], care: Care?) -> Int {
   rows.sum(row => if row.care == care { row.people } else { 0 })
@@ -74,6 +80,7 @@ fn clinic_rows(clinic: Clinic) -> List<CellRow> {
   claim every month, row in result {
     row.care == (if clinic.measures(month) { some(clinic.months[month].care) } else { none })
       and row.people == if clinic.measures(month) { Int(clinic.size) } else { 0 }
+      and row.months_of_new_care == months_of_new_care(clinic, month)
   }
 
   claim people_in(result, :usual) == totals.people_given([clinic], :usual)
@@ -84,19 +91,32 @@ fn clinic_rows(clinic: Clinic) -> List<CellRow> {
     cell = clinic.months[month]
     care: Care? = if cell.is_measured { cell.care } else { none }
     people = if cell.is_measured { Int(clinic.size) } else { 0 }
-    CellRow { name: clinic.name, cell: Measurement { clinic: clinic.id, month }, care, people }
+    CellRow {
+      name: clinic.name,
+      cell: Measurement { clinic: clinic.id, month },
+      care,
+      people,
+      months_of_new_care: months_of_new_care(clinic, month),
+    }
   })
 }
 
-// A row for each cell. The last column is blank if the cell is unmeasured, or there's no estimate.
+// A row for each cell. The share is blank if the cell is unmeasured, or there's no estimate.
 pub fn cells_csv(described: Plan) -> Text {
   shares = described.estimate()?.shares() else Map()
   var writer = csv.Writer.for_people(',', [:words])
-  writer.write_row(["clinic", "month", "care", "people", "information_share"])
+  writer.write_row(["clinic", "month", "care", "people", "information_share", "months_of_new_care"])
   for row in cell_rows(described.design.clinics) {
     share = shares.get(row.cell)?.to_fixed(6) else ""
     care = row.care?.name else "unmeasured"
-    writer.write_row([row.name, "{row.cell.month + 1}", care, "{row.people}", share])
+    writer.write_row([
+      row.name,
+      "{row.cell.month + 1}",
+      care,
+      "{row.people}",
+      share,
+      "{row.months_of_new_care}",
+    ])
   }
 
   writer.take_text()

@@ -1,4 +1,5 @@
 import ./assumptions { Assumptions }
+import ./examples { interrupted }
 import ./sketches { sketch }
 import ./studies { AnyStudy, largest }
 
@@ -13,6 +14,24 @@ test "the example's paragraph has its figures" {
     ].join(" ")
 }
 
+test "a paragraph describes a build-up, and has the power that goes with it" {
+  text = paragraph(Plan { ..plan.example(), assumed: Assumptions { build_up: 3 } })
+  expect text.ends_with(
+    [
+      "for each month apart.",
+      "We assume that the effect grows in equal steps over 3 months of new care.",
+      "The analysis models this, and the power is for the full effect.",
+      "By generalized least squares with a separate effect for each month, and a normal approximation,",
+      "a two-sided test at the 5% level has 61.4% power to detect a rise from 30% to 39%.",
+    ].join(" ")
+  )
+}
+
+test "the table's months of new care go on through a gap, and start again after usual care" {
+  rows = csv.rows(cells_csv(interrupted()), ',')
+  expect rows[1..].map(row => row[5]).join(" ") == "1 2 3 0 1 2 0 0 0 0 0 0"
+}
+
 test "a paragraph counts only what's measured, and gives no power without an estimate" {
   text = paragraph(Plan { design: sketch(["01", "0.", ".."]), assumed: Assumptions {} })
   expect text.starts_with("The study measures 2 clinics over 2 months, in 3 clinic-months.")
@@ -20,13 +39,13 @@ test "a paragraph counts only what's measured, and gives no power without an est
 }
 
 test "the table has a row for each cell" {
-  text = cells_csv(Plan { design: sketch(["1.", "00"], sizes: [7, 9]), assumed: Assumptions {} })
+  text = cells_csv(Plan { design: sketch(["1n", "00"], sizes: [7, 9]), assumed: Assumptions {} })
   expect text.replace("\"", "").lines() == [
-    "clinic,month,care,people,information_share",
-    "Clinic 1,1,new,7,1.000000",
-    "Clinic 1,2,unmeasured,0,",
-    "Clinic 2,1,usual,9,1.000000",
-    "Clinic 2,2,usual,9,0.000000",
+    "clinic,month,care,people,information_share,months_of_new_care",
+    "Clinic 1,1,new,7,1.000000,1",
+    "Clinic 1,2,unmeasured,0,,2",
+    "Clinic 2,1,usual,9,1.000000,0",
+    "Clinic 2,2,usual,9,0.000000,0",
   ]
 }
 
@@ -39,8 +58,11 @@ fn expect_exact_reports(described: Plan) {
 
   var usual = 0, new = 0
   for at, clinic in clinics {
+    var in_a_row = 0
     for month, cell in clinic.months {
       row = rows[1 + at * clinic.months.size + month]
+      in_a_row = if cell.care == :new { in_a_row + 1 } else { 0 }
+      expect row[5..] == ["{in_a_row}"]
       care = if cell.is_measured { cell.care.name } else { "unmeasured" }
       expect row[..3] == [clinic.name, "{month + 1}", care]
       expect row[3] == if cell.is_measured { "{clinic.size}" } else { "0" }
@@ -80,8 +102,8 @@ test "no clinic's name can move its people to another column, or run as a formul
   design.rename(1, "St \"Mary\", 12,\nEast")
   design.rename(2, "=1+1")
   expect csv.rows(cells_csv(Plan { design, assumed: Assumptions {} }), ',')[1..] == [
-    ["St \"Mary\", 12,\nEast", "1", "usual", "7", "1.000000"],
-    ["'=1+1", "1", "new", "9", "1.000000"],
+    ["St \"Mary\", 12,\nEast", "1", "usual", "7", "1.000000", "0"],
+    ["'=1+1", "1", "new", "9", "1.000000", "1"],
   ]
 }
 
