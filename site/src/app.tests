@@ -52,6 +52,7 @@ test "the method is explained" {
   tab = open_tab("/")
   tab.click("How it works")
   expect tab.is_visible("What it leaves out") and tab.is_visible("Rollout brush")
+  expect tab.is_visible("An effect that builds up")
   tab.click("Close")
   expect not tab.is_visible("What it leaves out")
 }

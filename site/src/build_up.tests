@@ -197,9 +197,9 @@ test "the marked months, their legend and the advice go by the fractions" {
   expect tab.texts(css(".months .compared")).join(" ") == "2 3 4 5 6 7 8 9 10 11 12"
   expect tab.has_text(css(".board"), "A month that measures different fractions of the effect")
   tab.click("Rollout")
-  for (month, remedy) in [(7, "Have some clinics switch earlier."), (1, "or start some later.")] {
+  for (month, remedy) in [(7, "Have some clinics switch earlier."), (1, "or stagger the starts.")] {
     tab.drag(cell(1, month), cell(11, month))
-    expect tab.has_text(css(".headline"), "No month measures two fractions of the effect.")
+    expect tab.has_text(css(".headline"), "No month measures different fractions of the effect.")
     expect tab.has_text(css(".headline"), remedy)
   }
 

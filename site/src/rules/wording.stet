@@ -87,10 +87,10 @@ pub fn building_up(months_of_new_care: Int, build_up: BuildUp) -> Text? {
 pub table advice(obstacle: Obstacle, build_up: BuildUp) -> Str {
   :nothing_measured | _ => "Nothing is measured. Paint usual care and new care in the same month."
   :no_usual_care    | 1 => "Nobody is measured under usual care. Paint some in a month that has new care."
-  :no_usual_care    | _ => "No month measures two fractions of the effect. Paint usual care, or start some later."
+  :no_usual_care    | _ => "No month measures different fractions of the effect. Paint usual care, or stagger the starts."
   :no_new_care      | _ => "Nobody is measured under new care. Paint some in a month that has usual care."
   :tied_to_calendar | 1 => "No month has both kinds of care. Have some clinics switch earlier than others."
-  :tied_to_calendar | _ => "No month measures two fractions of the effect. Have some clinics switch earlier."
+  :tied_to_calendar | _ => "No month measures different fractions of the effect. Have some clinics switch earlier."
 }
 
 expect chance(0.87654, :eighty) == "87.7%"

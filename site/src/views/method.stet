@@ -22,7 +22,7 @@ pub view Method(on.close) {
 view Model() {
   <h3>"The model"</h3>
   <p class="formula">
-    "a clinic's average = the month's effect + treatment effect × new care + error"
+    "a clinic's average = the month's effect + full effect × the clinic's fraction of it + error"
   </p>
   <p>
     "Different people are measured each month, and clinics are independent. "
@@ -33,8 +33,10 @@ view Model() {
     "and one over that variance is the information."
   </p>
   <p>
-    "Each month has an effect of its own, so there's an estimate only if some month measures both kinds of care."
+    "Each month has an effect of its own, so there's an estimate only if some month has two measured cells with different fractions of the effect. "
+    "If the effect is whole at once, that means both kinds of care."
   </p>
+  <BuildUp/>
   <h3>"The shading, and what to drop"</h3>
   <p>
     "A cell's number is the percentage of the information that's lost if that cell alone goes unmeasured. "
@@ -51,7 +53,25 @@ view Model() {
     "The power is the chance of a significant result in the right direction, by a normal approximation with the correlations taken as known. "
     "That's optimistic when clinics are few. "
     "A rate is treated as an average, whose variance is the mean of p(1 − p) under the two kinds of care, which is rough for rare events. "
-    "The treatment is assumed to have its whole effect at once, and the same effect everywhere. "
+    "The build-up is taken as known and even, and the effect as the same everywhere. "
     "Check a final design by simulation."
+  </p>
+}
+
+view BuildUp() {
+  <h3>"An effect that builds up"</h3>
+  <p>
+    "If it takes K months to reach the full effect, a clinic in its Nth month in a row of new care has N/K of it, up to the whole. "
+    "Usual care has none, and restarts the count. Nothing is counted before month 1. "
+    "Your improvement, the standard error and the smallest detectable are of the full effect."
+  </p>
+  <p>
+    "Care goes on when nobody measures it, so an unmeasured month of new care counts toward N, though it adds no data. "
+    "To change an unmeasured cell's care, paint that care and then make it unmeasured again."
+  </p>
+  <p>
+    "Most protocols fit one immediate effect. "
+    "When K is above 1, the result also gives what that analysis would find on average, and its power. "
+    "It usually finds too little, and can even find the wrong direction. The drops don't go by those figures."
   </p>
 }
