@@ -17,6 +17,7 @@ pub fn clinics_that_count(clinics: [Clinic]) -> Size {
   claim result == clinics.count(clinic => counts_among(clinic, clinics))
 
   clinics.count(clinic => any month in 0..max_months {
-    clinic.measures(month) and clinics.any(other => other.id != clinic.id and other.measures(month))
+    clinic.is_measured_in(month)
+      and clinics.any(other => other.id != clinic.id and other.is_measured_in(month))
   })
 }

@@ -25,8 +25,14 @@ pub fn ClinicMonth.unmeasured(self) -> ClinicMonth {
 // `size` is the number of people who are measured in each of the clinic's measured months.
 pub data Clinic { months: List<ClinicMonth>, size: GroupSize, name: Text, id: Int }
 
-pub fn Clinic.measures(self, month: Int) -> Bool {
+pub spec fn Clinic.measures(self, month: Int) -> Bool {
   0 <= month < @months.size and @months[month].is_measured
+}
+
+pub fn Clinic.is_measured_in(self, month: Int) -> Bool {
+  claim result == @measures(month)
+
+  @months.get(month) is some(cell) and cell.is_measured
 }
 
 pub fn Clinic.is_measured(self) -> Bool {
@@ -95,6 +101,12 @@ pub fn Design.set_month_count(edit self, count: MonthCount) {
       and every month in 0..min(count, before.months.size) {
         @clinics[row].months[month] == before.months[month]
       }
+  }
+
+  claim every row, before in old @clinics {
+    every month in before.months.size..count {
+      @clinics[row].months[month] == before.months[before.months.size - 1]
+    }
   }
 
   last = @month_count - 1
@@ -177,6 +189,8 @@ pub fn Design.move(edit self, id: Int, to: Size) {
 pub data SavedClinic is Json { id: Int, name: Text, size: GroupSize, months: Text }
 
 fn mark_of(cell: ClinicMonth) -> u8 {
+  claim every care_before: Care { cell_of(result, care_before) == cell }
+
   match cell.care {
     :usual => if cell.is_measured { '0' } else { 'u' }
     :new => if cell.is_measured { '1' } else { 'n' }

@@ -32,6 +32,13 @@ pub fn Series.of(clinic: Clinic, alike: Likeness, build_up: BuildUp) -> Series {
     identical(result.treatment[at], fraction_of_effect(clinic, month, build_up))
   }
 
+  // With no build-up, that goes by the month's own care, and so by no unmeasured month's.
+  claim if build_up == 1 {
+    every at, month in result.months {
+      result.treatment[at] == if clinic.months[month].care == :new { 1.0 } else { 0.0 }
+    }
+  }
+
   var months = List<Size>()
   for month, cell in clinic.months {
     if cell.is_measured { months.push(month) }

@@ -5,7 +5,7 @@
 // to estimate. That's a question about the painting, so it's answered by counting months, and never
 // by testing whether a rounded number is near zero.
 import ./design { Clinic, ClinicMonth, max_months }
-import ./exposure { BuildUp, steps_taken }
+import ./exposure { BuildUp, have_the_same_care, steps_taken }
 
 // Why a design has no estimate.
 pub type Obstacle = nothing_measured | no_usual_care | no_new_care | tied_to_calendar
@@ -22,9 +22,9 @@ pub fn has_comparison(clinics: [Clinic], month: Int, build_up: BuildUp) -> Bool 
     any second in clinics { are_compared(first, second, month, build_up) }
   }
 
-  first = clinics.first_where(clinic => clinic.measures(month)) else return false
+  first = clinics.first_where(clinic => clinic.is_measured_in(month)) else return false
   steps = steps_taken(first, month, build_up)
-  clinics.any(other => other.measures(month) and steps_taken(other, month, build_up) != steps)
+  clinics.any(other => other.is_measured_in(month) and steps_taken(other, month, build_up) != steps)
 }
 
 pub fn is_separable(clinics: [Clinic], build_up: BuildUp) -> Bool {
@@ -63,5 +63,15 @@ pub proof fn a_calendar_is_never_separable(clinics: [Clinic], build_up: BuildUp,
     }
   }
 
+  claim not is_separable(clinics, build_up)
+}
+
+// Nor can gaps in the measurements make a comparison of clinics that all keep to one schedule.
+pub proof fn one_schedule_is_never_separable(
+  clinics: [Clinic],
+  build_up: BuildUp,
+  schedule: Clinic,
+) {
+  require every clinic in clinics { have_the_same_care(clinic, schedule) }
   claim not is_separable(clinics, build_up)
 }

@@ -1,6 +1,7 @@
 // What one stroke of a brush does to a design.
 import extra/data_table/cells { Block, Cell }
 import ./design { ClinicMonth, Design }
+import ./exposure { keeps_every_count }
 
 pub table Brush | label: Str {
   usual         | "Usual care"
@@ -61,4 +62,9 @@ fn Stroke.crossing(self, row: Int) -> Int {
   if rows == 0 { return @to.column }
   months = Int(@to.column) - @from.column
   @from.column + (2 * months * (row - @from.line) + rows).floor_div(2 * rows)
+}
+
+// The harm would be for a gap in the measurements to set a clinic's effect back, or bring it on.
+pub proof fn the_unmeasured_brush_keeps_every_count(before: Design, from: Cell, to: Cell) {
+  claim keeps_every_count(before, Stroke { brush: :unmeasured, from, to }.applied_to(before))
 }

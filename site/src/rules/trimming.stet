@@ -6,7 +6,9 @@ import ./assumptions { Assumptions }
 import ./counting { clinics_that_count, counts_among, enough_clinics }
 import ./design { Clinic, ClinicMonth, Design, have_own_ids, max_months }
 import ./estimate { Estimate, Measurement, standard_order }
-import ./exposure { BuildUp }
+import ./exposure {
+  BuildUp, keeps_every_count, measuring_never_changes_the_count, months_of_new_care,
+}
 import ./gls { Series }
 import ./likeness { Likeness }
 import ./power
@@ -75,6 +77,7 @@ fn rank_in_order(clinics: [Clinic], alike: Likeness, build_up: BuildUp) -> Ranki
       counting: clinics_that_count(left),
     })
 
+    proof compare_what_is_left(left, clinics, build_up, drops)
     proof count_what_is_left(left, clinics, drops)
   }
 }
@@ -151,6 +154,19 @@ spec fn has_true_counts(clinics: [Clinic], drops: [Drop]) -> Bool {
   every at, drop in drops { drop.counting == counting_without(clinics, drops[..at + 1]) }
 }
 
+proof fn compare_what_is_left(left: [Clinic], clinics: [Clinic], build_up: BuildUp, drops: [Drop]) {
+  require is_left_of(left, clinics, drops)
+  claim is_separable(left, build_up) == spares_a_comparison(clinics, build_up, drops)
+
+  prove every row, clinic in clinics {
+    every month in 0..clinic.months.size {
+      months_of_new_care(left[row], month) == months_of_new_care(clinic, month)
+    }
+  } by {
+    measuring_never_changes_the_count(clinic, left[row])
+  }
+}
+
 proof fn count_what_is_left(left: [Clinic], clinics: [Clinic], drops: [Drop]) {
   require is_left_of(left, clinics, drops)
   claim clinics_that_count(left) == counting_without(clinics, drops)
@@ -197,6 +213,9 @@ pub fn Ranking.trimmed(self, before: Design, build_up: BuildUp, count: Size) -> 
       }
     }
   }
+
+  // So no clinic's effect is set back, or brought on.
+  claim if result is some(after) { keeps_every_count(before, after) }
 
   // The ranking's counts of clinics are those of the design itself.
   claim if result is some(after) {

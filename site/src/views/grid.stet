@@ -111,6 +111,8 @@ view Legend() {
     for care in Care.all {
       <p><UnmeasuredSample care={care}/>"Unmeasured {care.label.lower_ascii()}"</p>
     }
-    if @builds_up { <p><BuildingSample/>"Still building up, to the fraction that the bar shows"</p> }
+    if @builds_up {
+      <p><BuildingSample/>"Still building up, to the fraction that the bar shows"</p>
+    }
   </div>
 }
