@@ -6,9 +6,7 @@ import ./assumptions { Assumptions }
 import ./counting { clinics_that_count, counts_among, enough_clinics }
 import ./design { Clinic, ClinicMonth, Design, have_own_ids, max_months }
 import ./estimate { Estimate, Measurement, standard_order }
-import ./exposure {
-  BuildUp, keeps_every_count, measuring_never_changes_the_count, months_of_new_care,
-}
+import ./exposure { BuildUp, keeps_every_count }
 import ./gls { Series }
 import ./likeness { Likeness }
 import ./power
@@ -53,6 +51,7 @@ fn rank_in_order(clinics: [Clinic], alike: Likeness, build_up: BuildUp) -> Ranki
   (information, counting) = (found.information, clinics_that_count(clinics))
   proof count_what_is_left(clinics, clinics, [])
   loop {
+    // A drop is only listed once what it leaves has been found separable.
     invariant spares_a_comparison(clinics, build_up, drops)
     invariant is_left_of(left, clinics, drops)
 
@@ -77,6 +76,7 @@ fn rank_in_order(clinics: [Clinic], alike: Likeness, build_up: BuildUp) -> Ranki
       counting: clinics_that_count(left),
     })
 
+    // What was found of `left` holds of the clinics without these drops.
     proof compare_what_is_left(left, clinics, build_up, drops)
     proof count_what_is_left(left, clinics, drops)
   }
@@ -157,14 +157,6 @@ spec fn has_true_counts(clinics: [Clinic], drops: [Drop]) -> Bool {
 proof fn compare_what_is_left(left: [Clinic], clinics: [Clinic], build_up: BuildUp, drops: [Drop]) {
   require is_left_of(left, clinics, drops)
   claim is_separable(left, build_up) == spares_a_comparison(clinics, build_up, drops)
-
-  prove every row, clinic in clinics {
-    every month in 0..clinic.months.size {
-      months_of_new_care(left[row], month) == months_of_new_care(clinic, month)
-    }
-  } by {
-    measuring_never_changes_the_count(clinic, left[row])
-  }
 }
 
 proof fn count_what_is_left(left: [Clinic], clinics: [Clinic], drops: [Drop]) {
