@@ -1,6 +1,6 @@
 import json
 import test_tabs { css, open_tab, wait }
-import ./reading { cell, chance, enter, figures, open_plan, shares }
+import ./reading { cell, chance, enter, figures, months_to_full, open_plan, shares }
 import ./rules/assumptions { Assumptions }
 import ./rules/earlier { Earlier }
 import ./rules/plan { Plan }
@@ -39,6 +39,27 @@ test "the largest study can be painted, ranked and trimmed" with test_tabs {
   tab.click(css(".drops .primary"))
   expect tab.is_visible("Meets the target of 80% power")
   expect tab.texts(css(".clinic .total")).count(total => total != "0") == 10
+}
+
+test "the largest study keeps its drops' promise with the longest build-up" with test_tabs {
+  set_time_limit(120s)
+  tab = open_tab("/")
+  enter(tab, "Clinics", "40")
+  enter(tab, "Months", "36")
+  enter(tab, css("#common-size"), "10000")
+  tab.click("Rollout")
+  tab.press_in(cell(1, 2), "shift+ctrl+end")
+  tab.press("enter")
+  enter(tab, months_to_full, "12")
+  expect chance(tab) == "98.6%" and figures(tab)[2] == "2.16 points"
+  expect tab.has_text(css(".if-ignored"), "find 0.637 points on average, with 21.1% power.")
+  tab.click("What to drop")
+  wait(1s)
+  expect tab.count(css(".what-if .power")) == 12
+  promise = tab.texts(css(".outcome dd"))[0]
+  tab.click(css(".drops .primary"))
+  expect promise == "98.6% → {chance(tab)}" and figures(tab)[1] != "1,440"
+  expect tab.is_visible("Meets the target of 80% power")
 }
 
 test "five of the largest plans can be kept, listed and picked" with test_tabs {
