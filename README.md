@@ -1,6 +1,6 @@
 # Staggered Trial Designer
 
-A web page for planning a study in which clinics adopt a new practice at different times, such as a stepped-wedge trial. Paint each clinic's months as usual care, new care or unmeasured, and it shows the chance of detecting your improvement, which cells the answer rests on, and which you could drop. It has no server. It's written in Stet, whose pages are experimental, and it has only been tried in Chromium.
+A web page for planning a study in which clinics adopt a new practice at different times, such as a stepped-wedge trial. Paint each clinic's months as usual care or new care, leave some unmeasured, and it shows the chance of detecting your improvement, which cells the answer rests on, and which you could drop. It has no server. It's written in Stet, whose pages are experimental, and it has only been tried in Chromium.
 
     stet run --watch    # serves it at http://127.0.0.1:8080, and needs Node 22.15 or later
     stet test
@@ -44,22 +44,24 @@ A web page for planning a study in which clinics adopt a new practice at differe
 ## Using it
 
 - **Paint** by clicking or dragging, or with the arrows, Shift and Space. The Rollout brush switches each clinic where your line crosses it, so one diagonal draws a whole wedge. A stroke is given up if the grid changes shape under it, and a press doesn't paint for half a second after a dialog closes. **Layouts** compares six standard designs on your clinics.
+- **An unmeasured cell** has a dot, and new care has a folded corner whether or not it's measured. To change an unmeasured cell's care, paint that care and then make it unmeasured again. A cell in months 1 to K − 1 of new care has a bar that's filled to its fraction.
 - **Enter** each clinic's group size beside its name, and the rest under **Assumptions**. The outcome can be a rate or an average.
 - **A cell's shade and number** are the percentage of the information that's lost if that cell alone goes unmeasured. They needn't add up to 100.
 - **What to drop** crosses out the least informative cells, as many as the target power and the rule of ten clinics allow. If the design is already short of the target, it crosses out those that together hold under 1% of the information. The slider picks any other number, which lasts until the ranking changes. They can't be dropped in the middle of a stroke.
-- **Share** copies a link that holds the whole plan, or a paragraph for the protocol, or downloads the cells as CSV. That's written for a spreadsheet, so it begins with a byte-order mark, and a name such as 007 or =1+1 has a ' before it.
+- **Share** copies a link that holds the whole plan, or a paragraph for the protocol, or downloads the cells as CSV. That's written for a spreadsheet, so it begins with a byte-order mark, and a name such as 007 or =1+1 has a ' before it. Its care column says "unmeasured" for any unmeasured cell, whose care shows in months_of_new_care.
 
-The plan is saved in the browser, and is the same in every tab. If it can't be read, the page says so and shows the example. Undo goes back 200 steps, until the page is reloaded or another tab changes the plan. A study can have up to 40 clinics, 36 months and 10,000 people in a cell, and an ICC of up to 0.95. At that size, ranking the drops takes a few seconds, in the background.
+The plan is saved in the browser, and is the same in every tab. If it can't be read, the page says so and shows the example. A copy of the page from before there was a K ignores K, and can't read a newer plan that has unmeasured cells. Undo goes back 200 steps, until the page is reloaded or another tab changes the plan. A study can have up to 40 clinics, 36 months and 10,000 people in a cell, and an ICC of up to 0.95. At that size, ranking the drops takes a few seconds, in the background.
 
 ## The model
 
 The brief leaves these open, so they're decisions, and a statistician should check that they suit her study.
 
 - Different people are measured each month, so each counts once in the totals. There are no cohorts. A clinic's group is the same size in every measured month.
-- The estimate is by generalized least squares on the clinics' monthly averages, with a fixed effect for each month and one treatment effect, which is immediate and constant.
+- The estimate is by generalized least squares on the clinics' monthly averages, with a fixed effect for each month and one treatment effect, of which each cell has a known fraction.
 - The correlation between a clinic's months stays the same (exchangeable), drops once (nested exchangeable) or fades month by month (discrete-time decay).
 - Power is the chance that a two-sided test is significant in the right direction, by a normal approximation with known correlations. That's optimistic when clinics are few, and below ten the page says so, as the owner's rules set out. A power that misses the target is never rounded up to it, and the smallest detectable improvement is never rounded down.
-- A rate is treated as an average whose variance is the mean of p(1 − p) under the two kinds of care.
+- A rate is treated as an average whose variance is the mean of p(1 − p) under usual care and the full effect, whatever a cell's fraction.
+- The analysis that ignores the build-up is the same fit with 0 and 1 in place of the fractions. Its standard error is the one that K = 1 gives, so only its average is off.
 - Drops are chosen one at a time, with a new fit after each, so another set of the same size may lose less. They may empty a whole clinic, and the panel says how many are left.
 
 ## The rules, and how each is kept
@@ -68,27 +70,31 @@ The rules are in site/src/rules, which has no vars or views. The proofs cover ca
 
 | Rule | Proved | Only tested |
 |-|-|-|
-| If the treatment can't be separated from the calendar month, there's no estimate. | There's an estimate exactly when some month measures both kinds of care. There's none if the month alone tells which care a measured clinic gives. | That this is exactly when the least-squares problem has an answer, and that the page says so. |
-| Every measured cell counts, and unmeasured cells contribute nothing. | The model is given each clinic's measured months, once each and with their own care, and no others. Every measured cell of every clinic gets a share, and no other cell does. Adding a wholly unmeasured clinic leaves the estimate identical, whatever its size. | That the arithmetic uses all that it's given, and agrees with a fit of the measured cells alone. |
+| If the treatment can't be separated from the calendar month, there's no estimate. | At every K, there's an estimate exactly when some month has two measured cells with different fractions. There's none if the month alone tells a measured clinic's fraction, or if all the clinics keep to one schedule of care, whatever they measure. | That this is exactly when the least-squares problem has an answer, and that the page says so, and marks those months. |
+| The effect builds up in equal steps. | N is the run of new care that ends in that month, measured or not, and its fraction is N/K up to the whole. The rows that are made for the CSV have each cell's N. | That each part of the page is given her K, the bars and the readout, the fourth chart and the paragraph. |
+| Leaving a cell unmeasured never changes how long any clinic has had new care. | Neither the Unmeasured brush nor any number of drops changes any cell's care or N. | That the power that the drops or the readout promise is the one that she gets. The care in Layouts and in added clinics. Saving it, and reading older plans. |
+| When K is 1, the care of unmeasured cells changes nothing. | The model is then given 0 or 1 for each measured cell, by its own care alone. | That the information, the shares and the drops are the same to the last bit, ties included. |
+| The result says what ignoring the build-up would find. | That analysis has an estimate exactly when some month measures both kinds of care. | Its average, its power and their words. |
+| Every measured cell counts, and unmeasured cells add no data. | The model is given each clinic's measured months, once each and with their own fractions, and no others. Every measured cell of every clinic gets a share, and no other cell does. Adding a wholly unmeasured clinic leaves the estimate identical, whatever its size. | That the arithmetic uses all that it's given, and agrees with a fit of the measured cells alone. |
 | Participant totals are exact. | The totals for each care, each clinic and the whole study are whole-number sums over the measured cells. The rows that are made for the CSV have the clinic's group in each measured cell and 0 in the rest, and add up to those totals. | Writing those numbers into the CSV and the paragraph, and the participants that drops would save. |
-| Reordering the clinics never changes the result. | For any order, the information, every cell's share, the ranking of drops and the totals are identical, to the last bit. Moving a clinic only reorders them. | That each figure is drawn in its own clinic's row, and that the charts, the paragraph and the CSV's rows stay the same. |
-| Suggested drops leave a usable study. | Taking any number of the ranked drops, in order, leaves an estimate, and changes only the dropped cells. That rests on two checks that run on every call: the ranking stops before a drop that would lose the estimate, and it refuses to trim a design whose measured clinics aren't the ones that it ranked. It never refuses its own. | That the cells that go are the ones that were crossed out, that none go in the middle of a stroke, and that a double click or a held Enter drops only one set. |
+| Reordering the clinics never changes the result. | For any order and any K, the information, every cell's share, the ranking of drops, the finding that ignores the build-up and the totals are identical, to the last bit. Moving a clinic only reorders them. | That each figure is drawn in its own clinic's row, and that the charts, the paragraph and the CSV's rows stay the same. |
+| Suggested drops leave a usable study. | Taking any number of the ranked drops, in order, leaves an estimate, and changes only the dropped cells. That rests on two checks that run on every call: the ranking stops before a drop that would lose the estimate, and it refuses to trim a design whose measured clinics or K aren't the ones that it ranked. It never refuses its own. | That the cells that go are the ones that were crossed out, that none go in the middle of a stroke, and that a double click or a held Enter drops only one set. |
 | The suggested number of drops keeps the target. | If the design meets its target, it still does after each suggested drop. If it doesn't, each leaves 99% of the information. One more would break that, or the rule of ten clinics. The power and the information are the ranking's own figures. | That those figures are right, and that each drop is the cheapest that's left. |
 | The suggested drops keep ten clinics. | The design that's left has at least ten clinics that count, or as many as it had if that was fewer. The ranking's count after any number of drops is that of the design that's left. The clinics are the reason for stopping exactly when the next drop would break this rule and no other. | The panel's words, and that each few-clinics warning is given the right count. |
 | Replacing her plan never loses it unannounced. | The list has at most five plans, none twice, and never the example. Keeping any other plan puts it first, unchanged, with the rest in their order. Only the fifth can be pushed out, and only by a plan that wasn't listed. Undo and Redo never keep a plan, which rests on Stet's experimental model of a page. | That Start over, a link and a pick each keep her plan when they should. Storing the list and reading it back, in several tabs, with a damaged plan or in a full browser. The notices, and the figures in the list. |
-| A power that misses the target is never rounded up to it. | For each of the four targets, a miss is held more than 0.09 points below the target before it's printed. | Printing it to one decimal place, and that the result, the readout, the drops, the layouts and the paragraph each use her target. That the smallest detectable improvement meets it, as printed. |
+| A power that misses the target is never rounded up to it. | For each of the four targets, a miss is held more than 0.09 points below the target before it's printed. | Printing it to one decimal place, and that the result, the analysis that ignores the build-up, the readout, the drops, the layouts and the paragraph each use her target. That the smallest detectable improvement meets it, as printed. |
 
 **The rule about reordering is about the painted design,** where a clinic takes its cells along. It doesn't cover what paints by row. The cards in Layouts give out switching months from the top row down, so their figures do follow the order when groups differ in size: in the example, Staircase goes from 74.5% with 1,345 people to 75.1% with 1,360 when Glen Street is moved to the top. The Rollout brush goes by row too, and the Clinics field copies or removes the bottom rows.
 
-It's also proved that a design is always a full grid whose clinics have their own ids, that the three plain brushes paint their block and no other cell, that the Rollout brush leaves alone the rows that it doesn't cross, and that no stroke, layout or drop changes a clinic's name or group size. Changing the number of months or clinics keeps the cells that remain, removing a clinic keeps the others, and renaming or resizing changes nothing else.
+It's also proved that a design is always a full grid whose clinics have their own ids, that the three plain brushes paint their block and no other cell, that the Rollout brush measures the rows that it crosses and leaves the others alone, and that no stroke, layout or drop changes a clinic's name or group size. Changing the number of months or clinics keeps the cells that remain, added months copy the last, removing a clinic keeps the others, and renaming or resizing changes nothing else.
 
-**The numbers themselves are tested, and not proved.** The information and the shares are compared with a slow, separate least-squares fit on generated studies of up to 40 clinics by 36 months, with Hussey and Hughes's formula, and with exact fractions at the extremes. In a large study only some of the shares are compared, and four of the drops are shown to be the cheapest. Every drop is, in studies of 4 by 5. The correlation is tested for every two of the 36 months. Power, the charts, what the layouts and the Rollout brush paint, saving, links, Undo and all that's drawn are only tested. Page tests read the figures back, up to the largest study, and compare them with answers from a separate program. In random sessions, they compare the totals, the standard error and the shares with the slow fit after every step.
+**The numbers themselves are tested, and not proved.** The information, the shares and the finding that ignores the build-up are compared with a slow, separate least-squares fit on generated studies of up to 40 clinics by 36 months, with K from 1 to 12. With K = 1, the fit is also compared with Hussey and Hughes's formula, and with exact fractions at the extremes. In a large study only some of the shares are compared, and four of the drops are shown to be the cheapest. Every drop is, in studies of 4 by 5. The correlation is tested for every two of the 36 months. Power, the charts, what the layouts and the Rollout brush paint, saving, links, Undo and all that's drawn are only tested. Page tests read the figures back, up to the largest study, and compare them with answers from a separate program. In random sessions, they compare the totals, the standard error and the shares with the slow fit after every step.
 
 ## The code
 
 | In site/src | |
 |-|-|
-| rules/ | The design, the statistics and the wording. Start with design.stet, gls.stet and trimming.stet. |
+| rules/ | The design, the statistics and the wording. Start with design.stet, exposure.stet, gls.stet and trimming.stet. |
 | workspace.stet | The plan, its history and its saving. |
 | keeping.stet | The earlier plans, which are stored as a line of JSON each. |
 | findings.stet, suggestions.stet | What the rules make of the plan. |
