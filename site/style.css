@@ -20,7 +20,7 @@
 
 /* The focus stays clear of the answer above and the readout below. */
 html { scroll-padding-block: 7.5rem 5.5rem; }
-@media (width >= 75rem) { html:has(.if-ignored) { scroll-padding-top: 10.25rem; } }
+@media (width >= 75rem) { html { scroll-padding-top: 10.25rem; } }
 html, body { background: light-dark(#f6f3ee, #141312); }
 
 .page { max-width: 92rem; margin-inline: auto; padding: 1rem 1.5rem 2.5rem; }

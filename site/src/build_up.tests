@@ -1,7 +1,7 @@
 // An effect that takes months to build up. The figures are the owner's.
 import csv
 import test_tabs { BrowserTab, css, open_tab, wait }
-import ./reading { cell, chance, enter, figures, months_to_full, open_plan, shares }
+import ./reading { cell, chance, enter, figures, marks, months_to_full, open_plan, shares }
 import ./rules/examples { interrupted, late_start, misleading }
 import ./rules/plan { Plan }
 import ./rules/sketches { sketch }
@@ -15,7 +15,7 @@ fn open_example(build_up: Int) -> BrowserTab {
 }
 
 fn if_ignored(tab: BrowserTab) -> Text {
-  words = tab.texts(css(".verdict .if-ignored")).join("")
+  words = tab.texts(css(".verdict .build-up")).join("")
   words.replace("An analysis that ignores the build-up ", "")
 }
 
@@ -208,7 +208,7 @@ test "the marked months, their legend and the advice go by the fractions" {
   expect tab.has_text(css(".headline"), "Nobody is measured under usual care.")
 }
 
-test "the taller result doesn't hide the cell that has the focus" {
+test "the result doesn't hide the cell that has the focus" {
   set_time_limit(120s)
   tab = open_example(3)
   enter(tab, "Clinics", "30")
@@ -219,4 +219,17 @@ test "the taller result doesn't hide the cell that has the focus" {
     result = tab.bounding_box(css(".verdict"))
     expect tab.bounding_box(cell(row, 1)).y >= result.y + result.height
   }
+}
+
+// The press takes the focus from the field, which then hands in its entry.
+test "a build-up that's handed in by a press doesn't move the grid under it" {
+  tab = open_tab("/")
+  tab.type(months_to_full, "3")
+  (page, pressed) = (tab.bounding_box(css(".page")), tab.bounding_box(cell(5, 1)))
+  tab.point_at(cell(5, 1), 10.0, 10.0)
+  tab.pointer_down()
+  tab.point_at(css(".page"), pressed.x - page.x + 11.0, pressed.y - page.y + 10.0)
+  tab.pointer_up()
+  expect [4, 5].map(row => marks(tab, row)) == ["000011111111", "100001111111"]
+  expect if_ignored(tab).starts_with("would find")
 }

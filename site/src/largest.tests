@@ -52,7 +52,7 @@ test "the largest study keeps its drops' promise with the longest build-up" with
   tab.press("enter")
   enter(tab, months_to_full, "12")
   expect chance(tab) == "98.6%" and figures(tab)[2] == "2.16 points"
-  expect tab.has_text(css(".if-ignored"), "find 0.637 points on average, with 21.1% power.")
+  expect tab.has_text(css(".build-up"), "find 0.637 points on average, with 21.1% power.")
   tab.click("What to drop")
   wait(1s)
   expect tab.count(css(".what-if .power")) == 12

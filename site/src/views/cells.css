@@ -85,6 +85,6 @@
   height: 1.1rem;
   border-radius: 4px;
   background: var(--pale);
-  box-shadow: 0 0 0 1px var(--border);
+  box-shadow: inset 0 0 0 1px var(--border);
   print-color-adjust: exact;
 }

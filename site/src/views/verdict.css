@@ -34,7 +34,7 @@ dt, dd { margin: 0; white-space: nowrap; }
 .value { font-size: 1.25rem; font-weight: 600; font-variant-numeric: tabular-nums; }
 
 /* Room is kept for its longest wording, for the same reason as the headline's. */
-.if-ignored {
+.build-up {
   grid-column: 1 / -1;
   box-sizing: content-box;
   min-height: 1lh;
@@ -54,7 +54,7 @@ dt, dd { margin: 0; white-space: nowrap; }
 @media (width < 75rem) {
   .verdict { display: contents; }
 
-  .headline, .figures, .if-ignored {
+  .headline, .figures, .build-up {
     box-sizing: content-box;
     padding: 0.5rem 1.125rem;
     border: 1px solid var(--border);
@@ -66,11 +66,11 @@ dt, dd { margin: 0; white-space: nowrap; }
   .figures > div { padding-inline: 0 0.5rem; border: 0; }
 }
 
-@media (width < 60rem) { .if-ignored { min-height: 2lh; } }
-@media (width < 32rem) { .if-ignored { min-height: 3lh; } }
+@media (width < 60rem) { .build-up { min-height: 2lh; } }
+@media (width < 32rem) { .build-up { min-height: 3lh; } }
 
 @media (width < 44rem) {
-  .headline, .figures, .if-ignored { padding-inline: 0.625rem; }
+  .headline, .figures, .build-up { padding-inline: 0.625rem; }
   .headline { height: 5.5rem; gap: 0.625rem; font-size: 0.875rem; }
   .chance { font-size: 2rem; }
   .reading { gap: 0.3rem; }

@@ -22,9 +22,14 @@ pub view Verdict() {
       }
     </div>
     <Figures/>
-    if workspace.assumed.build_up > 1 {
-      <p class="if-ignored">{wording.if_ignored(workspace.assumed, findings.if_ignored)}</p>
-    }
+    // The line is always there, or a press that hands in a build-up would move what it's on.
+    <p class="build-up">
+      if workspace.assumed.build_up > 1 {
+        {wording.if_ignored(workspace.assumed, findings.if_ignored)}
+      } else {
+        "The effect is taken as whole at once. If it takes time, raise the months to full effect under Assumptions."
+      }
+    </p>
   </section>
 }
 
