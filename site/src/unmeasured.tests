@@ -68,4 +68,8 @@ test "the brush and the drops leave each cell's care, which outlasts a reload" {
   tab.click("Drop the 88 crossed out")
   tab.reload()
   expect [1, 6, 11].map(row => marks(tab, row)) == ["011nnnnnnnn1", "uuuu0011nnnn", "0uuuuuuuu001"]
+
+  // They were chosen for an immediate effect.
+  enter(tab, months_to_full, "3")
+  expect chance(tab) == "30.1%"
 }
