@@ -7,7 +7,20 @@ A web page for planning a study in which clinics adopt a new practice at differe
     stet prove
     stet release        # writes the site to site/dist
 
+## A question for the owner
+
+**Which are "the study's clinics" in the t test's degrees of freedom?** Here they're the clinics that count, as defined below. If they were the grid's rows, a clinic that's never measured would raise the power, though unmeasured cells must contribute nothing. If they were the measured clinics, so would one that's alone in its months, which tells nothing about the treatment. The three agree in all the ticket's cases, and elsewhere this one gives the lowest power. So a paragraph can say that 10 clinics are measured, and give 7 degrees of freedom.
+
 ## The owner's rules
+
+**The test is a normal approximation or a t test.** The choice is under **The test**, and is saved, shared and undone like the other assumptions. It's Normal approximation at first, and in saved plans, links and earlier plans from before there was a choice. With that, every figure and suggested drop is as it was then.
+
+- The t test puts Student's t in place of the normal distribution. Its degrees of freedom are the clinics that count less two, and never below one.
+- The power is F(improvement / standard error − c), where F is that distribution's cumulative probability and c is its two-sided critical value. The interval is ± c standard errors, and the smallest detectable is the improvement at which this power meets the target.
+- **The main power is never higher by the t test than by the normal approximation.** The small power of an analysis that finds the wrong direction can be.
+- Every power on the page is by the chosen test, with the degrees of freedom of the design that it's for. So the readout and the drops go by the clinics that would still count, and each Layouts card and earlier plan goes by its own.
+- The choice changes no standard error, share or total, nor the order of the drops, and the suggestion keeps its rules. So in a design that's short of its target, drops that hold under 1% of the information can still cost degrees of freedom, down to ten clinics.
+- With the t test, the result and the paragraph name it and its degrees of freedom, Earlier plans says "t test", and nothing warns that a power is optimistic with few clinics. With the normal approximation, the result's warning points to the t test.
 
 **The effect can build up.** **Months to full effect** (K) is a whole number from 1 to 12, and is 1 at first. A clinic in its Nth month in a row of new care has the fraction N/K of the effect, up to the whole. Usual care has none, and restarts the count. Nothing is counted before month 1.
 
