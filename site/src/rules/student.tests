@@ -1,0 +1,65 @@
+import math { pi }
+import ./design { max_clinics }
+
+// With t = √freedom × tan(angle), the density is in proportion to cos(angle)^(freedom − 1). This is
+// the area under that from 0, by Simpson's rule.
+fn area_to(angle: F64, freedom: Int) -> F64 {
+  var sum = 0.0
+  for at in 0..=1000 {
+    weight = if at == 0 or at == 1000 { 1.0 } else if at % 2 == 1 { 4.0 } else { 2.0 }
+    sum += weight * (angle * F64(at) / 1000.0).cos().powi(freedom - 1)
+  }
+
+  sum * angle / 3000.0
+}
+
+fn slow_cumulative(t: F64, freedom: Int) -> F64 {
+  0.5 + area_to((t / F64(freedom).sqrt()).atan(), freedom) / area_to(pi / 2.0, freedom) / 2.0
+}
+
+test "the cumulative chance is the area under the density" (thousandths: i16) {
+  t = F64(thousandths) / 1000.0
+  for freedom in 1..=max_clinics {
+    expect cumulative(t, freedom).is_near(slow_cumulative(t, freedom), 1e-10)
+  }
+}
+
+test "each quantile that the page uses has its chance below it" {
+  for freedom in 1..=max_clinics {
+    for chance in [0.8, 0.85, 0.9, 0.95, 0.975, 0.995] {
+      expect slow_cumulative(quantile(chance, freedom), freedom).is_near(chance, 1e-10)
+    }
+  }
+}
+
+// These figures, and those of the next test, were worked out to 30 digits by a separate program.
+test "the quantiles are those of the tables" {
+  for (chance, freedom, wanted) in [
+    (0.975, 1, 12.7062047361747),
+    (0.995, 1, 63.6567411628715),
+    (0.975, 2, 4.30265272974946),
+    (0.8, 3, 0.978472312363305),
+    (0.95, 9, 1.83311293265624),
+    (0.85, 20, 1.0640157711604),
+    (0.995, 37, 2.71540872154999),
+    (0.975, 38, 2.02439416391197),
+  ] {
+    expect (quantile(chance, freedom) / wanted).is_near(1.0, 1e-11)
+  }
+}
+
+// A tail that was lost in rounding could be printed as -0.0%.
+test "far tails keep their digits, and stay between 0 and 1" {
+  for (t, freedom, wanted) in [
+    (-1e6, 1, 3.1830988618368e-7),
+    (-40.0, 9, 9.4914992246699e-12),
+    (-30.0, 38, 2.2946617732816e-28),
+  ] {
+    expect (cumulative(t, freedom) / wanted).is_near(1.0, 1e-11)
+  }
+
+  for freedom in 1..=max_clinics {
+    expect cumulative(0.0, freedom) == 0.5
+    expect cumulative(-1e18, freedom) >= 0.0 and cumulative(1e18, freedom) == 1.0
+  }
+}
