@@ -26,7 +26,9 @@ pub live obstacle = separation.obstacle(workspace.design.clinics, @question.buil
 live found = estimate.of(@question.clinics, @question.alike, @question.build_up)
 
 pub live information = @found?.information
-pub live chance = @information.map(amount => power.chance(workspace.assumed, amount))
+
+pub live chance =
+  @information.map(amount => power.chance(workspace.assumed, amount, @clinics_that_count))
 
 pub live if_ignored = ignoring.of(@question.clinics, @question.alike, @question.build_up)
 

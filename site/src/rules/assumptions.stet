@@ -11,6 +11,12 @@ pub table Outcome | label: Str {
   average         | "An average"
 }
 
+// What the estimate is compared with, once it's divided by its standard error.
+pub table Distribution | label: Str {
+  normal               | "Normal approximation"
+  student_t            | "t test"
+}
+
 // `z` is the normal quantile that a two-sided test at this level has to pass.
 pub table Significance | percent: Int | z: F64 {
   ten_percent          | 10           | 1.6448536269514722
@@ -37,6 +43,7 @@ pub data Assumptions is Json {
   deviation: Amount = 10.0,
   build_up: BuildUp = 1,
   alike: Likeness = Likeness { icc: 0.05, fading: :gradual, carryover: 0.95 },
+  distribution: Distribution = :normal,
   significance: Significance = :five_percent,
   target: Target = :eighty,
 }

@@ -42,6 +42,7 @@ test "a code that breaks a rule is refused" {
     (`"build_up":1`, `"build_up":0`),
     (`"build_up":1`, `"build_up":13`),
     (`"build_up":1`, `"build_up":2.5`),
+    (`"distribution":"normal"`, `"distribution":"z"`),
   ] {
     expect from_code(codec.base64_url(text.replace(good, bad))) is none
   }

@@ -1,26 +1,53 @@
-// From a design's information to the figures that go in a protocol. They all treat the estimate as
-// normal, with a known variance.
+// From a design's information to the figures that go in a protocol. `counting` is how many of that
+// design's clinics count, which only the t test goes by.
 import ./assumptions { Assumptions, rate_variance }
+import ./student { Freedom }
+
+pub fn freedom(counting: Size) -> Freedom {
+  claim if counting >= 3 { result == counting - 2 } else { result == 1 }
+
+  max(counting - 2, 1)
+}
 
 // The chance that a two-sided test finds the chosen improvement. A significant result in the wrong
 // direction doesn't count as finding it.
-pub fn chance(assumed: Assumptions, information: F64) -> F64 {
-  chance_at(assumed, information, assumed.improvement())
+pub fn chance(assumed: Assumptions, information: F64, counting: Size) -> F64 {
+  chance_at(assumed, information, counting, assumed.improvement())
 }
 
-pub fn chance_at(assumed: Assumptions, information: F64, improvement: F64) -> F64 {
-  chance_of_passing(assumed, improvement * information.sqrt() / assumed.deviation_at(improvement))
+pub fn chance_at(assumed: Assumptions, information: F64, counting: Size, improvement: F64) -> F64 {
+  errors = improvement * information.sqrt() / assumed.deviation_at(improvement)
+
+  // With nothing to find, the two tests tie, and rounding could put the t test a hair ahead.
+  min(chance_of_passing(assumed, counting, errors), normal_chance(assumed, errors))
 }
 
 // The chance for an analysis that finds only this part of the improvement, on average.
-pub fn chance_with_part(assumed: Assumptions, information: F64, part: F64) -> F64 {
-  chance_of_passing(assumed, part * assumed.improvement() / standard_error(assumed, information))
+pub fn chance_with_part(assumed: Assumptions, information: F64, counting: Size, part: F64) -> F64 {
+  errors = part * assumed.improvement() / standard_error(assumed, information)
+  chance_of_passing(assumed, counting, errors)
 }
 
 // `errors` is the estimate's average, in standard errors.
-fn chance_of_passing(assumed: Assumptions, errors: F64) -> F64 {
+fn chance_of_passing(assumed: Assumptions, counting: Size, errors: F64) -> F64 {
+  match assumed.distribution {
+    :normal => normal_chance(assumed, errors)
+    :student_t => student.cumulative(errors - critical_value(assumed, counting), freedom(counting))
+  }
+}
+
+fn normal_chance(assumed: Assumptions, errors: F64) -> F64 {
   z = errors - assumed.significance.z
   (-z / 2.0.sqrt()).erfc() / 2.0
+}
+
+// How many standard errors from 0 an estimate has to be, to be significant.
+pub fn critical_value(assumed: Assumptions, counting: Size) -> F64 {
+  match assumed.distribution {
+    :normal => assumed.significance.z
+    :student_t =>
+      student.quantile(1.0 - F64(assumed.significance.percent) / 200.0, freedom(counting))
+  }
 }
 
 pub fn standard_error(assumed: Assumptions, information: F64) -> F64 {
@@ -28,9 +55,14 @@ pub fn standard_error(assumed: Assumptions, information: F64) -> F64 {
 }
 
 // The improvement that would be found with just the target power, or none if no rate is far enough.
-pub fn smallest_detectable(assumed: Assumptions, information: F64) -> F64? {
+pub fn smallest_detectable(assumed: Assumptions, information: F64, counting: Size) -> F64? {
+  margin = match assumed.distribution {
+    :normal => assumed.target.z
+    :student_t => student.quantile(assumed.target.power(), freedom(counting))
+  }
+
   // At the target, the improvement is this many standard deviations.
-  reach = (assumed.significance.z + assumed.target.z) / information.sqrt()
+  reach = (critical_value(assumed, counting) + margin) / information.sqrt()
   if assumed.outcome == :average { return reach * assumed.deviation }
 
   // A rate's variance moves with the improvement d, so d² = reach² × variance is a quadratic in d.

@@ -1,41 +1,78 @@
-import ./assumptions { Significance, Target }
+import ./assumptions { Distribution, Significance, Target }
+import ./design { ClinicCount }
 
 const half_a_deviation = Assumptions { outcome: :average, difference: 5.0, deviation: 10.0 }
 
 // Two independent groups of n have information n / 2.
 test "two groups of 63 find half a standard deviation four times in five" {
-  expect chance(half_a_deviation, 63.0 / 2.0).is_near(0.801301, 1e-6)
+  expect chance(half_a_deviation, 63.0 / 2.0, 2).is_near(0.801301, 1e-6)
   expect standard_error(half_a_deviation, 63.0 / 2.0).is_near(1.781742, 1e-6)
 }
 
 test "two groups of 354 find a rise from 30% to 40% four times in five, or the same fall" {
   for (usual_rate, new_rate) in [(30.0, 40.0), (40.0, 30.0), (70.0, 60.0)] {
-    expect chance(Assumptions { usual_rate, new_rate }, 354.0 / 2.0).is_near(0.800887, 1e-6)
+    expect chance(Assumptions { usual_rate, new_rate }, 354.0 / 2.0, 2).is_near(0.800887, 1e-6)
   }
 }
 
-test "with nothing to find, the chance is half the significance level" {
+test "with nothing to find, the chance is half the significance level" (
+  distribution: Distribution,
+  counting: ClinicCount,
+) {
   for (significance, level) in [
     (Significance.ten_percent, 0.1),
     (:five_percent, 0.05),
     (:one_percent, 0.01),
   ] {
-    flat = Assumptions { usual_rate: 30.0, new_rate: 30.0, significance }
+    flat = Assumptions { usual_rate: 30.0, new_rate: 30.0, distribution, significance }
     expect F64(significance.percent) / 100.0 == level
-    expect chance(flat, 500.0).is_near(level / 2.0, 1e-12)
+    expect chance(flat, 500.0, counting).is_near(level / 2.0, 1e-12)
   }
 }
 
-test "the smallest detectable improvement has the target power" (assumed: Assumptions, size: u16) {
+test "the smallest detectable improvement has the target power" (
+  assumed: Assumptions,
+  size: u16,
+  counting: ClinicCount,
+) {
   information = (F64(size) + 1.0) / 4.0
-  match smallest_detectable(assumed, information) {
+  match smallest_detectable(assumed, information, counting) {
     some(least) =>
-      expect chance_at(assumed, information, least).is_near(assumed.target.power(), 1e-9)
-    none => expect chance_at(assumed, information, assumed.room()) < assumed.target.power()
+      expect chance_at(assumed, information, counting, least).is_near(assumed.target.power(), 1e-9)
+    none =>
+      expect chance_at(assumed, information, counting, assumed.room()) < assumed.target.power()
   }
 }
 
-test "more information never lowers the chance" (assumed: Assumptions, size: u16) {
+test "more information never lowers the chance" (
+  assumed: Assumptions,
+  size: u16,
+  counting: ClinicCount,
+) {
   information = F64(size) + 0.25
-  expect 0.0 < chance(assumed, information) <= chance(assumed, information + 1.0) <= 1.0
+  expect 0.0
+    < chance(assumed, information, counting)
+    <= chance(assumed, information + 1.0, counting)
+    <= 1.0
+}
+
+expect [0, 2, 3, 4, 11, 40].map(counting => Int(freedom(counting))) == [1, 1, 1, 2, 9, 38]
+
+// Student's t has a short formula for two degrees of freedom: F(t) = 1/2 + t / (2 √(2 + t²)).
+test "four clinics have the t test's figures for two degrees of freedom" {
+  assumed = Assumptions { outcome: :average, difference: 3.0, distribution: :student_t }
+  expect critical_value(assumed, 4).is_near(4.302653, 1e-6)
+  expect chance(assumed, 100.0, 4).is_near(0.161250, 1e-6)
+  expect chance_with_part(assumed, 100.0, 4, -1.0).is_near(0.009120, 1e-6)
+  expect smallest_detectable(assumed, 100.0, 4) is some(least) and least.is_near(5.363313, 1e-6)
+}
+
+// `chance_at` takes the lower of the two, which would hide a t test that was really ahead.
+test "only rounding could put the t test ahead, and another clinic never lowers its power" {
+  assumed = Assumptions { distribution: :student_t, significance: each(Significance.all) }
+  for errors in [0.0, 1e-9, 0.01, 0.1, 0.5, 1.0, 2.0, 3.0, 5.0, 10.0, 100.0, 1e9] {
+    chances = List.filled_by(41, counting => chance_of_passing(assumed, counting, errors))
+    for counting in 0..40 { expect chances[counting] <= chances[counting + 1] + 1e-13 }
+    expect chances[40] <= normal_chance(assumed, errors) + 1e-13
+  }
 }

@@ -45,8 +45,8 @@ fn finding(described: Plan) -> Text {
     return "Both rates are {assumed.usual_rate}%, so there's no improvement to detect."
   }
 
-  chance = wording.chance(power.chance(assumed, found.information), assumed.target)
   counted = clinics_that_count(described.design.clinics)
+  chance = wording.chance(power.chance(assumed, found.information, counted), assumed.target)
   warning = wording.caveat(counted).map(caveat => " That figure is {caveat}.") else ""
   "By generalized least squares with a separate effect for each month, and a normal approximation, a two-sided test at the {assumed.significance.percent}% level has {chance} power to detect {wording.improvement(assumed)}.{warning}"
 }

@@ -99,6 +99,11 @@ pub fn is_essential(clinics: [Clinic], build_up: BuildUp, measurement: Measureme
   not is_separable(clinics.map(clinic => clinic_without(clinic, measurement)), build_up)
 }
 
+// How many clinics would count without this measurement.
+pub fn counting_if_dropped(clinics: [Clinic], measurement: Measurement) -> Size {
+  clinics_that_count(clinics.map(clinic => clinic_without(clinic, measurement)))
+}
+
 fn is_spared(clinic: Clinic, month: Int, drops: [Drop]) -> Bool {
   drops.all(drop => drop.measurement.clinic != clinic.id or drop.measurement.month != month)
 }
@@ -264,11 +269,16 @@ pub fn Ranking.clinics_left(self, count: Size) -> Size {
   Set.of(@drops[count..].map(drop => drop.measurement.clinic) + @kept.map(cell => cell.clinic)).size
 }
 
-pub fn Ranking.meets_target(self, assumed: Assumptions, count: Size) -> Bool {
-  claim result
-    == (power.chance(assumed, @information_after(count)) >= F64(assumed.target.percent) / 100.0)
+// A drop that costs a clinic also costs a t test a degree of freedom.
+pub fn Ranking.chance_after(self, assumed: Assumptions, count: Size) -> F64 {
+  power.chance(assumed, @information_after(count), @counting_after(count))
+}
 
-  power.chance(assumed, @information_after(count)) >= assumed.target.power()
+pub fn Ranking.meets_target(self, assumed: Assumptions, count: Size) -> Bool {
+  spec chance = power.chance(assumed, @information_after(count), @counting_after(count))
+  claim result == (chance >= F64(assumed.target.percent) / 100.0)
+
+  @chance_after(assumed, count) >= assumed.target.power()
 }
 
 // Whether this many drops keep the target, or are nearly free if the design is already short of it.

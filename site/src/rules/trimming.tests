@@ -36,6 +36,18 @@ test "a ranking trims its own design, in any order, and no other" {
   expect ranking.trimmed(repainted, 1, 10) is none
 }
 
+test "the clinics that would count without a cell are the textbook's" (study: Study) {
+  clinics = study.clinics()
+  for row, clinic in clinics {
+    for month in 0..clinic.months.size {
+      var fewer = copy clinics
+      fewer[row].months[month].is_measured = false
+      expect counting_if_dropped(clinics, Measurement { clinic: clinic.id, month })
+        == slow_counting(fewer)
+    }
+  }
+}
+
 test "a cell is essential exactly if the textbook has no answer without it" (study: Study) {
   clinics = study.clinics()
   for row, clinic in clinics {
@@ -128,8 +140,8 @@ test "taking the suggestion keeps whichever target was met" (study: Study, assum
   before = slow_information(drawn.clinics, study.alike, study.build_up)
   after = slow_information(trimmed.clinics, study.alike, study.build_up)
   goal = F64(assumed.target.percent) / 100.0
-  if power.chance(assumed, before) >= goal {
-    expect power.chance(assumed, after) >= goal - 1e-7
+  if power.chance(assumed, before, slow_counting(drawn.clinics)) >= goal {
+    expect power.chance(assumed, after, slow_counting(trimmed.clinics)) >= goal - 1e-7
   } else {
     expect after >= (0.99 - 1e-7) * before
   }
@@ -211,8 +223,8 @@ test "the suggestion is the longest run of drops that the target and the clinics
   before = slow_information(drawn.clinics, study.alike, study.build_up)
   after = slow_information(further, study.alike, study.build_up)
   goal = F64(assumed.target.percent) / 100.0
-  margin = if power.chance(assumed, before) >= goal {
-    power.chance(assumed, after) - goal
+  margin = if power.chance(assumed, before, slow_counting(drawn.clinics)) >= goal {
+    power.chance(assumed, after, slow_counting(further)) - goal
   } else {
     after / before - 0.99
   }

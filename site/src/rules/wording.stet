@@ -55,8 +55,8 @@ pub fn amount(number: F64, assumed: Assumptions) -> Text {
 }
 
 // It's rounded up, since anything smaller would miss the target.
-pub fn smallest_detectable(assumed: Assumptions, information: F64) -> Text {
-  least = power.smallest_detectable(assumed, information) else return "None"
+pub fn smallest_detectable(assumed: Assumptions, information: F64, counting: Size) -> Text {
+  least = power.smallest_detectable(assumed, information, counting) else return "None"
   scale = 10.0.powi(places_for(least))
   amount((least * scale).ceil() / scale, assumed)
 }
@@ -70,12 +70,13 @@ pub fn improvement(assumed: Assumptions) -> Text {
   "{movement} from {assumed.usual_rate}% to {assumed.new_rate}%"
 }
 
-pub fn if_ignored(assumed: Assumptions, finding: Finding?) -> Text {
+pub fn if_ignored(assumed: Assumptions, finding: Finding?, counting: Size) -> Text {
   subject = "An analysis that ignores the build-up"
   found = finding else return "{subject} has no estimate, as no month measures both kinds of care."
   average = found.part * assumed.improvement()
   direction = if average < 0.0 { " in the wrong direction" } else { "" }
-  percent = chance(power.chance_with_part(assumed, found.information, found.part), assumed.target)
+  percent =
+    chance(power.chance_with_part(assumed, found.information, counting, found.part), assumed.target)
   "{subject} would find {amount(average.abs(), assumed)}{direction} on average, with {percent} power."
 }
 

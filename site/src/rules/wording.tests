@@ -1,3 +1,5 @@
+import ./design { ClinicCount }
+
 const targets: List<(Target, F64, Text, Text)> = [
   (:eighty, 0.8, "79.9%", "80.0%"),
   (:eighty_five, 0.85, "84.9%", "85.0%"),
@@ -22,12 +24,13 @@ test "a power that just misses a target is shown below it, and one that meets it
 test "the smallest detectable improvement has the target power as it's printed, and 1% less hasn't" (
   assumed: Assumptions,
   size: u16,
+  counting: ClinicCount,
 ) {
   information = (F64(size) + 1.0) / 4.0
-  text = smallest_detectable(assumed, information)
-  expect (text == "None") == (power.smallest_detectable(assumed, information) is none)
+  text = smallest_detectable(assumed, information, counting)
+  expect (text == "None") == (power.smallest_detectable(assumed, information, counting) is none)
   shown = text.cut(' ').0.to_float() else return
   goal = F64(assumed.target.percent) / 100.0
-  expect power.chance_at(assumed, information, shown) >= goal - 1e-12
-  expect power.chance_at(assumed, information, 0.99 * shown) < goal
+  expect power.chance_at(assumed, information, counting, shown) >= goal - 1e-12
+  expect power.chance_at(assumed, information, counting, 0.99 * shown) < goal
 }

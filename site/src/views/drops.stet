@@ -1,7 +1,6 @@
 // The panel that suggests measurements to drop, and shows what dropping them would cost.
 import ../findings
 import ../rules/axis { Axis }
-import ../rules/power
 import ../rules/trimming { Ranking }
 import ../rules/wording
 import ../suggestions
@@ -60,7 +59,7 @@ view Tradeoff(ranking: Ranking) {
   live target = workspace.assumed.target
   live curve = List.filled_by(ranking.drops.size + 1, dropped => Point {
     x: F64(dropped),
-    chance: power.chance(workspace.assumed, ranking.information_after(dropped)),
+    chance: ranking.chance_after(workspace.assumed, dropped),
   })
 
   // By the second click of a double click, the button may be offering a new set of cells.

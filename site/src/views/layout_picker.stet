@@ -1,6 +1,7 @@
 // A dialog that compares the standard layouts on her own clinics, and paints the one she picks.
 import icons { Icon }
 import widgets/dialog
+import ../rules/counting { clinics_that_count }
 import ../rules/estimate
 import ../rules/layouts { Layout }
 import ../rules/power
@@ -48,7 +49,7 @@ view Choice(layout: Layout, on.pick) {
     <small>{layout.description}</small>
     <span class="result">
       if @found is some(found) {
-        chance = power.chance(@assumed, found.information)
+        chance = power.chance(@assumed, found.information, clinics_that_count(@laid_out.clinics))
         <b class.short={chance < @assumed.target.power()}>
           "{wording.chance(chance, @assumed.target)} power"
         </b>

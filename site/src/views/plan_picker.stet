@@ -49,7 +49,7 @@ view Entry(kept: Plan, on.pick) {
       </strong>
       <span class="result">
         if @found is some(found) {
-          <Power kept={kept} chance={power.chance(kept.assumed, found.information)}/>
+          <Power kept={kept} information={found.information}/>
         } else {
           <b class="short">"No estimate"</b>
         }
@@ -59,11 +59,13 @@ view Entry(kept: Plan, on.pick) {
   </button>
 }
 
-view Power(kept: Plan, chance: F64) {
+view Power(kept: Plan, information: F64) {
   live assumed = kept.assumed
+  live counting = clinics_that_count(kept.design.clinics)
+  live chance = power.chance(@assumed, information, @counting)
 
-  <b class.short={chance < @assumed.target.power()}>
-    "{wording.chance(chance, @assumed.target)} power"
+  <b class.short={@chance < @assumed.target.power()}>
+    "{wording.chance(@chance, @assumed.target)} power"
   </b>
   if @assumed.improvement() == 0.0 {
     ", but the rates are equal"
@@ -71,5 +73,5 @@ view Power(kept: Plan, chance: F64) {
     " for {wording.improvement(@assumed)}"
   }
 
-  if wording.caveat(clinics_that_count(kept.design.clinics)) is some(caveat) { ", {caveat}" }
+  if wording.caveat(@counting) is some(caveat) { ", {caveat}" }
 }

@@ -42,6 +42,7 @@ fn worth(measurement: Measurement) -> Text {
     return "Without them there would be no estimate."
   }
 
-  chance = power.chance(workspace.assumed, information * (1.0 - share))
+  counting = trimming.counting_if_dropped(workspace.design.clinics, measurement)
+  chance = power.chance(workspace.assumed, information * (1.0 - share), counting)
   "Without them, {wording.share(share)}% of the information is lost and the power is {wording.chance(chance, workspace.assumed.target)}."
 }

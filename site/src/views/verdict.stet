@@ -25,7 +25,7 @@ pub view Verdict() {
     // The line is always there, or a press that hands in a build-up would move what it's on.
     <p class="build-up">
       if workspace.assumed.build_up > 1 {
-        {wording.if_ignored(workspace.assumed, findings.if_ignored)}
+        {wording.if_ignored(workspace.assumed, findings.if_ignored, findings.clinics_that_count)}
       } else {
         "The effect is taken as whole at once. If it takes time, raise the months to full effect under Assumptions."
       }
@@ -68,12 +68,16 @@ view Figures() {
       "of {(workspace.design.clinics.size * workspace.design.month_count).with_commas()} clinic-months"
     </Figure>
     if findings.information is some(information) {
-      assumed = workspace.assumed
+      (assumed, counting) = (workspace.assumed, findings.clinics_that_count)
       error = power.standard_error(assumed, information)
+      margin = error * power.critical_value(assumed, counting)
       <Figure name="Standard error" value={wording.amount(error, assumed)}>
-        "{100 - assumed.significance.percent}% interval ±{wording.figure(error * assumed.significance.z)}"
+        "{100 - assumed.significance.percent}% interval ±{wording.figure(margin)}"
       </Figure>
-      <Figure name="Smallest detectable" value={wording.smallest_detectable(assumed, information)}>
+      <Figure
+        name="Smallest detectable"
+        value={wording.smallest_detectable(assumed, information, counting)}
+      >
         "with {assumed.target.percent}% power"
       </Figure>
     } else {

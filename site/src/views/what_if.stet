@@ -57,11 +57,12 @@ pub view WhatIf() {
 
 view ByImprovement(information: F64, chance: F64) {
   live assumed = workspace.assumed
-  live smallest = power.smallest_detectable(@assumed, information) else @assumed.room()
+  live counting = findings.clinics_that_count
+  live smallest = power.smallest_detectable(@assumed, information, @counting) else @assumed.room()
   live across = Axis.reaching(min(1.6 * max(@assumed.improvement(), @smallest), @assumed.room()))
   live curve = List.filled_by(61, at => {
     x = min(@across.end(), @assumed.room()) * F64(at) / 60.0
-    Point { x, chance: power.chance_at(@assumed, information, x) }
+    Point { x, chance: power.chance_at(@assumed, information, @counting, x) }
   })
 
   <div class="panel by-improvement">
@@ -100,7 +101,7 @@ view SweepChart(
       across_label={across_label}
       curve={swept.samples.map(sample => Point {
         x: sample.x,
-        chance: power.chance(workspace.assumed, sample.information),
+        chance: power.chance(workspace.assumed, sample.information, findings.clinics_that_count),
       })}
       current={Point { ..current, x: min(current.x, swept.across.end()) }}
       target={workspace.assumed.target}
