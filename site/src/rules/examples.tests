@@ -1,5 +1,6 @@
 // Small plans from the owner's cases, for the tests of the rules and of the page.
 import ./assumptions { Assumptions }
+import ./design { GroupSize }
 import ./exposure { BuildUp }
 import ./likeness { Likeness }
 import ./plan { Plan }
@@ -28,5 +29,13 @@ pub fn misleading() -> Plan {
   Plan {
     design: sketch(["11111", "00111"], sizes: [1000, 1000]),
     assumed: Assumptions { outcome: :average, alike: Likeness { icc: 0.1 }, build_up: 5 },
+  }
+}
+
+// Clinics of one size, where the people are independent and the difference is 0.3 of their SD.
+pub fn parallel(rows: [Str], size: GroupSize) -> Plan {
+  Plan {
+    design: sketch(rows, sizes: List.filled(rows.size, size)),
+    assumed: Assumptions { ..independent, difference: 3.0 },
   }
 }

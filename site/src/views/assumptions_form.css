@@ -13,6 +13,7 @@ input, select { width: 100%; min-width: 0; color: var(--foreground); font-size: 
 
 .segmented, .pair { display: grid; grid-template-columns: 1fr 1fr; }
 .segmented { width: 100%; }
+.distribution { grid-template-columns: 2fr 1fr; }
 .pair { gap: 0.75rem; }
 
 .dial { display: grid; grid-template-columns: minmax(0, 1fr) 4.75rem; gap: 0 0.75rem; align-items: center; }

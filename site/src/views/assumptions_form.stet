@@ -1,5 +1,5 @@
 // The fields for the outcome, the likeness of people at one clinic, and the test.
-import ../rules/assumptions { Outcome, Significance, Target }
+import ../rules/assumptions { Distribution, Outcome, Significance, Target }
 import ../rules/design { max_group_size }
 import ../rules/exposure { max_build_up }
 import ../rules/likeness { Fading, max_icc }
@@ -174,6 +174,16 @@ view Likeness() {
 view Test() {
   <fieldset>
     <legend>"The test"</legend>
+    <div class="segmented distribution" role="group" aria-label="Kind of test">
+      for distribution in Distribution.all {
+        <button
+          aria-pressed={workspace.assumed.distribution == distribution}
+          on.click={assume(it => it.distribution = distribution)}
+        >
+          {distribution.label}
+        </button>
+      }
+    </div>
     <div class="pair">
       <label>
         "Two-sided level"

@@ -38,6 +38,17 @@ test "the charts pass through powers that were worked out separately" {
   expect curve(tab, 3).last() == "297,13.7" and dot(tab, 3) == "167.5,27.5"
 }
 
+test "the charts are by the t test once it's chosen" {
+  tab = open_tab("/")
+  wait(1s)
+  tab.click("t test")
+  expect ticks(tab, 1) == "0 5 10 15" and ticks(tab, 3).ends_with("10,000")
+  expect curve(tab, 1)[0] == "38,136.8" and curve(tab, 1)[20] == "139.3,100.9"
+  expect curve(tab, 2).last() == "342,63.5" and curve(tab, 3).last() == "297,19.3"
+  expect [1, 2, 3, 4].map(chart => dot(tab, chart))
+    == ["220.4", "114", "167.5", "63.3"].map(x => "{x},38.8")
+}
+
 test "with no estimate there are no charts" {
   tab = open_tab("/")
   wait(1s)

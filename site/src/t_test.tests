@@ -1,0 +1,192 @@
+// The t test. The figures are the owner's, except where a comment says otherwise.
+import codec
+import json
+import test_tabs { BrowserTab, css, open_blank_tab, open_tab, wait }
+import ./reading { cell, chance, enter, figures, months_to_full, open_plan, shares }
+import ./rules/examples { parallel }
+import ./rules/plan { Plan }
+import ./rules/sketches { sketch }
+
+with test_tabs
+
+fn open_with_t(saved: Plan = plan.example()) -> BrowserTab {
+  tab = open_plan(saved)
+  tab.click("t test")
+  tab
+}
+
+fn open_drops(tab: BrowserTab) {
+  tab.click("What to drop")
+  wait(1s)
+}
+
+fn outcome(tab: BrowserTab) -> List<Text> { tab.texts(css(".outcome dd")) }
+
+fn chosen(tab: BrowserTab) -> Text { tab.texts(css(".distribution [aria-pressed=true]")).join("") }
+
+// The power, the standard error, the interval and the smallest detectable.
+fn result(tab: BrowserTab) -> List<Text> {
+  [chance(tab), figures(tab)[2], tab.texts(css(".figures .detail"))[2], figures(tab)[3]]
+}
+
+test "the choice is undone, saved and shared" {
+  tab = open_tab("/")
+  expect chosen(tab) == "Normal approximation" and chance(tab) == "86.5%"
+  before = shares(tab, 1)
+  tab.click("t test")
+  expect shares(tab, 1) == before
+  tab.click("Undo")
+  expect chosen(tab) == "Normal approximation" and chance(tab) == "86.5%"
+  tab.click("Redo")
+  tab.reload()
+  tab.click("Share")
+  tab.click("Copy a link to this plan")
+  colleague = open_tab("/#{(tab.copied() else "").cut('#').1 else ""}", browser: "colleague")
+  for shown in [tab, colleague] {
+    expect chosen(shown) == "t test" and figures(shown)[0] == "4,260"
+    expect result(shown) == ["77.8%", "2.94 points", "95% interval ±6.65", "9.25 points"]
+    expect shown.has_text(css(".headline"), "Falls short of the target of 80% power")
+  }
+}
+
+// These are the example's assumptions, exactly as the page wrote them before there was a choice.
+const old_assumptions = [
+  `"outcome":"rate","usual_rate":30,"new_rate":39,"difference":2,"deviation":10,"build_up":1,`,
+  `"alike":{"icc":0.05,"fading":"gradual","carryover":0.95},`,
+  `"significance":"five_percent","target":"eighty"`,
+].join("")
+
+fn old_example() -> Text {
+  `{"design":` + json.encode(plan.example().design) + `,"assumed":{` + old_assumptions + "}}"
+}
+
+test "an old link has the normal approximation, even if it replaces a t test" {
+  tab = open_with_t()
+  tab.visit("/#plan={codec.base64_url(old_example())}")
+  tab.click("Open it")
+  expect chosen(tab) == "Normal approximation" and chance(tab) == "86.5%"
+  open_drops(tab)
+  expect tab.count(css(".marked")) == 88 and outcome(tab)[0] == "86.5% → 80.2%"
+}
+
+test "an old saved plan and an old earlier plan have the normal approximation" {
+  tab = open_blank_tab()
+  smaller_rise = old_example().replace(`"new_rate":39`, `"new_rate":36`)
+  for key in ["plan", "earlier-plans"] { tab.store(:local, key, smaller_rise) }
+  tab.visit("/")
+  expect chosen(tab) == "Normal approximation" and chance(tab) == "54.0%"
+  tab.click("t test")
+  tab.click("Earlier plans")
+  expect tab.texts(css(".entry b")) == ["54.0% power"]
+  tab.click(css(".entry"))
+  expect chosen(tab) == "Normal approximation" and chance(tab) == "54.0%"
+}
+
+test "the readout, the drops and the layouts are by the t test" {
+  tab = open_with_t()
+  tab.hover(cell(1, 2))
+  expect tab.has_text(css(".readout"), "the power is 76.6%.")
+  open_drops(tab)
+  expect tab.count(css(".marked")) == 42
+  expect outcome(tab) == ["77.8% → 77.4%", "1,345", "11 of 11", "99.0%"]
+  tab.click("Layouts")
+  expect tab.texts(css(".choice b"))
+    == ["77.8%", "61.6%", "63.6%", "69.8%", "47.1%", "23.6%"].map(power => "{power} power")
+}
+
+test "the suggestion keeps the target by the t test, and a miss isn't rounded up to it" {
+  tab = open_with_t()
+  enter(tab, "With new care (%)", "40")
+  open_drops(tab)
+  expect tab.count(css(".marked")) == 85
+  expect outcome(tab) == ["85.7% → 80.3%", "2,715", "11 of 11", "86.4%"]
+  tab.type("How many to drop", "86")
+  expect outcome(tab)[0] == "85.7% → 79.9%"
+}
+
+test "a build-up's figures are by the t test" {
+  tab = open_with_t()
+  enter(tab, months_to_full, "3")
+  expect result(tab) == ["49.5%", "4.00 points", "95% interval ±9.05", "12.7 points"]
+  expect tab.has_text(css(".build-up"), "would find 4.66 points on average, with 25.8% power.")
+  wait(1s)
+  powers = tab.texts(css(".what-if .power"))
+  expect [1, 2, 3, 6, 12].map(months => powers[months - 1])
+    == ["77.8%", "61.9%", "49.5%", "25.4%", "10.0%"]
+}
+
+test "the t test goes by the level and the target" {
+  tab = open_with_t()
+  tab.type("Target power", "90%")
+  tab.type("Two-sided level", "10%")
+  expect result(tab) == ["87.5%", "2.94 points", "90% interval ±5.39", "9.46 points"]
+  tab.type("Two-sided level", "1%")
+  expect result(tab) == ["42.8%", "2.94 points", "99% interval ±9.55", "13.8 points"]
+}
+
+test "the fewer the clinics, the more the t test costs" {
+  tab = open_plan(parallel(["1", "1", "0", "0"], 100))
+  expect chance(tab) == "85.1%"
+  tab.click("t test")
+  expect result(tab) == ["16.1%", "1.00", "95% interval ±4.30", "5.37"]
+  tab.close()
+  many = open_with_t(parallel(List.filled(20, "1") + List.filled(20, "0"), 10))
+  expect result(many) == ["83.2%", "1.00", "95% interval ±2.02", "2.88"]
+}
+
+test "three clinics have one degree of freedom, and so do two" {
+  tab = open_with_t(parallel(["1", "0", "0"], 100))
+  expect result(tab) == ["3.1%", "1.22", "95% interval ±15.6", "17.3"]
+  enter(tab, "Clinics", "2")
+  expect result(tab) == ["3.0%", "1.41", "95% interval ±18.0", "20.0"]
+  tab.click(cell(2, 1))
+  expect tab.has_text(css(".headline"), "No estimate") and chance(tab) == ""
+}
+
+// The figures of the next four tests were worked out by a separate program.
+test "a clinic that's never measured adds no degree of freedom, until a layout measures it" {
+  tab = open_with_t()
+  tab.click("Unmeasured")
+  tab.drag(cell(11, 1), cell(11, 12))
+  with_idle = result(tab)
+  tab.click("Layouts")
+  expect tab.texts(css(".choice b"))[0] == "77.8% power"
+  tab.click("Close")
+  tab.click("Remove Kingsway")
+  expect chance(tab) == "70.5%" and result(tab) == with_idle
+}
+
+test "a clinic that's alone in its month adds no degree of freedom" {
+  rows = List.filled_by(9, row => "{"0".repeat(row + 1)}{"1".repeat(9 - row)}.") + ["..........1"]
+  design = sketch(rows.map(row => row[..]), sizes: List.filled(10, 30))
+  tab = open_with_t(Plan { ..plan.example(), design })
+  expect chance(tab) == "57.9%"
+}
+
+// Without the last cell, the fourth clinic is alone in its month, so two clinics stop counting.
+test "the readout's promise is kept when the cell costs degrees of freedom" {
+  tab = open_with_t(parallel(["0.", "1.", "0.", ".0", ".1"], 100))
+  enter(tab, "Difference in means", "4")
+  tab.hover(cell(5, 2))
+  expect chance(tab) == "83.1%" and tab.has_text(css(".readout"), "the power is 3.4%.")
+  tab.click("Unmeasured")
+  tab.click(cell(5, 2))
+  expect chance(tab) == "3.4%"
+}
+
+// With all nine degrees of freedom, the 112th drop would seem to leave 85.7%.
+test "drops that empty a clinic are judged by the clinics that are left" {
+  tab = open_with_t()
+  enter(tab, "With new care (%)", "44")
+  tab.type("Target power", "85%")
+  open_drops(tab)
+  expect tab.count(css(".marked")) == 111 and outcome(tab)[0].ends_with("→ 85.6%")
+  for (count, left, clinics) in [(112, "84.6%", 10), (119, "52.4%", 8)] {
+    tab.type("How many to drop", "{count}")
+    expect outcome(tab)[0].ends_with("→ {left}") and outcome(tab)[2] == "{clinics} of 11"
+    tab.click("Drop the {count} crossed out")
+    expect chance(tab) == left
+    tab.click("Undo")
+    wait(1s)
+  }
+}
