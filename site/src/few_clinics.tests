@@ -7,9 +7,10 @@ import ./rules/sketches { sketch }
 with test_tabs
 
 // The readout and the charts are left out, since they're seen beside the headline.
-test "a power comes with the warning exactly when it's for fewer than ten clinics" {
-  clinic_count = each(2, 9, 10)
+test "a power comes with the warning exactly when it's for under ten clinics, and no t test" {
+  (clinic_count, has_t_test) = (each(2, 9, 10), each(false, true))
   tab = open_tab("/")
+  if has_t_test { tab.click("t test") }
   enter(tab, "Clinics", "{clinic_count}")
   tab.click("What to drop")
   wait(1s)
@@ -21,7 +22,9 @@ test "a power comes with the warning exactly when it's for fewer than ten clinic
   places.extend(tab.texts(css("dialog.layouts")))
 
   warning = "optimistic with only {clinic_count} clinics"
-  expect places.map(text => text.contains(warning)) == List.filled(4, clinic_count < 10)
+  is_warned = clinic_count < 10 and not has_t_test
+  expect places.map(text => text.contains(warning)) == List.filled(4, is_warned)
+  expect places[0].contains("Try the t test.") == is_warned
 }
 
 test "a clinic that's alone in its month is measured, but doesn't count toward the ten" {

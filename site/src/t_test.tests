@@ -24,6 +24,14 @@ fn outcome(tab: BrowserTab) -> List<Text> { tab.texts(css(".outcome dd")) }
 
 fn chosen(tab: BrowserTab) -> Text { tab.texts(css(".distribution [aria-pressed=true]")).join("") }
 
+fn named_test(tab: BrowserTab) -> Text { tab.texts(css(".headline .test")).join("") }
+
+fn paragraph(tab: BrowserTab) -> Text {
+  tab.click("Share")
+  tab.click("Copy a paragraph for the protocol")
+  tab.copied() else ""
+}
+
 // The power, the standard error, the interval and the smallest detectable.
 fn result(tab: BrowserTab) -> List<Text> {
   [chance(tab), figures(tab)[2], tab.texts(css(".figures .detail"))[2], figures(tab)[3]]
@@ -32,6 +40,7 @@ fn result(tab: BrowserTab) -> List<Text> {
 test "the choice is undone, saved and shared" {
   tab = open_tab("/")
   expect chosen(tab) == "Normal approximation" and chance(tab) == "86.5%"
+  expect not tab.has_text(css(".verdict"), "t test")
   before = shares(tab, 1)
   tab.click("t test")
   expect shares(tab, 1) == before
@@ -46,6 +55,7 @@ test "the choice is undone, saved and shared" {
     expect chosen(shown) == "t test" and figures(shown)[0] == "4,260"
     expect result(shown) == ["77.8%", "2.94 points", "95% interval ±6.65", "9.25 points"]
     expect shown.has_text(css(".headline"), "Falls short of the target of 80% power")
+    expect named_test(shown) == "(t test, 9 degrees of freedom)"
   }
 }
 
@@ -94,6 +104,18 @@ test "the readout, the drops and the layouts are by the t test" {
     == ["77.8%", "61.6%", "63.6%", "69.8%", "47.1%", "23.6%"].map(power => "{power} power")
 }
 
+test "the paragraph and Earlier plans name the t test" {
+  tab = open_with_t()
+  expect paragraph(tab).contains("t test with 9 degrees of freedom at the 5% level has 77.8% power")
+  tab.click("Start over")
+  expect chosen(tab) == "Normal approximation"
+  tab.click("Earlier plans")
+  expect tab.texts(css(".entry .extent")) == ["11 clinics, 12 months, 4,260 participants, t test"]
+  expect tab.texts(css(".entry b")) == ["77.8% power"]
+  tab.click(css(".entry"))
+  expect chosen(tab) == "t test" and chance(tab) == "77.8%"
+}
+
 test "the suggestion keeps the target by the t test, and a miss isn't rounded up to it" {
   tab = open_with_t()
   enter(tab, "With new care (%)", "40")
@@ -127,20 +149,27 @@ test "the t test goes by the level and the target" {
 test "the fewer the clinics, the more the t test costs" {
   tab = open_plan(parallel(["1", "1", "0", "0"], 100))
   expect chance(tab) == "85.1%"
+  expect tab.has_text(css(".headline"), "optimistic with only 4 clinics. Try the t test.")
   tab.click("t test")
   expect result(tab) == ["16.1%", "1.00", "95% interval ±4.30", "5.37"]
+  expect named_test(tab) == "(t test, 2 degrees of freedom)"
+  expect not tab.has_text(css("body"), "optimistic")
   tab.close()
   many = open_with_t(parallel(List.filled(20, "1") + List.filled(20, "0"), 10))
   expect result(many) == ["83.2%", "1.00", "95% interval ±2.02", "2.88"]
+  expect named_test(many) == "(t test, 38 degrees of freedom)"
 }
 
 test "three clinics have one degree of freedom, and so do two" {
   tab = open_with_t(parallel(["1", "0", "0"], 100))
   expect result(tab) == ["3.1%", "1.22", "95% interval ±15.6", "17.3"]
+  expect named_test(tab) == "(t test, 1 degree of freedom)"
   enter(tab, "Clinics", "2")
   expect result(tab) == ["3.0%", "1.41", "95% interval ±18.0", "20.0"]
+  expect named_test(tab) == "(t test, 1 degree of freedom)"
   tab.click(cell(2, 1))
   expect tab.has_text(css(".headline"), "No estimate") and chance(tab) == ""
+  expect named_test(tab) == ""
 }
 
 // The figures of the next four tests were worked out by a separate program.
@@ -160,7 +189,11 @@ test "a clinic that's alone in its month adds no degree of freedom" {
   rows = List.filled_by(9, row => "{"0".repeat(row + 1)}{"1".repeat(9 - row)}.") + ["..........1"]
   design = sketch(rows.map(row => row[..]), sizes: List.filled(10, 30))
   tab = open_with_t(Plan { ..plan.example(), design })
-  expect chance(tab) == "57.9%"
+  expect chance(tab) == "57.9%" and named_test(tab) == "(t test, 7 degrees of freedom)"
+  expect paragraph(tab).contains("t test with 7 degrees of freedom at the 5% level has 57.9% power")
+  tab.click("Start over")
+  tab.click("Earlier plans")
+  expect tab.texts(css(".entry .result")) == ["57.9% power for a rise from 30% to 39%"]
 }
 
 // Without the last cell, the fourth clinic is alone in its month, so two clinics stop counting.
@@ -188,5 +221,22 @@ test "drops that empty a clinic are judged by the clinics that are left" {
     expect chance(tab) == left
     tab.click("Undo")
     wait(1s)
+  }
+}
+
+// The headline's height is fixed, so that the grid can't move under the brush.
+test "the warning and the test's name fit in the headline" {
+  set_time_limit(120s)
+  tab = open_plan(parallel(["1", "1", "0", "0"], 100))
+  tab.type("Target power", "90%")
+  for choice in ["Normal approximation", "t test"] {
+    tab.click(choice)
+    for width in [360, 390, 720, 1200, 1280] {
+      tab.resize(width, 800)
+      (room, words) = (tab.bounding_box(css(".headline")), tab.bounding_box(css(".reading")))
+      expect room.y <= words.y and words.y + words.height <= room.y + room.height
+      expect not tab.overflows_horizontally(css(".headline"))
+      expect not tab.overflows_horizontally(css(".distribution"))
+    }
   }
 }

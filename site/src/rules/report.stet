@@ -47,8 +47,13 @@ fn finding(described: Plan) -> Text {
 
   counted = clinics_that_count(described.design.clinics)
   chance = wording.chance(power.chance(assumed, found.information, counted), assumed.target)
-  warning = wording.caveat(counted).map(caveat => " That figure is {caveat}.") else ""
-  "By generalized least squares with a separate effect for each month, and a normal approximation, a two-sided test at the {assumed.significance.percent}% level has {chance} power to detect {wording.improvement(assumed)}.{warning}"
+  warning = wording.caveat(assumed, counted).map(caveat => " That figure is {caveat}.") else ""
+  analysis = match assumed.distribution {
+    :normal => "and a normal approximation, a two-sided test"
+    :student_t => "a two-sided t test with {wording.freedom(counted)}"
+  }
+
+  "By generalized least squares with a separate effect for each month, {analysis} at the {assumed.significance.percent}% level has {chance} power to detect {wording.improvement(assumed)}.{warning}"
 }
 
 // `care` is the one that's measured, and so is none for an unmeasured cell.

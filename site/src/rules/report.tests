@@ -27,6 +27,17 @@ test "a paragraph describes a build-up, and has the power that goes with it" {
   )
 }
 
+test "a paragraph names the t test in place of the normal approximation" {
+  text = paragraph(Plan { ..plan.example(), assumed: Assumptions { distribution: :student_t } })
+  expect not text.contains("normal")
+    and text.ends_with(
+      [
+        "By generalized least squares with a separate effect for each month, a two-sided t test",
+        "with 9 degrees of freedom at the 5% level has 77.8% power to detect a rise from 30% to 39%.",
+      ].join(" ")
+    )
+}
+
 test "the table's months of new care go on through a gap, and start again after usual care" {
   rows = csv.rows(cells_csv(interrupted()), ',')
   expect rows[1..].map(row => row[5]).join(" ") == "1 2 3 0 1 2 0 0 0 0 0 0"

@@ -28,12 +28,18 @@ fn percent_to_show(power: F64, target: Target) -> F64 {
 }
 
 // The words that have to go with a power for this many clinics. One clinic has no power.
-pub fn caveat(clinic_count: Int) -> Text? {
-  if 1 < clinic_count < enough_clinics {
+pub fn caveat(assumed: Assumptions, clinic_count: Int) -> Text? {
+  claim (result is not none) == (assumed.distribution == :normal and 2 <= clinic_count <= 9)
+
+  if assumed.distribution == :normal and 1 < clinic_count < enough_clinics {
     "optimistic with only {clinic_count} clinics"
   } else {
     none
   }
+}
+
+pub fn freedom(counting: Size) -> Text {
+  "{power.freedom(counting).with_noun("degree", "degrees")} of freedom"
 }
 
 // A cell's share as a percentage, short enough to fit in the cell.

@@ -114,7 +114,7 @@ view Tradeoff(ranking: Ranking) {
   <button class="primary" disabled={not suggestions.can_apply} on.click={drop(event)}>
     if @count == 0 { "Nothing is crossed out" } else { "Drop the {@count} crossed out" }
   </button>
-  if wording.caveat(ranking.counting_after(@count)) is some(caveat) {
+  if wording.caveat(workspace.assumed, ranking.counting_after(@count)) is some(caveat) {
     <p class="caution short">"The power that's left is {caveat}."</p>
   }
   <p class="caution">

@@ -23,7 +23,7 @@ pub view LayoutPicker(on.close) {
         <p>
           "Each is worked out for your assumptions, with your clinics switching from the top row down. "
           "Pick one to repaint the grid."
-          if wording.caveat(workspace.design.clinics.size) is some(caveat) {
+          if wording.caveat(workspace.assumed, workspace.design.clinics.size) is some(caveat) {
             " The powers are {caveat}."
           }
         </p>

@@ -46,6 +46,7 @@ view Entry(kept: Plan, on.pick) {
         "{kept.design.month_count.with_noun("month", "months")}, "
         {totals.count(@clinics).people.with_noun("participant", "participants")}
         if kept.assumed.build_up > 1 { ", {kept.assumed.build_up} months to full effect" }
+        if kept.assumed.distribution == :student_t { ", t test" }
       </strong>
       <span class="result">
         if @found is some(found) {
@@ -73,5 +74,5 @@ view Power(kept: Plan, information: F64) {
     " for {wording.improvement(@assumed)}"
   }
 
-  if wording.caveat(@counting) is some(caveat) { ", {caveat}" }
+  if wording.caveat(@assumed, @counting) is some(caveat) { ", {caveat}" }
 }

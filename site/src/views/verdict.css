@@ -1,7 +1,7 @@
 .verdict {
   display: grid;
   grid-template-columns: minmax(0, 1fr) auto;
-  gap: 0.75rem 2.5rem;
+  gap: 0.75rem 1.25rem;
   align-items: center;
 }
 
@@ -22,6 +22,7 @@
 .reading { flex: 1; display: grid; gap: 0.4rem; }
 .claim { line-height: 1.3; }
 .advice, dt, .detail { color: var(--muted-foreground); font-size: 0.8125rem; line-height: 1.35; }
+.test { white-space: nowrap; }
 
 .meter { position: relative; height: 0.5rem; border-radius: 1rem; background: var(--border); }
 .filled { height: 100%; border-radius: inherit; background: var(--enough); transition: width 0.2s; }

@@ -52,7 +52,12 @@ view Chance(chance: F64) {
     </div>
     <p class="advice">
       "{if @is_enough { "Meets" } else { "Falls short of" }} the target of {@target.percent}% power"
-      if wording.caveat(findings.clinics_that_count) is some(caveat) { ". The figure is {caveat}." }
+      if workspace.assumed.distribution == :student_t {
+        " " <span class="test">"(t test, {wording.freedom(findings.clinics_that_count)})"</span>
+      }
+      if wording.caveat(workspace.assumed, findings.clinics_that_count) is some(caveat) {
+        ". The figure is {caveat}. Try the t test."
+      }
     </p>
   </div>
 }
