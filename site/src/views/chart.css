@@ -9,4 +9,3 @@ text { font-size: 11px; fill: var(--muted-foreground); }
 .current line { stroke: currentColor; }
 .current circle { fill: currentColor; stroke: var(--card); stroke-width: 1.5; }
 .point { fill: var(--usual-deep); }
-.power { font-size: 7.5px; letter-spacing: -0.04em; fill: var(--foreground); stroke: var(--card); stroke-width: 3; paint-order: stroke; }

@@ -1,7 +1,6 @@
 // A line chart of power against some other quantity, with the target and the current choice.
 import ../rules/assumptions { Target }
 import ../rules/axis { Axis }
-import ../rules/wording
 
 pub data Point { x: F64, chance: F64 }
 
@@ -26,7 +25,7 @@ pub view PowerChart(
   curve: List<Point>,
   current: Point,
   target: Target,
-  labels_points: Bool = false,
+  marks_points: Bool = false,
 ) {
   live right = width - right_margin
 
@@ -52,13 +51,9 @@ pub view PowerChart(
     <text x={(left + @right) / 2.0} y={height - 6.0} text-anchor="middle">{across_label}</text>
     <line class="target" x1={left} x2={@right} y1={y_of(target.power())} y2={y_of(target.power())}/>
     <polyline class="curve" points={@line}/>
-    if labels_points {
+    if marks_points {
       for at, point in curve key at {
-        (x, y) = (x_of(point.x), y_of(point.chance))
-        <circle class="point" cx={x} cy={y} r="2.5"/>
-        <text class="power" x={x} y={y - 7.0} text-anchor="middle">
-          {wording.chance(point.chance, target)}
-        </text>
+        <circle class="point" cx={x_of(point.x)} cy={y_of(point.chance)} r="2.5"/>
       }
     }
     <g class="current" class.short={current.chance < target.power()}>

@@ -4,6 +4,7 @@ import ../findings
 import ../rules/axis { Axis }
 import ../rules/power
 import ../rules/sensitivity { Sweep, Sweeps }
+import ../rules/wording
 import ../workspace
 import ./chart { Point, PowerChart }
 
@@ -46,7 +47,7 @@ pub view WhatIf() {
           across_label="Months to full effect"
           swept={swept.by_build_up}
           current={Point { x: F64(workspace.assumed.build_up), chance }}
-          labels_points
+          is_by_month
         />
       }
     } else {
@@ -90,8 +91,13 @@ view SweepChart(
   across_label: Str,
   swept: Sweep,
   current: Point,
-  labels_points: Bool = false,
+  is_by_month: Bool = false,
 ) {
+  live curve = swept.samples.map(sample => Point {
+    x: sample.x,
+    chance: power.chance(workspace.assumed, sample.information, findings.clinics_that_count),
+  })
+
   <div class="panel" aria-busy={@is_behind}>
     <h2>{title}</h2>
     <PowerChart
@@ -99,13 +105,23 @@ view SweepChart(
       width={chart_width}
       across={swept.across}
       across_label={across_label}
-      curve={swept.samples.map(sample => Point {
-        x: sample.x,
-        chance: power.chance(workspace.assumed, sample.information, findings.clinics_that_count),
-      })}
+      curve={@curve}
       current={Point { ..current, x: min(current.x, swept.across.end()) }}
       target={workspace.assumed.target}
-      labels_points={labels_points}
+      marks_points={is_by_month}
     />
+    if is_by_month { <PowersByMonth curve={@curve} current={current}/> }
   </div>
+}
+
+// On a phone, twelve figures don't fit across the chart, so they're listed under it.
+view PowersByMonth(curve: List<Point>, current: Point) {
+  <dl class="powers">
+    for at, point in curve key at {
+      <div aria-current={point.x == current.x}>
+        <dt>{point.x.to_int_clamped().with_noun("month", "months")}</dt>
+        <dd class="power">{wording.chance(point.chance, workspace.assumed.target)}</dd>
+      </div>
+    }
+  </dl>
 }

@@ -100,6 +100,7 @@ test "the fourth chart has the power for each build-up, and the others follow he
   enter(tab, months_to_full, "3")
   wait(1s)
   expect tab.texts(css(".what-if .power")) == powers
+  expect tab.texts(css(".powers [aria-current=true] > *")) == ["3 months", "61.4%"]
   expect dot(tab, 4) == "114,60.2" and curve(tab, 4)[2] == dot(tab, 4)
   expect dot(tab, 2) == "114,60.2" and curve(tab, 2)[12] == dot(tab, 2)
   expect dot(tab, 3) == "167.5,60.2" and curve(tab, 3)[11] == dot(tab, 3)
@@ -110,11 +111,32 @@ test "the fourth chart begins at the first build-up that has an estimate" {
   wait(1s)
   expect curve(tab, 4).size == 11 and curve(tab, 4)[0] == dot(tab, 4)
   expect dot(tab, 4).starts_with("88.7,") and tab.texts(css(".what-if .power"))[0] == "10.5%"
+  expect tab.texts(css(".powers dt")) == List.filled_by(11, at => "{at + 2} months")
+}
+
+// A rise to 90% gives the widest figure there is, >99.9%.
+test "the fourth chart's figures are large enough to read, and clear of its lines and each other" {
+  set_time_limit(120s)
+  tab = open_tab("/")
+  enter(tab, "With new care (%)", each("39", "90"))
+  wait(1s)
+  for width in [320, 360, 710, 1000, 1280] {
+    tab.resize(width, 700)
+    chart = tab.bounding_box(css(".what-if > :last-child svg"))
+    powers = tab.bounding_boxes(css(".what-if .power"))
+    expect powers.size == 12
+      and powers.all(box => box.height >= 16.0 and box.y >= chart.y + chart.height)
+    for at in 1..=12 {
+      expect not tab.overflows_horizontally(css(".powers > :nth-child({at})"))
+    }
+
+    expect not tab.overflows_horizontally(css(".what-if > :last-child"))
+  }
 }
 
 test "the page keeps its height when the charts go, so it can't scroll under the brush" {
   tab = open_tab("/")
-  tab.resize(1280, 700)
+  tab.resize(each(710, 990, 1000, 1280), 700)
   wait(1s)
   before = tab.bounding_box(css(".what-if")).height
   enter(tab, "Clinics", "1")
