@@ -48,10 +48,10 @@ view Model() {
     "A clinic counts if it's measured in some month in which another clinic is measured too. "
     "The suggestion keeps ten that count, or all of them if there are fewer, and the slider can go further."
   </p>
+  <Test/>
   <h3>"What it leaves out"</h3>
   <p>
-    "The power is the chance of a significant result in the right direction, by a normal approximation with the correlations taken as known. "
-    "That's optimistic when clinics are few. "
+    "With either test, the correlations are taken as known. "
     "A rate is treated as an average, whose variance is the mean of p(1 − p) under the two kinds of care, which is rough for rare events. "
     "The build-up is taken as known and even, and the effect as the same everywhere. "
     "Check a final design by simulation."
@@ -73,5 +73,20 @@ view BuildUp() {
     "Most protocols fit one immediate effect. "
     "When K is above 1, the result also gives what that analysis would find on average, and its power. "
     "It usually finds too little, and can even find the wrong direction. The drops don't go by those figures."
+  </p>
+}
+
+view Test() {
+  <h3>"The normal approximation and the t test"</h3>
+  <p>
+    "The power is the chance of a significant result in the right direction. "
+    "The normal approximation is optimistic when clinics are few, and the t test puts Student's t in its place. "
+    "Its degrees of freedom are the clinics that count less two, and never below one, so dropping cells can lower them."
+  </p>
+  <p class="formula">"power = F(improvement / standard error − c)"</p>
+  <p>
+    "F is the distribution's cumulative probability, and c is its two-sided critical value. "
+    "The interval is ± c standard errors, and the smallest detectable is the improvement at which this power meets the target. "
+    "For the t test, this formula approximates the noncentral t, closely near the target, but roughly at low power or with under six clinics."
   </p>
 }
