@@ -21,3 +21,19 @@ pub fn clinics_that_count(clinics: [Clinic]) -> Size {
       and clinics.any(other => other.id != clinic.id and other.is_measured_in(month))
   })
 }
+
+pub proof fn order_never_changes_the_count(clinics: [Clinic], reordered: [Clinic]) {
+  require is_permutation(clinics, reordered)
+  claim clinics_that_count(clinics) == clinics_that_count(reordered)
+}
+
+// The harm would be for a clinic that's never measured to raise a t test's power.
+pub proof fn an_unmeasured_clinic_changes_no_count(
+  clinics: [Clinic],
+  with_idle: [Clinic],
+  idle: Clinic,
+) {
+  require with_idle == clinics + [idle]
+  require every cell in idle.months { not cell.is_measured }
+  claim clinics_that_count(with_idle) == clinics_that_count(clinics)
+}

@@ -22,6 +22,18 @@ pub fn chance_at(assumed: Assumptions, information: F64, counting: Size, improve
   min(chance_of_passing(assumed, counting, errors), normal_chance(assumed, errors))
 }
 
+pub proof fn the_t_test_never_has_more_power(
+  assumed: Assumptions,
+  information: F64,
+  counting: Size,
+) {
+  spec with_t = Assumptions { ..assumed, distribution: :student_t }
+  spec with_normal = Assumptions { ..assumed, distribution: :normal }
+  claim if chance(with_t, information, counting) returns by_t {
+    not (by_t > chance(with_normal, information, counting))
+  }
+}
+
 // The chance for an analysis that finds only this part of the improvement, on average.
 pub fn chance_with_part(assumed: Assumptions, information: F64, counting: Size, part: F64) -> F64 {
   errors = part * assumed.improvement() / standard_error(assumed, information)
@@ -72,4 +84,23 @@ pub fn smallest_detectable(assumed: Assumptions, information: F64, counting: Siz
   constant = k * rate_variance(assumed.usual_rate)
   improvement = (linear + (linear * linear + 4.0 * square * constant).sqrt()) / (2.0 * square)
   if improvement <= assumed.room() { improvement } else { none }
+}
+
+pub proof fn only_the_t_test_goes_by_the_clinics(
+  assumed: Assumptions,
+  information: F64,
+  part: F64,
+  counting: Size,
+) {
+  require assumed.distribution == :normal
+  claim identical(chance(assumed, information, counting), chance(assumed, information, 0))
+  claim identical(
+    chance_with_part(assumed, information, counting, part),
+    chance_with_part(assumed, information, 0, part),
+  )
+  claim identical(
+    smallest_detectable(assumed, information, counting),
+    smallest_detectable(assumed, information, 0),
+  )
+  claim critical_value(assumed, counting) == assumed.significance.z
 }
