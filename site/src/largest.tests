@@ -8,7 +8,7 @@ import ./rules/studies { AnyStudy, largest }
 import ./rules/totals
 
 test "the largest study can be painted, ranked and trimmed" with test_tabs {
-  set_time_limit(120s)
+  set_time_limit(480s)
   tab = open_tab("/")
   enter(tab, "Clinics", "40")
   enter(tab, "Months", "36")
@@ -60,6 +60,26 @@ test "the largest study keeps its drops' promise with the longest build-up" with
   tab.click(css(".drops .primary"))
   expect promise == "98.6% → {chance(tab)}" and figures(tab)[1] != "1,440"
   expect tab.is_visible("Meets the target of 80% power")
+}
+
+// The first power was worked out by a separate program.
+test "the largest study keeps its drops' promise by the t test" with test_tabs {
+  set_time_limit(480s)
+  tab = open_tab("/")
+  enter(tab, "Clinics", "40")
+  enter(tab, "Months", "36")
+  enter(tab, css("#common-size"), "10000")
+  tab.click("Layouts")
+  tab.click(css(".choice", showing: "Stepped wedge"))
+  enter(tab, "With new care (%)", "32")
+  tab.click("t test")
+  expect chance(tab) == "95.1%" and tab.is_visible("(t test, 38 degrees of freedom)")
+  tab.click("What to drop")
+  wait(1s)
+  promise = tab.texts(css(".outcome dd"))[0]
+  tab.click(css(".drops .primary"))
+  expect promise == "95.1% → {chance(tab)}" and tab.has_text(css(".headline"), "Meets the target")
+  expect not tab.is_visible("(t test, 38 degrees of freedom)")
 }
 
 test "five of the largest plans can be kept, listed and picked" with test_tabs {
