@@ -26,7 +26,7 @@ A web page for planning a study in which clinics adopt a new practice at differe
 
 - The model fits these fractions as known. Her improvement, the standard error and the smallest detectable are of the full effect.
 - There's an estimate exactly when some month has two measured cells with different fractions. The marked months, their legend and the advice follow that.
-- The result, the shares, the readout, the drops, the charts, Layouts and Earlier plans all follow K. A fourth chart has the power for each K that has an estimate.
+- The result, the shares, the readout, the drops, the charts, Layouts and Earlier plans all follow K. A fourth chart has the power for each K that has an estimate, and lists those figures under it.
 - When K is above 1, the result also gives the improvement that an analysis with one immediate effect would find on average, and its power. It says so if that's in the wrong direction, or if that analysis has no estimate, as when no month measures both kinds of care. The drops don't go by these figures.
 - When K is above 1, the paragraph describes the build-up, and Earlier plans names K. The CSV's last column, months_of_new_care, always has N for every cell, and 0 for usual care.
 
@@ -41,7 +41,7 @@ A web page for planning a study in which clinics adopt a new practice at differe
 
 - A clinic **counts** if it's measured in some month in which another clinic is measured too. Otherwise the month effects absorb all that it tells us.
 - The suggestion stops before the first ranked drop that would both lower the number that count and leave it below ten, even if the design is short of its target. When this alone stops it, the panel says so and gives the number of clinics. The slider can go further, and she can drop those cells.
-- The few-clinics warning in the result, the drops, the paragraph and Earlier plans goes by the clinics that count. "Clinics still measured" and the paragraph's first sentence give those that are measured, and the warning in Layouts goes by the grid's rows.
+- With the normal approximation, the few-clinics warning in the result, the drops, the paragraph and Earlier plans goes by the clinics that count. "Clinics still measured" and the paragraph's first sentence give those that are measured, and the warning in Layouts goes by the grid's rows.
 
 **Replacing her plan never loses it unannounced.** It comes back exactly as it was, unless five newer ones have pushed it out.
 
@@ -63,7 +63,7 @@ A web page for planning a study in which clinics adopt a new practice at differe
 - **What to drop** crosses out the least informative cells, as many as the target power and the rule of ten clinics allow. If the design is already short of the target, it crosses out those that together hold under 1% of the information. The slider picks any other number, which lasts until the ranking changes. They can't be dropped in the middle of a stroke.
 - **Share** copies a link that holds the whole plan, or a paragraph for the protocol, or downloads the cells as CSV. That's written for a spreadsheet, so it begins with a byte-order mark, and a name such as 007 or =1+1 has a ' before it. Its care column says "unmeasured" for any unmeasured cell, whose care shows in months_of_new_care.
 
-The plan is saved in the browser, and is the same in every tab. If it can't be read, the page says so and shows the example. A copy of the page from before there was a K ignores K, and can't read a newer plan that has unmeasured cells. Undo goes back 200 steps, until the page is reloaded or another tab changes the plan. A study can have up to 40 clinics, 36 months and 10,000 people in a cell, and an ICC of up to 0.95. At that size, ranking the drops takes a few seconds, in the background.
+The plan is saved in the browser, and is the same in every tab. If it can't be read, the page says so and shows the example. A copy of the page from before there was a K ignores K, and can't read a newer plan that has unmeasured cells. One from before the t test shows the normal approximation, and loses the choice in any plan that it saves. Undo goes back 200 steps, until the page is reloaded or another tab changes the plan. A study can have up to 40 clinics, 36 months and 10,000 people in a cell, and an ICC of up to 0.95. At that size, ranking the drops takes a few seconds, in the background.
 
 ## The model
 
@@ -72,7 +72,7 @@ The brief leaves these open, so they're decisions, and a statistician should che
 - Different people are measured each month, so each counts once in the totals. There are no cohorts. A clinic's group is the same size in every measured month.
 - The estimate is by generalized least squares on the clinics' monthly averages, with a fixed effect for each month and one treatment effect, of which each cell has a known fraction.
 - The correlation between a clinic's months stays the same (exchangeable), drops once (nested exchangeable) or fades month by month (discrete-time decay).
-- Power is the chance that a two-sided test is significant in the right direction, by a normal approximation with known correlations. That's optimistic when clinics are few, and below ten the page says so, as the owner's rules set out. A power that misses the target is never rounded up to it, and the smallest detectable improvement is never rounded down.
+- Power is the chance that a two-sided test is significant in the right direction, with known correlations. The normal approximation is optimistic when clinics are few, and below ten the page says so, as the owner's rules set out. The t test's formula approximates the noncentral t, closely near the target, but roughly at low power or with under six clinics. A power that misses the target is never rounded up to it, and the smallest detectable improvement is never rounded down.
 - A rate is treated as an average whose variance is the mean of p(1 − p) under usual care and the full effect, whatever a cell's fraction.
 - The analysis that ignores the build-up is the same fit with 0 and 1 in place of the fractions. Its standard error is the one that K = 1 gives, so only its average is off.
 - Drops are chosen one at a time, with a new fit after each, so another set of the same size may lose less. They may empty a whole clinic, and the panel says how many are left.
@@ -84,15 +84,18 @@ The rules are in site/src/rules, which has no vars or views. The proofs cover ca
 | Rule | Proved | Only tested |
 |-|-|-|
 | If the treatment can't be separated from the calendar month, there's no estimate. | At every K, there's an estimate exactly when some month has two measured cells with different fractions. There's none if the month alone tells a measured clinic's fraction, or if all the clinics keep to one schedule of care, whatever they measure. | That this is exactly when the least-squares problem has an answer, and that the page says so, and marks those months. |
+| The t test has the clinics that count less two as its degrees of freedom, and at least one. | That number, from the clinics that count. Neither reordering nor adding a wholly unmeasured clinic changes how many count. The suggestion judges each drop by the clinics that it leaves. | Student's t itself, and the power, the interval and the smallest detectable that come from it. That each part of the page is given her test and the right clinics. Saving the choice, and the words that name it. |
+| The main power is never higher by the t test. | It isn't, for any assumptions, information and number of clinics. That rests on a check that runs on every call, which takes the lower of the two. | That the check only ever removes a rounding error. |
+| With the normal approximation, nothing has changed. | Its powers, its critical value and its smallest detectable don't depend on the number of clinics. The few-clinics warning is worded exactly for that test with two to nine clinics. | That the figures and the drops are the same as before, and that older plans open with it. |
 | The effect builds up in equal steps. | N is the run of new care that ends in that month, measured or not, and its fraction is N/K up to the whole. The rows that are made for the CSV have each cell's N. | That each part of the page is given her K, the bars and the readout, the fourth chart and the paragraph. |
 | Leaving a cell unmeasured never changes how long any clinic has had new care. | Neither the Unmeasured brush nor any number of drops changes any cell's care or N. | That the power that the drops or the readout promise is the one that she gets. The care in Layouts and in added clinics. Saving it, and reading older plans. |
 | When K is 1, the care of unmeasured cells changes nothing. | The model is then given 0 or 1 for each measured cell, by its own care alone. | That the information, the shares and the drops are the same to the last bit, ties included. |
 | The result says what ignoring the build-up would find. | That analysis has an estimate exactly when some month measures both kinds of care. | Its average, its power and their words. |
 | Every measured cell counts, and unmeasured cells add no data. | The model is given each clinic's measured months, once each and with their own fractions, and no others. Every measured cell of every clinic gets a share, and no other cell does. Adding a wholly unmeasured clinic leaves the estimate identical, whatever its size. | That the arithmetic uses all that it's given, and agrees with a fit of the measured cells alone. |
 | Participant totals are exact. | The totals for each care, each clinic and the whole study are whole-number sums over the measured cells. The rows that are made for the CSV have the clinic's group in each measured cell and 0 in the rest, and add up to those totals. | Writing those numbers into the CSV and the paragraph, and the participants that drops would save. |
-| Reordering the clinics never changes the result. | For any order and any K, the information, every cell's share, the ranking of drops, the finding that ignores the build-up and the totals are identical, to the last bit. Moving a clinic only reorders them. | That each figure is drawn in its own clinic's row, and that the charts, the paragraph and the CSV's rows stay the same. |
+| Reordering the clinics never changes the result. | For any order and any K, the information, every cell's share, the ranking of drops, the finding that ignores the build-up, the clinics that count and the totals are identical, to the last bit. Moving a clinic only reorders them. | That each figure is drawn in its own clinic's row, and that the charts, the paragraph and the CSV's rows stay the same. |
 | Suggested drops leave a usable study. | Taking any number of the ranked drops, in order, leaves an estimate, and changes only the dropped cells. That rests on two checks that run on every call: the ranking stops before a drop that would lose the estimate, and it refuses to trim a design whose measured clinics or K aren't the ones that it ranked. It never refuses its own. | That the cells that go are the ones that were crossed out, that none go in the middle of a stroke, and that a double click or a held Enter drops only one set. |
-| The suggested number of drops keeps the target. | If the design meets its target, it still does after each suggested drop. If it doesn't, each leaves 99% of the information. One more would break that, or the rule of ten clinics. The power and the information are the ranking's own figures. | That those figures are right, and that each drop is the cheapest that's left. |
+| The suggested number of drops keeps the target. | If the design meets its target, it still does after each suggested drop. If it doesn't, each leaves 99% of the information. One more would break that, or the rule of ten clinics. The power is by her test, from the ranking's own figures for the information and the clinics. | That those figures are right, and that each drop is the cheapest that's left. |
 | The suggested drops keep ten clinics. | The design that's left has at least ten clinics that count, or as many as it had if that was fewer. The ranking's count after any number of drops is that of the design that's left. The clinics are the reason for stopping exactly when the next drop would break this rule and no other. | The panel's words, and that each few-clinics warning is given the right count. |
 | Replacing her plan never loses it unannounced. | The list has at most five plans, none twice, and never the example. Keeping any other plan puts it first, unchanged, with the rest in their order. Only the fifth can be pushed out, and only by a plan that wasn't listed. Undo and Redo never keep a plan, which rests on Stet's experimental model of a page. | That Start over, a link and a pick each keep her plan when they should. Storing the list and reading it back, in several tabs, with a damaged plan or in a full browser. The notices, and the figures in the list. |
 | A power that misses the target is never rounded up to it. | For each of the four targets, a miss is held more than 0.09 points below the target before it's printed. | Printing it to one decimal place, and that the result, the analysis that ignores the build-up, the readout, the drops, the layouts and the paragraph each use her target. That the smallest detectable improvement meets it, as printed. |
@@ -101,7 +104,7 @@ The rules are in site/src/rules, which has no vars or views. The proofs cover ca
 
 It's also proved that a design is always a full grid whose clinics have their own ids, that the three plain brushes paint their block and no other cell, that the Rollout brush measures the rows that it crosses and leaves the others alone, and that no stroke, layout or drop changes a clinic's name or group size. Changing the number of months or clinics keeps the cells that remain, added months copy the last, removing a clinic keeps the others, and renaming or resizing changes nothing else.
 
-**The numbers themselves are tested, and not proved.** The information, the shares and the finding that ignores the build-up are compared with a slow, separate least-squares fit on generated studies of up to 40 clinics by 36 months, with K from 1 to 12. With K = 1, the fit is also compared with Hussey and Hughes's formula, and with exact fractions at the extremes. In a large study only some of the shares are compared, and four of the drops are shown to be the cheapest. Every drop is, in studies of 4 by 5. The correlation is tested for every two of the 36 months. Power, the charts, what the layouts and the Rollout brush paint, saving, links, Undo and all that's drawn are only tested. Page tests read the figures back, up to the largest study, and compare them with answers from a separate program. In random sessions, they compare the totals, the standard error and the shares with the slow fit after every step.
+**The numbers themselves are tested, and not proved.** The information, the shares and the finding that ignores the build-up are compared with a slow, separate least-squares fit on generated studies of up to 40 clinics by 36 months, with K from 1 to 12. With K = 1, the fit is also compared with Hussey and Hughes's formula, and with exact fractions at the extremes. In a large study only some of the shares are compared, and four of the drops are shown to be the cheapest. Every drop is, in studies of 4 by 5. The correlation is tested for every two of the 36 months. Student's t is compared with the area under its density for 1 to 40 degrees of freedom, and with tabled values. Power, the charts, what the layouts and the Rollout brush paint, saving, links, Undo and all that's drawn are only tested. Page tests read the figures back, up to the largest study, and compare them with answers from a separate program. In random sessions, they compare the totals, the standard error and the shares with the slow fit after every step.
 
 ## The code
 
@@ -114,4 +117,4 @@ It's also proved that a design is always a full grid whose clinics have their ow
 | painter.stet, commands.stet, sharing.stet | Strokes, shortcuts and links. |
 | views/ | The parts of the page, with their styles and tests. |
 
-The page uses Stet's look, icons, extra/sortable, extra/undo, and the dialog, menus, tabs, toasts, tooltips and shortcuts widgets. The grid isn't an extra/data_table, since that edits records by typing, and can't have its rows dragged into order or its cells painted. It does use that package's rules for moving among cells. Earlier plans is a list of up to five buttons, and not a table. It isn't kept in a storage.slot, which would go on listing a plan that it had failed to save. Stet has no part for charts, so those are plain SVG.
+The page uses Stet's look, icons, extra/sortable, extra/undo, and the dialog, menus, tabs, toasts, tooltips and shortcuts widgets. The grid isn't an extra/data_table, since that edits records by typing, and can't have its rows dragged into order or its cells painted. It does use that package's rules for moving among cells. Earlier plans is a list of up to five buttons, and not a table. It isn't kept in a storage.slot, which would go on listing a plan that it had failed to save. Stet has no part for charts, so those are plain SVG. The fourth chart's figures are a list that wraps, and not a data_table, since there's nothing to sort or search.
