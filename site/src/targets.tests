@@ -5,6 +5,7 @@ with test_tabs
 
 // Each rate gives the example a power that's about 0.02 short of the target.
 test "nowhere on the page is a power rounded up to a target that it misses" {
+  set_time_limit(120s)
   for (target, rate, shown) in [
     ("80%", "38.212", "79.9%"),
     ("85%", "38.796", "84.9%"),
