@@ -86,7 +86,7 @@ The rules are in site/src/rules, which has no vars or views. The proofs cover ca
 | If the treatment can't be separated from the calendar month, there's no estimate. | At every K, there's an estimate exactly when some month has two measured cells with different fractions. There's none if the month alone tells a measured clinic's fraction, or if all the clinics keep to one schedule of care, whatever they measure. | That this is exactly when the least-squares problem has an answer, and that the page says so, and marks those months. |
 | The t test has the clinics that count less two as its degrees of freedom, and at least one. | That number, from the clinics that count. Neither reordering nor adding a wholly unmeasured clinic changes how many count. The suggestion judges each drop by the clinics that it leaves. | Student's t itself, and the power, the interval and the smallest detectable that come from it. That each part of the page is given her test and the right clinics. Saving the choice, and the words that name it. |
 | The main power is never higher by the t test. | It isn't, for any assumptions, information and number of clinics. That rests on a check that runs on every call, which takes the lower of the two. | That the check only ever removes a rounding error. |
-| With the normal approximation, nothing has changed. | Its powers, its critical value and its smallest detectable don't depend on the number of clinics. The few-clinics warning is worded exactly for that test with two to nine clinics. | That the figures and the drops are the same as before, and that older plans open with it. |
+| With the normal approximation, nothing has changed. | Its powers, its critical value and its smallest detectable don't depend on the number of clinics. The rule for the few-clinics warning gives one for two to nine clinics, and never with the t test. | That the figures and the drops are the same as before, and that older plans open with it. |
 | The effect builds up in equal steps. | N is the run of new care that ends in that month, measured or not, and its fraction is N/K up to the whole. The rows that are made for the CSV have each cell's N. | That each part of the page is given her K, the bars and the readout, the fourth chart and the paragraph. |
 | Leaving a cell unmeasured never changes how long any clinic has had new care. | Neither the Unmeasured brush nor any number of drops changes any cell's care or N. | That the power that the drops or the readout promise is the one that she gets. The care in Layouts and in added clinics. Saving it, and reading older plans. |
 | When K is 1, the care of unmeasured cells changes nothing. | The model is then given 0 or 1 for each measured cell, by its own care alone. | That the information, the shares and the drops are the same to the last bit, ties included. |
