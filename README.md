@@ -79,26 +79,26 @@ The brief leaves these open, so they're decisions, and a statistician should che
 
 ## The rules, and how each is kept
 
-The rules are in site/src/rules, which has no vars or views. The proofs cover calls that return, and stop at that folder: what the page passes to a rule, and what it draws from the answer, are only tested.
+The rules are in site/src/rules, which has no vars or views. The proofs cover calls that return, and have two gaps that all the rules share. No proof says that a power, a standard error or a share is the right number, or that it's worked out from her K, group sizes and correlations. And what the page passes to a rule, and what it draws from the answer, are only tested.
 
 | Rule | Proved | Only tested |
 |-|-|-|
 | If the treatment can't be separated from the calendar month, there's no estimate. | At every K, there's an estimate exactly when some month has two measured cells with different fractions. There's none if the month alone tells a measured clinic's fraction, or if all the clinics keep to one schedule of care, whatever they measure. | That this is exactly when the least-squares problem has an answer, and that the page says so, and marks those months. |
-| The t test has the clinics that count less two as its degrees of freedom, and at least one. | That number, from the clinics that count. Neither reordering nor adding a wholly unmeasured clinic changes how many count. The suggestion judges each drop by the clinics that it leaves. | Student's t itself, and the power, the interval and the smallest detectable that come from it. That each part of the page is given her test and the right clinics. Saving the choice, and the words that name it. |
-| The main power is never higher by the t test. | It isn't, for any assumptions, information and number of clinics. That rests on a check that runs on every call, which takes the lower of the two. | That the check only ever removes a rounding error. |
-| With the normal approximation, nothing has changed. | Its powers, its critical value and its smallest detectable don't depend on the number of clinics. The rule for the few-clinics warning gives one for two to nine clinics, and never with the t test. | That the figures and the drops are the same as before, and that older plans open with it. |
+| The t test has the clinics that count less two as its degrees of freedom, and at least one. | The clinics are counted, and the degrees of freedom found from the count, as the rule says. Neither reordering nor adding a wholly unmeasured clinic changes the count. The suggestion judges each drop by the clinics that it leaves. | Student's t itself, and the power, the interval and the smallest detectable that come from it. That each part of the page is given her test and the right clinics. Saving the choice, and the words that name it. |
+| The main power is never higher by the t test. | For any study, the t test's power is at most the normal approximation's. That's checked on every call, which works out both and takes the lower. | That taking the lower only ever removes a rounding error. |
+| With the normal approximation, the figures are as they were before there was a t test. | Only that degrees of freedom play no part in its powers, its critical value or its smallest detectable. The few-clinics warning is for two to nine clinics, and never for the t test. | The rule itself: that the figures and the drops are the same as before, and that older plans open with the normal approximation. |
 | The effect builds up in equal steps. | N is the run of new care that ends in that month, measured or not, and its fraction is N/K up to the whole. The rows that are made for the CSV have each cell's N. | That each part of the page is given her K, the bars and the readout, the fourth chart and the paragraph. |
 | Leaving a cell unmeasured never changes how long any clinic has had new care. | Neither the Unmeasured brush nor any number of drops changes any cell's care or N. | That the power that the drops or the readout promise is the one that she gets. The care in Layouts and in added clinics. Saving it, and reading older plans. |
-| When K is 1, the care of unmeasured cells changes nothing. | The model is then given 0 or 1 for each measured cell, by its own care alone. | That the information, the shares and the drops are the same to the last bit, ties included. |
+| When K is 1, the care of unmeasured cells changes nothing. | Each measured cell's fraction is then 0 or 1, by its own care alone. | That the information, the shares and the drops are the same to the last bit, ties included. |
 | The result says what ignoring the build-up would find. | That analysis has an estimate exactly when some month measures both kinds of care. | Its average, its power and their words. |
-| Every measured cell counts, and unmeasured cells add no data. | The model is given each clinic's measured months, once each and with their own fractions, and no others. Every measured cell of every clinic gets a share, and no other cell does. Adding a wholly unmeasured clinic leaves the estimate identical, whatever its size. | That the arithmetic uses all that it's given, and agrees with a fit of the measured cells alone. |
+| Every measured cell counts, and unmeasured cells add no data. | A clinic's data for the fit are its measured months, once each, and no others. Every measured cell gets a share, and no other cell does. Adding a wholly unmeasured clinic leaves the estimate identical, whatever its size. | That the fit uses all those data, with the fractions for her K, and agrees with a fit of the measured cells alone. |
 | Participant totals are exact. | The totals for each care, each clinic and the whole study are whole-number sums over the measured cells. The rows that are made for the CSV have the clinic's group in each measured cell and 0 in the rest, and add up to those totals. | Writing those numbers into the CSV and the paragraph, and the participants that drops would save. |
 | Reordering the clinics never changes the result. | For any order and any K, the information, every cell's share, the ranking of drops, the finding that ignores the build-up, the clinics that count and the totals are identical, to the last bit. Moving a clinic only reorders them. | That each figure is drawn in its own clinic's row, and that the charts, the paragraph and the CSV's rows stay the same. |
-| Suggested drops leave a usable study. | Taking any number of the ranked drops, in order, leaves an estimate, and changes only the dropped cells. That rests on two checks that run on every call: the ranking stops before a drop that would lose the estimate, and it refuses to trim a design whose measured clinics or K aren't the ones that it ranked. It never refuses its own. | That the cells that go are the ones that were crossed out, that none go in the middle of a stroke, and that a double click or a held Enter drops only one set. |
-| The suggested number of drops keeps the target. | If the design meets its target, it still does after each suggested drop. If it doesn't, each leaves 99% of the information. One more would break that, or the rule of ten clinics. The power is by her test, from the ranking's own figures for the information and the clinics. | That those figures are right, and that each drop is the cheapest that's left. |
+| Drops always leave an estimate, however low its power. | Taking any number of the ranked drops, in order, leaves an estimate, and changes only the dropped cells. That's checked on every call: the ranking stops before a drop that would lose the estimate, and its drops are refused if the measured clinics or K have changed since. They're never refused for the design that was ranked. | That the cells that go are the ones that were crossed out, that none go in the middle of a stroke, and that a double click or a held Enter drops only one set. |
+| The suggested number of drops keeps the target. | By the ranking's own figures, a design that meets its target by her test still does after the suggested drops, and one that's short of it keeps 99% of its information. If the ranking has a next drop, that would break this rule or the rule of ten clinics. | That those figures are right, and that each drop is the cheapest that's left. On a few designs, that the ranking goes on until no more cells can go, so that the suggestion isn't too small. |
 | The suggested drops keep ten clinics. | The design that's left has at least ten clinics that count, or as many as it had if that was fewer. The ranking's count after any number of drops is that of the design that's left. The clinics are the reason for stopping exactly when the next drop would break this rule and no other. | The panel's words, and that each few-clinics warning is given the right count. |
 | Replacing her plan never loses it unannounced. | The list has at most five plans, none twice, and never the example. Keeping any other plan puts it first, unchanged, with the rest in their order. Only the fifth can be pushed out, and only by a plan that wasn't listed. Undo and Redo never keep a plan, which rests on Stet's experimental model of a page. | That Start over, a link and a pick each keep her plan when they should. Storing the list and reading it back, in several tabs, with a damaged plan or in a full browser. The notices, and the figures in the list. |
-| A power that misses the target is never rounded up to it. | For each of the four targets, a miss is held more than 0.09 points below the target before it's printed. | Printing it to one decimal place, and that the result, the analysis that ignores the build-up, the readout, the drops, the layouts and the paragraph each use her target. That the smallest detectable improvement meets it, as printed. |
+| A power that misses the target is never rounded up to it. | For each of the four targets, a power that misses it is put more than 0.09 points below it before rounding, so that 79.99% becomes 79.9%. | Printing it to one decimal place, and that the result, the analysis that ignores the build-up, the readout, the drops, the layouts and the paragraph each use her target. That the smallest detectable improvement meets it, as printed. |
 
 **The rule about reordering is about the painted design,** where a clinic takes its cells along. It doesn't cover what paints by row. The cards in Layouts give out switching months from the top row down, so their figures do follow the order when groups differ in size: in the example, Staircase goes from 74.5% with 1,345 people to 75.1% with 1,360 when Glen Street is moved to the top. The Rollout brush goes by row too, and the Clinics field copies or removes the bottom rows.
 
