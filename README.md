@@ -13,6 +13,12 @@ A web page for planning a study in which clinics adopt a new practice at differe
 
 ## The owner's rules
 
+**Undo and Redo, by key or by button, only ever give a plan that she had.** In a field, Ctrl+Z and Ctrl+Shift+Z do what the buttons do, and the fields then show the plan.
+
+- If she has typed something and not entered it, Ctrl+Z takes back just that, in that field. An entry that was refused counts as such typing.
+- Ctrl+Shift+Z gives up such typing and then redoes, so that neither key ever enters half a number.
+- Undo in the browser's own menus does what Ctrl+Z does. Neither does anything behind a dialog.
+
 **The test is a normal approximation or a t test.** The choice is under **The test**, and is saved, shared and undone like the other assumptions. It's Normal approximation at first, and in saved plans, links and earlier plans from before there was a choice. With that, every figure and suggested drop is as it was then.
 
 - The t test puts Student's t in place of the normal distribution. Its degrees of freedom are the clinics that count less two, and never below one.
@@ -115,6 +121,7 @@ It's also proved that a design is always a full grid whose clinics have their ow
 | keeping.stet | The earlier plans, which are stored as a line of JSON each. |
 | findings.stet, suggestions.stet | What the rules make of the plan. |
 | painter.stet, commands.stet, sharing.stet | Strokes, shortcuts and links. |
+| typing.stet | What's been typed in a field, and not yet entered. |
 | views/ | The parts of the page, with their styles and tests. |
 
 The page uses Stet's look, icons, extra/sortable, extra/undo, and the dialog, menus, tabs, toasts, tooltips and shortcuts widgets. The grid isn't an extra/data_table, since that edits records by typing, and can't have its rows dragged into order or its cells painted. It does use that package's rules for moving among cells. Earlier plans is a list of up to five buttons, and not a table. It isn't kept in a storage.slot, which would go on listing a plan that it had failed to save. Stet has no part for charts, so those are plain SVG. The fourth chart's figures are a list that wraps, and not a data_table, since there's nothing to sort or search.

@@ -99,8 +99,10 @@ test "in every field, Ctrl+Z takes back any typing, and then the step before it"
   expect tab.count(css("input:not([type=range])")) == fields_of(before).size
   tab.click("t test")
   after = saved_plan(tab)
-  for (field, _) in fields_of(before) {
+  for (field, shown) in fields_of(before) {
     for text in ["1", "", "1e"] {
+      // Emptying a field that's empty already types nothing.
+      if text.is_empty() and shown.is_empty() { continue }
       tab.type(field, text)
       tab.press("ctrl+z")
       expect saved_plan(tab) == after and tab.is_focused(field)

@@ -39,6 +39,7 @@ view Improvement() {
             max="99.9"
             step="any"
             value={@assumed.usual_rate}
+            data-entered={@assumed.usual_rate}
             on.change={assume(it => it.usual_rate = value)}
           />
         </label>
@@ -50,6 +51,7 @@ view Improvement() {
             max="99.9"
             step="any"
             value={@assumed.new_rate}
+            data-entered={@assumed.new_rate}
             on.change={assume(it => it.new_rate = value)}
           />
         </label>
@@ -62,6 +64,7 @@ view Improvement() {
             max="1000000"
             step="any"
             value={@assumed.difference}
+            data-entered={@assumed.difference}
             on.change={assume(it => it.difference = value)}
           />
         </label>
@@ -73,6 +76,7 @@ view Improvement() {
             max="1000000"
             step="any"
             value={@assumed.deviation}
+            data-entered={@assumed.deviation}
             on.change={assume(it => it.deviation = value)}
           />
         </label>
@@ -91,6 +95,7 @@ view BuildUp() {
       min="1"
       max={max_build_up}
       value={workspace.assumed.build_up}
+      data-entered={workspace.assumed.build_up}
       on.change={assume(it => it.build_up = value)}
     />
   </div>
@@ -106,6 +111,7 @@ view GroupSize() {
       max={max_group_size}
       placeholder="varies"
       value={workspace.design.common_size()}
+      data-entered={workspace.design.common_size().map(size => "{size}") else ""}
       on.change={if value is some(size) { redesign(it => it.resize_all(size)) }}
     />
   </div>
@@ -135,6 +141,7 @@ view Likeness() {
         max={max_icc}
         step="any"
         value={@alike.icc}
+        data-entered={@alike.icc}
         on.change={assume(it => it.alike.icc = value)}
       />
     </div>
@@ -164,6 +171,7 @@ view Likeness() {
           max="1"
           step="any"
           value={@alike.carryover}
+          data-entered={@alike.carryover}
           on.change={assume(it => it.alike.carryover = value)}
         />
       </div>

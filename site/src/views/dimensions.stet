@@ -21,6 +21,7 @@ pub view Dimensions() {
         min="1"
         max={max_clinics}
         value={@clinic_count}
+        data-entered={@clinic_count}
         on.change={redesign(it => it.set_clinic_count(value))}
       />
     </Stepper>
@@ -37,6 +38,7 @@ pub view Dimensions() {
         min="1"
         max={max_months}
         value={@month_count}
+        data-entered={@month_count}
         on.change={redesign(it => it.set_month_count(value))}
       />
     </Stepper>

@@ -61,6 +61,7 @@ view ClinicRow(clinic: Clinic) {
       aria-label="Name of {clinic.name}"
       maxlength="60"
       value={clinic.name}
+      data-entered={clinic.name}
       on.change={rename(value)}
     />
     <input
@@ -70,6 +71,7 @@ view ClinicRow(clinic: Clinic) {
       min="1"
       max={max_group_size}
       value={clinic.size}
+      data-entered={clinic.size}
       on.change={redesign(it => it.resize(clinic.id, value))}
     />
     if workspace.design.row_of(clinic.id) is some(row) { <Cells clinic={clinic} row={row}/> }
