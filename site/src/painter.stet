@@ -1,6 +1,7 @@
 // Turns the pointer and the keys into strokes.
 import extra/data_table/cells { Cell }
 import ./rules/stroke { Brush, Stroke }
+import ./typing
 import ./workspace
 
 pub var brush = Brush.new
@@ -94,6 +95,7 @@ pub fn drag(pressed: Cell, event: PointerEvent) {
 pub fn release(event: PointerEvent) {
   if @holder != event.id { return }
   @holder = none
+  await typing.enter()
   workspace.finish_stroke()
 }
 

@@ -33,3 +33,14 @@ pub fn take_back() -> ignorable Bool {
   @is_typing = false
   true
 }
+
+// A press that changes the plan calls this first. A slider moves before it takes the focus, and a
+// finger may not take the focus at all, so the entry would come last and overrule the press.
+pub fn enter() {
+  if not @is_typing { return }
+  field = as_field(document.active_element) else return
+  field.blur()
+
+  // The field's own handler runs meanwhile.
+  await next_draw()
+}

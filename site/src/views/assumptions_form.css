@@ -19,3 +19,6 @@ input, select { width: 100%; min-width: 0; color: var(--foreground); font-size: 
 .dial { display: grid; grid-template-columns: minmax(0, 1fr) 4.75rem; gap: 0 0.75rem; align-items: center; }
 .dial [type="number"] { grid-area: 1 / 2 / 3; }
 .dial .alone { grid-row: 1 / 3; }
+
+/* A press enters what's typed here, which moves the thumb away, so it has to land on the track. */
+.dial:has([type="number"]:focus) [type="range"]::-webkit-slider-thumb { pointer-events: none; }

@@ -3,6 +3,7 @@ import ../rules/assumptions { Distribution, Outcome, Significance, Target }
 import ../rules/design { max_group_size }
 import ../rules/exposure { max_build_up }
 import ../rules/likeness { Fading, max_icc }
+import ../typing
 import ../workspace { assume, redesign, slide }
 
 pub view AssumptionsForm() {
@@ -131,6 +132,7 @@ view Likeness() {
         max="0.3"
         step="0.001"
         value={@alike.icc}
+        on.pointerdown={await typing.enter()}
         on.input={slide(it => it.alike.icc = value)}
         on.change={workspace.end_slide()}
       />
@@ -161,6 +163,7 @@ view Likeness() {
           max="1"
           step="0.01"
           value={@alike.carryover}
+          on.pointerdown={await typing.enter()}
           on.input={slide(it => it.alike.carryover = value)}
           on.change={workspace.end_slide()}
         />

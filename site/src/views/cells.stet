@@ -42,7 +42,7 @@ view CellButton(clinic: Clinic, row: Size, month: Size) {
     on.pointerenter={painter.inspect(@place)}
     on.pointerdown={painter.press(@place, event)}
     on.pointermove={painter.drag(@place, event)}
-    on.pointerup={painter.release(event)}
+    on.pointerup={await painter.release(event)}
     on.pointercancel={painter.cancel()}
     on.keydown={painter.move_by_key(@place, event)}
     on.click={if event.click_count == 0 { painter.paint_by_key(@place) }}
