@@ -1,6 +1,6 @@
 // A finger that scrolls the page changes nothing, wherever it starts.
 import test_tabs { BrowserTab, css, open_blank_tab, wait }
-import ./reading { chance }
+import ./reading { cell, chance, enter }
 
 with test_tabs
 
@@ -15,15 +15,15 @@ fn open_phone() -> BrowserTab {
   tab
 }
 
-// Moves a finger from the middle of a slider, and returns whether that scrolled the page.
-fn swipe(tab: BrowserTab, slider: Str, right: F64, down: F64) -> ignorable Bool {
-  size = tab.bounding_box(slider)
+// Moves a finger from the middle of a target, and returns whether that scrolled the page.
+fn swipe(tab: BrowserTab, target: Str, right: F64, down: F64) -> ignorable Bool {
+  size = tab.bounding_box(target)
   (x, y) = (size.width / 2.0, size.height / 2.0)
-  tab.finger_down(slider, x, y)
-  before = tab.bounding_box(slider)
-  tab.finger_move(slider, x + right, y + down)
+  tab.finger_down(target, x, y)
+  before = tab.bounding_box(target)
+  tab.finger_move(target, x + right, y + down)
   tab.finger_up()
-  tab.bounding_box(slider).y != before.y
+  tab.bounding_box(target).y != before.y
 }
 
 test "a swipe up from a slider only scrolls" {
@@ -51,4 +51,51 @@ test "a tap or a sideways drag sets a slider, in one step" {
   }
 
   expect tab.is_disabled("Undo")
+}
+
+// All that she can see, sliders included, and what's saved.
+fn state(tab: BrowserTab) -> (Text, Text?) { (tab.screen(), tab.stored(:local, "plan")) }
+
+// The browser scrolls for anything from straight up or down to the diagonal.
+const swipes = [(0.0, -90.0), (0.0, 90.0), (30.0, -90.0), (-80.0, 90.0), (90.0, -90.0)]
+
+test "no swipe that scrolls changes anything, even with a step to redo and an entry half made" {
+  set_time_limit(120s)
+  (panel, sliders) = each(
+    ("Assumptions", ["ICC slider", "CAC slider"].list()),
+    ("What to drop", [drop_count].list()),
+  )
+  tab = open_phone()
+  for months in ["13", "14"] { enter(tab, "Months", months) }
+  tab.tap("Undo")
+  tab.tap(panel)
+  wait(1s)
+  expect tab.count(css("[type=range]")) == sliders.size
+  tab.type("Months", "1")
+  for target in sliders + [cell(11, 6)] {
+    for (right, down) in swipes {
+      before = state(tab)
+      expect swipe(tab, target, right, down)
+      expect state(tab) == before
+    }
+  }
+
+  tab.press("ctrl+z")
+  expect tab.value("Months") == "13"
+}
+
+test "a drag is one step, even if it starts on the thumb or comes back to it" {
+  tab = open_phone()
+  tab.tap("ICC slider")
+  size = tab.bounding_box("ICC slider")
+  tab.finger_down("ICC slider", size.width / 2.0, 12.0)
+  for x in [20.0, size.width / 2.0] { tab.finger_move("ICC slider", x, 12.0) }
+  tab.finger_up()
+  swipe(tab, "ICC slider", 140.0, 0.0)
+  expect tab.value(icc) == "0.3"
+  swipe(tab, "CAC slider", -140.0, 0.0)
+  tab.tap("Undo")
+  expect tab.value(icc) == "0.3" and tab.value("CAC slider") == "0.95"
+  tab.tap("Undo")
+  expect tab.value(icc) == "0.15"
 }
