@@ -19,6 +19,8 @@ A web page for planning a study in which clinics adopt a new practice at differe
 - Ctrl+Shift+Z gives up such typing and then redoes, so that neither key ever enters half a number.
 - Undo in the browser's own menus does what Ctrl+Z does. Neither does anything behind a dialog.
 
+**Scrolling never changes her plan.** A swipe that scrolls leaves every slider, Undo and Redo as they were too. A tap or a sideways drag sets a slider, as one step.
+
 **Her typing is entered before a press on a slider or a cell,** by mouse or by finger, and each is a step of its own for Undo.
 
 **The test is a normal approximation or a t test.** The choice is under **The test**, and is saved, shared and undone like the other assumptions. It's Normal approximation at first, and in saved plans, links and earlier plans from before there was a choice. With that, every figure and suggested drop is as it was then.

@@ -53,8 +53,10 @@ test "a tap or a sideways drag sets a slider, in one step" {
   expect tab.is_disabled("Undo")
 }
 
-// All that she can see, sliders included, and what's saved.
-fn state(tab: BrowserTab) -> (Text, Text?) { (tab.screen(), tab.stored(:local, "plan")) }
+// What's saved, and all that she can see but the readout, which tells of any cell that's touched.
+fn state(tab: BrowserTab) -> (Text?, Text) {
+  (tab.stored(:local, "plan"), tab.screen().replace(tab.texts(css(".readout"))[0], ""))
+}
 
 // The browser scrolls for anything from straight up or down to the diagonal.
 const swipes = [(0.0, -90.0), (0.0, 90.0), (30.0, -90.0), (-80.0, 90.0), (90.0, -90.0)]
@@ -66,7 +68,7 @@ test "no swipe that scrolls changes anything, even with a step to redo and an en
     ("What to drop", [drop_count].list()),
   )
   tab = open_phone()
-  for months in ["13", "14"] { enter(tab, "Months", months) }
+  for months in ["11", "10"] { enter(tab, "Months", months) }
   tab.tap("Undo")
   tab.tap(panel)
   wait(1s)
@@ -81,7 +83,7 @@ test "no swipe that scrolls changes anything, even with a step to redo and an en
   }
 
   tab.press("ctrl+z")
-  expect tab.value("Months") == "13"
+  expect tab.value("Months") == "11"
 }
 
 test "a drag is one step, even if it starts on the thumb or comes back to it" {

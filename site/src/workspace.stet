@@ -85,8 +85,12 @@ pub fn assume(make_change: fn(edit Assumptions)) { change(it => make_change(edit
 
 // All the changes from one drag of a slider are one step.
 pub fn slide(make_change: fn(edit Assumptions)) {
-  if @is_sliding { revise(it => make_change(edit it.assumed)) } else { assume(make_change) }
-  @is_sliding = true
+  if @is_sliding { return revise(it => make_change(edit it.assumed)) }
+
+  // There's no step to add to until something has changed.
+  before = copy @assumed
+  assume(make_change)
+  @is_sliding = @assumed != before
 }
 
 pub fn end_slide() { @is_sliding = false }

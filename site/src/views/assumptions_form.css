@@ -21,4 +21,4 @@ input, select { width: 100%; min-width: 0; color: var(--foreground); font-size: 
 .dial .alone { grid-row: 1 / 3; }
 
 /* A press enters what's typed here, which moves the thumb away, so it has to land on the track. */
-.dial:has([type="number"]:focus) [type="range"]::-webkit-slider-thumb { pointer-events: none; }
+.dial:has([type="number"]:focus) .slider::-webkit-slider-thumb { pointer-events: none; }

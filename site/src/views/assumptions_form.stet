@@ -3,8 +3,8 @@ import ../rules/assumptions { Distribution, Outcome, Significance, Target }
 import ../rules/design { max_group_size }
 import ../rules/exposure { max_build_up }
 import ../rules/likeness { Fading, max_icc }
-import ../typing
 import ../workspace { assume, redesign, slide }
+import ./slider { Slider }
 
 pub view AssumptionsForm() {
   <div class="assumptions">
@@ -125,16 +125,15 @@ view Likeness() {
     <legend>"How alike people at one clinic are"</legend>
     <div class="dial">
       <label for="icc">"Correlation in one month (ICC)"</label>
-      <input
-        type="range"
+      <Slider
+        class="slider"
         aria-label="ICC slider"
         min="0"
         max="0.3"
         step="0.001"
-        value={@alike.icc}
-        on.pointerdown={await typing.enter()}
-        on.input={slide(it => it.alike.icc = value)}
-        on.change={workspace.end_slide()}
+        position={@alike.icc}
+        on.slide={slide(it => it.alike.icc = value)}
+        on.finish={workspace.end_slide()}
       />
       <input
         id="icc"
@@ -156,16 +155,15 @@ view Likeness() {
     if @alike.fading != :constant {
       <div class="dial">
         <label for="carryover">"Share left a month later (CAC)"</label>
-        <input
-          type="range"
+        <Slider
+          class="slider"
           aria-label="CAC slider"
           min="0"
           max="1"
           step="0.01"
-          value={@alike.carryover}
-          on.pointerdown={await typing.enter()}
-          on.input={slide(it => it.alike.carryover = value)}
-          on.change={workspace.end_slide()}
+          position={@alike.carryover}
+          on.slide={slide(it => it.alike.carryover = value)}
+          on.finish={workspace.end_slide()}
         />
         <input
           id="carryover"

@@ -9,7 +9,7 @@ p { margin: 0; }
 
 .amount { display: grid; grid-template: 1.25rem auto / 1fr auto; align-items: center; }
 .amount .link { min-height: 0; }
-.amount input { grid-area: 2 / 1 / 3 / 3; width: 100%; }
+.slider { grid-area: 2 / 1 / 3 / 3; width: 100%; }
 
 .outcome { display: grid; grid-template-columns: 1fr auto; gap: 0.05rem 1rem; align-items: baseline; margin: 0; }
 dd { margin: 0; text-align: right; font-variant-numeric: tabular-nums; }

@@ -6,6 +6,7 @@ import ../rules/wording
 import ../suggestions
 import ../workspace
 import ./chart { Point, PowerChart }
+import ./slider { Slider }
 
 pub view Drops() {
   <div class="drops" aria-busy={not suggestions.is_current} tabindex="-1">
@@ -83,13 +84,13 @@ view Tradeoff(ranking: Ranking) {
         "Back to {suggestions.suggested_count}"
       </button>
     }
-    <input
+    <Slider
       id="drop-count"
-      type="range"
+      class="slider"
       min="0"
       max={ranking.drops.size}
-      value={@count}
-      on.input={suggestions.choose(min(value, ranking.drops.size))}
+      position={F64(@count)}
+      on.slide={suggestions.choose(value.to_int_clamped(0, ranking.drops.size))}
     />
   </div>
   <dl class="outcome">
