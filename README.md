@@ -3,7 +3,7 @@
 A web page for planning a study in which clinics adopt a new practice at different times, such as a stepped-wedge trial. Paint each clinic's months as usual care or new care, leave some unmeasured, and it shows the chance of detecting your improvement, which cells the answer rests on, and which you could drop. It has no server. It's written in Stet, whose pages are experimental, and it has only been tried in Chromium.
 
     stet run --watch    # serves it at http://127.0.0.1:8080, and needs Node 22.15 or later
-    stet test
+    stet test --scripts # the scripts in test/ need Python 3 and Chromium
     stet prove
     stet release        # writes the site to site/dist
 
@@ -19,7 +19,7 @@ A web page for planning a study in which clinics adopt a new practice at differe
 - Ctrl+Shift+Z gives up such typing and then redoes, so that neither key ever enters half a number.
 - Undo in the browser's own menus does what Ctrl+Z does. Neither does anything behind a dialog.
 
-**Scrolling never changes her plan.** A swipe that scrolls leaves every slider, Undo and Redo as they were too. A tap or a sideways drag sets a slider, as one step.
+**Scrolling never changes her plan.** A swipe that scrolls leaves every slider, Undo and Redo as they were too, and so does the touch that stops the page after a flick. A tap or a sideways drag sets a slider, as one step.
 
 **Her typing is entered before a press on a slider or a cell,** by mouse or by finger, and each is a step of its own for Undo.
 
@@ -126,6 +126,7 @@ It's also proved that a design is always a full grid whose clinics have their ow
 | findings.stet, suggestions.stet | What the rules make of the plan. |
 | painter.stet, commands.stet, sharing.stet | Strokes, shortcuts and links. |
 | typing.stet | What's been typed in a field, and not yet entered. |
+| gliding.stet | Telling the touch that stops a flick from a tap. |
 | views/ | The parts of the page, with their styles and tests. |
 
 The page uses Stet's look, icons, extra/sortable, extra/undo, and the dialog, menus, tabs, toasts, tooltips and shortcuts widgets. The grid isn't an extra/data_table, since that edits records by typing, and can't have its rows dragged into order or its cells painted. It does use that package's rules for moving among cells. Earlier plans is a list of up to five buttons, and not a table. It isn't kept in a storage.slot, which would go on listing a plan that it had failed to save. Stet has no part for charts, so those are plain SVG. The fourth chart's figures are a list that wraps, and not a data_table, since there's nothing to sort or search.

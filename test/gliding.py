@@ -33,7 +33,8 @@ def check(tab, selector):
     # It's made so tall that it's under the finger wherever the page has got to.
     x = tab.run(f"""{{
         const control = {element(selector)};
-        control.style.cssText += 'height: 20000px; z-index: 1';
+        control.style.height = '20000px';
+        control.closest('.sheet')?.style.setProperty('--cell-height', '20000px');
         control.scrollIntoView();
         addEventListener('pointerdown', event => window.isOnTarget = event.target == control);
         addEventListener('touchstart', event => window.wasGliding = !event.cancelable, {{ passive: false }});
@@ -56,5 +57,5 @@ def check(tab, selector):
 
 
 with open_tab(390, 800, is_phone=True) as tab:
-    for selector in ["[aria-label='ICC slider']", "[aria-label='CAC slider']", "#drop-count", "#cell-10-0"]:
+    for selector in ["[aria-label='ICC slider']", "[aria-label='CAC slider']", "#drop-count", "#cell-0-0"]:
         assert any(check(tab, selector) for _ in range(10)), "the page never glided"

@@ -58,8 +58,8 @@ fn state(tab: BrowserTab) -> (Text?, Text) {
   (tab.stored(:local, "plan"), tab.screen().replace(tab.texts(css(".readout"))[0], ""))
 }
 
-// The browser scrolls for anything from straight up or down to the diagonal.
-const swipes = [(0.0, -90.0), (0.0, 90.0), (30.0, -90.0), (-80.0, 90.0), (90.0, -90.0)]
+// The browser scrolls for anything that's steeper than the diagonal.
+const swipes = [(0.0, -90.0), (0.0, 90.0), (30.0, -90.0), (-80.0, 90.0), (88.0, -90.0)]
 
 test "no swipe that scrolls changes anything, even with a step to redo and an entry half made" {
   set_time_limit(120s)
@@ -84,6 +84,12 @@ test "no swipe that scrolls changes anything, even with a step to redo and an en
 
   tab.press("ctrl+z")
   expect tab.value("Months") == "11"
+}
+
+test "a swipe on the very diagonal, which may not scroll, is no drag either" {
+  tab = open_phone()
+  swipe(tab, "ICC slider", 90.0, -90.0)
+  expect tab.value("ICC slider") == "0.05" and tab.is_disabled("Undo")
 }
 
 test "a drag is one step, even if it starts on the thumb or comes back to it" {

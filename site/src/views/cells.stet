@@ -1,6 +1,7 @@
 // One clinic's months. A cell's hue is its care, and its depth is its share of the information.
 import extra/data_table/cells { Cell }
 import ../findings
+import ../gliding
 import ../painter
 import ../rules/design { Care, Clinic }
 import ../rules/estimate { Measurement }
@@ -10,7 +11,7 @@ import ../suggestions
 import ../workspace
 
 pub view Cells(clinic: Clinic, row: Size) {
-  <div class="cells">
+  <div class="cells" on.touchstart={if gliding.is_stopped_by(event.handle) { painter.cancel() }}>
     for month in 0..clinic.months.size { <CellButton clinic={clinic} row={row} month={month}/> }
   </div>
 }

@@ -1,9 +1,11 @@
 // A slider that the page can be scrolled from. The browser moves one as soon as a finger lands, so
 // that's held back until the finger has lifted or gone sideways.
 import browser
+import ../gliding
 import ../typing
 
-// If a finger is going to scroll, it has begun to by the time that it has moved this many pixels.
+// A finger that hasn't strayed this many pixels is tapping. One that has gone this much further
+// across than up or down isn't going to scroll.
 const slop = 16.0
 
 // The slider is `free` to move for a mouse, the keys, or a finger that's dragging it.
@@ -30,12 +32,12 @@ pub view Slider(position: F64, on.slide: F64, on.finish, ...input) {
 
   fn move(event: PointerEvent) {
     :undecided(finger, x, y) = @grip else return
-    is_sideways = (event.client_x - x).abs() > max(slop, (event.client_y - y).abs())
-    if finger == event.id and is_sideways { await accept() }
+    lead = (event.client_x - x).abs() - (event.client_y - y).abs()
+    if finger == event.id and lead > slop { await accept() }
   }
 
-  fn lift() {
-    if @grip is :undecided(..) { await accept() }
+  fn lift(event: PointerEvent) {
+    if @grip is :undecided(_, _, y) and (event.client_y - y).abs() <= slop { await accept() }
     await on.finish()
   }
 
@@ -45,16 +47,17 @@ pub view Slider(position: F64, on.slide: F64, on.finish, ...input) {
     await on.slide(@aimed_at)
   }
 
-  // On a diagonal, the browser goes on moving the slider while it scrolls, until the touch ends.
+  // The browser may go on moving the slider after it has begun to scroll, until the touch ends.
   <input
     type="range"
     ...
     value={position}
     on.mount={@slider = element}
     on.pointerdown={land(event)}
+    on.touchstart={if gliding.is_stopped_by(event.handle) { @grip = :scrolling }}
     on.input={aim(value)}
     on.pointermove={await move(event)}
-    on.pointerup={await lift()}
+    on.pointerup={await lift(event)}
     on.change={on.finish()}
     on.pointercancel={if @grip != :free { @grip = :scrolling }}
     on.touchend={@grip = :free}
