@@ -3,6 +3,7 @@ import codec
 import json
 import test_tabs { BrowserTab, css, open_blank_tab, open_tab, wait }
 import ./reading { cell, chance, enter, figures, months_to_full, open_plan, shares }
+import ./rules/assumptions { Assumptions }
 import ./rules/examples { parallel }
 import ./rules/plan { Plan }
 import ./rules/sketches { sketch }
@@ -53,7 +54,7 @@ test "the choice is undone, saved and shared" {
   colleague = open_tab("/#{(tab.copied() else "").cut('#').1 else ""}", browser: "colleague")
   for shown in [tab, colleague] {
     expect chosen(shown) == "t test" and figures(shown)[0] == "4,260"
-    expect result(shown) == ["77.8%", "2.94 points", "95% interval ±6.65", "9.25 points"]
+    expect result(shown) == ["77.8%", "2.94 points", "95% interval ±6.65", "9.26 points"]
     expect shown.has_text(css(".headline"), "Falls short of the target of 80% power")
     expect named_test(shown) == "(t test, 9 degrees of freedom)"
   }
@@ -121,9 +122,9 @@ test "the suggestion keeps the target by the t test, and a miss isn't rounded up
   enter(tab, "With new care (%)", "40")
   open_drops(tab)
   expect tab.count(css(".marked")) == 85
-  expect outcome(tab) == ["85.7% → 80.3%", "2,715", "11 of 11", "86.4%"]
+  expect outcome(tab) == ["85.5% → 80.2%", "2,715", "11 of 11", "86.4%"]
   tab.type("How many to drop", "86")
-  expect outcome(tab)[0] == "85.7% → 79.9%"
+  expect outcome(tab)[0] == "85.5% → 79.9%"
 }
 
 test "a build-up's figures are by the t test" {
@@ -143,7 +144,7 @@ test "the t test goes by the level and the target" {
   tab.type("Two-sided level", "10%")
   expect result(tab) == ["87.5%", "2.94 points", "90% interval ±5.39", "9.46 points"]
   tab.type("Two-sided level", "1%")
-  expect result(tab) == ["42.8%", "2.94 points", "99% interval ±9.55", "13.8 points"]
+  expect result(tab) == ["47.3%", "2.94 points", "99% interval ±9.55", "14.2 points"]
 }
 
 test "the fewer the clinics, the more the t test costs" {
@@ -151,13 +152,47 @@ test "the fewer the clinics, the more the t test costs" {
   expect chance(tab) == "85.1%"
   expect tab.has_text(css(".headline"), "optimistic with only 4 clinics. Try the t test.")
   tab.click("t test")
-  expect result(tab) == ["16.1%", "1.00", "95% interval ±4.30", "5.37"]
+  expect result(tab) == ["38.7%", "1.00", "95% interval ±4.30", "5.66"]
   expect named_test(tab) == "(t test, 2 degrees of freedom)"
   expect not tab.has_text(css("body"), "optimistic")
   tab.close()
   many = open_with_t(parallel(List.filled(20, "1") + List.filled(20, "0"), 10))
   expect result(many) == ["83.2%", "1.00", "95% interval ±2.02", "2.88"]
   expect named_test(many) == "(t test, 38 degrees of freedom)"
+}
+
+const few_clinics: List<(Text, Text, Text, Text, List<Text>)> = [
+  ("1 1 1 0 0 0", "5.05", "1%", "90%", ["84.0%", "0.816", "99% interval ±3.76", "5.53"]),
+  ("1 1 0 0", "5.37", "5%", "80%", ["76.7%", "1.00", "95% interval ±4.30", "5.66"]),
+  ("1 0", "100", "1%", "80%", ["73.3%", "1.41", "99% interval ±90.0", "116"]),
+]
+
+test "with few clinics, the verdict goes by the noncentral t" {
+  (rows, difference, level, target, wanted) = each(few_clinics)
+  tab = open_with_t(parallel(rows.words().list(), 100))
+  enter(tab, "Difference in means", difference)
+  tab.type("Two-sided level", level)
+  tab.type("Target power", target)
+  expect result(tab) == wanted
+  expect tab.has_text(css(".headline"), "Falls short of the target of {target} power")
+}
+
+test "unmeasured clinics change no power of the t test, nor any chart" {
+  rows = ["011111", "001111", "000111", "000011", "000001", "......", "......", "......"]
+  design = sketch(rows, sizes: List.filled(8, 60))
+  tab = open_with_t(Plan { design, assumed: Assumptions { new_rate: 50.0, build_up: 2 } })
+  shown = ["8", "5"].map(clinics => {
+    enter(tab, "Clinics", clinics)
+    wait(1s)
+    expect chance(tab) == "60.9%" and named_test(tab) == "(t test, 3 degrees of freedom)"
+    expect tab.has_text(css(".build-up"), "would find 11.0 points on average, with 41.0% power.")
+    expect tab.texts(css(".what-if .power"))[..3] == ["84.5%", "60.9%", "41.9%"]
+    curves =
+      [1, 2, 3, 4].map(at => tab.attribute(css(".what-if > :nth-child({at}) .curve"), "points"))
+    (curves, tab.texts(css(".what-if")))
+  })
+
+  expect shown[0] == shown[1]
 }
 
 test "three clinics have one degree of freedom, and so do two" {
