@@ -1,5 +1,6 @@
 import ./assumptions { Distribution, Significance, Target }
-import ./design { ClinicCount }
+import ./design { ClinicCount, max_clinics }
+import ./textbook { slow_t_power }
 
 const half_a_deviation = Assumptions { outcome: :average, difference: 5.0, deviation: 10.0 }
 
@@ -65,6 +66,35 @@ test "four clinics have the t test's figures for two degrees of freedom" {
   expect chance(assumed, 100.0, 4).is_near(0.161250, 1e-6)
   expect chance_with_part(assumed, 100.0, 4, -1.0).is_near(0.009120, 1e-6)
   expect smallest_detectable(assumed, 100.0, 4) is some(least) and least.is_near(5.363313, 1e-6)
+}
+
+// With an information of 100, the standard error is 1.
+const unit_error = Assumptions { outcome: :average, difference: 1.0, distribution: :student_t }
+
+test "every power by the t test is the chance that such a test is significant" {
+  assumed = Assumptions { ..unit_error, significance: each(Significance.all) }
+  for counting in 2..=max_clinics {
+    critical = critical_value(assumed, counting)
+    for errors in [-3.0, -0.4, 0.3, 1.0, 0.8 * critical, 1.3 * critical, 2.0 * critical, 9.0] {
+      real = slow_t_power(errors, critical, freedom(counting))
+      expect chance_with_part(assumed, 100.0, counting, errors).is_near(real, 1e-9)
+      expect errors < 0.0 or chance_at(assumed, 100.0, counting, errors).is_near(real, 1e-9)
+    }
+  }
+}
+
+test "a real t test finds the smallest detectable with just the target power" {
+  assumed = Assumptions {
+    ..unit_error,
+    significance: each(Significance.all),
+    target: each(Target.all),
+  }
+
+  for counting in 2..=max_clinics {
+    least = smallest_detectable(assumed, 100.0, counting) else panic("an average has no limit")
+    real = slow_t_power(least, critical_value(assumed, counting), freedom(counting))
+    expect real.is_near(assumed.target.power(), 1e-9)
+  }
 }
 
 // `chance_at` takes the lower of the two, which would hide a t test that was really ahead.
