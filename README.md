@@ -7,10 +7,6 @@ A web page for planning a study in which clinics adopt a new practice at differe
     stet prove
     stet release        # writes the site to site/dist
 
-## A question for the owner
-
-**Which are "the study's clinics" in the t test's degrees of freedom?** Here they're the clinics that count, as defined below. If they were the grid's rows, a clinic that's never measured would raise the power, though unmeasured cells must contribute nothing. If they were the measured clinics, so would one that's alone in its months, which tells nothing about the treatment. The three agree in all the ticket's cases, and elsewhere this one gives the lowest power. So a paragraph can say that 10 clinics are measured, and give 7 degrees of freedom.
-
 ## The owner's rules
 
 **Undo and Redo, by key or by button, only ever give a plan that she had.** In a field, Ctrl+Z and Ctrl+Shift+Z do what the buttons do, and the fields then show the plan.
@@ -25,8 +21,9 @@ A web page for planning a study in which clinics adopt a new practice at differe
 
 **The test is a normal approximation or a t test.** The choice is under **The test**, and is saved, shared and undone like the other assumptions. It's Normal approximation at first, and in saved plans, links and earlier plans from before there was a choice. With that, every figure and suggested drop is as it was then.
 
-- The t test puts Student's t in place of the normal distribution. Its degrees of freedom are the clinics that count less two, and never below one.
-- The power is F(improvement / standard error − c), where F is that distribution's cumulative probability and c is its two-sided critical value. The interval is ± c standard errors, and the smallest detectable is the improvement at which this power meets the target.
+- The t test's degrees of freedom are the clinics that count less two, and never below one. So a paragraph can say that 10 clinics are measured, and give 7 degrees of freedom.
+- Its power is the chance that a noncentral t is above c, the two-sided critical value of Student's t. The noncentrality is the improvement over the standard error. The analysis that ignores the build-up uses its own average, which may be negative, and its own standard error.
+- The normal approximation's power is Φ(improvement / standard error − c), with the normal's c. With either, the interval is ± c standard errors, and the smallest detectable is the improvement at which the power meets the target.
 - **The main power is never higher by the t test than by the normal approximation.** The small power of an analysis that finds the wrong direction can be.
 - Every power on the page is by the chosen test, with the degrees of freedom of the design that it's for. So the readout and the drops go by the clinics that would still count, and each Layouts card and earlier plan goes by its own.
 - The choice changes no standard error, share or total, nor the order of the drops, and the suggestion keeps its rules. So in a design that's short of its target, drops that hold under 1% of the information can still cost degrees of freedom, down to ten clinics.
@@ -82,7 +79,7 @@ The brief leaves these open, so they're decisions, and a statistician should che
 - Different people are measured each month, so each counts once in the totals. There are no cohorts. A clinic's group is the same size in every measured month.
 - The estimate is by generalized least squares on the clinics' monthly averages, with a fixed effect for each month and one treatment effect, of which each cell has a known fraction.
 - The correlation between a clinic's months stays the same (exchangeable), drops once (nested exchangeable) or fades month by month (discrete-time decay).
-- Power is the chance that a two-sided test is significant in the right direction, with known correlations. The normal approximation is optimistic when clinics are few, and below ten the page says so, as the owner's rules set out. The t test's formula approximates the noncentral t, closely near the target, but roughly at low power or with under six clinics. A power that misses the target is never rounded up to it, and the smallest detectable improvement is never rounded down.
+- Power is the chance that a two-sided test is significant in the right direction, with known correlations. The normal approximation is optimistic when clinics are few, and below ten the page says so, as the owner's rules set out. A power that misses the target is never rounded up to it, and the smallest detectable improvement is never rounded down.
 - A rate is treated as an average whose variance is the mean of p(1 − p) under usual care and the full effect, whatever a cell's fraction.
 - The analysis that ignores the build-up is the same fit with 0 and 1 in place of the fractions. Its standard error is the one that K = 1 gives, so only its average is off.
 - Drops are chosen one at a time, with a new fit after each, so another set of the same size may lose less. They may empty a whole clinic, and the panel says how many are left.
@@ -94,7 +91,7 @@ The rules are in site/src/rules, which has no vars or views. The proofs cover ca
 | Rule | Proved | Only tested |
 |-|-|-|
 | If the treatment can't be separated from the calendar month, there's no estimate. | At every K, there's an estimate exactly when some month has two measured cells with different fractions. There's none if the month alone tells a measured clinic's fraction, or if all the clinics keep to one schedule of care, whatever they measure. | That this is exactly when the least-squares problem has an answer, and that the page says so, and marks those months. |
-| The t test has the clinics that count less two as its degrees of freedom, and at least one. | The clinics are counted, and the degrees of freedom found from the count, as the rule says. Neither reordering nor adding a wholly unmeasured clinic changes the count. The suggestion judges each drop by the clinics that it leaves. | Student's t itself, and the power, the interval and the smallest detectable that come from it. That each part of the page is given her test and the right clinics. Saving the choice, and the words that name it. |
+| The t test has the clinics that count less two as its degrees of freedom, and at least one. | The clinics are counted, and the degrees of freedom found from the count, as the rule says. Neither reordering nor adding a wholly unmeasured clinic changes the count. The suggestion judges each drop by the clinics that it leaves. | Student's t and the noncentral t themselves, and the power, the interval and the smallest detectable that come from them. That each part of the page is given her test and the right clinics. Saving the choice, and the words that name it. |
 | The main power is never higher by the t test. | For any study, the t test's power is at most the normal approximation's. That's checked on every call, which works out both and takes the lower. | That taking the lower only ever removes a rounding error. |
 | With the normal approximation, the figures are as they were before there was a t test. | Only that degrees of freedom play no part in its powers, its critical value or its smallest detectable. The few-clinics warning is for two to nine clinics, and never for the t test. | The rule itself: that the figures and the drops are the same as before, and that older plans open with the normal approximation. |
 | The effect builds up in equal steps. | N is the run of new care that ends in that month, measured or not, and its fraction is N/K up to the whole. The rows that are made for the CSV have each cell's N. | That each part of the page is given her K, the bars and the readout, the fourth chart and the paragraph. |
@@ -114,7 +111,7 @@ The rules are in site/src/rules, which has no vars or views. The proofs cover ca
 
 It's also proved that a design is always a full grid whose clinics have their own ids, that the three plain brushes paint their block and no other cell, that the Rollout brush measures the rows that it crosses and leaves the others alone, and that no stroke, layout or drop changes a clinic's name or group size. Changing the number of months or clinics keeps the cells that remain, added months copy the last, removing a clinic keeps the others, and renaming or resizing changes nothing else.
 
-**The numbers themselves are tested, and not proved.** The information, the shares and the finding that ignores the build-up are compared with a slow, separate least-squares fit on generated studies of up to 40 clinics by 36 months, with K from 1 to 12. With K = 1, the fit is also compared with Hussey and Hughes's formula, and with exact fractions at the extremes. In a large study only some of the shares are compared, and four of the drops are shown to be the cheapest. Every drop is, in studies of 4 by 5. The correlation is tested for every two of the 36 months. Student's t is compared with the area under its density for 1 to 40 degrees of freedom, and with tabled values. Power, the charts, what the layouts and the Rollout brush paint, saving, links, Undo and all that's drawn are only tested. Page tests read the figures back, up to the largest study, and compare them with answers from a separate program. In random sessions, they compare the totals, the standard error and the shares with the slow fit after every step.
+**The numbers themselves are tested, and not proved.** The information, the shares and the finding that ignores the build-up are compared with a slow, separate least-squares fit on generated studies of up to 40 clinics by 36 months, with K from 1 to 12. With K = 1, the fit is also compared with Hussey and Hughes's formula, and with exact fractions at the extremes. In a large study only some of the shares are compared, and four of the drops are shown to be the cheapest. Every drop is, in studies of 4 by 5. The correlation is tested for every two of the 36 months. Student's t is compared with the area under its density for 1 to 40 degrees of freedom, and with tabled values. The t test's power and smallest detectable are compared with a slow integral over the estimated standard error, at every level, target and number of clinics. Power, the charts, what the layouts and the Rollout brush paint, saving, links, Undo and all that's drawn are only tested. Page tests read the figures back, up to the largest study, and compare them with answers from a separate program. In random sessions, they compare the totals, the standard error and the shares with the slow fit after every step.
 
 ## The code
 

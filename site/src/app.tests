@@ -53,7 +53,7 @@ test "the method is explained" {
   tab.click("How it works")
   expect tab.is_visible("What it leaves out") and tab.is_visible("Rollout brush")
   expect tab.is_visible("An effect that builds up")
-  expect tab.has_text(css("dialog"), "approximates the noncentral t")
+  expect tab.has_text(css("dialog"), "the chance that a noncentral t is above")
   tab.click("Close")
   expect not tab.is_visible("What it leaves out")
 }

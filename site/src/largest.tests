@@ -73,12 +73,12 @@ test "the largest study keeps its drops' promise by the t test" with test_tabs {
   tab.click(css(".choice", showing: "Stepped wedge"))
   enter(tab, "With new care (%)", "32")
   tab.click("t test")
-  expect chance(tab) == "95.1%" and tab.is_visible("(t test, 38 degrees of freedom)")
+  expect chance(tab) == "95.2%" and tab.is_visible("(t test, 38 degrees of freedom)")
   tab.click("What to drop")
   wait(1s)
   promise = tab.texts(css(".outcome dd"))[0]
   tab.click(css(".drops .primary"))
-  expect promise == "95.1% → {chance(tab)}" and tab.has_text(css(".headline"), "Meets the target")
+  expect promise == "95.2% → {chance(tab)}" and tab.has_text(css(".headline"), "Meets the target")
   expect not tab.is_visible("(t test, 38 degrees of freedom)")
 }
 

@@ -1,4 +1,4 @@
-// The t test. The figures are the owner's, except where a comment says otherwise.
+// The t test. The figures are the owner's, or were worked out by a separate program.
 import codec
 import json
 import test_tabs { BrowserTab, css, open_blank_tab, open_tab, wait }
@@ -96,13 +96,13 @@ test "an old saved plan and an old earlier plan have the normal approximation" {
 test "the readout, the drops and the layouts are by the t test" {
   tab = open_with_t()
   tab.hover(cell(1, 2))
-  expect tab.has_text(css(".readout"), "the power is 76.6%.")
+  expect tab.has_text(css(".readout"), "the power is 76.7%.")
   open_drops(tab)
   expect tab.count(css(".marked")) == 42
   expect outcome(tab) == ["77.8% → 77.4%", "1,345", "11 of 11", "99.0%"]
   tab.click("Layouts")
   expect tab.texts(css(".choice b"))
-    == ["77.8%", "61.6%", "63.6%", "69.8%", "47.1%", "23.6%"].map(power => "{power} power")
+    == ["77.8%", "62.8%", "64.6%", "70.3%", "49.7%", "27.2%"].map(power => "{power} power")
 }
 
 test "the paragraph and Earlier plans name the t test" {
@@ -130,19 +130,19 @@ test "the suggestion keeps the target by the t test, and a miss isn't rounded up
 test "a build-up's figures are by the t test" {
   tab = open_with_t()
   enter(tab, months_to_full, "3")
-  expect result(tab) == ["49.5%", "4.00 points", "95% interval ±9.05", "12.7 points"]
-  expect tab.has_text(css(".build-up"), "would find 4.66 points on average, with 25.8% power.")
+  expect result(tab) == ["51.9%", "4.00 points", "95% interval ±9.05", "12.8 points"]
+  expect tab.has_text(css(".build-up"), "would find 4.66 points on average, with 29.4% power.")
   wait(1s)
   powers = tab.texts(css(".what-if .power"))
   expect [1, 2, 3, 6, 12].map(months => powers[months - 1])
-    == ["77.8%", "61.9%", "49.5%", "25.4%", "10.0%"]
+    == ["77.8%", "63.1%", "51.9%", "29.1%", "12.1%"]
 }
 
 test "the t test goes by the level and the target" {
   tab = open_with_t()
   tab.type("Target power", "90%")
   tab.type("Two-sided level", "10%")
-  expect result(tab) == ["87.5%", "2.94 points", "90% interval ±5.39", "9.46 points"]
+  expect result(tab) == ["88.0%", "2.94 points", "90% interval ±5.39", "9.35 points"]
   tab.type("Two-sided level", "1%")
   expect result(tab) == ["47.3%", "2.94 points", "99% interval ±9.55", "14.2 points"]
 }
@@ -197,17 +197,16 @@ test "unmeasured clinics change no power of the t test, nor any chart" {
 
 test "three clinics have one degree of freedom, and so do two" {
   tab = open_with_t(parallel(["1", "0", "0"], 100))
-  expect result(tab) == ["3.1%", "1.22", "95% interval ±15.6", "17.3"]
+  expect result(tab) == ["15.3%", "1.22", "95% interval ±15.6", "20.1"]
   expect named_test(tab) == "(t test, 1 degree of freedom)"
   enter(tab, "Clinics", "2")
-  expect result(tab) == ["3.0%", "1.41", "95% interval ±18.0", "20.0"]
+  expect result(tab) == ["13.3%", "1.41", "95% interval ±18.0", "23.1"]
   expect named_test(tab) == "(t test, 1 degree of freedom)"
   tab.click(cell(2, 1))
   expect tab.has_text(css(".headline"), "No estimate") and chance(tab) == ""
   expect named_test(tab) == ""
 }
 
-// The figures of the next four tests were worked out by a separate program.
 test "a clinic that's never measured adds no degree of freedom, until a layout measures it" {
   tab = open_with_t()
   tab.click("Unmeasured")
@@ -217,18 +216,18 @@ test "a clinic that's never measured adds no degree of freedom, until a layout m
   expect tab.texts(css(".choice b"))[0] == "77.8% power"
   tab.click("Close")
   tab.click("Remove Kingsway")
-  expect chance(tab) == "70.5%" and result(tab) == with_idle
+  expect chance(tab) == "71.0%" and result(tab) == with_idle
 }
 
 test "a clinic that's alone in its month adds no degree of freedom" {
   rows = List.filled_by(9, row => "{"0".repeat(row + 1)}{"1".repeat(9 - row)}.") + ["..........1"]
   design = sketch(rows.map(row => row[..]), sizes: List.filled(10, 30))
   tab = open_with_t(Plan { ..plan.example(), design })
-  expect chance(tab) == "57.9%" and named_test(tab) == "(t test, 7 degrees of freedom)"
-  expect paragraph(tab).contains("t test with 7 degrees of freedom at the 5% level has 57.9% power")
+  expect chance(tab) == "60.0%" and named_test(tab) == "(t test, 7 degrees of freedom)"
+  expect paragraph(tab).contains("t test with 7 degrees of freedom at the 5% level has 60.0% power")
   tab.click("Start over")
   tab.click("Earlier plans")
-  expect tab.texts(css(".entry .result")) == ["57.9% power for a rise from 30% to 39%"]
+  expect tab.texts(css(".entry .result")) == ["60.0% power for a rise from 30% to 39%"]
 }
 
 // Without the last cell, the fourth clinic is alone in its month, so two clinics stop counting.
@@ -236,20 +235,20 @@ test "the readout's promise is kept when the cell costs degrees of freedom" {
   tab = open_with_t(parallel(["0.", "1.", "0.", ".0", ".1"], 100))
   enter(tab, "Difference in means", "4")
   tab.hover(cell(5, 2))
-  expect chance(tab) == "83.1%" and tab.has_text(css(".readout"), "the power is 3.4%.")
+  expect chance(tab) == "81.0%" and tab.has_text(css(".readout"), "the power is 20.2%.")
   tab.click("Unmeasured")
   tab.click(cell(5, 2))
-  expect chance(tab) == "3.4%"
+  expect chance(tab) == "20.2%"
 }
 
-// With all nine degrees of freedom, the 112th drop would seem to leave 85.7%.
+// With all nine degrees of freedom, the 112th drop would seem to leave 85.5%.
 test "drops that empty a clinic are judged by the clinics that are left" {
   tab = open_with_t()
   enter(tab, "With new care (%)", "44")
   tab.type("Target power", "85%")
   open_drops(tab)
-  expect tab.count(css(".marked")) == 111 and outcome(tab)[0].ends_with("→ 85.6%")
-  for (count, left, clinics) in [(112, "84.6%", 10), (119, "52.4%", 8)] {
+  expect tab.count(css(".marked")) == 111 and outcome(tab)[0].ends_with("→ 85.4%")
+  for (count, left, clinics) in [(112, "84.3%", 10), (119, "56.4%", 8)] {
     tab.type("How many to drop", "{count}")
     expect outcome(tab)[0].ends_with("→ {left}") and outcome(tab)[2] == "{clinics} of 11"
     tab.click("Drop the {count} crossed out")

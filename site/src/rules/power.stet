@@ -44,13 +44,12 @@ pub fn chance_with_part(assumed: Assumptions, information: F64, counting: Size, 
 fn chance_of_passing(assumed: Assumptions, counting: Size, errors: F64) -> F64 {
   match assumed.distribution {
     :normal => normal_chance(assumed, errors)
-    :student_t => student.cumulative(errors - critical_value(assumed, counting), freedom(counting))
+    :student_t => student.chance_above(critical_value(assumed, counting), freedom(counting), errors)
   }
 }
 
 fn normal_chance(assumed: Assumptions, errors: F64) -> F64 {
-  z = errors - assumed.significance.z
-  (-z / 2.0.sqrt()).erfc() / 2.0
+  student.normal_above(assumed.significance.z - errors)
 }
 
 // How many standard errors from 0 an estimate has to be, to be significant.
@@ -68,13 +67,14 @@ pub fn standard_error(assumed: Assumptions, information: F64) -> F64 {
 
 // The improvement that would be found with just the target power, or none if no rate is far enough.
 pub fn smallest_detectable(assumed: Assumptions, information: F64, counting: Size) -> F64? {
-  margin = match assumed.distribution {
-    :normal => assumed.target.z
-    :student_t => student.quantile(assumed.target.power(), freedom(counting))
+  critical = critical_value(assumed, counting)
+  errors = match assumed.distribution {
+    :normal => critical + assumed.target.z
+    :student_t => student.noncentrality_for(assumed.target.power(), critical, freedom(counting))
   }
 
   // At the target, the improvement is this many standard deviations.
-  reach = (critical_value(assumed, counting) + margin) / information.sqrt()
+  reach = errors / information.sqrt()
   if assumed.outcome == :average { return reach * assumed.deviation }
 
   // A rate's variance moves with the improvement d, so d² = reach² × variance is a quadratic in d.

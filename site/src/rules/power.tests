@@ -59,13 +59,13 @@ test "more information never lowers the chance" (
 
 expect [0, 2, 3, 4, 11, 40].map(counting => Int(freedom(counting))) == [1, 1, 1, 2, 9, 38]
 
-// Student's t has a short formula for two degrees of freedom: F(t) = 1/2 + t / (2 √(2 + t²)).
+// These figures were worked out by a separate program.
 test "four clinics have the t test's figures for two degrees of freedom" {
   assumed = Assumptions { outcome: :average, difference: 3.0, distribution: :student_t }
   expect critical_value(assumed, 4).is_near(4.302653, 1e-6)
-  expect chance(assumed, 100.0, 4).is_near(0.161250, 1e-6)
-  expect chance_with_part(assumed, 100.0, 4, -1.0).is_near(0.009120, 1e-6)
-  expect smallest_detectable(assumed, 100.0, 4) is some(least) and least.is_near(5.363313, 1e-6)
+  expect chance(assumed, 100.0, 4).is_near(0.387389, 1e-6)
+  expect chance_with_part(assumed, 100.0, 4, -1.0).is_near(0.000010778, 1e-9)
+  expect smallest_detectable(assumed, 100.0, 4) is some(least) and least.is_near(5.653489, 1e-6)
 }
 
 // With an information of 100, the standard error is 1.

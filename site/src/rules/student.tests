@@ -63,3 +63,36 @@ test "far tails keep their digits, and stay between 0 and 1" {
     expect cumulative(-1e18, freedom) >= 0.0 and cumulative(1e18, freedom) == 1.0
   }
 }
+
+// These too were worked out by a separate program.
+test "the noncentral t has the right chance above a value" {
+  for (t, freedom, noncentrality, wanted) in [
+    (12.7, 1, 16.0, 0.790867738609662),
+    (63.66, 1, 100.0, 0.883736343045253),
+    (63.66, 1, -1.0, 0.00104418995185008),
+    (4.3, 2, -1.0, 0.00388854806534508),
+    (3.18, 3, 3.5, 0.652204603261927),
+    (4.6, 4, 5.05, 0.663701557935675),
+    (2.26, 9, -2.0, 8.07131984016547e-5),
+    (1.69, 37, 2.5, 0.789914362881476),
+    (2.71, 38, 6.0, 0.999197787206745),
+  ] {
+    expect chance_above(t, freedom, noncentrality).is_near(wanted, 1e-14)
+  }
+}
+
+// An improvement can be a billion times the SD, in a study of millions.
+test "the noncentral t's chance rises from 0 to 1, however far its noncentrality goes" {
+  level = each(0.95, 0.995)
+  for freedom in 1..=max_clinics {
+    t = quantile(level, freedom)
+    var last = 0.0
+    for at in -300..=300 {
+      chance = chance_above(t, freedom, (F64(at) / 10.0).sinh())
+      expect 0.0 <= chance <= 1.0 and chance >= last - 1e-14
+      last = chance
+    }
+
+    expect chance_above(t, freedom, -1e13) < 1e-14 and last == 1.0
+  }
+}

@@ -80,13 +80,14 @@ view Test() {
   <h3>"The normal approximation and the t test"</h3>
   <p>
     "The power is the chance of a significant result in the right direction. "
-    "The normal approximation is optimistic when clinics are few, and the t test puts Student's t in its place. "
+    "The normal approximation is optimistic when clinics are few, and the t test allows for that. "
     "Its degrees of freedom are the clinics that count less two, and never below one, so dropping cells can lower them."
   </p>
-  <p class="formula">"power = F(improvement / standard error − c)"</p>
+  <p class="formula">"the t test's power = the chance that a noncentral t is above c"</p>
   <p>
-    "F is the distribution's cumulative probability, and c is its two-sided critical value. "
-    "The interval is ± c standard errors, and the smallest detectable is the improvement at which this power meets the target. "
-    "For the t test, this formula approximates the noncentral t, closely near the target, but roughly at low power or with under six clinics."
+    "Its noncentrality is the improvement over the standard error, and c is the two-sided critical value of Student's t. "
+    "The normal approximation's power is Φ(improvement / standard error − c), where c is the normal's critical value. "
+    "The analysis that ignores the build-up has its own average, which may be negative, and its own standard error. "
+    "The interval is ± c standard errors, and the smallest detectable is the improvement at which the power meets the target."
   </p>
 }

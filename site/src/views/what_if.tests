@@ -43,8 +43,8 @@ test "the charts are by the t test once it's chosen" {
   wait(1s)
   tab.click("t test")
   expect ticks(tab, 1) == "0 5 10 15" and ticks(tab, 3).ends_with("10,000")
-  expect curve(tab, 1)[0] == "38,136.8" and curve(tab, 1)[20] == "139.3,100.9"
-  expect curve(tab, 2).last() == "342,63.5" and curve(tab, 3).last() == "297,19.3"
+  expect curve(tab, 1)[0] == "38,136.8" and curve(tab, 1)[20] == "139.3,96.2"
+  expect curve(tab, 2).last() == "342,61.6" and curve(tab, 3).last() == "297,19.2"
   expect [1, 2, 3, 4].map(chart => dot(tab, chart))
     == ["220.4", "114", "167.5", "63.3"].map(x => "{x},38.8")
 }
