@@ -55,10 +55,40 @@ def check_marked_months(tab):
     assert underlined == list(range(2, 12)), f"the underlined months are {underlined}"
 
 
+def check_nothing_vanishes(tab, scheme):
+    """Whatever has a background and no words, anywhere on the page, still shows."""
+    set_theme(tab, scheme, is_forced=False)
+    names = tab.run("""[...document.querySelectorAll('.page :is(div, span, i)')].filter(part => {
+        const { backgroundImage, backgroundColor } = getComputedStyle(part);
+        const isPainted = backgroundImage != 'none' || backgroundColor != 'rgba(0, 0, 0, 0)';
+        return part.toggleAttribute('data-wordless', isPainted && !part.textContent && part.checkVisibility());
+    }).map(part => part.className)""")
+    set_theme(tab, scheme, is_forced=True)
+    shown = looks(tab, "[data-wordless]")
+    hide = "document.querySelectorAll('[data-wordless]').forEach(part => part.style.visibility = '{}')"
+    tab.run(hide.format("hidden"))
+    for name, look, without in zip(names, shown, looks(tab, "[data-wordless]")):
+        assert difference(look, without) >= PLAINLY / 2, f"'{name}' can't be seen"
+    tab.run(hide.format(""))
+
+
+def check_no_difference_is_lost(tab, scheme):
+    """Any two cells that usually look different, if only in shade, still do."""
+    set_theme(tab, scheme, is_forced=False)
+    usual = looks(tab, ".cell")
+    set_theme(tab, scheme, is_forced=True)
+    forced = looks(tab, ".cell")
+    for first, second in itertools.combinations(range(len(usual)), 2):
+        wanted = min(difference(usual[first], usual[second]), PLAINLY) - 25
+        assert difference(forced[first], forced[second]) >= wanted, f"cells {first} and {second} look alike"
+
+
 with open_tab(1280, 1000) as tab:
     for scheme in ["light", "dark"]:
         set_theme(tab, scheme, is_forced=True)
         open_every_kind_of_cell(tab)
+        check_nothing_vanishes(tab, scheme)
+        check_no_difference_is_lost(tab, scheme)
         check_kinds_of_cell(tab)
         check_legend(tab)
         tab.open_example()
