@@ -15,9 +15,11 @@ A web page for planning a study in which clinics adopt a new practice at differe
 - Ctrl+Shift+Z gives up such typing and then redoes, so that neither key ever enters half a number.
 - Undo in the browser's own menus does what Ctrl+Z does. Neither does anything behind a dialog.
 
-**Scrolling never changes her plan.** A swipe that scrolls leaves every slider, Undo and Redo as they were too, and so does the touch that stops the page after a flick. A tap or a sideways drag sets a slider, as one step.
+**Scrolling never changes her plan.** A swipe that scrolls leaves every slider, Undo and Redo as they were too, and so does the touch that stops the page after a flick. A tap or a sideways drag sets a slider, as one step. Turning a mouse's wheel over the number field that she's typing in leaves that field, as it does on any Stet page, and so enters what she typed.
 
 **Her typing is entered before a press on a slider or a cell,** by mouse or by finger, and each is a step of its own for Undo.
+
+**In high contrast, the grid shows all that it usually does,** in light and dark themes, and so do the legend, the brushes and the result's bar. Measured cells keep their hues and shades. Dots, crosses and numbers are in the theme's own colors, and new care has its corner even when it's crossed out.
 
 **The test is a normal approximation or a t test.** The choice is under **The test**, and is saved, shared and undone like the other assumptions. It's Normal approximation at first, and in saved plans, links and earlier plans from before there was a choice. With that, every figure and suggested drop is as it was then.
 
@@ -106,6 +108,9 @@ The rules are in site/src/rules, which has no vars or views. The proofs cover ca
 | The suggested drops keep ten clinics. | The design that's left has at least ten clinics that count, or as many as it had if that was fewer. The ranking's count after any number of drops is that of the design that's left. The clinics are the reason for stopping exactly when the next drop would break this rule and no other. | The panel's words, and that each few-clinics warning is given the right count. |
 | Replacing her plan never loses it unannounced. | The list has at most five plans, none twice, and never the example. Keeping any other plan puts it first, unchanged, with the rest in their order. Only the fifth can be pushed out, and only by a plan that wasn't listed. Undo and Redo never keep a plan, which rests on Stet's experimental model of a page. | That Start over, a link and a pick each keep her plan when they should. Storing the list and reading it back, in several tabs, with a damaged plan or in a full browser. The notices, and the figures in the list. |
 | A power that misses the target is never rounded up to it. | For each of the four targets, a power that misses it is put more than 0.09 points below it before rounding, so that 79.99% becomes 79.9%. | Printing it to one decimal place, and that the result, the analysis that ignores the build-up, the readout, the drops, the layouts and the paragraph each use her target. That the smallest detectable improvement meets it, as printed. |
+| Undo and Redo only give a plan that she had. | Nothing. | All of it, by random sessions of keys and buttons in every field, against a list of the plans that she had. Undo in the browser's menus was only tried by hand. |
+| Scrolling never changes her plan, and her typing comes before a press. | Nothing. | All of it, from each slider and a cell, with Chromium's emulated touch. |
+| In high contrast, the grid shows the design. | Nothing. | All of it, by reading back pixels with Chromium's emulated light and dark themes. |
 
 **The rule about reordering is about the painted design,** where a clinic takes its cells along. It doesn't cover what paints by row. The cards in Layouts give out switching months from the top row down, so their figures do follow the order when groups differ in size: in the example, Staircase goes from 74.5% with 1,345 people to 75.1% with 1,360 when Glen Street is moved to the top. The Rollout brush goes by row too, and the Clinics field copies or removes the bottom rows.
 
@@ -126,4 +131,6 @@ It's also proved that a design is always a full grid whose clinics have their ow
 | gliding.stet | Telling the touch that stops a flick from a tap. |
 | views/ | The parts of the page, with their styles and tests. |
 
-The page uses Stet's look, icons, extra/sortable, extra/undo, and the dialog, menus, tabs, toasts, tooltips and shortcuts widgets. The grid isn't an extra/data_table, since that edits records by typing, and can't have its rows dragged into order or its cells painted. It does use that package's rules for moving among cells. Earlier plans is a list of up to five buttons, and not a table. It isn't kept in a storage.slot, which would go on listing a plan that it had failed to save. Stet has no part for charts, so those are plain SVG. The fourth chart's figures are a list that wraps, and not a data_table, since there's nothing to sort or search.
+The scripts in test/ drive Chromium for the two things that a page test can't set up, which are forced colors and a page that glides on after a flick.
+
+The page uses Stet's look, icons, extra/sortable, extra/undo, and the dialog, menus, tabs, toasts, tooltips and shortcuts widgets. The grid isn't an extra/data_table, since that edits records by typing, and can't have its rows dragged into order or its cells painted. It does use that package's rules for moving among cells. Earlier plans is a list of up to five buttons, and not a table. It isn't kept in a storage.slot, which would go on listing a plan that it had failed to save. The sliders are the browser's own, since widgets/range_slider has two thumbs. Stet has no part for charts, so those are plain SVG. The fourth chart's figures are a list that wraps, and not a data_table, since there's nothing to sort or search.

@@ -18,6 +18,10 @@
   --short: light-dark(#b0283c, #ff8c9a);
 }
 
+@media (forced-colors: active) {
+  :root { --unmeasured: radial-gradient(circle, CanvasText 2.25px, Canvas 3px); }
+}
+
 /* The focus stays clear of the answer above and the readout below. */
 html { scroll-padding-block: 7.5rem 5.5rem; }
 @media (width >= 75rem) { html { scroll-padding-top: 10.25rem; } }

@@ -14,7 +14,7 @@ AVERAGE = """async (png, boxes) => {
 
 
 def looks(tab, selector):
-    """For each match, the color of its corner, its middle, its side, and each end of its foot."""
+    """For each match, the color of its middle, its side, and each end of its head and foot."""
     tab.run("Promise.all(document.getAnimations().map(animation => animation.finished))")
     tab.settle()
     bounds = tab.run(f"""[...document.querySelectorAll({json.dumps(selector)})]
@@ -23,11 +23,12 @@ def looks(tab, selector):
     boxes = []
     for x, y, width, height in bounds:
         middle, foot = (x + width / 2, y + height / 2), y + height - 5
-        boxes += [(x + 2, y + 2, 3, 3), (middle[0] - 2, middle[1] - 2, 4, 4), (x + 3, middle[1] - 1, 2, 2)]
+        boxes += [(middle[0] - 2, middle[1] - 2, 4, 4), (x + 3, middle[1] - 1, 2, 2)]
+        boxes += [(x + 2, y + 2, 3, 3), (x + width - 5, y + 2, 3, 3)]
         boxes += [(x + 4, foot, 3, 2), (x + width - 7, foot, 3, 2)]
     png = tab.send("Page.captureScreenshot")["data"]
     colors = tab.run(f"({AVERAGE})({json.dumps(png)}, {json.dumps(boxes)})")
-    return [colors[at:at + 5] for at in range(0, len(colors), 5)]
+    return [colors[at:at + 6] for at in range(0, len(colors), 6)]
 
 
 def difference(look, other):

@@ -88,3 +88,33 @@
   box-shadow: inset 0 0 0 1px var(--border);
   print-color-adjust: exact;
 }
+
+/* A contrast theme would take away every background. A measured cell keeps its hue and shade, the
+   rest is drawn in the theme's own colors, and each mark is bolder. */
+@media (forced-colors: active) {
+  .cell, .sample {
+    forced-color-adjust: none;
+    box-shadow: inset 0 0 0 1px color-mix(in oklab, CanvasText 60%, Canvas);
+  }
+
+  .cell:focus-visible { outline: 3px solid Highlight; }
+  .sample { color: light-dark(#10151c, #fff); }
+  .cell span { padding-inline: 1px; border-radius: 2px; background: Canvas; color: CanvasText; line-height: 1.1; }
+  .progress { height: 4px; }
+
+  .cell.new::before, .sample.new::before {
+    width: 10px;
+    height: 10px;
+    opacity: 1;
+    --corner: currentColor;
+  }
+
+  .cell.unmeasured, .cell.marked, .sample.unmeasured {
+    --pale: Canvas;
+    --deep: CanvasText;
+    color: CanvasText;
+    box-shadow: inset 0 0 0 1px color-mix(in oklab, CanvasText 25%, Canvas);
+  }
+
+  .cell.unmeasured, .sample.unmeasured { background: var(--unmeasured) padding-box; }
+}

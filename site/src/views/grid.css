@@ -101,3 +101,8 @@
   .headings > .count { margin-left: -1rem; }
   .clinic input { font-size: 0.8125rem; }
 }
+
+@media (forced-colors: active) {
+  .month:not(.compared) { border-color: Canvas; }
+  .ramps { forced-color-adjust: none; outline: 1px solid CanvasText; }
+}

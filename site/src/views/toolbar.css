@@ -21,3 +21,7 @@
   .segmented { display: grid; grid-template-columns: repeat(4, auto); width: 100%; }
   .segmented button { flex-direction: column; gap: 0.15rem; height: auto; padding: 0.35rem 0.25rem; font-size: 0.8125rem; }
 }
+
+@media (forced-colors: active) {
+  .swatch { forced-color-adjust: none; --input: CanvasText; outline: 1px solid Canvas; }
+}

@@ -79,3 +79,9 @@ dt, dd { margin: 0; white-space: nowrap; }
   .figures { grid-template-columns: repeat(2, 1fr); }
   .detail { font-size: 0.75rem; }
 }
+
+@media (forced-colors: active) {
+  .meter { forced-color-adjust: none; background: color-mix(in oklab, CanvasText 30%, Canvas); }
+  .meter .filled { background: Highlight; }
+  .goal { background: CanvasText; }
+}
