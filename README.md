@@ -12,7 +12,7 @@ A web page for planning a study in which clinics adopt a new practice at differe
 **Undo and Redo, by key or by button, only ever give a plan that she had.** In a field, Ctrl+Z and Ctrl+Shift+Z do what the buttons do, and the fields then show the plan.
 
 - If she has typed something and not entered it, Ctrl+Z takes back just that, in that field. An entry that was refused counts as such typing.
-- Ctrl+Shift+Z gives up such typing and then redoes, so that neither key ever enters half a number.
+- The owner hasn't said what Ctrl+Shift+Z does with such typing. Here it gives the typing up and then redoes, so that neither key ever enters half a number.
 - Undo in the browser's own menus does what Ctrl+Z does. Neither does anything behind a dialog.
 
 **Scrolling never changes her plan.** A swipe that scrolls leaves every slider, Undo and Redo as they were too, and so does the touch that stops the page after a flick. A tap or a sideways drag sets a slider, as one step. Turning a mouse's wheel over the number field that she's typing in leaves that field, as it does on any Stet page, and so enters what she typed.

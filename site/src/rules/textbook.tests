@@ -134,7 +134,8 @@ pub fn Study.clinics(self) -> List<Clinic> {
 
 // The chance that a t test is significant, straight from what it does. The estimate is normal, with
 // an average of `errors` standard errors, and has to pass `critical` times an estimated standard
-// error, whose square is a chi-squared over its freedom. This averages over that, by Simpson's rule.
+// error, whose square is a chi-squared over its freedom. This averages over that, by Simpson's
+// rule.
 pub fn slow_t_power(errors: F64, critical: F64, freedom: Int) -> F64 {
   steps = 2000 * (1 + 8 / freedom)
   var passing = 0.0, whole = 0.0
