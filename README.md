@@ -7,15 +7,17 @@ A web page for planning a study in which clinics adopt a new practice at differe
     stet prove
     stet release        # writes the site to site/dist
 
+The release works only at the top of a site, and not from a folder.
+
 ## The owner's rules
 
 **Undo and Redo, by key or by button, only ever give a plan that she had.** In a field, Ctrl+Z and Ctrl+Shift+Z do what the buttons do, and the fields then show the plan.
 
 - If she has typed something and not entered it, Ctrl+Z takes back just that, in that field. An entry that was refused counts as such typing.
-- The owner hasn't said what Ctrl+Shift+Z does with such typing. Here it gives the typing up and then redoes, so that neither key ever enters half a number.
+- Ctrl+Shift+Z gives such typing up and then redoes, so that neither key ever enters half a number.
 - Undo in the browser's own menus does what Ctrl+Z does. Neither does anything behind a dialog.
 
-**Scrolling never changes her plan.** A swipe that scrolls leaves every slider, Undo and Redo as they were too, and so does the touch that stops the page after a flick. A tap or a sideways drag sets a slider, as one step. Turning a mouse's wheel over the number field that she's typing in leaves that field, as it does on any Stet page, and so enters what she typed.
+**Scrolling never changes her plan.** A swipe that scrolls leaves every slider, Undo and Redo as they were too, and so does the touch that stops the page after a flick. A tap or a sideways drag sets a slider, as one step. Turning a mouse's wheel over the number field that she's typing in enters what she typed.
 
 **Her typing is entered before a press on a slider or a cell,** by mouse or by finger, and each is a step of its own for Undo.
 
@@ -82,7 +84,7 @@ The brief leaves these open, so they're decisions, and a statistician should che
 - The estimate is by generalized least squares on the clinics' monthly averages, with a fixed effect for each month and one treatment effect, of which each cell has a known fraction.
 - The correlation between a clinic's months stays the same (exchangeable), drops once (nested exchangeable) or fades month by month (discrete-time decay).
 - Power is the chance that a two-sided test is significant in the right direction, with known correlations. The normal approximation is optimistic when clinics are few, and below ten the page says so, as the owner's rules set out. A power that misses the target is never rounded up to it, and the smallest detectable improvement is never rounded down.
-- A rate is treated as an average whose variance is the mean of p(1 − p) under usual care and the full effect, whatever a cell's fraction.
+- A rate is treated as an average whose variance is the mean of p(1 − p) under usual care and the full effect, whatever a cell's fraction. That single variance is rough when the arms are unequal. One month of twenty clinics of 18, four with new care, shows 86.4% for 10% to 25% at an ICC of 0, where each arm's own variance gives 79.3%.
 - The analysis that ignores the build-up is the same fit with 0 and 1 in place of the fractions. Its standard error is the one that K = 1 gives, so only its average is off.
 - Drops are chosen one at a time, with a new fit after each, so another set of the same size may lose less. They may empty a whole clinic, and the panel says how many are left.
 
