@@ -1,5 +1,6 @@
 import test_tabs { css, open_tab }
-import ./reading { cell, chance, enter, figures, shares }
+import ./driving { enter }
+import ./reading { cell, chance, figures, shares }
 
 with test_tabs
 

@@ -1,7 +1,10 @@
 // An effect that takes months to build up. The figures are the owner's.
 import csv
 import test_tabs { BrowserTab, css, open_tab, wait }
-import ./reading { cell, chance, enter, figures, marks, months_to_full, open_plan, shares }
+import ./driving {
+  address_of, enter, months_to_full, open_drops, open_plan, shared_cells, shared_link,
+}
+import ./reading { cell, chance, figures, marks, outcome, shares }
 import ./rules/examples { interrupted, late_start, misleading }
 import ./rules/plan { Plan }
 import ./rules/sketches { sketch }
@@ -18,8 +21,6 @@ fn if_ignored(tab: BrowserTab) -> Text {
   words = tab.texts(css(".verdict .build-up")).join("")
   words.replace("An analysis that ignores the build-up ", "")
 }
-
-fn outcome(tab: BrowserTab) -> List<Text> { tab.texts(css(".outcome dd")) }
 
 test "the months to full effect are checked, saved and undone" {
   tab = open_tab("/")
@@ -43,8 +44,7 @@ test "the result, the shares, the drops and the layouts follow the build-up" {
   expect chance(tab) == "61.4%" and figures(tab) == ["4,260", "132", "4.00 points", "11.3 points"]
   expect shares(tab, 1).starts_with("3.9 0.2 0.5 3.2 ")
   expect if_ignored(tab) == "would find 4.66 points on average, with 35.4% power."
-  tab.click("What to drop")
-  wait(1s)
+  open_drops(tab)
   expect tab.count(css(".marked")) == 36 and outcome(tab)[0] == "61.4% → 60.9%"
   tab.click("Layouts")
   expect tab.texts(css(".choice b"))
@@ -54,15 +54,12 @@ test "the result, the shares, the drops and the layouts follow the build-up" {
 test "the drops give the power that they promised, after a reload and through a link too" {
   tab = open_example(3)
   enter(tab, "With new care (%)", "43")
-  tab.click("What to drop")
-  wait(1s)
+  open_drops(tab)
   expect outcome(tab) == ["89.7% → 80.4%", "3,150", "11 of 11", "76.4%"]
   tab.click("Drop the 99 crossed out")
   expect chance(tab) == "80.4%" and figures(tab)[..2] == ["1,110", "33"]
   tab.reload()
-  tab.click("Share")
-  tab.click("Copy a link to this plan")
-  colleague = open_tab("/#{(tab.copied() else "").cut('#').1 else ""}", browser: "colleague")
+  colleague = open_tab(address_of(shared_link(tab)), browser: "colleague")
   for shown in [tab, colleague] {
     expect chance(shown) == "80.4%" and figures(shown)[..2] == ["1,110", "33"]
 
@@ -70,17 +67,14 @@ test "the drops give the power that they promised, after a reload and through a 
     expect if_ignored(shown) == "would find 12.6 points on average, with 79.9% power."
   }
 
-  tab.click("Share")
-  tab.click("Download the cells as CSV")
-  birchwood = csv.rows(tab.downloads()[0].text(), ',').filter(row => row[0] == "Birchwood")
+  birchwood = csv.rows(shared_cells(tab).text(), ',').filter(row => row[0] == "Birchwood")
   expect birchwood.filter(row => row[2] != "unmeasured").map(row => row[1]) == ["2", "5", "6"]
   expect birchwood.map(row => row[5]).join(" ") == "0 0 1 2 3 4 5 6 7 8 9 10"
 }
 
 test "drops that were ranked for another build-up are neither marked nor taken" {
   tab = open_example(3)
-  tab.click("What to drop")
-  wait(1s)
+  open_drops(tab)
   tab.click("Undo")
   expect tab.count(css(".marked")) == 0 and tab.is_disabled(css(".drops .primary"))
   wait(1s)

@@ -1,11 +1,9 @@
 // Typing that hasn't been entered when she presses something else.
 import test_tabs { BrowserTab, open_tab }
+import ./driving { carryover, icc }
 import ./reading { cell, chance }
 
 with test_tabs
-
-const icc = "Correlation in one month (ICC)"
-const carryover = "Share left a month later (CAC)"
 
 // The middle of the thumb stops 8 pixels short of each end.
 fn click_slider(tab: BrowserTab, slider: Str, fraction: F64) {

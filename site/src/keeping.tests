@@ -1,7 +1,9 @@
 import json
 import test_tabs { BrowserTab, css, open_tab, wait }
-import ./reading { cell, chance, enter, move_up, open_plan, painting }
+import ./driving { enter, move_up, open_plan, shared_cells, shared_link, shared_paragraph }
+import ./reading { cell, chance, painting }
 import ./rules/assumptions { Assumptions, Percent }
+import ./rules/examples { wedge_of_six }
 import ./rules/sketches { sketch }
 
 with test_tabs
@@ -120,9 +122,7 @@ test "a link that's declined, damaged or to her own plan keeps nothing" {
 
 test "each entry is worked out from its own cells and assumptions" {
   tab = open_plan(Plan { design: sketch(["01.", "01."]), assumed: Assumptions {} })
-  rows = ["0111111", "0011111", "0001111", "0000111", "0000011", "0000001"]
-  design = sketch(rows, sizes: [35, 25, 40, 30, 30, 45])
-  accept_link(tab, Plan { design, assumed: Assumptions { new_rate: 45.0 } })
+  accept_link(tab, Plan { design: wedge_of_six(), assumed: Assumptions { new_rate: 45.0 } })
   accept_link(tab, with_rate(30))
   accept_link(tab, Plan {
     ..plan.example(),
@@ -253,16 +253,7 @@ test "changes that couldn't be saved are kept with her plan, once there's room" 
 }
 
 fn all_that_is_shared(tab: BrowserTab) -> List<Text> {
-  var shared = List<Text>()
-  for item in ["Copy a link to this plan", "Copy a paragraph for the protocol"] {
-    tab.click("Share")
-    tab.click(item)
-    shared.push(tab.copied() else panic("it was copied"))
-  }
-
-  tab.click("Share")
-  tab.click("Download the cells as CSV")
-  shared + [tab.downloads()[0].text()]
+  [shared_link(tab), shared_paragraph(tab), shared_cells(tab).text()]
 }
 
 test "the link, the paragraph and the table hold nothing of the earlier plans" {

@@ -1,21 +1,31 @@
 import json
-import test_tabs { css, open_tab, wait }
-import ./reading { cell, chance, enter, figures, months_to_full, open_plan, shares }
+import test_tabs { BrowserTab, css, open_tab, wait }
+import ./driving { enter, months_to_full, open_drops, open_plan, pick_layout }
+import ./reading { cell, chance, figures, outcome, shares }
 import ./rules/assumptions { Assumptions }
 import ./rules/earlier { Earlier }
 import ./rules/plan { Plan }
 import ./rules/studies { AnyStudy, largest }
 import ./rules/totals
 
-test "the largest study can be painted, ranked and trimmed" with test_tabs {
-  set_time_limit(480s)
+fn open_largest() -> BrowserTab {
   tab = open_tab("/")
   enter(tab, "Clinics", "40")
   enter(tab, "Months", "36")
   enter(tab, css("#common-size"), "10000")
+  tab
+}
+
+fn draw_wedge(tab: BrowserTab) {
   tab.click("Rollout")
   tab.press_in(cell(1, 2), "shift+ctrl+end")
   tab.press("enter")
+}
+
+test "the largest study can be painted, ranked and trimmed" with test_tabs {
+  set_time_limit(480s)
+  tab = open_largest()
+  draw_wedge(tab)
   expect figures(tab)[..3] == ["14,400,000", "1,440", "0.550 points"]
   expect shares(tab, 1) == "2.3 1.3{" 0.0".repeat(34)}"
   expect shares(tab, 40) == "{"0.0 ".repeat(34)}1.3 2.3"
@@ -33,8 +43,7 @@ test "the largest study can be painted, ranked and trimmed" with test_tabs {
   wait(600ms)  // The grid takes no press just after a dialog has closed.
   tab.click(cell(20, 3))
   expect figures(tab)[..2] == ["14,390,000", "1,439"]
-  tab.click("What to drop")
-  wait(1s)
+  open_drops(tab)
   expect tab.has_text(css(".drops .advice"), "The suggestion stops there to keep 10 clinics.")
   tab.click(css(".drops .primary"))
   expect tab.is_visible("Meets the target of 80% power")
@@ -43,20 +52,14 @@ test "the largest study can be painted, ranked and trimmed" with test_tabs {
 
 test "the largest study keeps its drops' promise with the longest build-up" with test_tabs {
   set_time_limit(120s)
-  tab = open_tab("/")
-  enter(tab, "Clinics", "40")
-  enter(tab, "Months", "36")
-  enter(tab, css("#common-size"), "10000")
-  tab.click("Rollout")
-  tab.press_in(cell(1, 2), "shift+ctrl+end")
-  tab.press("enter")
+  tab = open_largest()
+  draw_wedge(tab)
   enter(tab, months_to_full, "12")
   expect chance(tab) == "98.6%" and figures(tab)[2] == "2.16 points"
   expect tab.has_text(css(".build-up"), "find 0.637 points on average, with 21.1% power.")
-  tab.click("What to drop")
-  wait(1s)
+  open_drops(tab)
   expect tab.count(css(".what-if .power")) == 12
-  promise = tab.texts(css(".outcome dd"))[0]
+  promise = outcome(tab)[0]
   tab.click(css(".drops .primary"))
   expect promise == "98.6% → {chance(tab)}" and figures(tab)[1] != "1,440"
   expect tab.is_visible("Meets the target of 80% power")
@@ -65,18 +68,13 @@ test "the largest study keeps its drops' promise with the longest build-up" with
 // The first power was worked out by a separate program.
 test "the largest study keeps its drops' promise by the t test" with test_tabs {
   set_time_limit(480s)
-  tab = open_tab("/")
-  enter(tab, "Clinics", "40")
-  enter(tab, "Months", "36")
-  enter(tab, css("#common-size"), "10000")
-  tab.click("Layouts")
-  tab.click(css(".choice", showing: "Stepped wedge"))
+  tab = open_largest()
+  pick_layout(tab, "Stepped wedge")
   enter(tab, "With new care (%)", "32")
   tab.click("t test")
   expect chance(tab) == "95.2%" and tab.is_visible("(t test, 38 degrees of freedom)")
-  tab.click("What to drop")
-  wait(1s)
-  promise = tab.texts(css(".outcome dd"))[0]
+  open_drops(tab)
+  promise = outcome(tab)[0]
   tab.click(css(".drops .primary"))
   expect promise == "95.2% → {chance(tab)}" and tab.has_text(css(".headline"), "Meets the target")
   expect not tab.is_visible("(t test, 38 degrees of freedom)")

@@ -1,6 +1,6 @@
 // Dialogs lie over the grid, so the second half of a double press on one can land on a cell.
 import test_tabs { BrowserTab, css, open_tab, wait }
-import ./reading { cell, painting }
+import ./reading { cell }
 import ./rules/plan
 
 with test_tabs

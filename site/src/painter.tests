@@ -1,5 +1,6 @@
 import test_tabs { BrowserTab, css, open_tab }
-import ./reading { cell, chance, figures, open_plan, painting, shares }
+import ./driving { open_plan }
+import ./reading { cell, chance, figures, painting, shares }
 import ./rules/assumptions { Assumptions }
 import ./rules/plan { Plan }
 import ./rules/sketches { sketch }

@@ -1,23 +1,14 @@
 // Helpers for reading the page back. The figures that page tests expect were worked out by a
 // separate program, which inverts the whole normal equations once for each cell that's left out.
-import json
-import test_tabs { BrowserTab, css, open_blank_tab }
-import ./rules/plan { Plan }
+import test_tabs { BrowserTab, css }
 import ./rules/sketches { dotted }
-
-pub const months_to_full = "Months to full effect"
-
-// Opens the page in a browser that has this plan saved.
-pub fn open_plan(saved: Plan) -> BrowserTab {
-  tab = open_blank_tab()
-  tab.store(:local, "plan", json.encode(saved))
-  tab.visit("/")
-  tab
-}
 
 pub fn chance(tab: BrowserTab) -> Text { tab.texts(css(".chance")).join("") }
 
 pub fn figures(tab: BrowserTab) -> List<Text> { tab.texts(css(".figures .value")) }
+
+// What the drops would do to the power, the participants, the clinics and the information.
+pub fn outcome(tab: BrowserTab) -> List<Text> { tab.texts(css(".outcome dd")) }
 
 pub fn cell(row: Int, month: Int) -> Text {
   css(".clinics > li:nth-child({row}) .cell:nth-child({month})")
@@ -50,14 +41,3 @@ fn mark(tab: BrowserTab, target: Str) -> Text {
 
 // The same, with . for every unmeasured cell.
 pub fn painting(tab: BrowserTab, row: Int) -> Text { dotted(marks(tab, row)) }
-
-pub fn move_up(tab: BrowserTab, name: Str, rows: Int) {
-  tab.press_in("Move {name}", "space")
-  for _ in 0..rows { tab.press("up") }
-  tab.press("space")
-}
-
-pub fn enter(tab: BrowserTab, field: Str, text: Str) {
-  tab.type(field, text)
-  tab.press("enter")
-}

@@ -1,6 +1,7 @@
 // A press on a cell hands in whatever was being typed, and that may reshape the grid under it.
 import test_tabs { BrowserTab, css, open_tab }
-import ./reading { cell, enter, painting }
+import ./driving { enter }
+import ./reading { cell, painting }
 
 with test_tabs
 

@@ -1,10 +1,10 @@
 // A finger that scrolls the page changes nothing, wherever it starts.
 import test_tabs { BrowserTab, css, open_blank_tab, wait }
-import ./reading { cell, chance, enter }
+import ./driving { enter, icc }
+import ./reading { cell, chance }
 
 with test_tabs
 
-const icc = "Correlation in one month (ICC)"
 const drop_count = "How many to drop"
 
 fn open_phone() -> BrowserTab {

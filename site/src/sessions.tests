@@ -2,7 +2,8 @@
 // drawn. All but the strokes are done by the keys, so they can come in the middle of one.
 import random
 import test_tabs { BrowserTab, css, wait }
-import ./reading { cell, chance, enter, figures, move_up, open_plan, marks, shares }
+import ./driving { enter, move_up, open_plan }
+import ./reading { cell, chance, figures, marks, shares }
 import ./rules/assumptions { Assumptions }
 import ./rules/design { Clinic, GroupSize }
 import ./rules/exposure { BuildUp }

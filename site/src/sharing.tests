@@ -1,6 +1,7 @@
 import csv
 import test_tabs { css, open_blank_tab, open_tab, wait }
-import ./reading { cell, chance, enter, painting }
+import ./driving { address_of, enter, icc, shared_cells, shared_link, shared_paragraph }
+import ./reading { cell, chance, painting }
 
 with test_tabs
 
@@ -9,10 +10,7 @@ fn colleagues_link() -> Text {
   tab = open_tab("/", browser: "colleague")
   enter(tab, "With new care (%)", "36")
   enter(tab, "Name of Harbor", "Łódź & Co #2")
-  tab.click("Share")
-  tab.click("Copy a link to this plan")
-  link = tab.copied() else ""
-  "/#{link.cut('#').1 else ""}"
+  address_of(shared_link(tab))
 }
 
 test "the plan is still there after a reload" {
@@ -22,7 +20,7 @@ test "the plan is still there after a reload" {
   before = chance(tab)
   tab.reload()
   expect painting(tab, 5) == "100001111111" and chance(tab) == before
-  expect tab.value(css("#icc")) == "0.1"
+  expect tab.value(icc) == "0.1"
 }
 
 test "two tabs share the plan, and neither undoes the other's work" {
@@ -87,12 +85,8 @@ test "a link that was cut short says so" {
 test "the paragraph and the table describe the plan as it is now" {
   tab = open_tab("/")
   enter(tab, "With new care (%)", "36")
-  tab.click("Share")
-  tab.click("Copy a paragraph for the protocol")
-  expect (tab.copied() else "").ends_with("has 54.0% power to detect a rise from 30% to 36%.")
-  tab.click("Share")
-  tab.click("Download the cells as CSV")
-  lines = tab.downloads()[0].text().replace("\"", "").lines().map(line => "{line}")
+  expect shared_paragraph(tab).ends_with("has 54.0% power to detect a rise from 30% to 36%.")
+  lines = shared_cells(tab).text().replace("\"", "").lines().map(line => "{line}")
   expect lines.size == 133 and lines[132].starts_with("Kingsway,12,new,40,0.05")
 }
 
@@ -104,9 +98,7 @@ test "the table's names are marked so that a spreadsheet keeps them" {
     enter(tab, "Name of {before}", name)
   }
 
-  tab.click("Share")
-  tab.click("Download the cells as CSV")
-  file = tab.downloads()[0]
+  file = shared_cells(tab)
   expect file.body[..3] == [0xef, 0xbb, 0xbf]
   rows = csv.rows(file.text(), ',')
   expect [0, 1, 13, 25].map(at => rows[at][0]) == ["clinic", "Łódź", "'007", "'3-4"]

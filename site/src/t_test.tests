@@ -2,9 +2,13 @@
 import codec
 import json
 import test_tabs { BrowserTab, css, open_blank_tab, open_tab, wait }
-import ./reading { cell, chance, enter, figures, months_to_full, open_plan, shares }
+import ./driving {
+  address_of, carryover, enter, icc, months_to_full, open_drops, open_plan, shared_link,
+  shared_paragraph,
+}
+import ./reading { cell, chance, figures, outcome, shares }
 import ./rules/assumptions { Assumptions }
-import ./rules/examples { parallel }
+import ./rules/examples { parallel, with_lone_clinic }
 import ./rules/plan { Plan }
 import ./rules/sketches { sketch }
 
@@ -16,22 +20,9 @@ fn open_with_t(saved: Plan = plan.example()) -> BrowserTab {
   tab
 }
 
-fn open_drops(tab: BrowserTab) {
-  tab.click("What to drop")
-  wait(1s)
-}
-
-fn outcome(tab: BrowserTab) -> List<Text> { tab.texts(css(".outcome dd")) }
-
 fn chosen(tab: BrowserTab) -> Text { tab.texts(css(".distribution [aria-pressed=true]")).join("") }
 
 fn named_test(tab: BrowserTab) -> Text { tab.texts(css(".headline .test")).join("") }
-
-fn paragraph(tab: BrowserTab) -> Text {
-  tab.click("Share")
-  tab.click("Copy a paragraph for the protocol")
-  tab.copied() else ""
-}
 
 // The power, the standard error, the interval and the smallest detectable.
 fn result(tab: BrowserTab) -> List<Text> {
@@ -49,9 +40,7 @@ test "the choice is undone, saved and shared" {
   expect chosen(tab) == "Normal approximation" and chance(tab) == "86.5%"
   tab.click("Redo")
   tab.reload()
-  tab.click("Share")
-  tab.click("Copy a link to this plan")
-  colleague = open_tab("/#{(tab.copied() else "").cut('#').1 else ""}", browser: "colleague")
+  colleague = open_tab(address_of(shared_link(tab)), browser: "colleague")
   for shown in [tab, colleague] {
     expect chosen(shown) == "t test" and figures(shown)[0] == "4,260"
     expect result(shown) == ["77.8%", "2.94 points", "95% interval ±6.65", "9.26 points"]
@@ -107,7 +96,8 @@ test "the readout, the drops and the layouts are by the t test" {
 
 test "the paragraph and Earlier plans name the t test" {
   tab = open_with_t()
-  expect paragraph(tab).contains("t test with 9 degrees of freedom at the 5% level has 77.8% power")
+  expect shared_paragraph(tab)
+    .contains("t test with 9 degrees of freedom at the 5% level has 77.8% power")
   tab.click("Start over")
   expect chosen(tab) == "Normal approximation"
   tab.click("Earlier plans")
@@ -220,11 +210,10 @@ test "a clinic that's never measured adds no degree of freedom, until a layout m
 }
 
 test "a clinic that's alone in its month adds no degree of freedom" {
-  rows = List.filled_by(9, row => "{"0".repeat(row + 1)}{"1".repeat(9 - row)}.") + ["..........1"]
-  design = sketch(rows.map(row => row[..]), sizes: List.filled(10, 30))
-  tab = open_with_t(Plan { ..plan.example(), design })
+  tab = open_with_t(with_lone_clinic())
   expect chance(tab) == "60.0%" and named_test(tab) == "(t test, 7 degrees of freedom)"
-  expect paragraph(tab).contains("t test with 7 degrees of freedom at the 5% level has 60.0% power")
+  expect shared_paragraph(tab)
+    .contains("t test with 7 degrees of freedom at the 5% level has 60.0% power")
   tab.click("Start over")
   tab.click("Earlier plans")
   expect tab.texts(css(".entry .result")) == ["60.0% power for a rise from 30% to 39%"]

@@ -1,5 +1,6 @@
-import test_tabs { css, open_tab, wait }
-import ./reading { cell, chance, enter, figures }
+import test_tabs { css, open_tab }
+import ./driving { enter, open_drops, shared_paragraph }
+import ./reading { cell, chance, figures, outcome }
 
 with test_tabs
 
@@ -21,15 +22,12 @@ test "nowhere on the page is a power rounded up to a target that it misses" {
     tab.hover(cell(1, 8))
     expect tab.has_text(css(".readout"), "the power is {shown}.")
 
-    tab.click("What to drop")
-    wait(1s)
+    open_drops(tab)
     expect tab.has_text(css(".drops .advice"), "The power is already below {target}")
     tab.type("How many to drop", "1")
-    expect tab.texts(css(".outcome dd"))[0] == "{shown} → {shown}"
+    expect outcome(tab)[0] == "{shown} → {shown}"
 
-    tab.click("Share")
-    tab.click("Copy a paragraph for the protocol")
-    expect (tab.copied() else "").contains("has {shown} power")
+    expect shared_paragraph(tab).contains("has {shown} power")
 
     tab.click("Layouts")
     expect tab.texts(css(".choice .short"))[0] == "{shown} power"

@@ -2,14 +2,13 @@
 import json
 import random
 import test_tabs { BrowserTab, css, open_tab }
-import ./reading { chance, enter, open_plan }
+import ./driving { carryover, enter, icc, months_to_full, open_plan, pick_layout }
+import ./reading { chance }
 import ./rules/assumptions { Assumptions }
 import ./rules/plan { Plan }
 import ./rules/sketches { sketch }
 
 with test_tabs
-
-const icc = "Correlation in one month (ICC)"
 
 test "the keys undo and redo an entry in Months or Clinics, with the cells that it took" {
   tab = open_tab("/")
@@ -36,8 +35,7 @@ test "the keys undo and redo an entry in Months or Clinics, with the cells that 
 test "the keys go back through every kind of step, and take back typing by itself" {
   tab = open_tab("/")
   enter(tab, "Months", "18")
-  tab.click("Layouts")
-  tab.click(css(".choice", showing: "Stepped wedge"))
+  pick_layout(tab, "Stepped wedge")
   expect chance(tab) == "91.6%"
   enter(tab, icc, "0.1")
   expect chance(tab) == "84.0%"
@@ -72,10 +70,10 @@ fn fields_of(shown: Plan) -> List<(Text, Text)> {
     fields.push(("Standard deviation", "{assumed.deviation}"))
   }
 
-  fields.push((css("#build-up"), "{assumed.build_up}"))
+  fields.push((months_to_full, "{assumed.build_up}"))
   fields.push((css("#common-size"), shown.design.common_size().map(size => "{size}") else ""))
   fields.push((icc, "{assumed.alike.icc}"))
-  fields.push((css("#carryover"), "{assumed.alike.carryover}"))
+  fields.push((carryover, "{assumed.alike.carryover}"))
   fields
 }
 

@@ -1,7 +1,8 @@
 // The care of unmeasured cells, and plans from before they had one.
 import codec
-import test_tabs { BrowserTab, css, open_blank_tab, open_tab, wait }
-import ./reading { cell, chance, enter, marks, months_to_full }
+import test_tabs { BrowserTab, css, open_blank_tab, open_tab }
+import ./driving { carryover, enter, icc, months_to_full, open_drops, pick_layout }
+import ./reading { cell, chance, marks }
 
 with test_tabs
 
@@ -45,8 +46,7 @@ test "an old plan has no build-up, and its unmeasured cells have the care of the
   expect tab.value(months_to_full) == "1"
   enter(tab, months_to_full, "3")
   expect chance(tab) == "50.2%"
-  tab.click("Layouts")
-  tab.click(css(".choice", showing: "Wedge with bedding-in"))
+  pick_layout(tab, "Wedge with bedding-in")
   expect chance(tab) == "60.6%" and marks(tab, 2) == "00n111111111"
   tab.click("Undo")
   expect chance(tab) == "50.2%" and marks(tab, 2) == "00u111111111"
@@ -63,8 +63,7 @@ test "the brush and the drops leave each cell's care, which outlasts a reload" {
   expect marks(tab, 1) == "un1111111111"
 
   tab.click("Start over")
-  tab.click("What to drop")
-  wait(1s)
+  open_drops(tab)
   tab.click("Drop the 88 crossed out")
   tab.reload()
   expect [1, 6, 11].map(row => marks(tab, row)) == ["011nnnnnnnn1", "uuuu0011nnnn", "0uuuuuuuu001"]

@@ -1,6 +1,6 @@
 // Small plans from the owner's cases, for the tests of the rules and of the page.
 import ./assumptions { Assumptions }
-import ./design { GroupSize }
+import ./design { Design, GroupSize }
 import ./exposure { BuildUp }
 import ./likeness { Likeness }
 import ./plan { Plan }
@@ -38,4 +38,16 @@ pub fn parallel(rows: [Str], size: GroupSize) -> Plan {
     design: sketch(rows, sizes: List.filled(rows.size, size)),
     assumed: Assumptions { ..independent, difference: 3.0 },
   }
+}
+
+pub fn wedge_of_six() -> Design {
+  rows = ["0111111", "0011111", "0001111", "0000111", "0000011", "0000001"]
+  sketch(rows, sizes: [35, 25, 40, 30, 30, 45])
+}
+
+// Nine clinics make a wedge, and a tenth is measured only in a month of its own.
+pub fn with_lone_clinic() -> Plan {
+  rows = List.filled_by(9, row => "{"0".repeat(row + 1)}{"1".repeat(9 - row)}.") + ["..........1"]
+  design = sketch(rows.map(row => row[..]), sizes: List.filled(10, 30))
+  Plan { design, assumed: Assumptions {} }
 }

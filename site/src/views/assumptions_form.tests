@@ -1,10 +1,8 @@
 import test_tabs { css, open_tab }
-import ../reading { cell, chance, enter, figures, painting }
+import ../driving { carryover, enter, icc }
+import ../reading { cell, chance, figures, painting }
 
 with test_tabs
-
-const icc = "Correlation in one month (ICC)"
-const carryover = "Share left a month later (CAC)"
 
 test "a smaller rise falls short, and a fall counts as an improvement too" {
   tab = open_tab("/")

@@ -1,18 +1,13 @@
 import test_tabs { BrowserTab, css, open_tab, wait }
-import ../reading { cell, chance, enter, figures, move_up, open_plan, painting }
+import ../driving { enter, move_up, open_drops, open_plan }
+import ../reading { cell, chance, figures, outcome, painting }
 import ../rules/assumptions { Assumptions }
+import ../rules/examples { wedge_of_six }
 import ../rules/likeness { Likeness }
 import ../rules/plan { Plan }
 import ../rules/sketches { sketch }
 
 with test_tabs
-
-fn open_drops(tab: BrowserTab) {
-  tab.click("What to drop")
-  wait(1s)
-}
-
-fn outcome(tab: BrowserTab) -> List<Text> { tab.texts(css(".outcome dd")) }
 
 fn advice(tab: BrowserTab) -> Text { tab.texts(css(".drops .advice")).join("") }
 
@@ -195,9 +190,7 @@ test "when the clinics alone rule out every drop, they're given as the reason" {
 }
 
 test "a design of six clinics keeps them all, unless the target stops the drops first" {
-  rows = ["0111111", "0011111", "0001111", "0000111", "0000011", "0000001"]
-  design = sketch(rows, sizes: [35, 25, 40, 30, 30, 45])
-  tab = open_plan(Plan { design, assumed: Assumptions { new_rate: 50.0 } })
+  tab = open_plan(Plan { design: wedge_of_six(), assumed: Assumptions { new_rate: 50.0 } })
   open_drops(tab)
   expect tab.count(css(".marked")) == 32
   expect outcome(tab)[..3] == ["98.9% → 90.8%", "1,105", "6 of 6"]

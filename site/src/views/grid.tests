@@ -1,5 +1,6 @@
 import test_tabs { BrowserTab, css, open_tab }
-import ../reading { cell, chance, enter, figures, painting, shares }
+import ../driving { enter }
+import ../reading { cell, chance, figures, painting, shares }
 
 with test_tabs
 

@@ -1,5 +1,6 @@
 import test_tabs { css, open_tab }
-import ../reading { chance, enter, move_up, painting }
+import ../driving { enter, move_up }
+import ../reading { chance, painting }
 
 with test_tabs
 

@@ -1,5 +1,6 @@
 import test_tabs { BrowserTab, css, open_tab }
-import ../reading { cell, enter, months_to_full }
+import ../driving { enter, months_to_full }
+import ../reading { cell }
 
 with test_tabs
 

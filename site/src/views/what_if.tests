@@ -1,5 +1,5 @@
 import test_tabs { BrowserTab, css, open_tab, wait }
-import ../reading { enter, months_to_full, move_up, open_plan }
+import ../driving { enter, icc, months_to_full, move_up, open_plan }
 import ../rules/examples { late_start }
 
 with test_tabs
@@ -61,7 +61,7 @@ test "the charts stay in range at the ends of what can be entered" {
   tab = open_tab("/")
   enter(tab, "With usual care (%)", "99.9")
   enter(tab, "With new care (%)", "99.9")
-  enter(tab, css("#icc"), "0.95")
+  enter(tab, icc, "0.95")
   enter(tab, css("#common-size"), "1")
   wait(1s)
   expect tab.texts(css(".figures .value"))[3] == "None"
