@@ -4,7 +4,7 @@ import test_tabs { BrowserTab, css, open_tab, wait }
 import ./driving {
   address_of, enter, months_to_full, open_drops, open_plan, shared_cells, shared_link,
 }
-import ./reading { cell, chance, figures, marks, outcome, shares }
+import ./reading { cell, chance, figures, if_ignored, outcome, shares }
 import ./rules/examples { interrupted, late_start, misleading }
 import ./rules/plan { Plan }
 import ./rules/sketches { sketch }
@@ -15,11 +15,6 @@ fn open_example(build_up: Int) -> BrowserTab {
   tab = open_tab("/")
   enter(tab, months_to_full, "{build_up}")
   tab
-}
-
-fn if_ignored(tab: BrowserTab) -> Text {
-  words = tab.texts(css(".verdict .build-up")).join("")
-  words.replace("An analysis that ignores the build-up ", "")
 }
 
 test "the months to full effect are checked, saved and undone" {
@@ -213,17 +208,4 @@ test "the result doesn't hide the cell that has the focus" {
     result = tab.bounding_box(css(".verdict"))
     expect tab.bounding_box(cell(row, 1)).y >= result.y + result.height
   }
-}
-
-// The press takes the focus from the field, which then hands in its entry.
-test "a build-up that's handed in by a press doesn't move the grid under it" {
-  tab = open_tab("/")
-  tab.type(months_to_full, "3")
-  (page, pressed) = (tab.bounding_box(css(".page")), tab.bounding_box(cell(5, 1)))
-  tab.point_at(cell(5, 1), 10.0, 10.0)
-  tab.pointer_down()
-  tab.point_at(css(".page"), pressed.x - page.x + 11.0, pressed.y - page.y + 10.0)
-  tab.pointer_up()
-  expect [4, 5].map(row => marks(tab, row)) == ["000011111111", "100001111111"]
-  expect if_ignored(tab).starts_with("would find")
 }

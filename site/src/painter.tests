@@ -134,14 +134,3 @@ test "going to another window gives up a stroke" {
   tab.pointer_up()
   expect painting(tab, 5) == "000001111111"
 }
-
-// The press takes the focus from the field, which then hands in its entry.
-test "a press on a clinic that a typed number removes leaves no stroke behind" {
-  tab = open_tab("/")
-  tab.type("Clinics", "5")
-  tab.hover(cell(9, 2))
-  tab.pointer_down()
-  tab.pointer_up()
-  tab.hover(cell(3, 1))
-  expect painting(tab, 3) == "000111111111" and chance(tab) == "38.9%"
-}

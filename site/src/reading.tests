@@ -7,6 +7,12 @@ pub fn chance(tab: BrowserTab) -> Text { tab.texts(css(".chance")).join("") }
 
 pub fn figures(tab: BrowserTab) -> List<Text> { tab.texts(css(".figures .value")) }
 
+// What the result says of an analysis that ignores the build-up.
+pub fn if_ignored(tab: BrowserTab) -> Text {
+  words = tab.texts(css(".verdict .build-up")).join("")
+  words.replace("An analysis that ignores the build-up ", "")
+}
+
 // What the drops would do to the power, the participants, the clinics and the information.
 pub fn outcome(tab: BrowserTab) -> List<Text> { tab.texts(css(".outcome dd")) }
 

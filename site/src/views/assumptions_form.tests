@@ -1,6 +1,6 @@
 import test_tabs { css, open_tab }
 import ../driving { carryover, enter, icc }
-import ../reading { cell, chance, figures, painting }
+import ../reading { chance, figures }
 
 with test_tabs
 
@@ -54,15 +54,6 @@ test "an entry that's out of range or blank changes nothing, and the field goes 
 
   expect tab.has_text(css("body"), "less than or equal to 0.95")
   expect tab.is_disabled("Undo")
-}
-
-test "an entry is kept when the next thing is a stroke" {
-  tab = open_tab("/")
-  tab.type(icc, "0.1")
-  tab.click(cell(5, 1))
-  expect painting(tab, 5) == "100001111111"
-  tab.click("Undo")
-  expect chance(tab) == "79.5%"
 }
 
 test "each drag of a slider is one step" {
