@@ -1,6 +1,8 @@
+import ./closeness { is_close }
 import ./sketches { sketch }
-import ./studies { AnyStudy }
-import ./textbook { Study, is_close, slow_counting, slow_information }
+import ./slow_count { slow_counting }
+import ./studies { AnyStudy, Study }
+import ./textbook { slow_information }
 
 fn counted_in(rows: [Str]) -> Size { clinics_that_count(sketch(rows).clinics) }
 

@@ -1,9 +1,10 @@
 import random
+import ./closeness { is_close }
 import ./design { Care, ClinicMonth }
 import ./likeness { Fading }
 import ./sketches { sketch }
-import ./studies { AnyStudy, largest }
-import ./textbook { Study, is_close, slow_information }
+import ./studies { AnyStudy, Study, largest }
+import ./textbook { slow_information }
 
 const alike = Likeness { icc: 0.1 }
 

@@ -1,6 +1,8 @@
+import ./closeness { is_close }
 import ./separation
 import ./sketches { sketch }
-import ./textbook { Study, is_close, slow_information }
+import ./studies { Study }
+import ./textbook { slow_information }
 
 fn fit_of(clinics: [Clinic], alike: Likeness, build_up: BuildUp) -> Fit {
   fit(clinics.map(clinic => Series.of(clinic, alike, build_up)))

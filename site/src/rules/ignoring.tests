@@ -1,7 +1,8 @@
+import ./closeness { is_close }
 import ./design { GroupSize }
 import ./sketches { sketch }
-import ./studies { AnyStudy, largest }
-import ./textbook { Study, is_close, slow_information, slow_part_found }
+import ./studies { AnyStudy, Study, largest }
+import ./textbook { slow_information, slow_part_found }
 
 fn expect_textbook_finding(clinics: [Clinic], alike: Likeness, build_up: BuildUp) {
   information = slow_information(clinics, alike, 1)

@@ -1,6 +1,5 @@
 import ./sketches { marks_of }
-import ./studies { AnyStudy }
-import ./textbook { Study }
+import ./studies { AnyStudy, Study }
 
 test "a plan comes back from its code" (study: Study, assumed: Assumptions, name: Text) {
   var design = Design.of(study.clinics()) else panic("a study is a grid")

@@ -1,6 +1,6 @@
 import ./assumptions { Distribution, Significance, Target }
 import ./design { ClinicCount, max_clinics }
-import ./textbook { slow_t_power }
+import ./slow_t { slow_t_power }
 
 const half_a_deviation = Assumptions { outcome: :average, difference: 5.0, deviation: 10.0 }
 

@@ -1,6 +1,7 @@
+import ./closeness { is_close }
 import ./sketches { sketch }
 import ./studies { largest }
-import ./textbook { is_close, slow_information }
+import ./textbook { slow_information }
 
 test "every point of the largest study's charts has the textbook's information" {
   set_time_limit(120s)

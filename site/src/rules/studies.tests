@@ -1,10 +1,24 @@
-// Studies of any size that the page accepts, for a test to generate. The cells come from a seed,
-// since generated lists are seldom long.
+// Studies for a test to generate.
 import random
 import ./design { Care, Clinic, ClinicCount, ClinicMonth, Design, GroupSize, MonthCount }
 import ./exposure { BuildUp }
 import ./likeness { Likeness }
 
+// A small study. Any group size, likeness and build-up that the page accepts can
+// come up.
+pub data Study { rows: [([ClinicMonth; 5], GroupSize); 4], alike: Likeness, build_up: BuildUp }
+
+pub fn Study.clinics(self) -> List<Clinic> {
+  var clinics = List<Clinic>()
+  for id, (months, size) in @rows {
+    clinics.push(Clinic { months: months.map(cell => cell), size, name: "", id })
+  }
+
+  clinics
+}
+
+// A study of any size that the page accepts. The cells come from a seed, since generated lists are
+// seldom long.
 pub data AnyStudy {
   clinic_count: ClinicCount,
   month_count: MonthCount,

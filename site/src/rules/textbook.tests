@@ -2,9 +2,8 @@
 // measured cell, whitens them with a Cholesky factor, and takes the months out by Gram-Schmidt. It
 // shares no code with the rules. Clinics are independent, so each is whitened by itself, which
 // makes this quick enough for the largest study.
-import ./design { Clinic, ClinicMonth, Design, GroupSize }
-import ./exposure { BuildUp }
-import ./likeness { Fading, Likeness }
+import ./design { Clinic }
+import ./likeness { Likeness }
 
 data Row { size: F64, month: Int, fraction: F64 }
 
@@ -34,18 +33,6 @@ fn treatment_beyond_months(clinics: [Clinic], alike: Likeness, build_up: Int) ->
   }
 
   rest_of(whitened_column(blocks, row => row.fraction), basis)
-}
-
-// The number of clinics that count, found a month at a time.
-pub fn slow_counting(clinics: [Clinic]) -> Size {
-  var ids = Set<Int>()
-  for month in 0..(clinics.first()?.months.size else 0) {
-    measured = clinics.filter(clinic => clinic.months[month].is_measured)
-    if measured.size < 2 { continue }
-    for clinic in measured { ids.add(clinic.id) }
-  }
-
-  ids.size
 }
 
 fn block_of(clinic: Clinic, alike: Likeness, build_up: Int) -> Block {
@@ -113,39 +100,4 @@ fn rest_of(take column: List<F64>, basis: [List<F64>]) -> List<F64> {
   }
 
   rest
-}
-
-pub fn is_close(found: F64, wanted: F64, tolerance: F64 = 1e-7) -> Bool {
-  (found - wanted).abs() <= tolerance * max(wanted.abs(), 1.0)
-}
-
-// A small study for a test to generate. Any size, likeness and build-up that the page accepts can
-// come up.
-pub data Study { rows: [([ClinicMonth; 5], GroupSize); 4], alike: Likeness, build_up: BuildUp }
-
-pub fn Study.clinics(self) -> List<Clinic> {
-  var clinics = List<Clinic>()
-  for id, (months, size) in @rows {
-    clinics.push(Clinic { months: months.map(cell => cell), size, name: "", id })
-  }
-
-  clinics
-}
-
-// The chance that a t test is significant, straight from what it does. The estimate is normal, with
-// an average of `errors` standard errors, and has to pass `critical` times an estimated standard
-// error, whose square is a chi-squared over its freedom. This averages over that, by Simpson's
-// rule.
-pub fn slow_t_power(errors: F64, critical: F64, freedom: Int) -> F64 {
-  steps = 2000 * (1 + 8 / freedom)
-  var passing = 0.0, whole = 0.0
-  for at in 0..=steps {
-    estimated = 8.0 * F64(at) / F64(steps)
-    weight = if at == 0 or at == steps { 1.0 } else if at % 2 == 1 { 4.0 } else { 2.0 }
-    density = estimated.powi(freedom - 1) * (-F64(freedom) * estimated * estimated / 2.0).exp()
-    passing += weight * density * ((critical * estimated - errors) / 2.0.sqrt()).erfc() / 2.0
-    whole += weight * density
-  }
-
-  passing / whole
 }

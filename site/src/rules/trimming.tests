@@ -1,8 +1,10 @@
 import ./assumptions { Target }
+import ./closeness { is_close }
 import ./design { ClinicCount }
 import ./sketches { marks_of, rows_of, sketch }
-import ./studies { AnyStudy, largest }
-import ./textbook { Study, is_close, slow_counting, slow_information }
+import ./slow_count { slow_counting }
+import ./studies { AnyStudy, Study, largest }
+import ./textbook { slow_information }
 import ./totals
 
 const wedge: List<Str> = ["01111", "00111", "00011", "00001"]
