@@ -1,6 +1,6 @@
 import test_tabs { BrowserTab, css, open_tab }
 import ./driving { open_plan }
-import ./reading { cell, chance, figures, painting, shares }
+import ./reading { cell, chance, figures, marks, painting, readout, shares }
 import ./rules/assumptions { Assumptions }
 import ./rules/plan { Plan }
 import ./rules/sketches { sketch }
@@ -53,6 +53,18 @@ test "a drag shows its block as it goes, and is one step" {
   tab.pointer_up()
   expect [1, 2, 3, 4].map(row => painting(tab, row))
     == ["011111111111", "001111...111", "000111...111", "000011111111"]
+  tab.click("Undo")
+  expect chance(tab) == "86.5%" and tab.is_disabled("Undo")
+}
+
+test "a brush that's chosen in the middle of a drag paints the whole stroke, as one step" {
+  tab = open_tab("/")
+  hold_stroke(tab, cell(5, 1), cell(5, 3))
+  expect chance(tab) == "89.8%"
+  tab.press("x")
+  tab.pointer_up()
+  expect marks(tab, 5) == "uuu001111111"
+  expect chance(tab) == "86.4%" and figures(tab)[..2] == ["4,170", "129"]
   tab.click("Undo")
   expect chance(tab) == "86.5%" and tab.is_disabled("Undo")
 }
@@ -113,6 +125,25 @@ test "if every clinic switches at once, the page says why there's no estimate" {
   expect tab.bounding_box(cell(1, 1)) == before
   tab.drag(cell(1, 2), cell(11, 12))
   expect chance(tab) == "86.5%"
+}
+
+test "with only usual care, or with nothing measured, the page says what to paint" {
+  tab = open_tab("/")
+  tab.click("Usual care")
+  tab.drag(cell(1, 1), cell(11, 12))
+  expect tab.has_text(css(".headline"), "No estimate") and chance(tab) == ""
+  expect tab.texts(css(".headline .advice"))
+    == ["Nobody is measured under new care. Paint some in a month that has usual care."]
+  tab.hover(cell(1, 1))
+  expect readout(tab) == "Alder Road, month 1: 35 people with usual care."
+  expect tab.texts(css(".what-if"))
+    == ["Charts of power appear here once the design has an estimate."]
+
+  tab.click("Unmeasured")
+  tab.drag(cell(1, 1), cell(11, 12))
+  expect figures(tab)[0] == "0"
+  expect tab.texts(css(".headline .advice"))
+    == ["Nothing is measured. Paint usual care and new care in the same month."]
 }
 
 test "a stroke ends if another tab removes its clinic, and the keys still work" {

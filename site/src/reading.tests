@@ -7,6 +7,13 @@ pub fn chance(tab: BrowserTab) -> Text { tab.texts(css(".chance")).join("") }
 
 pub fn figures(tab: BrowserTab) -> List<Text> { tab.texts(css(".figures .value")) }
 
+// The power, the standard error, the interval and the smallest detectable.
+pub fn result(tab: BrowserTab) -> List<Text> {
+  [chance(tab), figures(tab)[2], tab.texts(css(".figures .detail"))[2], figures(tab)[3]]
+}
+
+pub fn readout(tab: BrowserTab) -> Text { tab.texts(css(".readout")).join("") }
+
 // What the result says of an analysis that ignores the build-up.
 pub fn if_ignored(tab: BrowserTab) -> Text {
   words = tab.texts(css(".verdict .build-up")).join("")

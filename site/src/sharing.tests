@@ -1,6 +1,6 @@
 import csv
 import test_tabs { css, open_blank_tab, open_tab, wait }
-import ./driving { address_of, enter, icc, shared_cells, shared_link, shared_paragraph }
+import ./driving { address_of, carryover, enter, icc, shared_cells, shared_link, shared_paragraph }
 import ./reading { cell, chance, painting }
 
 with test_tabs
@@ -88,6 +88,30 @@ test "the paragraph and the table describe the plan as it is now" {
   expect shared_paragraph(tab).ends_with("has 54.0% power to detect a rise from 30% to 36%.")
   lines = shared_cells(tab).text().replace("\"", "").lines().map(line => "{line}")
   expect lines.size == 133 and lines[132].starts_with("Kingsway,12,new,40,0.05")
+}
+
+test "the paragraph says how the correlation goes on between months" {
+  tab = open_tab("/")
+  tab.click("An average")
+  tab.type("Between months", "Drops once")
+  enter(tab, carryover, "0.8")
+  dropping = shared_paragraph(tab)
+  expect dropping.contains(
+    "an intracluster correlation of 0.05 within a month, and 0.8 times that between any two months."
+  )
+  expect dropping.ends_with("has 92.6% power to detect a difference of 2 (SD 10).")
+
+  tab.type("Between months", "Stays the same")
+  staying = shared_paragraph(tab)
+  expect staying.contains("an intracluster correlation of 0.05, both within and between months.")
+  expect staying.ends_with("has 97.4% power to detect a difference of 2 (SD 10).")
+}
+
+test "with equal rates, the paragraph says so, and the table can still be downloaded" {
+  tab = open_tab("/")
+  enter(tab, "With new care (%)", "30")
+  expect shared_paragraph(tab).ends_with("Both rates are 30%, so there's no improvement to detect.")
+  expect shared_cells(tab).name == "staggered-trial.csv"
 }
 
 // Without the mark, Excel reads the file in the computer's own encoding. Without the ', it reads

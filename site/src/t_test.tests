@@ -2,8 +2,11 @@
 import codec
 import json
 import test_tabs { BrowserTab, css, open_blank_tab, open_tab, wait }
-import ./driving { address_of, carryover, enter, icc, months_to_full, open_drops, open_plan, shared_link, shared_paragraph }
-import ./reading { cell, chance, figures, outcome, shares }
+import ./driving {
+  address_of, carryover, enter, icc, months_to_full, open_drops, open_plan, shared_link,
+  shared_paragraph,
+}
+import ./reading { cell, chance, figures, if_ignored, outcome, result, shares }
 import ./rules/assumptions { Assumptions }
 import ./rules/examples { parallel, with_lone_clinic }
 import ./rules/plan { Plan }
@@ -20,11 +23,6 @@ fn open_with_t(saved: Plan = plan.example()) -> BrowserTab {
 fn chosen(tab: BrowserTab) -> Text { tab.texts(css(".distribution [aria-pressed=true]")).join("") }
 
 fn named_test(tab: BrowserTab) -> Text { tab.texts(css(".headline .test")).join("") }
-
-// The power, the standard error, the interval and the smallest detectable.
-fn result(tab: BrowserTab) -> List<Text> {
-  [chance(tab), figures(tab)[2], tab.texts(css(".figures .detail"))[2], figures(tab)[3]]
-}
 
 test "the choice is undone, saved and shared" {
   tab = open_tab("/")
@@ -123,6 +121,21 @@ test "a build-up's figures are by the t test" {
   powers = tab.texts(css(".what-if .power"))
   expect [1, 2, 3, 6, 12].map(months => powers[months - 1])
     == ["77.8%", "63.1%", "51.9%", "29.1%", "12.1%"]
+}
+
+test "a fall that builds up has the t test's figures, in the result and in Earlier plans" {
+  tab = open_with_t()
+  enter(tab, "With new care (%)", "22")
+  enter(tab, months_to_full, "2")
+  tab.type("Target power", "85%")
+  expect result(tab) == ["59.9%", "3.23 points", "95% interval ±7.30", "10.7 points"]
+  expect named_test(tab) == "(t test, 9 degrees of freedom)"
+  expect if_ignored(tab) == "would find 5.74 points on average, with 47.2% power."
+  tab.click("Start over")
+  tab.click("Earlier plans")
+  expect tab.texts(css(".entry .extent"))
+    == ["11 clinics, 12 months, 4,260 participants, 2 months to full effect, t test"]
+  expect tab.texts(css(".entry .result")) == ["59.9% power for a fall from 30% to 22%"]
 }
 
 test "the t test goes by the level and the target" {

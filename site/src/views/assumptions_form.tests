@@ -71,6 +71,15 @@ test "each drag of a slider is one step" {
   expect tab.value(icc) == "0.05" and tab.is_disabled("Undo")
 }
 
+test "each arrow key on a slider is a step of its own" {
+  tab = open_tab("/")
+  tab.focus("ICC slider")
+  for _ in 0..3 { tab.press("right") }
+  expect tab.value(icc) == "0.053" and chance(tab) == "86.0%"
+  tab.press("ctrl+z")
+  expect tab.value(icc) == "0.052" and chance(tab) == "86.2%"
+}
+
 test "with equal rates, the false alarms in both directions add up to the test's level" {
   tab = open_tab("/")
   enter(tab, "With new care (%)", "30")

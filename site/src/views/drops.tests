@@ -101,6 +101,16 @@ test "a design that's short of its target is offered only what's nearly free" {
   ]
 }
 
+test "a design that's short of its target is offered nothing if no cell is nearly free" {
+  design = sketch(List.filled(6, "1") + List.filled(6, "0"), sizes: List.filled(12, 30))
+  tab = open_plan(Plan { design, assumed: Assumptions {} })
+  expect chance(tab) == "21.0%" and tab.texts(css(".cell span")) == List.filled(12, "9.1")
+  open_drops(tab)
+  expect advice(tab)
+    == "The power is already below 80%, and each measurement holds over 1% of the information."
+  expect tab.is_disabled("Nothing is crossed out")
+}
+
 test "a suggestion for an earlier design is neither marked nor taken" {
   tab = open_tab("/")
   open_drops(tab)

@@ -1,10 +1,8 @@
-import test_tabs { BrowserTab, css, open_tab }
+import test_tabs { css, open_tab }
 import ../driving { enter, months_to_full }
-import ../reading { cell }
+import ../reading { cell, readout }
 
 with test_tabs
-
-fn readout(tab: BrowserTab) -> Text { tab.texts(css(".readout")).join("") }
 
 test "the cell under the pointer is explained" {
   tab = open_tab("/")
