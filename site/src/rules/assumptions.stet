@@ -34,6 +34,12 @@ pub table Target | percent: Int | z: F64 {
 
 pub fn Target.power(self) -> F64 { F64(@percent) / 100.0 }
 
+pub fn Target.is_met_by(self, chance: F64) -> Bool {
+  claim result == (chance >= F64(@percent) / 100.0)
+
+  chance >= @power()
+}
+
 // The numbers for both kinds of outcome are kept, so that trying the other kind loses nothing.
 pub data Assumptions is Json {
   outcome: Outcome = :rate,

@@ -278,7 +278,7 @@ pub fn Ranking.meets_target(self, assumed: Assumptions, count: Size) -> Bool {
   spec chance = power.chance(assumed, @information_after(count), @counting_after(count))
   claim result == (chance >= F64(assumed.target.percent) / 100.0)
 
-  @chance_after(assumed, count) >= assumed.target.power()
+  assumed.target.is_met_by(@chance_after(assumed, count))
 }
 
 // Whether this many drops keep the target, or are nearly free if the design is already short of it.

@@ -23,7 +23,7 @@ fn percent_to_show(power: F64, target: Target) -> F64 {
     result == power * 100.0
   }
 
-  ceiling = if power < target.power() { F64(target.percent) - 0.1 } else { 100.0 }
+  ceiling = if target.is_met_by(power) { 100.0 } else { F64(target.percent) - 0.1 }
   min(power * 100.0, ceiling)
 }
 

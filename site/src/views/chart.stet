@@ -56,7 +56,7 @@ pub view PowerChart(
         <circle class="point" cx={x_of(point.x)} cy={y_of(point.chance)} r="2.5"/>
       }
     }
-    <g class="current" class.short={current.chance < target.power()}>
+    <g class="current" class.short={not target.is_met_by(current.chance)}>
       <line x1={x_of(current.x)} x2={x_of(current.x)} y1={y_of(current.chance)} y2={bottom}/>
       <circle cx={x_of(current.x)} cy={y_of(current.chance)} r="4.5"/>
     </g>

@@ -50,7 +50,7 @@ view Choice(layout: Layout, on.pick) {
     <span class="result">
       if @found is some(found) {
         chance = power.chance(@assumed, found.information, clinics_that_count(@laid_out.clinics))
-        <b class.short={chance < @assumed.target.power()}>
+        <b class.short={not @assumed.target.is_met_by(chance)}>
           "{wording.chance(chance, @assumed.target)} power"
         </b>
       } else {

@@ -65,7 +65,7 @@ view Power(kept: Plan, information: F64) {
   live counting = clinics_that_count(kept.design.clinics)
   live chance = power.chance(@assumed, information, @counting)
 
-  <b class.short={@chance < @assumed.target.power()}>
+  <b class.short={not @assumed.target.is_met_by(@chance)}>
     "{wording.chance(@chance, @assumed.target)} power"
   </b>
   if @assumed.improvement() == 0.0 {

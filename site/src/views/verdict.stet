@@ -35,7 +35,7 @@ pub view Verdict() {
 
 view Chance(chance: F64) {
   live target = workspace.assumed.target
-  live is_enough = chance >= @target.power()
+  live is_enough = @target.is_met_by(chance)
 
   <p class="chance" class.short={not @is_enough}>{wording.chance(chance, @target)}</p>
   <div class="reading" class.short={not @is_enough}>
