@@ -1,5 +1,4 @@
 // What the rules make of the plan that's on the screen.
-import ./rules/counting
 import ./rules/design { Clinic }
 import ./rules/estimate
 import ./rules/exposure { BuildUp }
@@ -21,15 +20,11 @@ pub live question = Question {
 }
 
 pub live counts = totals.count(workspace.design.clinics)
-pub live clinics_that_count = counting.clinics_that_count(@question.clinics)
 pub live obstacle = separation.obstacle(workspace.design.clinics, @question.build_up)
 live found = estimate.of(@question.clinics, @question.alike, @question.build_up)
 
-pub live information = @found?.information
-
-pub live chance =
-  @information.map(amount => power.chance(workspace.assumed, amount, @clinics_that_count))
-
+pub live evidence = @found?.evidence
+pub live chance = @evidence.map(evidence => power.chance(workspace.assumed, evidence))
 pub live if_ignored = ignoring.of(@question.clinics, @question.alike, @question.build_up)
 
 pub live shares = @found?.shares() else Map()

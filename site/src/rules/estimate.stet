@@ -1,5 +1,7 @@
 // What a design can tell about the treatment, and how much of that rests on each cell.
+import ./counting { clinics_that_count }
 import ./design { Clinic, have_own_ids }
+import ./evidence { Evidence }
 import ./exposure { BuildUp }
 import ./gls { Series }
 import ./likeness { Likeness }
@@ -12,9 +14,7 @@ pub data Measurement { clinic: Int, month: Size }
 // lean on each other, so the shares needn't add up to 1.
 pub data Contribution { measurement: Measurement, share: F64 }
 
-// `information` is one over the variance of the treatment's estimate, for an outcome whose standard
-// deviation is 1.
-pub data Estimate { information: F64, contributions: List<Contribution> }
+pub data Estimate { evidence: Evidence, contributions: List<Contribution> }
 
 pub fn Estimate.shares(self) -> Map<Measurement, F64> {
   Map.of(@contributions, cell => (cell.measurement, cell.share))
@@ -73,10 +73,14 @@ pub fn of(clinics: [Clinic], alike: Likeness, build_up: BuildUp) -> Estimate? {
   // No cell is in it twice.
   claim if result is some(found) { found.contributions.size == cell_count(clinics) }
 
+  claim if result is some(found) {
+    found.evidence.clinics_that_count == clinics_that_count(clinics)
+  }
+
   if not is_separable(clinics, build_up) { return none }
   measured = standard_order(clinics)
   study = measured.map(clinic => Series.of(clinic, alike, build_up))
-  found = from_series(study)
+  found = from_series(measured, study)
 
   // Each measured cell is in its clinic's series, and so has a share.
   prove every row, clinic in measured {
@@ -109,7 +113,9 @@ spec fn comes_from(cells: [Contribution], study: [Series]) -> Bool {
   }
 }
 
-pub fn from_series(study: [Series]) -> Estimate {
+// `study` has a series for each of the clinics.
+pub fn from_series(clinics: [Clinic], study: [Series]) -> Estimate {
+  claim result.evidence.clinics_that_count == clinics_that_count(clinics)
   claim covers(result.contributions, study) and comes_from(result.contributions, study)
   claim result.contributions.size == study.sum(series => series.months.size)
 
@@ -126,7 +132,7 @@ pub fn from_series(study: [Series]) -> Estimate {
     }
   }
 
-  Estimate { information: fit.information, contributions }
+  Estimate { evidence: Evidence.of(clinics, fit.information), contributions }
 }
 
 pub proof fn order_never_matters(

@@ -31,7 +31,7 @@ test "a stepped wedge's shares are the same turned half way round (Kasza and For
 test "every measured cell has a share from 0 to 1, and no other cell has one" (study: Study) {
   clinics = study.clinics()
   found = of(clinics, study.alike, study.build_up) else return
-  expect found.information > 0.0
+  expect found.evidence.information > 0.0
   expect found.contributions.all(cell => 0.0 <= cell.share <= 1.0)
   for clinic in clinics {
     for month, painted in clinic.months {
@@ -62,7 +62,7 @@ fn expect_textbook_figures(study: AnyStudy, shares_to_try: Size) {
   estimated = of(clinics, study.alike, study.build_up)
   expect (estimated is not none) == (whole > 1e-6)
   found = estimated else return
-  expect is_close(found.information, whole)
+  expect is_close(found.evidence.information, whole)
   expect found.contributions.all(cell => 0.0 <= cell.share <= 1.0)
   for at in 0..shares_to_try {
     cell = found.contributions[at * (found.contributions.size - 1) / (shares_to_try - 1)]

@@ -1,14 +1,15 @@
 // What becomes of an analysis that fits one immediate effect, when the effect really builds up.
 import ./design { Clinic, have_own_ids, max_months }
 import ./estimate { standard_order }
+import ./evidence { Evidence }
 import ./exposure { BuildUp }
 import ./gls { Series }
 import ./likeness { Likeness }
 import ./separation { is_separable }
 
 // On average it finds `part` of the full effect, which is below 0 if it finds the wrong direction.
-// The build-up moves only that average, so `information` is the same as for an immediate effect.
-pub data Finding { part: F64, information: F64 }
+// The build-up moves only that average, so `evidence` is the same as for an immediate effect.
+pub data Finding { part: F64, evidence: Evidence }
 
 pub fn of(clinics: [Clinic], alike: Likeness, build_up: BuildUp) -> Finding? {
   claim (result is not none) == any month in 0..max_months {
@@ -31,7 +32,8 @@ fn in_order(clinics: [Clinic], alike: Likeness, build_up: BuildUp) -> Finding {
   information = gls.overlap(fitted, fitted)
 
   // The part can be exactly 0, and the arithmetic's last digits mustn't give that a direction.
-  Finding { part: (gls.overlap(fitted, actual) / information).round_to(9), information }
+  part = (gls.overlap(fitted, actual) / information).round_to(9)
+  Finding { part, evidence: Evidence.of(clinics, information) }
 }
 
 pub proof fn order_never_changes_the_finding(

@@ -1,6 +1,7 @@
 import ./closeness { is_close }
 import ./design { GroupSize }
 import ./sketches { sketch }
+import ./slow_count { slow_clinics_that_count }
 import ./studies { AnyStudy, Study, largest }
 import ./textbook { slow_information, slow_part_found }
 
@@ -9,7 +10,8 @@ fn expect_textbook_finding(clinics: [Clinic], alike: Likeness, build_up: BuildUp
   finding = of(clinics, alike, build_up)
   expect (finding is not none) == (information > 1e-6)
   found = finding else return
-  expect is_close(found.information, information)
+  expect is_close(found.evidence.information, information)
+  expect found.evidence.clinics_that_count == slow_clinics_that_count(clinics)
   expect is_close(found.part, slow_part_found(clinics, alike, build_up))
 }
 
@@ -29,7 +31,7 @@ test "the largest study has the textbook's finding" {
 test "with no build-up, there's nothing to ignore" (study: Study) {
   found = of(study.clinics(), study.alike, 1) else return
   expect found.part == 1.0
-  expect found.information == estimate.of(study.clinics(), study.alike, 1)?.information
+  expect found.evidence == estimate.of(study.clinics(), study.alike, 1)?.evidence
 }
 
 // Here the part is a multiple of 1 − (size + 1) × ICC.

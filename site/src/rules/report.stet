@@ -1,6 +1,5 @@
 // What leaves the page: a paragraph for a protocol, and a table of the cells.
 import csv
-import ./counting { clinics_that_count }
 import ./design { Care, Clinic }
 import ./estimate { Measurement }
 import ./exposure { BuildUp, months_of_new_care }
@@ -39,18 +38,18 @@ fn between_months(alike: Likeness) -> Text {
 
 fn finding(described: Plan) -> Text {
   assumed = described.assumed
-  found = described.estimate()
+  evidence = described.estimate()?.evidence
     else return "The treatment can't be separated from the calendar month, so its effect can't be estimated."
   if assumed.improvement() == 0.0 {
     return "Both rates are {assumed.usual_rate}%, so there's no improvement to detect."
   }
 
-  counted = clinics_that_count(described.design.clinics)
-  chance = wording.chance(power.chance(assumed, found.information, counted), assumed.target)
-  warning = wording.caveat(assumed, counted).map(caveat => " That figure is {caveat}.") else ""
+  chance = wording.chance(power.chance(assumed, evidence), assumed.target)
+  caveat = wording.caveat(assumed, evidence.clinics_that_count)
+  warning = caveat.map(words => " That figure is {words}.") else ""
   analysis = match assumed.distribution {
     :normal => "and a normal approximation, a two-sided test"
-    :student_t => "a two-sided t test with {wording.freedom(counted)}"
+    :student_t => "a two-sided t test with {wording.freedom(evidence)}"
   }
 
   "By generalized least squares with a separate effect for each month, {analysis} at the {assumed.significance.percent}% level has {chance} power to detect {wording.improvement(assumed)}.{warning}"

@@ -27,7 +27,7 @@ fn by_icc(clinics: [Clinic], alike: Likeness, build_up: BuildUp) -> Sweep? {
     // Power changes fastest near 0, so the samples are closest there.
     icc = min(across.end(), max_icc) * (F64(at) / F64(sample_count)).powi(2)
     found = try estimate.of(clinics, Likeness { ..alike, icc }, build_up)
-    samples.push(Sample { x: icc, information: found.information })
+    samples.push(Sample { x: icc, information: found.evidence.information })
   }
 
   Sweep { across, samples }
@@ -43,7 +43,10 @@ fn by_people(clinics: [Clinic], alike: Likeness, build_up: BuildUp) -> Sweep? {
     })
 
     found = try estimate.of(scaled, alike, build_up)
-    samples.push(Sample { x: F64(totals.count(scaled).people), information: found.information })
+    samples.push(Sample {
+      x: F64(totals.count(scaled).people),
+      information: found.evidence.information,
+    })
   }
 
   Sweep { across: Axis.reaching(max(samples[sample_count - 1].x, 5.0)), samples }
@@ -54,7 +57,7 @@ fn by_build_up(clinics: [Clinic], alike: Likeness) -> Sweep {
   var samples = List<Sample>()
   for months in 1..=max_build_up {
     found = estimate.of(clinics, alike, months) else continue
-    samples.push(Sample { x: F64(months), information: found.information })
+    samples.push(Sample { x: F64(months), information: found.evidence.information })
   }
 
   Sweep { across: Axis { step: 1.0, step_count: max_build_up }, samples }

@@ -2,7 +2,7 @@
 import ./design { Clinic }
 
 // They're found a month at a time.
-pub fn slow_counting(clinics: [Clinic]) -> Size {
+pub fn slow_clinics_that_count(clinics: [Clinic]) -> Size {
   var ids = Set<Int>()
   for month in 0..(clinics.first()?.months.size else 0) {
     measured = clinics.filter(clinic => clinic.months[month].is_measured)

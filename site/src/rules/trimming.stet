@@ -6,28 +6,28 @@ import ./assumptions { Assumptions }
 import ./counting { clinics_that_count, counts_among, enough_clinics }
 import ./design { Clinic, ClinicMonth, Design, have_own_ids, max_months }
 import ./estimate { Estimate, Measurement, standard_order }
+import ./evidence { Evidence }
 import ./exposure { BuildUp, keeps_every_count }
 import ./gls { Series }
 import ./likeness { Likeness }
 import ./power
 import ./separation { are_compared, is_separable }
 
-// `information` is what's left once this measurement and all those before it have gone, and
-// `counting` is how many clinics still count then.
-pub data Drop { measurement: Measurement, people: Int, information: F64, counting: Size }
+// `evidence` is what's left once this measurement and all those before it have gone.
+pub data Drop { measurement: Measurement, people: Int, evidence: Evidence }
 
 // A ranking holds the clinics and the build-up that it was made for, since its drops could ruin any
-// other. `information` and `counting` are for nothing dropped, and `kept` is what's never dropped.
+// other. `evidence` is for nothing dropped, and `kept` is what's never dropped.
 pub type Ranking {
   clinics: List<Clinic>,
   build_up: BuildUp,
-  pub readonly information: F64,
-  counting: Size,
+  pub readonly evidence: Evidence,
   pub readonly drops: List<Drop>,
   kept: List<Measurement>,
 }
   claim spares_a_comparison(@clinics, @build_up, @drops)
-  claim @counting == counting_without(@clinics, []) and has_true_counts(@clinics, @drops)
+  claim @evidence.clinics_that_count == clinics_that_count_without(@clinics, [])
+    and has_true_counts(@clinics, @drops)
 
 pub fn rank(clinics: [Clinic], alike: Likeness, build_up: BuildUp) -> Ranking? {
   claim (result is none) == not is_separable(clinics, build_up)
@@ -46,9 +46,9 @@ fn rank_in_order(clinics: [Clinic], alike: Likeness, build_up: BuildUp) -> Ranki
 
   var left = copy clinics.list()
   var study = clinics.map(clinic => Series.of(clinic, alike, build_up))
-  var found = estimate.from_series(study)
+  var found = estimate.from_series(clinics, study)
   var drops = List<Drop>()
-  (information, counting) = (found.information, clinics_that_count(clinics))
+  evidence = found.evidence
   proof count_what_is_left(clinics, clinics, [])
   loop {
     // A drop is only listed once what it leaves has been found separable.
@@ -62,19 +62,14 @@ fn rank_in_order(clinics: [Clinic], alike: Likeness, build_up: BuildUp) -> Ranki
     left = left.map(clinic => clinic_without(clinic, measurement))
     if not is_separable(left, build_up) {
       kept = found.contributions.map(cell => cell.measurement)
-      return Ranking { clinics: clinics.list(), build_up, information, counting, drops, kept }
+      return Ranking { clinics: clinics.list(), build_up, evidence, drops, kept }
     }
 
     // Only one clinic has changed, so the others' series still stand.
     row = left.find_where(clinic => clinic.id == measurement.clinic) else panic("it has a clinic")
     study[row] = Series.of(left[row], alike, build_up)
-    found = estimate.from_series(study)
-    drops.push(Drop {
-      measurement,
-      people: left[row].size,
-      information: found.information,
-      counting: clinics_that_count(left),
-    })
+    found = estimate.from_series(left, study)
+    drops.push(Drop { measurement, people: left[row].size, evidence: found.evidence })
 
     // What was found of `left` holds of the clinics without these drops.
     proof compare_what_is_left(left, clinics, build_up, drops)
@@ -99,9 +94,15 @@ pub fn is_essential(clinics: [Clinic], build_up: BuildUp, measurement: Measureme
   not is_separable(clinics.map(clinic => clinic_without(clinic, measurement)), build_up)
 }
 
-// How many clinics would count without this measurement.
-pub fn counting_if_dropped(clinics: [Clinic], measurement: Measurement) -> Size {
-  clinics_that_count(clinics.map(clinic => clinic_without(clinic, measurement)))
+// What would be left of the clinics' evidence without a measurement that has this share.
+pub fn evidence_without(
+  clinics: [Clinic],
+  whole: Evidence,
+  measurement: Measurement,
+  share: F64,
+) -> Evidence {
+  left = clinics.map(clinic => clinic_without(clinic, measurement))
+  Evidence.of(left, whole.information * (1.0 - share))
 }
 
 fn is_spared(clinic: Clinic, month: Int, drops: [Drop]) -> Bool {
@@ -151,12 +152,14 @@ spec fn still_counts(clinic: Clinic, clinics: [Clinic], drops: [Drop]) -> Bool {
   }
 }
 
-spec fn counting_without(clinics: [Clinic], drops: [Drop]) -> Int {
+spec fn clinics_that_count_without(clinics: [Clinic], drops: [Drop]) -> Int {
   clinics.count(clinic => still_counts(clinic, clinics, drops))
 }
 
 spec fn has_true_counts(clinics: [Clinic], drops: [Drop]) -> Bool {
-  every at, drop in drops { drop.counting == counting_without(clinics, drops[..at + 1]) }
+  every at, drop in drops {
+    drop.evidence.clinics_that_count == clinics_that_count_without(clinics, drops[..at + 1])
+  }
 }
 
 proof fn compare_what_is_left(left: [Clinic], clinics: [Clinic], build_up: BuildUp, drops: [Drop]) {
@@ -166,7 +169,7 @@ proof fn compare_what_is_left(left: [Clinic], clinics: [Clinic], build_up: Build
 
 proof fn count_what_is_left(left: [Clinic], clinics: [Clinic], drops: [Drop]) {
   require is_left_of(left, clinics, drops)
-  claim clinics_that_count(left) == counting_without(clinics, drops)
+  claim clinics_that_count(left) == clinics_that_count_without(clinics, drops)
 
   prove every row, clinic in clinics {
     counts_among(left[row], left) == still_counts(clinic, clinics, drops)
@@ -175,14 +178,15 @@ proof fn count_what_is_left(left: [Clinic], clinics: [Clinic], drops: [Drop]) {
 
 // Standard order leaves out only the unmeasured clinics, which never count or make another count.
 proof fn count_in_standard_order(clinics: [Clinic], drops: [Drop]) {
-  claim counting_without(standard_order(clinics), drops) == counting_without(clinics, drops)
+  claim clinics_that_count_without(standard_order(clinics), drops)
+    == clinics_that_count_without(clinics, drops)
 
   ordered = standard_order(clinics)
   prove every clinic in ordered {
     still_counts(clinic, ordered, drops) == still_counts(clinic, clinics, drops)
   }
 
-  prove counting_without(ordered, drops)
+  prove clinics_that_count_without(ordered, drops)
     == ordered.count(clinic => still_counts(clinic, clinics, drops))
   prove every clinic in clinics {
     clinic.is_measured() or not still_counts(clinic, clinics, drops)
@@ -216,8 +220,8 @@ pub fn Ranking.trimmed(self, before: Design, build_up: BuildUp, count: Size) -> 
 
   // The ranking's counts of clinics are those of the design itself.
   claim if result is some(after) {
-    clinics_that_count(before.clinics) == @counting_after(0)
-      and clinics_that_count(after.clinics) == @counting_after(count)
+    clinics_that_count(before.clinics) == @evidence_after(0).clinics_that_count
+      and clinics_that_count(after.clinics) == @evidence_after(count).clinics_that_count
   }
 
   if standard_order(before.clinics) != @clinics or build_up != @build_up { return none }
@@ -251,15 +255,11 @@ fn without(before: Design, drops: [Drop]) -> Design {
 // A design that's short of its target is only offered drops that leave this much information.
 pub const nearly_all = 0.99
 
-pub fn Ranking.information_after(self, count: Size) -> F64 {
-  claim if count == 0 { identical(result, @information) }
-  claim every at, drop in @drops { count != at + 1 or identical(result, drop.information) }
+pub fn Ranking.evidence_after(self, count: Size) -> Evidence {
+  claim if count == 0 { identical(result, @evidence) }
+  claim every at, drop in @drops { count != at + 1 or identical(result, drop.evidence) }
 
-  if count == 0 { @information } else { @drops[count - 1].information }
-}
-
-pub fn Ranking.counting_after(self, count: Size) -> Size {
-  if count == 0 { @counting } else { @drops[count - 1].counting }
+  if count == 0 { @evidence } else { @drops[count - 1].evidence }
 }
 
 pub fn Ranking.people_saved(self, count: Size) -> Int { @drops[..count].sum(drop => drop.people) }
@@ -271,11 +271,11 @@ pub fn Ranking.clinics_left(self, count: Size) -> Size {
 
 // A drop that costs a clinic also costs a t test a degree of freedom.
 pub fn Ranking.chance_after(self, assumed: Assumptions, count: Size) -> F64 {
-  power.chance(assumed, @information_after(count), @counting_after(count))
+  power.chance(assumed, @evidence_after(count))
 }
 
 pub fn Ranking.meets_target(self, assumed: Assumptions, count: Size) -> Bool {
-  spec chance = power.chance(assumed, @information_after(count), @counting_after(count))
+  spec chance = power.chance(assumed, @evidence_after(count))
   claim result == (chance >= F64(assumed.target.percent) / 100.0)
 
   assumed.target.is_met_by(@chance_after(assumed, count))
@@ -285,19 +285,21 @@ pub fn Ranking.meets_target(self, assumed: Assumptions, count: Size) -> Bool {
 fn Ranking.can_afford(self, assumed: Assumptions, count: Size) -> Bool {
   claim if @meets_target(assumed, 0) { result == @meets_target(assumed, count) }
   claim if not @meets_target(assumed, 0) {
-    result == (@information_after(count) >= 0.99 * @information)
+    result == (@evidence_after(count).information >= 0.99 * @evidence.information)
   }
 
   if @meets_target(assumed, 0) { return @meets_target(assumed, count) }
-  @information_after(count) >= nearly_all * @information
+  @evidence_after(count).information >= nearly_all * @evidence.information
 }
 
 // Whether the drop after this many would lower the clinics that count, and leave too few.
 fn Ranking.next_costs_a_clinic(self, count: Size) -> Bool {
-  claim result == (@counting_after(count + 1) < min(@counting_after(count), 10))
+  claim result
+    == (@evidence_after(count + 1).clinics_that_count
+      < min(@evidence_after(count).clinics_that_count, 10))
 
-  left = @counting_after(count + 1)
-  left < @counting_after(count) and left < enough_clinics
+  left = @evidence_after(count + 1).clinics_that_count
+  left < @evidence_after(count).clinics_that_count and left < enough_clinics
 }
 
 // How many of the drops to suggest: all those before the first that costs too much or a clinic.
@@ -313,10 +315,10 @@ pub fn Ranking.suggested_count(self, assumed: Assumptions) -> Size {
 
   claim if @meets_target(assumed, 0) { @meets_target(assumed, result) }
   claim if not @meets_target(assumed, 0) and result > 0 {
-    @drops[result - 1].information >= 0.99 * @information
+    @drops[result - 1].evidence.information >= 0.99 * @evidence.information
   }
 
-  claim @counting_after(result) >= min(@counting_after(0), 10)
+  claim @evidence_after(result).clinics_that_count >= min(@evidence_after(0).clinics_that_count, 10)
 
   for count in 0..@drops.size {
     if not @can_afford(assumed, count + 1) or @next_costs_a_clinic(count) { return count }
@@ -330,11 +332,11 @@ pub fn Ranking.clinics_stopped_for(self, assumed: Assumptions) -> Size? {
   spec last = @suggested_count(assumed)
   claim (result is not none)
     == (last < @drops.size and @next_costs_a_clinic(last) and @can_afford(assumed, last + 1))
-  claim if result is some(clinics) { clinics == @counting_after(last) }
+  claim if result is some(clinics) { clinics == @evidence_after(last).clinics_that_count }
 
   count = @suggested_count(assumed)
   if count < @drops.size and @can_afford(assumed, count + 1) {
-    @counting_after(count)
+    @evidence_after(count).clinics_that_count
   } else {
     none
   }

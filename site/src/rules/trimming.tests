@@ -2,7 +2,7 @@ import ./assumptions { Target }
 import ./closeness { is_close }
 import ./design { ClinicCount }
 import ./sketches { marks_of, rows_of, sketch }
-import ./slow_count { slow_counting }
+import ./slow_count { slow_clinics_that_count }
 import ./studies { AnyStudy, Study, largest }
 import ./textbook { slow_information }
 import ./totals
@@ -23,7 +23,7 @@ test "a stepped wedge is worn down to its steps and its two far corners" {
   drawn = sketch(wedge, sizes: [50, 51, 53, 56])
   ranking = ranked(drawn)
   expect marks_of(without(drawn, ranking.drops[..10])) == ["01nn1", "u01nn", "uu01n", "0uu01"]
-  expect is_close(ranking.information_after(10), 32.96104038) and ranking.drops.size == 18
+  expect is_close(ranking.evidence_after(10).information, 32.96104038) and ranking.drops.size == 18
 }
 
 test "a ranking trims its own design, in any order, and no other" {
@@ -40,12 +40,14 @@ test "a ranking trims its own design, in any order, and no other" {
 
 test "the clinics that would count without a cell are the textbook's" (study: Study) {
   clinics = study.clinics()
+  whole = Evidence.of(clinics, 40.0)
   for row, clinic in clinics {
     for month in 0..clinic.months.size {
       var fewer = copy clinics
       fewer[row].months[month].is_measured = false
-      expect counting_if_dropped(clinics, Measurement { clinic: clinic.id, month })
-        == slow_counting(fewer)
+      left = evidence_without(clinics, whole, Measurement { clinic: clinic.id, month }, 0.25)
+      expect left
+        == Evidence { information: 30.0, clinics_that_count: slow_clinics_that_count(fewer) }
     }
   }
 }
@@ -80,10 +82,10 @@ test "each drop is the cheapest that's left, and leaves what it says" (study: St
 
     after = without(drawn, ranking.drops[..done + 1]).clinics
     expect totals.count(left).people - totals.count(after).people == drop.people
-    expect is_close(drop.information, slow_information(after, study.alike, study.build_up))
-    expect is_close(drop.information, best)
+    expect is_close(drop.evidence.information, slow_information(after, study.alike, study.build_up))
+    expect is_close(drop.evidence.information, best)
     expect ranking.clinics_left(done + 1) == after.count(clinic => clinic.is_measured())
-    expect ranking.counting_after(done + 1) == slow_counting(after)
+    expect ranking.evidence_after(done + 1).clinics_that_count == slow_clinics_that_count(after)
   }
 }
 
@@ -91,7 +93,7 @@ test "each drop is the cheapest that's left, and leaves what it says" (study: St
 test "a drop that loses nearly everything still leaves the most that it can" {
   drawn = sketch(["00001", "00100", "1.100", "00000"], sizes: [751, 6394, 4500, 1])
   ranking = rank(drawn.clinics, Likeness { icc: 0.95 }, 1) else panic("it's separable")
-  expect is_close(ranking.information_after(14), 2.1051597523040058)
+  expect is_close(ranking.evidence_after(14).information, 2.1051597523040058)
 }
 
 // Compares the ranking's figures with the design that's left, at five places along it.
@@ -108,9 +110,9 @@ fn expect_true_figures(study: AnyStudy) {
     expect before.measurements - after.measurements == count
     expect before.people - after.people == ranking.people_saved(count)
     expect ranking.clinics_left(count) == left.count(clinic => clinic.is_measured())
-    expect ranking.counting_after(count) == slow_counting(left)
+    expect ranking.evidence_after(count).clinics_that_count == slow_clinics_that_count(left)
     expect is_close(
-      ranking.information_after(count),
+      ranking.evidence_after(count).information,
       slow_information(left, study.alike, study.build_up),
     )
 
@@ -118,7 +120,10 @@ fn expect_true_figures(study: AnyStudy) {
     if count < ranking.drops.size {
       fresh = estimate.of(left, study.alike, study.build_up) else panic("drops leave an estimate")
       least = fresh.contributions.map(cell => cell.share).min() else panic("it has cells")
-      expect is_close(ranking.information_after(count + 1), (1.0 - least) * fresh.information)
+      expect is_close(
+        ranking.evidence_after(count + 1).information,
+        (1.0 - least) * fresh.evidence.information,
+      )
     }
   }
 }
@@ -134,18 +139,25 @@ test "the ranking's figures are right for the largest study" {
   expect_true_figures(AnyStudy { ..largest, build_up: each(1, 12) })
 }
 
+fn slow_evidence(clinics: [Clinic], likeness: Likeness, build_up: BuildUp) -> Evidence {
+  Evidence {
+    information: slow_information(clinics, likeness, build_up),
+    clinics_that_count: slow_clinics_that_count(clinics),
+  }
+}
+
 test "taking the suggestion keeps whichever target was met" (study: Study, assumed: Assumptions) {
   drawn = Design.of(study.clinics()) else panic("a study is a grid")
   ranking = rank(drawn.clinics, study.alike, study.build_up) else return
   trimmed = ranking.trimmed(drawn, study.build_up, ranking.suggested_count(assumed))
     else panic("it was ranked")
-  before = slow_information(drawn.clinics, study.alike, study.build_up)
-  after = slow_information(trimmed.clinics, study.alike, study.build_up)
+  before = slow_evidence(drawn.clinics, study.alike, study.build_up)
+  after = slow_evidence(trimmed.clinics, study.alike, study.build_up)
   goal = F64(assumed.target.percent) / 100.0
-  if power.chance(assumed, before, slow_counting(drawn.clinics)) >= goal {
-    expect power.chance(assumed, after, slow_counting(trimmed.clinics)) >= goal - 1e-7
+  if power.chance(assumed, before) >= goal {
+    expect power.chance(assumed, after) >= goal - 1e-7
   } else {
-    expect after >= (0.99 - 1e-7) * before
+    expect after.information >= (0.99 - 1e-7) * before.information
   }
 }
 
@@ -155,11 +167,11 @@ test "the suggestion stops at the target, or at 99% of the information if it's a
   drops = [39.9, 39.7, 39.5, 31.5, 31.3].map(information => Drop {
     measurement,
     people: 1,
-    information,
-    counting: 2,
+    evidence: Evidence { information, clinics_that_count: 2 },
   })
 
-  ranking = Ranking { clinics, build_up: 1, information: 40.0, counting: 2, drops, kept: [] }
+  evidence = Evidence { information: 40.0, clinics_that_count: 2 }
+  ranking = Ranking { clinics, build_up: 1, evidence, drops, kept: [] }
 
   // Half a standard deviation needs information of 31.4 for 80% power, and 42.0 for 90%.
   assumed = Assumptions { outcome: :average, difference: 5.0, deviation: 10.0 }
@@ -175,16 +187,14 @@ fn stop_for(counts: [Size; 6], target: Target) -> (Size, Size?) {
   drops = List.filled_by(5, at => Drop {
     measurement,
     people: 1,
-    information: left[at],
-    counting: counts[at + 1],
+    evidence: Evidence { information: left[at], clinics_that_count: counts[at + 1] },
   })
 
   clinics = sketch(["00", "01"]).clinics
   ranking = Ranking {
     clinics,
     build_up: 1,
-    information: 40.0,
-    counting: counts[0],
+    evidence: Evidence { information: 40.0, clinics_that_count: counts[0] },
     drops,
     kept: [],
   }
@@ -214,27 +224,27 @@ test "the suggestion is the longest run of drops that the target and the clinics
   drawn = AnyStudy { ..study, clinic_count, month_count: 4 }.design()
   ranking = rank(drawn.clinics, study.alike, study.build_up) else return
   suggested = ranking.suggested_count(assumed)
-  least = min(slow_counting(drawn.clinics), 10)
-  expect slow_counting(without(drawn, ranking.drops[..suggested]).clinics) >= least
+  least = min(slow_clinics_that_count(drawn.clinics), 10)
+  expect slow_clinics_that_count(without(drawn, ranking.drops[..suggested]).clinics) >= least
   if suggested == ranking.drops.size {
     expect ranking.clinics_stopped_for(assumed) is none
     return
   }
 
   further = without(drawn, ranking.drops[..suggested + 1]).clinics
-  before = slow_information(drawn.clinics, study.alike, study.build_up)
-  after = slow_information(further, study.alike, study.build_up)
+  before = slow_evidence(drawn.clinics, study.alike, study.build_up)
+  after = slow_evidence(further, study.alike, study.build_up)
   goal = F64(assumed.target.percent) / 100.0
-  margin = if power.chance(assumed, before, slow_counting(drawn.clinics)) >= goal {
-    power.chance(assumed, after, slow_counting(further)) - goal
+  margin = if power.chance(assumed, before) >= goal {
+    power.chance(assumed, after) - goal
   } else {
-    after / before - 0.99
+    after.information / before.information - 0.99
   }
 
   if ranking.clinics_stopped_for(assumed) is none {
     expect margin < 1e-7
   } else {
-    expect margin > -1e-7 and slow_counting(further) < least
+    expect margin > -1e-7 and slow_clinics_that_count(further) < least
   }
 }
 

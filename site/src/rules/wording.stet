@@ -1,6 +1,7 @@
 // How figures and findings are put into words.
 import ./assumptions { Assumptions, Target }
 import ./counting { enough_clinics }
+import ./evidence { Evidence }
 import ./exposure { BuildUp }
 import ./ignoring { Finding }
 import ./power
@@ -38,8 +39,8 @@ pub fn caveat(assumed: Assumptions, clinic_count: Int) -> Text? {
   }
 }
 
-pub fn freedom(counting: Size) -> Text {
-  "{power.freedom(counting).with_noun("degree", "degrees")} of freedom"
+pub fn freedom(evidence: Evidence) -> Text {
+  "{power.freedom(evidence).with_noun("degree", "degrees")} of freedom"
 }
 
 // A cell's share as a percentage, short enough to fit in the cell.
@@ -61,8 +62,8 @@ pub fn amount(number: F64, assumed: Assumptions) -> Text {
 }
 
 // It's rounded up, since anything smaller would miss the target.
-pub fn smallest_detectable(assumed: Assumptions, information: F64, counting: Size) -> Text {
-  least = power.smallest_detectable(assumed, information, counting) else return "None"
+pub fn smallest_detectable(assumed: Assumptions, evidence: Evidence) -> Text {
+  least = power.smallest_detectable(assumed, evidence) else return "None"
   scale = 10.0.powi(places_for(least))
   amount((least * scale).ceil() / scale, assumed)
 }
@@ -76,13 +77,12 @@ pub fn improvement(assumed: Assumptions) -> Text {
   "{movement} from {assumed.usual_rate}% to {assumed.new_rate}%"
 }
 
-pub fn if_ignored(assumed: Assumptions, finding: Finding?, counting: Size) -> Text {
+pub fn if_ignored(assumed: Assumptions, finding: Finding?) -> Text {
   subject = "An analysis that ignores the build-up"
   found = finding else return "{subject} has no estimate, as no month measures both kinds of care."
   average = found.part * assumed.improvement()
   direction = if average < 0.0 { " in the wrong direction" } else { "" }
-  percent =
-    chance(power.chance_with_part(assumed, found.information, counting, found.part), assumed.target)
+  percent = chance(power.chance_with_part(assumed, found.evidence, found.part), assumed.target)
   "{subject} would find {amount(average.abs(), assumed)}{direction} on average, with {percent} power."
 }
 

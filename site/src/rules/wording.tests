@@ -24,13 +24,13 @@ test "a power that just misses a target is shown below it, and one that meets it
 test "the smallest detectable improvement has the target power as it's printed, and 1% less hasn't" (
   assumed: Assumptions,
   size: u16,
-  counting: ClinicCount,
+  clinics_that_count: ClinicCount,
 ) {
-  information = (F64(size) + 1.0) / 4.0
-  text = smallest_detectable(assumed, information, counting)
-  expect (text == "None") == (power.smallest_detectable(assumed, information, counting) is none)
+  evidence = Evidence { information: (F64(size) + 1.0) / 4.0, clinics_that_count }
+  text = smallest_detectable(assumed, evidence)
+  expect (text == "None") == (power.smallest_detectable(assumed, evidence) is none)
   shown = text.cut(' ').0.to_float() else return
   goal = F64(assumed.target.percent) / 100.0
-  expect power.chance_at(assumed, information, counting, shown) >= goal - 1e-12
-  expect power.chance_at(assumed, information, counting, 0.99 * shown) < goal
+  expect power.chance_at(assumed, evidence, shown) >= goal - 1e-12
+  expect power.chance_at(assumed, evidence, 0.99 * shown) < goal
 }

@@ -57,6 +57,7 @@ view Advice(ranking: Ranking) {
 
 view Tradeoff(ranking: Ranking) {
   live count = suggestions.count
+  live left = ranking.evidence_after(@count)
   live target = workspace.assumed.target
   live curve = List.filled_by(ranking.drops.size + 1, dropped => Point {
     x: F64(dropped),
@@ -107,15 +108,13 @@ view Tradeoff(ranking: Ranking) {
     <dd><strong>"{ranking.clinics_left(@count)} of {ranking.clinics_left(0)}"</strong></dd>
     <dt>"Information kept"</dt>
     <dd>
-      <strong>
-        "{(100.0 * ranking.information_after(@count) / ranking.information).to_fixed(1)}%"
-      </strong>
+      <strong>"{(100.0 * @left.information / ranking.evidence.information).to_fixed(1)}%"</strong>
     </dd>
   </dl>
   <button class="primary" disabled={not suggestions.can_apply} on.click={drop(event)}>
     if @count == 0 { "Nothing is crossed out" } else { "Drop the {@count} crossed out" }
   </button>
-  if wording.caveat(workspace.assumed, ranking.counting_after(@count)) is some(caveat) {
+  if wording.caveat(workspace.assumed, @left.clinics_that_count) is some(caveat) {
     <p class="caution short">"The power that's left is {caveat}."</p>
   }
   <p class="caution">

@@ -1,7 +1,6 @@
 // A dialog that compares the standard layouts on her own clinics, and paints the one she picks.
 import icons { Icon }
 import widgets/dialog
-import ../rules/counting { clinics_that_count }
 import ../rules/estimate
 import ../rules/layouts { Layout }
 import ../rules/power
@@ -49,7 +48,7 @@ view Choice(layout: Layout, on.pick) {
     <small>{layout.description}</small>
     <span class="result">
       if @found is some(found) {
-        chance = power.chance(@assumed, found.information, clinics_that_count(@laid_out.clinics))
+        chance = power.chance(@assumed, found.evidence)
         <b class.short={not @assumed.target.is_met_by(chance)}>
           "{wording.chance(chance, @assumed.target)} power"
         </b>

@@ -2,7 +2,7 @@
 import icons { Icon }
 import widgets/dialog
 import ../keeping
-import ../rules/counting { clinics_that_count }
+import ../rules/evidence { Evidence }
 import ../rules/plan { Plan }
 import ../rules/power
 import ../rules/totals
@@ -50,7 +50,7 @@ view Entry(kept: Plan, on.pick) {
       </strong>
       <span class="result">
         if @found is some(found) {
-          <Power kept={kept} information={found.information}/>
+          <Power kept={kept} evidence={found.evidence}/>
         } else {
           <b class="short">"No estimate"</b>
         }
@@ -60,10 +60,9 @@ view Entry(kept: Plan, on.pick) {
   </button>
 }
 
-view Power(kept: Plan, information: F64) {
+view Power(kept: Plan, evidence: Evidence) {
   live assumed = kept.assumed
-  live counting = clinics_that_count(kept.design.clinics)
-  live chance = power.chance(@assumed, information, @counting)
+  live chance = power.chance(@assumed, evidence)
 
   <b class.short={not @assumed.target.is_met_by(@chance)}>
     "{wording.chance(@chance, @assumed.target)} power"
@@ -74,5 +73,5 @@ view Power(kept: Plan, information: F64) {
     " for {wording.improvement(@assumed)}"
   }
 
-  if wording.caveat(@assumed, @counting) is some(caveat) { ", {caveat}" }
+  if wording.caveat(@assumed, evidence.clinics_that_count) is some(caveat) { ", {caveat}" }
 }

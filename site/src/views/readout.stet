@@ -36,13 +36,13 @@ fn care_in(clinic: Clinic, month: Size) -> Text {
 }
 
 fn worth(measurement: Measurement) -> Text {
-  information = findings.information else return ""
+  evidence = findings.evidence else return ""
   share = findings.shares.get(measurement) else return ""
   if trimming.is_essential(workspace.design.clinics, workspace.assumed.build_up, measurement) {
     return "Without them there would be no estimate."
   }
 
-  counting = trimming.counting_if_dropped(workspace.design.clinics, measurement)
-  chance = power.chance(workspace.assumed, information * (1.0 - share), counting)
+  left = trimming.evidence_without(workspace.design.clinics, evidence, measurement, share)
+  chance = power.chance(workspace.assumed, left)
   "Without them, {wording.share(share)}% of the information is lost and the power is {wording.chance(chance, workspace.assumed.target)}."
 }

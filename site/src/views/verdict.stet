@@ -1,6 +1,7 @@
 // The answer: the chance of detecting the improvement, or why there isn't one, and the totals.
 import icons { Icon }
 import ../findings
+import ../rules/evidence { Evidence }
 import ../rules/power
 import ../rules/wording
 import ../workspace
@@ -8,7 +9,9 @@ import ../workspace
 pub view Verdict() {
   <section class="panel verdict" aria-label="Result">
     <div class="headline" role="status">
-      if findings.chance is some(chance) { <Chance chance={chance}/> }
+      if findings.evidence is some(evidence) and findings.chance is some(chance) {
+        <Chance evidence={evidence} chance={chance}/>
+      }
       if findings.obstacle is some(obstacle) {
         <Icon name={icons.calendar_x} class="no-estimate"/>
         <div>
@@ -25,7 +28,7 @@ pub view Verdict() {
     // The line is always there, or a press that hands in a build-up would move what it's on.
     <p class="build-up">
       if workspace.assumed.build_up > 1 {
-        {wording.if_ignored(workspace.assumed, findings.if_ignored, findings.clinics_that_count)}
+        {wording.if_ignored(workspace.assumed, findings.if_ignored)}
       } else {
         "The effect is taken as whole at once. If it takes time, raise the months to full effect under Assumptions."
       }
@@ -33,7 +36,7 @@ pub view Verdict() {
   </section>
 }
 
-view Chance(chance: F64) {
+view Chance(evidence: Evidence, chance: F64) {
   live target = workspace.assumed.target
   live is_enough = @target.is_met_by(chance)
 
@@ -53,9 +56,9 @@ view Chance(chance: F64) {
     <p class="advice">
       "{if @is_enough { "Meets" } else { "Falls short of" }} the target of {@target.percent}% power"
       if workspace.assumed.distribution == :student_t {
-        " " <span class="test">"(t test, {wording.freedom(findings.clinics_that_count)})"</span>
+        " " <span class="test">"(t test, {wording.freedom(evidence)})"</span>
       }
-      if wording.caveat(workspace.assumed, findings.clinics_that_count) is some(caveat) {
+      if wording.caveat(workspace.assumed, evidence.clinics_that_count) is some(caveat) {
         ". The figure is {caveat}. Try the t test."
       }
     </p>
@@ -72,17 +75,14 @@ view Figures() {
     <Figure name="Measurements" value={@counts.measurements.with_commas()}>
       "of {(workspace.design.clinics.size * workspace.design.month_count).with_commas()} clinic-months"
     </Figure>
-    if findings.information is some(information) {
-      (assumed, counting) = (workspace.assumed, findings.clinics_that_count)
-      error = power.standard_error(assumed, information)
-      margin = error * power.critical_value(assumed, counting)
+    if findings.evidence is some(evidence) {
+      assumed = workspace.assumed
+      error = power.standard_error(assumed, evidence)
+      margin = error * power.critical_value(assumed, evidence)
       <Figure name="Standard error" value={wording.amount(error, assumed)}>
         "{100 - assumed.significance.percent}% interval ±{wording.figure(margin)}"
       </Figure>
-      <Figure
-        name="Smallest detectable"
-        value={wording.smallest_detectable(assumed, information, counting)}
-      >
+      <Figure name="Smallest detectable" value={wording.smallest_detectable(assumed, evidence)}>
         "with {assumed.target.percent}% power"
       </Figure>
     } else {

@@ -2,6 +2,7 @@
 import worker
 import ../findings
 import ../rules/axis { Axis }
+import ../rules/evidence { Evidence }
 import ../rules/power
 import ../rules/sensitivity { Sweep, Sweeps }
 import ../rules/wording
@@ -27,24 +28,27 @@ task sweep {
 
 pub view WhatIf() {
   <section class="what-if" aria-label="What if">
-    if findings.information is some(information) and findings.chance is some(chance) {
-      <ByImprovement information={information} chance={chance}/>
+    if findings.evidence is some(evidence) and findings.chance is some(chance) {
+      <ByImprovement evidence={evidence} chance={chance}/>
       if @swept is some(swept) {
         <SweepChart
           title="If people are more or less alike"
           across_label="Correlation in one month (ICC)"
+          evidence={evidence}
           swept={swept.by_icc}
           current={Point { x: workspace.assumed.alike.icc, chance }}
         />
         <SweepChart
           title="If the groups are larger or smaller"
           across_label="Participants in all"
+          evidence={evidence}
           swept={swept.by_people}
           current={Point { x: F64(findings.counts.people), chance }}
         />
         <SweepChart
           title="If the effect builds up faster or slower"
           across_label="Months to full effect"
+          evidence={evidence}
           swept={swept.by_build_up}
           current={Point { x: F64(workspace.assumed.build_up), chance }}
           is_by_month
@@ -56,14 +60,13 @@ pub view WhatIf() {
   </section>
 }
 
-view ByImprovement(information: F64, chance: F64) {
+view ByImprovement(evidence: Evidence, chance: F64) {
   live assumed = workspace.assumed
-  live counting = findings.clinics_that_count
-  live smallest = power.smallest_detectable(@assumed, information, @counting) else @assumed.room()
+  live smallest = power.smallest_detectable(@assumed, evidence) else @assumed.room()
   live across = Axis.reaching(min(1.6 * max(@assumed.improvement(), @smallest), @assumed.room()))
   live curve = List.filled_by(61, at => {
     x = min(@across.end(), @assumed.room()) * F64(at) / 60.0
-    Point { x, chance: power.chance_at(@assumed, information, @counting, x) }
+    Point { x, chance: power.chance_at(@assumed, evidence, x) }
   })
 
   <div class="panel by-improvement">
@@ -89,13 +92,17 @@ view ByImprovement(information: F64, chance: F64) {
 view SweepChart(
   title: Str,
   across_label: Str,
+  evidence: Evidence,
   swept: Sweep,
   current: Point,
   is_by_month: Bool = false,
 ) {
-  live curve = swept.samples.map(sample => Point {
-    x: sample.x,
-    chance: power.chance(workspace.assumed, sample.information, findings.clinics_that_count),
+  // No guess changes which clinics count. The curve reads only that, so most strokes don't redraw
+  // it.
+  live clinics_that_count = evidence.clinics_that_count
+  live curve = swept.samples.map(sample => {
+    guessed = Evidence { information: sample.information, clinics_that_count: @clinics_that_count }
+    Point { x: sample.x, chance: power.chance(workspace.assumed, guessed) }
   })
 
   <div class="panel" aria-busy={@is_behind}>
