@@ -3,6 +3,7 @@
 import worker
 import ./findings { Question }
 import ./rules/estimate { Measurement }
+import ./rules/suggesting
 import ./rules/trimming { Ranking }
 import ./workspace
 
@@ -19,7 +20,7 @@ pub var is_open = false
 pub live is_current = @answered == findings.question
 
 pub live suggested_count: Size =
-  @ranking.map(found => found.suggested_count(workspace.assumed)) else 0
+  @ranking.map(found => suggesting.suggested_count(found, workspace.assumed)) else 0
 
 pub live count: Size = @chosen else @suggested_count
 

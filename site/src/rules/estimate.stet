@@ -10,6 +10,15 @@ import ./separation { is_separable }
 // A cell, known by its clinic's id, so that it's the same cell however the clinics are listed.
 pub data Measurement { clinic: Int, month: Size }
 
+// The clinics, with this cell unmeasured.
+pub fn Measurement.taken_from(self, clinics: [Clinic]) -> List<Clinic> {
+  clinics.map(clinic => {
+    var changed = clinic
+    if clinic.id == @clinic { changed.months[@month].is_measured = false }
+    changed
+  })
+}
+
 // `share` is the part of the information that would be lost without this measurement alone. Cells
 // lean on each other, so the shares needn't add up to 1.
 pub data Contribution { measurement: Measurement, share: F64 }
@@ -34,10 +43,10 @@ pub fn standard_order(clinics: [Clinic]) -> List<Clinic> {
     is_separable(result, build_up) == is_separable(clinics, build_up)
   }
 
-  clinics.filter(clinic => clinic.is_measured()).sorted_by(rank)
+  clinics.filter(clinic => clinic.is_measured()).sorted_by(sort_key)
 }
 
-fn rank(clinic: Clinic) -> (u64, Int, Int) { (pattern(clinic), clinic.size, clinic.id) }
+fn sort_key(clinic: Clinic) -> (u64, Int, Int) { (pattern(clinic), clinic.size, clinic.id) }
 
 // The clinic's months as the digits of a number, which is quick to compare. All unmeasured cells
 // have one digit, so that their care can't settle a tie between drops.
@@ -155,10 +164,10 @@ pub proof fn order_never_matters(
 
   prove every clinic in second { clinics.has(clinic) }
   prove every at in 1..second.size {
-    rank(second[at - 1]) < rank(second[at]) or identical(second[at - 1], second[at])
+    sort_key(second[at - 1]) < sort_key(second[at]) or identical(second[at - 1], second[at])
   }
 
-  permutation_sorted(first, second, (a, b) => rank(a) < rank(b))
+  permutation_sorted(first, second, (a, b) => sort_key(a) < sort_key(b))
 }
 
 // The page fits a list that's already in standard order, and the reports fit the design's own.
@@ -169,8 +178,8 @@ pub proof fn ordering_first_changes_nothing(clinics: [Clinic], alike: Likeness, 
   once = standard_order(clinics)
   prove every clinic in once { clinic.is_measured() }
   prove identical(once.filter(clinic => clinic.is_measured()), once)
-  prove every at in 1..once.size { rank(once[at - 1]) <= rank(once[at]) }
-  prove identical(once.sorted_by(rank), once)
+  prove every at in 1..once.size { sort_key(once[at - 1]) <= sort_key(once[at]) }
+  prove identical(once.sorted_by(sort_key), once)
 }
 
 pub proof fn an_unmeasured_clinic_changes_nothing(

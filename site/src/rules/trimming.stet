@@ -3,7 +3,7 @@
 // That's the method of Rezaei-Darzi, Grantham, Forbes and Kasza (2023). It's greedy, so some other
 // set of the same size may lose less.
 import ./assumptions { Assumptions }
-import ./counting { clinics_that_count, counts_among, enough_clinics }
+import ./counting { clinics_that_count, counts_among }
 import ./design { Clinic, ClinicMonth, Design, have_own_ids, max_months }
 import ./estimate { Estimate, Measurement, standard_order }
 import ./evidence { Evidence }
@@ -59,7 +59,7 @@ fn rank_in_order(clinics: [Clinic], alike: Likeness, build_up: BuildUp) -> Ranki
     invariant has_true_counts(clinics, drops)
 
     measurement = weakest(found)
-    left = left.map(clinic => clinic_without(clinic, measurement))
+    left = measurement.taken_from(left)
     if not is_separable(left, build_up) {
       kept = found.contributions.map(cell => cell.measurement)
       return Ranking { clinics: clinics.list(), build_up, evidence, drops, kept }
@@ -81,28 +81,6 @@ fn rank_in_order(clinics: [Clinic], alike: Likeness, build_up: BuildUp) -> Ranki
 fn weakest(found: Estimate) -> Measurement {
   least = found.contributions.min_by(cell => (-(1.0 - cell.share).ln() * 1e10).to_int_clamped())
   least?.measurement else panic("a design that has an estimate has measurements")
-}
-
-fn clinic_without(clinic: Clinic, measurement: Measurement) -> Clinic {
-  var changed = clinic
-  if clinic.id == measurement.clinic { changed.months[measurement.month].is_measured = false }
-  changed
-}
-
-// Whether there would be no estimate without this measurement.
-pub fn is_essential(clinics: [Clinic], build_up: BuildUp, measurement: Measurement) -> Bool {
-  not is_separable(clinics.map(clinic => clinic_without(clinic, measurement)), build_up)
-}
-
-// What would be left of the clinics' evidence without a measurement that has this share.
-pub fn evidence_without(
-  clinics: [Clinic],
-  whole: Evidence,
-  measurement: Measurement,
-  share: F64,
-) -> Evidence {
-  left = clinics.map(clinic => clinic_without(clinic, measurement))
-  Evidence.of(left, whole.information * (1.0 - share))
 }
 
 fn is_spared(clinic: Clinic, month: Int, drops: [Drop]) -> Bool {
@@ -252,9 +230,6 @@ fn without(before: Design, drops: [Drop]) -> Design {
   })
 }
 
-// A design that's short of its target is only offered drops that leave this much information.
-pub const nearly_all = 0.99
-
 pub fn Ranking.evidence_after(self, count: Size) -> Evidence {
   claim if count == 0 { identical(result, @evidence) }
   claim every at, drop in @drops { count != at + 1 or identical(result, drop.evidence) }
@@ -279,67 +254,6 @@ pub fn Ranking.meets_target(self, assumed: Assumptions, count: Size) -> Bool {
   claim result == (chance >= F64(assumed.target.percent) / 100.0)
 
   assumed.target.is_met_by(@chance_after(assumed, count))
-}
-
-// Whether this many drops keep the target, or are nearly free if the design is already short of it.
-fn Ranking.can_afford(self, assumed: Assumptions, count: Size) -> Bool {
-  claim if @meets_target(assumed, 0) { result == @meets_target(assumed, count) }
-  claim if not @meets_target(assumed, 0) {
-    result == (@evidence_after(count).information >= 0.99 * @evidence.information)
-  }
-
-  if @meets_target(assumed, 0) { return @meets_target(assumed, count) }
-  @evidence_after(count).information >= nearly_all * @evidence.information
-}
-
-// Whether the drop after this many would lower the clinics that count, and leave too few.
-fn Ranking.next_costs_a_clinic(self, count: Size) -> Bool {
-  claim result
-    == (@evidence_after(count + 1).clinics_that_count
-      < min(@evidence_after(count).clinics_that_count, 10))
-
-  left = @evidence_after(count + 1).clinics_that_count
-  left < @evidence_after(count).clinics_that_count and left < enough_clinics
-}
-
-// How many of the drops to suggest: all those before the first that costs too much or a clinic.
-pub fn Ranking.suggested_count(self, assumed: Assumptions) -> Size {
-  claim result <= @drops.size
-  claim every count in 0..result {
-    @can_afford(assumed, count + 1) and not @next_costs_a_clinic(count)
-  }
-
-  claim if result < @drops.size {
-    not @can_afford(assumed, result + 1) or @next_costs_a_clinic(result)
-  }
-
-  claim if @meets_target(assumed, 0) { @meets_target(assumed, result) }
-  claim if not @meets_target(assumed, 0) and result > 0 {
-    @drops[result - 1].evidence.information >= 0.99 * @evidence.information
-  }
-
-  claim @evidence_after(result).clinics_that_count >= min(@evidence_after(0).clinics_that_count, 10)
-
-  for count in 0..@drops.size {
-    if not @can_afford(assumed, count + 1) or @next_costs_a_clinic(count) { return count }
-  }
-
-  @drops.size
-}
-
-// The number of clinics that the suggestion stops to keep, if nothing else would have stopped it.
-pub fn Ranking.clinics_stopped_for(self, assumed: Assumptions) -> Size? {
-  spec last = @suggested_count(assumed)
-  claim (result is not none)
-    == (last < @drops.size and @next_costs_a_clinic(last) and @can_afford(assumed, last + 1))
-  claim if result is some(clinics) { clinics == @evidence_after(last).clinics_that_count }
-
-  count = @suggested_count(assumed)
-  if count < @drops.size and @can_afford(assumed, count + 1) {
-    @evidence_after(count).clinics_that_count
-  } else {
-    none
-  }
 }
 
 pub proof fn order_never_changes_the_drops(
@@ -370,16 +284,4 @@ pub proof fn drops_never_lose_the_estimate(
     and is_separable(after.clinics, build_up)
 
   estimate.ordering_first_changes_nothing(before.clinics, alike, build_up)
-}
-
-// The harm would be to advise a study that has too few clinics for its power to be believed.
-pub proof fn the_suggestion_keeps_enough_clinics(
-  before: Design,
-  ranking: Ranking,
-  assumed: Assumptions,
-) {
-  claim if ranking.trimmed(before, assumed.build_up, ranking.suggested_count(assumed))
-      is some(after) {
-    clinics_that_count(after.clinics) >= min(clinics_that_count(before.clinics), 10)
-  }
 }

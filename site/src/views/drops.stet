@@ -1,6 +1,7 @@
 // The panel that suggests measurements to drop, and shows what dropping them would cost.
 import ../findings
 import ../rules/axis { Axis }
+import ../rules/suggesting
 import ../rules/trimming { Ranking }
 import ../rules/wording
 import ../suggestions
@@ -30,7 +31,7 @@ view Advice(ranking: Ranking) {
   live cells = @count.with_noun("measurement", "measurements")
   live target = workspace.assumed.target.percent
   live has_target = ranking.meets_target(workspace.assumed, 0)
-  live stopped_for = ranking.clinics_stopped_for(workspace.assumed)
+  live stopped_for = suggesting.clinics_stopped_for(ranking, workspace.assumed)
 
   <p class="advice">
     if @count > 0 {

@@ -5,8 +5,8 @@ import ../rules/design { Clinic }
 import ../rules/estimate { Measurement }
 import ../rules/exposure
 import ../rules/power
-import ../rules/trimming
 import ../rules/wording
+import ../rules/worth
 import ../workspace
 
 pub view Readout() {
@@ -20,7 +20,7 @@ pub view Readout() {
         "unmeasured {care}. It adds no people and no data."
       } else {
         "{clinic.size.with_noun("person", "people")} with {care}. "
-        {worth(Measurement { clinic: clinic.id, month: cell.column })}
+        {without_them(Measurement { clinic: clinic.id, month: cell.column })}
       }
     } else {
       "Click or drag to paint. The stronger a cell's color, the more the estimate depends on it."
@@ -35,14 +35,14 @@ fn care_in(clinic: Clinic, month: Size) -> Text {
   if months > 0 and build_up > 1 { "{care}, at full effect" } else { care }
 }
 
-fn worth(measurement: Measurement) -> Text {
+fn without_them(measurement: Measurement) -> Text {
   evidence = findings.evidence else return ""
   share = findings.shares.get(measurement) else return ""
-  if trimming.is_essential(workspace.design.clinics, workspace.assumed.build_up, measurement) {
+  if worth.is_essential(workspace.design.clinics, workspace.assumed.build_up, measurement) {
     return "Without them there would be no estimate."
   }
 
-  left = trimming.evidence_without(workspace.design.clinics, evidence, measurement, share)
+  left = worth.evidence_without(workspace.design.clinics, evidence, measurement, share)
   chance = power.chance(workspace.assumed, left)
   "Without them, {wording.share(share)}% of the information is lost and the power is {wording.chance(chance, workspace.assumed.target)}."
 }

@@ -97,8 +97,7 @@ view SweepChart(
   current: Point,
   is_by_month: Bool = false,
 ) {
-  // No guess changes which clinics count. The curve reads only that, so most strokes don't redraw
-  // it.
+  // No guess changes which clinics count. Reading only that spares the curve from most edits.
   live clinics_that_count = evidence.clinics_that_count
   live curve = swept.samples.map(sample => {
     guessed = Evidence { information: sample.information, clinics_that_count: @clinics_that_count }
