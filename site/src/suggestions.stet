@@ -3,8 +3,9 @@
 import worker
 import ./findings { Question }
 import ./rules/estimate { Measurement }
+import ./rules/ranking { Ranking, rank }
 import ./rules/suggesting
-import ./rules/trimming { Ranking }
+import ./rules/trimming
 import ./workspace
 
 var answered: Question? = none
@@ -40,14 +41,14 @@ pub live marked: Set<Measurement> = if @is_open {
   Set()
 }
 
-task rank {
+task rank_drops {
   restart on findings.question
 
   // A stroke or a slider changes the question many times a second.
   await sleep(120ms)
   asked = findings.question
-  found = await worker.run(() => trimming.rank(asked.clinics, asked.alike, asked.build_up))
-    else trimming.rank(asked.clinics, asked.alike, asked.build_up)
+  found = await worker.run(() => rank(asked.clinics, asked.alike, asked.build_up))
+    else rank(asked.clinics, asked.alike, asked.build_up)
   if found?.drops != @ranking?.drops { @chosen = none }
   (@answered, @ranking) = (asked, found)
 }
@@ -59,7 +60,8 @@ pub fn choose(count: Size?) { @chosen = count }
 
 pub fn apply() {
   if not @can_apply { return }
-  trimmed =
-    @ranking?.trimmed(workspace.current.design, workspace.assumed.build_up, @count) else return
+  found = @ranking else return
+  trimmed = trimming.trimmed(found, workspace.current.design, workspace.assumed.build_up, @count)
+    else return
   workspace.redesign(it => it = trimmed)
 }

@@ -2,7 +2,8 @@
 import ./assumptions { Assumptions }
 import ./counting { clinics_that_count, enough_clinics }
 import ./design { Design }
-import ./trimming { Ranking }
+import ./ranking { Ranking }
+import ./trimming { trimmed }
 
 // A design that's short of its target is only offered drops that leave this much information.
 const nearly_all = 0.99
@@ -81,7 +82,7 @@ pub proof fn the_suggestion_keeps_enough_clinics(
   ranking: Ranking,
   assumed: Assumptions,
 ) {
-  claim if ranking.trimmed(before, assumed.build_up, suggested_count(ranking, assumed))
+  claim if trimmed(ranking, before, assumed.build_up, suggested_count(ranking, assumed))
       is some(after) {
     clinics_that_count(after.clinics) >= min(clinics_that_count(before.clinics), 10)
   }

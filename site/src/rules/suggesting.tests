@@ -4,10 +4,11 @@ import ./evidence { Evidence }
 import ./exposure { BuildUp }
 import ./likeness { Likeness }
 import ./power
+import ./ranking { made_up_ranking, rank }
 import ./slow_count { slow_clinics_that_count }
 import ./studies { AnyStudy, Study }
 import ./textbook { slow_information }
-import ./trimming { left_after, made_up_ranking, rank }
+import ./trimming { left_after }
 
 fn slow_evidence(clinics: [Clinic], likeness: Likeness, build_up: BuildUp) -> Evidence {
   Evidence {

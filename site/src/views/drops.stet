@@ -1,8 +1,8 @@
 // The panel that suggests measurements to drop, and shows what dropping them would cost.
 import ../findings
 import ../rules/axis { Axis }
+import ../rules/ranking { Ranking }
 import ../rules/suggesting
-import ../rules/trimming { Ranking }
 import ../rules/wording
 import ../suggestions
 import ../workspace
