@@ -60,7 +60,12 @@ pub spec fn has_true_counts(clinics: [Clinic], drops: [Drop]) -> Bool {
   }
 }
 
-pub proof fn compare_what_is_left(left: [Clinic], clinics: [Clinic], build_up: BuildUp, drops: [Drop]) {
+pub proof fn compare_what_is_left(
+  left: [Clinic],
+  clinics: [Clinic],
+  build_up: BuildUp,
+  drops: [Drop],
+) {
   require is_left_of(left, clinics, drops)
   claim is_separable(left, build_up) == spares_a_comparison(clinics, build_up, drops)
 }

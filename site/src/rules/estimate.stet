@@ -1,5 +1,5 @@
 // What a design can tell about the treatment, and how much of that rests on each cell.
-import ./counting { clinics_that_count }
+import ./counting { clinics_that_count, counts_among }
 import ./design { Clinic, have_own_ids }
 import ./evidence { Evidence }
 import ./exposure { BuildUp }
@@ -101,7 +101,21 @@ pub fn of(clinics: [Clinic], alike: Likeness, build_up: BuildUp) -> Estimate? {
 
   prove study.sum(series => series.months.size) == cell_count(measured)
   prove cell_count(clinics.filter(clinic => clinic.is_measured())) == cell_count(clinics)
+  proof standard_order_keeps_the_count(clinics)
   found
+}
+
+// It leaves out only the unmeasured clinics, which never count or make another count.
+proof fn standard_order_keeps_the_count(clinics: [Clinic]) {
+  claim clinics_that_count(standard_order(clinics)) == clinics_that_count(clinics)
+
+  ordered = standard_order(clinics)
+  prove every clinic in ordered {
+    counts_among(clinic, ordered) == counts_among(clinic, clinics)
+  }
+
+  prove clinics_that_count(ordered) == ordered.count(clinic => counts_among(clinic, clinics))
+  prove every clinic in clinics { clinic.is_measured() or not counts_among(clinic, clinics) }
 }
 
 spec fn cell_count(clinics: [Clinic]) -> Int {
