@@ -1,5 +1,6 @@
 // Which clinics count. If a clinic is alone in each month that it's measured, those months' effects
-// absorb all that it tells us, so it does nothing to make the normal approximation hold.
+// absorb all that it tells us, so it adds nothing to the study. The count sets the t test's degrees
+// of freedom, says when the normal approximation is optimistic, and limits the suggested drops.
 import ./design { Clinic, max_months }
 
 // With fewer clinics that count, the normal approximation overstates the power by enough to say so.

@@ -1,6 +1,7 @@
 // From a design's evidence to the figures that go in a protocol.
 import ./assumptions { Assumptions, rate_variance }
 import ./evidence { Evidence }
+import ./normal
 import ./student { Freedom }
 
 pub fn freedom(evidence: Evidence) -> Freedom {
@@ -44,7 +45,7 @@ fn chance_of_passing(assumed: Assumptions, evidence: Evidence, errors: F64) -> F
 }
 
 fn normal_chance(assumed: Assumptions, errors: F64) -> F64 {
-  student.normal_above(assumed.significance.z - errors)
+  normal.chance_above(assumed.significance.z - errors)
 }
 
 // How many standard errors from 0 an estimate has to be, to be significant.

@@ -1,10 +1,13 @@
 // Student's t distribution, and the noncentral t.
 import math { pi }
+import ./normal
 
 pub type Freedom = Int where it >= 1
 
 // The chance of a value below `t`.
-pub fn cumulative(t: F64, freedom: Freedom) -> F64 {
+fn cumulative(t: F64, freedom: Freedom) -> F64 {
+  require t >= 0.0
+
   (degrees, square) = (F64(freedom), t * t)
   (near, far) = (degrees / (degrees + square), square / (degrees + square))
 
@@ -15,7 +18,7 @@ pub fn cumulative(t: F64, freedom: Freedom) -> F64 {
     1.0 - incomplete_beta(far, 0.5, degrees / 2.0)
   }
 
-  if t < 0.0 { beyond / 2.0 } else { 1.0 - beyond / 2.0 }
+  1.0 - beyond / 2.0
 }
 
 // The regularized incomplete beta function, by the series in NIST's DLMF 8.17.8. It's quick for an
@@ -47,8 +50,8 @@ pub fn chance_above(t: F64, freedom: Freedom, noncentrality: F64) -> F64 {
   (h, root) = (noncentrality * b.sqrt(), (2.0 * pi).sqrt())
 
   // Each term comes from the two before it.
-  var m: List<F64> = [a * b.sqrt() * normal_density(h) * normal_above(-a * h)], factor = 1.0
-  m.push(a * b * (noncentrality * m[0] + normal_density(noncentrality) / root))
+  var m: List<F64> = [a * b.sqrt() * normal.density(h) * normal.chance_above(-a * h)], factor = 1.0
+  m.push(a * b * (noncentrality * m[0] + normal.density(noncentrality) / root))
   for k in 2..=freedom - 2 {
     m.push(F64(k - 1) / F64(k) * b * (factor * noncentrality * a * m[k - 1] + m[k - 2]))
     factor = 1.0 / (F64(k - 1) * factor)
@@ -57,9 +60,9 @@ pub fn chance_above(t: F64, freedom: Freedom, noncentrality: F64) -> F64 {
   var sum = 0.0
   for k in freedom % 2..=freedom - 2 by 2 { sum += m[k] }
   below = if freedom % 2 == 0 {
-    normal_above(noncentrality) + root * sum
+    normal.chance_above(noncentrality) + root * sum
   } else {
-    normal_above(h) + 2.0 * (owens_t(h.abs(), a) + sum)
+    normal.chance_above(h) + 2.0 * (owens_t(h.abs(), a) + sum)
   }
 
   // Far in the wrong direction, rounding can take `below` a hair past 1, which would print
@@ -77,7 +80,7 @@ pub fn noncentrality_for(chance: F64, t: F64, freedom: Freedom) -> F64 {
 // Owen's T function, for an h and an a that aren't negative.
 fn owens_t(h: F64, a: F64) -> F64 {
   if a <= 1.0 { return owens_series(h, a) }
-  (near, far) = (normal_above(h), normal_above(a * h))
+  (near, far) = (normal.chance_above(h), normal.chance_above(a * h))
   (near + far) / 2.0 - near * far - owens_series(a * h, 1.0 / a)
 }
 
@@ -94,10 +97,6 @@ fn owens_series(h: F64, a: F64) -> F64 {
 
   sum * a / (2.0 * pi * (1.0 + a * a))
 }
-
-pub fn normal_above(z: F64) -> F64 { (z / 2.0.sqrt()).erfc() / 2.0 }
-
-fn normal_density(z: F64) -> F64 { (-z * z / 2.0).exp() / (2.0 * pi).sqrt() }
 
 // Where a rising curve reaches `wanted`, which it's below at 0.
 fn where_it_reaches(wanted: F64, curve: fn(F64) -> F64) -> F64 {

@@ -1,4 +1,5 @@
 import math { pi }
+import ./assumptions { Significance }
 import ./design { max_clinics }
 
 // With t = √freedom × tan(angle), the density is in proportion to cos(angle)^(freedom − 1). This is
@@ -18,7 +19,7 @@ fn slow_cumulative(t: F64, freedom: Int) -> F64 {
 }
 
 test "the cumulative chance is the area under the density" (thousandths: i16) {
-  t = F64(thousandths) / 1000.0
+  t = F64(thousandths).abs() / 1000.0
   for freedom in 1..=max_clinics {
     expect cumulative(t, freedom).is_near(slow_cumulative(t, freedom), 1e-10)
   }
@@ -26,7 +27,8 @@ test "the cumulative chance is the area under the density" (thousandths: i16) {
 
 test "each quantile that the page uses has its chance below it" {
   for freedom in 1..=max_clinics {
-    for chance in [0.8, 0.85, 0.9, 0.95, 0.975, 0.995] {
+    for level in Significance.all {
+      chance = 1.0 - F64(level.percent) / 200.0
       expect slow_cumulative(quantile(chance, freedom), freedom).is_near(chance, 1e-10)
     }
   }
@@ -48,19 +50,17 @@ test "the quantiles are those of the tables" {
   }
 }
 
-// A tail that was lost in rounding could be printed as -0.0%.
-test "far tails keep their digits, and stay between 0 and 1" {
-  for (t, freedom, wanted) in [
-    (-1e6, 1, 3.1830988618368e-7),
-    (-40.0, 9, 9.4914992246699e-12),
-    (-30.0, 38, 2.2946617732816e-28),
+test "the cumulative chance runs from a half to 1, and is right far into the tail" {
+  for (t, freedom, tail) in [
+    (1e6, 1, 3.1830988618368e-7),
+    (40.0, 9, 9.4914992246699e-12),
+    (30.0, 38, 2.2946617732816e-28),
   ] {
-    expect (cumulative(t, freedom) / wanted).is_near(1.0, 1e-11)
+    expect cumulative(t, freedom).is_near(1.0 - tail, F64.epsilon())
   }
 
   for freedom in 1..=max_clinics {
-    expect cumulative(0.0, freedom) == 0.5
-    expect cumulative(-1e18, freedom) >= 0.0 and cumulative(1e18, freedom) == 1.0
+    expect cumulative(0.0, freedom) == 0.5 and cumulative(1e18, freedom) == 1.0
   }
 }
 
