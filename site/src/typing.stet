@@ -1,4 +1,4 @@
-// What she has typed in a field, and hasn't entered yet. Every field that takes typing gives the
+// What she has typed in a field, and hasn't entered yet. The fields in views/fields.stet give the
 // plan's own text for it in `data-entered`.
 import browser
 

@@ -3,8 +3,13 @@ import json { Json }
 import ./exposure { BuildUp }
 import ./likeness { Likeness }
 
-pub type Percent = F64 where 0.1 <= it <= 99.9
-pub type Amount = F64 where 0.001 <= it <= 1e6
+pub const min_percent = 0.1
+pub const max_percent = 99.9
+pub const min_amount = 0.001
+pub const max_amount = 1e6
+
+pub type Percent = F64 where min_percent <= it <= max_percent
+pub type Amount = F64 where min_amount <= it <= max_amount
 
 pub table Outcome | label: Str {
   rate            | "A yes-or-no rate"

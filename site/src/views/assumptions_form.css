@@ -9,7 +9,7 @@ fieldset { display: grid; gap: 0.55rem; min-width: 0; margin: 0; padding: 0; bor
 legend { margin-bottom: 0.45rem; padding: 0; font-weight: 600; }
 label { font-size: 0.8125rem; font-weight: 400; gap: 0.2rem; color: var(--muted-foreground); }
 label strong { font-size: 0.9375rem; font-weight: 600; color: var(--foreground); }
-input, select { width: 100%; min-width: 0; color: var(--foreground); font-size: 0.9375rem; }
+.assumptions :global(input), select { width: 100%; min-width: 0; color: var(--foreground); font-size: 0.9375rem; }
 
 .segmented, .pair { display: grid; grid-template-columns: 1fr 1fr; }
 .segmented { width: 100%; }
@@ -17,8 +17,8 @@ input, select { width: 100%; min-width: 0; color: var(--foreground); font-size: 
 .pair { gap: 0.75rem; }
 
 .dial { display: grid; grid-template-columns: minmax(0, 1fr) 4.75rem; gap: 0 0.75rem; align-items: center; }
-.dial [type="number"] { grid-area: 1 / 2 / 3; }
+.dial :global([type="number"]) { grid-area: 1 / 2 / 3; }
 .dial .alone { grid-row: 1 / 3; }
 
 /* A press enters what's typed here, which moves the thumb away, so it has to land on the track. */
-.dial:has([type="number"]:focus) .slider::-webkit-slider-thumb { pointer-events: none; }
+.dial:has(:global([type="number"]:focus)) .slider::-webkit-slider-thumb { pointer-events: none; }

@@ -1,9 +1,11 @@
 // The fields for the outcome, the likeness of people at one clinic, and the test.
 import ../rules/assumptions { Distribution, Outcome, Significance, Target }
-import ../rules/design { max_group_size }
 import ../rules/exposure { max_build_up }
-import ../rules/likeness { Fading, max_icc }
+import ../rules/likeness { Fading }
 import ../workspace { assume, redesign, slide }
+import ./fields {
+  AmountField, CarryoverField, CommonSizeField, CountField, IccField, PercentField, UpTo,
+}
 import ./slider { Slider }
 
 pub view AssumptionsForm() {
@@ -34,52 +36,26 @@ view Improvement() {
       if @assumed.outcome == :rate {
         <label>
           "With usual care (%)"
-          <input
-            type="number"
-            min="0.1"
-            max="99.9"
-            step="any"
-            value={@assumed.usual_rate}
-            data-entered={@assumed.usual_rate}
-            on.change={assume(it => it.usual_rate = value)}
+          <PercentField
+            entered={@assumed.usual_rate}
+            on.enter={assume(it => it.usual_rate = value)}
           />
         </label>
         <label>
           "With new care (%)"
-          <input
-            type="number"
-            min="0.1"
-            max="99.9"
-            step="any"
-            value={@assumed.new_rate}
-            data-entered={@assumed.new_rate}
-            on.change={assume(it => it.new_rate = value)}
-          />
+          <PercentField entered={@assumed.new_rate} on.enter={assume(it => it.new_rate = value)}/>
         </label>
       } else {
         <label>
           "Difference in means"
-          <input
-            type="number"
-            min="0.001"
-            max="1000000"
-            step="any"
-            value={@assumed.difference}
-            data-entered={@assumed.difference}
-            on.change={assume(it => it.difference = value)}
+          <AmountField
+            entered={@assumed.difference}
+            on.enter={assume(it => it.difference = value)}
           />
         </label>
         <label>
           "Standard deviation"
-          <input
-            type="number"
-            min="0.001"
-            max="1000000"
-            step="any"
-            value={@assumed.deviation}
-            data-entered={@assumed.deviation}
-            on.change={assume(it => it.deviation = value)}
-          />
+          <AmountField entered={@assumed.deviation} on.enter={assume(it => it.deviation = value)}/>
         </label>
       }
     </div>
@@ -90,14 +66,10 @@ view Improvement() {
 view BuildUp() {
   <div class="dial">
     <label class="alone" for="build-up">"Months to full effect"</label>
-    <input
+    <CountField
       id="build-up"
-      type="number"
-      min="1"
-      max={max_build_up}
-      value={workspace.assumed.build_up}
-      data-entered={workspace.assumed.build_up}
-      on.change={assume(it => it.build_up = value)}
+      entered={UpTo<max_build_up>(workspace.assumed.build_up)}
+      on.enter={assume(it => it.build_up = value)}
     />
   </div>
 }
@@ -105,15 +77,11 @@ view BuildUp() {
 view GroupSize() {
   <div class="dial">
     <label for="common-size"><strong>"Group size"</strong>"People a month at every clinic"</label>
-    <input
+    <CommonSizeField
       id="common-size"
-      type="number"
-      min="1"
-      max={max_group_size}
       placeholder="varies"
-      value={workspace.design.common_size()}
-      data-entered={workspace.design.common_size().map(size => "{size}") else ""}
-      on.change={if value is some(size) { redesign(it => it.resize_all(size)) }}
+      entered={workspace.design.common_size()}
+      on.enter={redesign(it => it.resize_all(value))}
     />
   </div>
 }
@@ -135,16 +103,7 @@ view Likeness() {
         on.slide={slide(it => it.alike.icc = value)}
         on.finish={workspace.end_slide()}
       />
-      <input
-        id="icc"
-        type="number"
-        min="0"
-        max={max_icc}
-        step="any"
-        value={@alike.icc}
-        data-entered={@alike.icc}
-        on.change={assume(it => it.alike.icc = value)}
-      />
+      <IccField id="icc" entered={@alike.icc} on.enter={assume(it => it.alike.icc = value)}/>
     </div>
     <label>
       "Between months"
@@ -165,15 +124,10 @@ view Likeness() {
           on.slide={slide(it => it.alike.carryover = value)}
           on.finish={workspace.end_slide()}
         />
-        <input
+        <CarryoverField
           id="carryover"
-          type="number"
-          min="0"
-          max="1"
-          step="any"
-          value={@alike.carryover}
-          data-entered={@alike.carryover}
-          on.change={assume(it => it.alike.carryover = value)}
+          entered={@alike.carryover}
+          on.enter={assume(it => it.alike.carryover = value)}
         />
       </div>
     }

@@ -1,10 +1,11 @@
 // The number of clinics and months.
 import icons { Icon }
-import ../rules/design { ClinicCount, MonthCount, max_clinics, max_months }
+import ../rules/design { max_clinics, max_months }
 import ../workspace { redesign }
+import ./fields { CountField, UpTo }
 
 pub view Dimensions() {
-  live clinic_count = ClinicCount(workspace.design.clinics.size)
+  live clinic_count = workspace.design.clinics.size
   live month_count = workspace.design.month_count
 
   <div class="dimensions">
@@ -15,14 +16,10 @@ pub view Dimensions() {
       most={max_clinics}
       on.step={redesign(it => it.set_clinic_count(value))}
     >
-      <input
+      <CountField
         id="clinic-count"
-        type="number"
-        min="1"
-        max={max_clinics}
-        value={@clinic_count}
-        data-entered={@clinic_count}
-        on.change={redesign(it => it.set_clinic_count(value))}
+        entered={UpTo<max_clinics>(@clinic_count)}
+        on.enter={redesign(it => it.set_clinic_count(value))}
       />
     </Stepper>
     <label for="month-count">"Months"</label>
@@ -32,14 +29,10 @@ pub view Dimensions() {
       most={max_months}
       on.step={redesign(it => it.set_month_count(value))}
     >
-      <input
+      <CountField
         id="month-count"
-        type="number"
-        min="1"
-        max={max_months}
-        value={@month_count}
-        data-entered={@month_count}
-        on.change={redesign(it => it.set_month_count(value))}
+        entered={UpTo<max_months>(@month_count)}
+        on.enter={redesign(it => it.set_month_count(value))}
       />
     </Stepper>
   </div>

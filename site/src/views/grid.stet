@@ -9,6 +9,7 @@ import ../rules/totals
 import ../rules/wording
 import ../workspace { redesign }
 import ./cells { BuildingSample, Cells, UnmeasuredSample }
+import ./fields { CountField, TextField, UpTo }
 
 pub view Grid() {
   <div class="scroller" on.pointerleave={if not event.touch { painter.inspect(none) }}>
@@ -56,23 +57,18 @@ view ClinicRow(clinic: Clinic) {
   }
 
   <div class="line clinic">
-    <input
+    <TextField
       class="name"
       aria-label="Name of {clinic.name}"
       maxlength="60"
-      value={clinic.name}
-      data-entered={clinic.name}
-      on.change={rename(value)}
+      entered={clinic.name}
+      on.enter={rename(value)}
     />
-    <input
+    <CountField
       class="count"
-      type="number"
       aria-label="People a month at {clinic.name}"
-      min="1"
-      max={max_group_size}
-      value={clinic.size}
-      data-entered={clinic.size}
-      on.change={redesign(it => it.resize(clinic.id, value))}
+      entered={UpTo<max_group_size>(clinic.size)}
+      on.enter={redesign(it => it.resize(clinic.id, value))}
     />
     if workspace.design.row_of(clinic.id) is some(row) { <Cells clinic={clinic} row={row}/> }
     <span class="count total">{totals.people_at(clinic).with_commas()}</span>
