@@ -1,6 +1,4 @@
 dialog.layouts { width: min(52rem, 100vw - 1.5rem); max-width: none; }
-header { display: flex; flex-wrap: nowrap; gap: 1rem; align-items: start; justify-content: space-between; }
-h2, p { margin: 0; }
 
 .choices { display: grid; grid-template-columns: repeat(auto-fill, minmax(13.5rem, 1fr)); gap: 0.75rem; }
 
@@ -22,5 +20,3 @@ h2, p { margin: 0; }
 .choice strong { margin-top: 0.3rem; }
 small { color: var(--muted-foreground); line-height: 1.3; }
 .result { font-size: 0.875rem; }
-b { color: var(--enough); }
-b.short { color: var(--short); }

@@ -1,36 +1,29 @@
 // A dialog that compares the standard layouts on her own clinics, and paints the one she picks.
-import icons { Icon }
 import widgets/dialog
 import ../rules/estimate
 import ../rules/layouts { Layout }
-import ../rules/power
 import ../rules/totals
 import ../rules/wording
 import ../workspace
+import ./dialog_heading { DialogHeading }
+import ./power_label { PowerLabel }
 import ./thumbnail { Thumbnail }
 
 pub view LayoutPicker(on.close) {
+  live caveat = wording.caveat(workspace.assumed, workspace.design.clinics.size)
+  live about = [
+    "Each is worked out for your assumptions, with your clinics switching from the top row down.",
+    " Pick one to repaint the grid.",
+    @caveat.map(words => " The powers are {words}.") else "",
+  ].join("")
+
   fn pick(layout: Layout) {
     workspace.redesign(it => it = layout.applied_to(it))
     on.close()
   }
 
   <dialog.Dialog class="layouts" aria-label="Standard layouts" on.close={on.close()}>
-    <header>
-      <hgroup>
-        <h2>"Standard layouts"</h2>
-        <p>
-          "Each is worked out for your assumptions, with your clinics switching from the top row down. "
-          "Pick one to repaint the grid."
-          if wording.caveat(workspace.assumed, workspace.design.clinics.size) is some(caveat) {
-            " The powers are {caveat}."
-          }
-        </p>
-      </hgroup>
-      <button class="ghost icon" aria-label="Close" on.click={on.close()}>
-        <Icon name={icons.x}/>
-      </button>
-    </header>
+    <DialogHeading title="Standard layouts" about={@about} on.close={on.close()}/>
     <div class="choices">
       for layout in Layout.all { <Choice layout={layout} on.pick={pick(layout)}/> }
     </div>
@@ -47,14 +40,7 @@ view Choice(layout: Layout, on.pick) {
     <strong>{layout.label}</strong>
     <small>{layout.description}</small>
     <span class="result">
-      if @found is some(found) {
-        chance = power.chance(@assumed, found.evidence)
-        <b class.short={not @assumed.target.is_met_by(chance)}>
-          "{wording.chance(chance, @assumed.target)} power"
-        </b>
-      } else {
-        <b class="short">"No estimate"</b>
-      }
+      <PowerLabel assumed={@assumed} evidence={@found?.evidence}/>
       " with {totals.count(@laid_out.clinics).people.with_commas()} people"
     </span>
   </button>

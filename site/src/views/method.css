@@ -1,6 +1,4 @@
 dialog.method { width: min(42rem, 100vw - 1.5rem); max-width: none; }
-header { display: flex; align-items: center; justify-content: space-between; }
-h2 { margin: 0; }
 p { margin: 0.5rem 0; }
 h3 { margin: 1.1rem 0 0; font: 600 1rem var(--font-sans); letter-spacing: 0; }
 

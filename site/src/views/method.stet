@@ -1,17 +1,12 @@
 // A dialog that says how the figures are worked out, what they leave out, and which keys do what.
-import icons { Icon }
 import widgets/dialog
 import widgets/shortcuts
 import ../commands
+import ./dialog_heading { DialogHeading }
 
 pub view Method(on.close) {
   <dialog.Dialog class="method" aria-label="How it works" on.close={on.close()}>
-    <header>
-      <h2>"How it works"</h2>
-      <button class="ghost icon" aria-label="Close" on.click={on.close()}>
-        <Icon name={icons.x}/>
-      </button>
-    </header>
+    <DialogHeading title="How it works" on.close={on.close()}/>
     <Model/>
     <h3>"Keys"</h3>
     <p>"In the grid, the arrows move, Shift and the arrows draw a stroke, and Space paints."</p>

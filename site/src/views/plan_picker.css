@@ -1,6 +1,4 @@
 dialog.earlier { width: min(40rem, 100vw - 1.5rem); max-width: none; }
-header { display: flex; flex-wrap: nowrap; gap: 1rem; align-items: start; justify-content: space-between; }
-h2, p { margin: 0; }
 
 ol { display: grid; grid-template-columns: minmax(0, 1fr); gap: 0.5rem; padding: 0; list-style: none; }
 li { margin: 0; }
@@ -24,5 +22,3 @@ li { margin: 0; }
 .about { display: grid; grid-template-columns: minmax(0, 1fr); gap: 0.1rem; }
 .names { overflow: hidden; color: var(--muted-foreground); text-overflow: ellipsis; white-space: nowrap; }
 .result { font-size: 0.875rem; }
-b { color: var(--enough); }
-b.short { color: var(--short); }

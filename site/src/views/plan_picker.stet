@@ -1,13 +1,14 @@
 // A dialog that lists the plans that were replaced, and brings back the one she picks.
-import icons { Icon }
 import widgets/dialog
 import ../keeping
+import ../rules/assumptions { Assumptions }
 import ../rules/evidence { Evidence }
 import ../rules/plan { Plan }
-import ../rules/power
 import ../rules/totals
 import ../rules/wording
 import ../workspace
+import ./dialog_heading { DialogHeading }
+import ./power_label { PowerLabel }
 import ./thumbnail { Thumbnail }
 
 pub view PlanPicker(on.close) {
@@ -17,15 +18,11 @@ pub view PlanPicker(on.close) {
   }
 
   <dialog.Dialog class="earlier" aria-label="Your earlier plans" on.close={on.close()}>
-    <header>
-      <hgroup>
-        <h2>"Your earlier plans"</h2>
-        <p>"The newest is first, and a sixth pushes out the oldest. Pick one to go back to it."</p>
-      </hgroup>
-      <button class="ghost icon" aria-label="Close" on.click={on.close()}>
-        <Icon name={icons.x}/>
-      </button>
-    </header>
+    <DialogHeading
+      title="Your earlier plans"
+      about="The newest is first, and a sixth pushes out the oldest. Pick one to go back to it."
+      on.close={on.close()}
+    />
     <ol>
       for at, kept in keeping.plans key at {
         <li><Entry kept={kept} on.pick={pick(kept)}/></li>
@@ -36,7 +33,7 @@ pub view PlanPicker(on.close) {
 
 view Entry(kept: Plan, on.pick) {
   live clinics = kept.design.clinics
-  live found = kept.estimate()
+  live evidence = kept.estimate()?.evidence
 
   <button class="plain entry" on.click={on.pick()}>
     <Thumbnail drawn={kept.design}/>
@@ -49,29 +46,20 @@ view Entry(kept: Plan, on.pick) {
         if kept.assumed.distribution == :student_t { ", t test" }
       </strong>
       <span class="result">
-        if @found is some(found) {
-          <Power kept={kept} evidence={found.evidence}/>
-        } else {
-          <b class="short">"No estimate"</b>
-        }
+        <PowerLabel assumed={kept.assumed} evidence={@evidence}/>
+        if @evidence is some(evidence) { <AboutPower assumed={kept.assumed} evidence={evidence}/> }
       </span>
       <small class="names">{@clinics.map(clinic => clinic.name).join(", ")}</small>
     </span>
   </button>
 }
 
-view Power(kept: Plan, evidence: Evidence) {
-  live assumed = kept.assumed
-  live chance = power.chance(@assumed, evidence)
-
-  <b class.short={not @assumed.target.is_met_by(@chance)}>
-    "{wording.chance(@chance, @assumed.target)} power"
-  </b>
-  if @assumed.improvement() == 0.0 {
+view AboutPower(assumed: Assumptions, evidence: Evidence) {
+  if assumed.improvement() == 0.0 {
     ", but the rates are equal"
   } else {
-    " for {wording.improvement(@assumed)}"
+    " for {wording.improvement(assumed)}"
   }
 
-  if wording.caveat(@assumed, evidence.clinics_that_count) is some(caveat) { ", {caveat}" }
+  if wording.caveat(assumed, evidence.clinics_that_count) is some(caveat) { ", {caveat}" }
 }

@@ -1,0 +1,2 @@
+b { color: var(--enough); }
+b.short { color: var(--short); }
