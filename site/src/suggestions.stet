@@ -1,6 +1,6 @@
 // The measurements that are suggested for dropping. Ranking them fits the model once for each cell,
-// so a worker does it, and the ranking can lag behind the grid.
-import worker
+// so that's done in the background.
+import ./background { Job, in_background }
 import ./findings { Question }
 import ./rules/estimate { Measurement }
 import ./rules/ranking { Ranking, rank }
@@ -8,8 +8,13 @@ import ./rules/suggesting
 import ./rules/trimming
 import ./workspace
 
-var answered: Question? = none
-pub var ranking: Ranking? = none
+live latest = in_background(
+  Job { work: rank_for },
+  on.answer: if value?.drops != @ranking?.drops { @chosen = none },
+)
+
+pub live ranking: Ranking? = @latest.answer
+pub live is_current = @latest.is_current
 
 // The number of drops that she has asked for, in place of the suggested number. It lasts until a
 // ranking comes whose drops are different.
@@ -17,8 +22,6 @@ var chosen: Size? = none
 
 // Whether the drops are being looked at, and so are marked on the grid.
 pub var is_open = false
-
-pub live is_current = @answered == findings.question
 
 pub live suggested_count: Size =
   @ranking.map(found => suggesting.suggested_count(found, workspace.assumed)) else 0
@@ -41,17 +44,7 @@ pub live marked: Set<Measurement> = if @is_open {
   Set()
 }
 
-task rank_drops {
-  restart on findings.question
-
-  // A stroke or a slider changes the question many times a second.
-  await sleep(120ms)
-  asked = findings.question
-  found = await worker.run(() => rank(asked.clinics, asked.alike, asked.build_up))
-    else rank(asked.clinics, asked.alike, asked.build_up)
-  if found?.drops != @ranking?.drops { @chosen = none }
-  (@answered, @ranking) = (asked, found)
-}
+fn rank_for(asked: Question) -> Ranking? { rank(asked.clinics, asked.alike, asked.build_up) }
 
 pub fn set_open(is_open: Bool) { @is_open = is_open }
 

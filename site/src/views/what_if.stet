@@ -1,36 +1,21 @@
 // Four charts of how the power would change if one guess were wrong.
-import worker
 import ../findings
 import ../rules/axis { Axis }
 import ../rules/evidence { Evidence }
 import ../rules/power
-import ../rules/sensitivity { Sweep, Sweeps }
+import ../rules/sensitivity { Sweep }
 import ../rules/wording
+import ../sweeping
 import ../workspace
 import ./chart { Point, PowerChart }
 
 const chart_width = 360.0
 
-var swept: Sweeps? = none
-var is_behind = true
-
-// This fits the model about sixty times, so a worker does it, once the grid has stopped changing.
-task sweep {
-  restart on findings.question
-
-  @is_behind = true
-  await sleep(120ms)
-  asked = findings.question
-  @swept = await worker.run(() => sensitivity.sweeps(asked.clinics, asked.alike, asked.build_up))
-    else sensitivity.sweeps(asked.clinics, asked.alike, asked.build_up)
-  @is_behind = false
-}
-
 pub view WhatIf() {
   <section class="what-if" aria-label="What if">
     if findings.evidence is some(evidence) and findings.chance is some(chance) {
       <ByImprovement evidence={evidence} chance={chance}/>
-      if @swept is some(swept) {
+      if sweeping.swept is some(swept) {
         <SweepChart
           title="If people are more or less alike"
           across_label="Correlation in one month (ICC)"
@@ -104,7 +89,7 @@ view SweepChart(
     Point { x: sample.x, chance: power.chance(workspace.assumed, guessed) }
   })
 
-  <div class="panel" aria-busy={@is_behind}>
+  <div class="panel" aria-busy={not sweeping.is_current}>
     <h2>{title}</h2>
     <PowerChart
       title="Power by {across_label}"

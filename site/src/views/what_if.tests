@@ -79,6 +79,17 @@ test "the charts follow a change of assumption" {
   expect curve(tab, 2).last() == "342,12.7"
 }
 
+test "the three charts that lag are marked as busy until they've caught up" {
+  tab = open_tab("/")
+  busy = css(".what-if [aria-busy=true]")
+  wait(1s)
+  expect tab.count(busy) == 0
+  enter(tab, icc, "0.1")
+  expect tab.count(busy) == 3 and tab.texts(css(".what-if .power"))[0] == "86.5%"
+  wait(1s)
+  expect tab.count(busy) == 0 and tab.texts(css(".what-if .power"))[0] == "79.5%"
+}
+
 test "no chart moves when the clinics are reordered" {
   tab = open_tab("/")
   wait(1s)
