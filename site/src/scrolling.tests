@@ -1,5 +1,6 @@
-// A finger that scrolls the page changes nothing, wherever it starts.
-import test_tabs { BrowserTab, css, open_blank_tab, wait }
+// A finger that scrolls the page changes nothing, wherever it starts. A mouse's wheel only enters
+// her typing.
+import test_tabs { BrowserTab, css, open_blank_tab, open_tab, wait }
 import ./driving { enter, icc }
 import ./reading { cell, chance }
 
@@ -84,6 +85,15 @@ test "no swipe that scrolls changes anything, even with a step to redo and an en
 
   tab.press("ctrl+z")
   expect tab.value("Months") == "11"
+}
+
+test "the mouse's wheel over the field that she's typing in enters what she typed, and no more" {
+  tab = open_tab("/")
+  tab.type(icc, "0.1")
+  tab.scroll_by(icc, 0.0, 100.0)
+  expect tab.value(icc) == "0.1" and chance(tab) == "79.5%"
+  tab.click("Undo")
+  expect chance(tab) == "86.5%" and tab.is_disabled("Undo")
 }
 
 test "a swipe on the very diagonal, which may not scroll, is no drag either" {
