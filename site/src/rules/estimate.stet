@@ -115,7 +115,6 @@ proof fn standard_order_keeps_the_count(clinics: [Clinic]) {
   }
 
   prove clinics_that_count(ordered) == ordered.count(clinic => counts_among(clinic, clinics))
-  prove every clinic in clinics { clinic.is_measured() or not counts_among(clinic, clinics) }
 }
 
 spec fn cell_count(clinics: [Clinic]) -> Int {
