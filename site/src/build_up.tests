@@ -1,7 +1,9 @@
 // An effect that takes months to build up. The figures are the owner's.
 import csv
 import test_tabs { BrowserTab, css, open_tab, wait }
-import ./driving { address_of, enter, months_to_full, open_drops, open_plan, shared_cells, shared_link }
+import ./driving {
+  address_of, enter, months_to_full, open_drops, open_plan, shared_cells, shared_link,
+}
 import ./reading { cell, chance, figures, if_ignored, outcome, shares }
 import ./rules/examples { interrupted, late_start, misleading }
 import ./rules/plan { Plan }

@@ -2,7 +2,9 @@
 import codec
 import json
 import test_tabs { BrowserTab, css, open_blank_tab, open_tab, wait }
-import ./driving { address_of, carryover, enter, icc, months_to_full, open_drops, open_plan, shared_link, shared_paragraph }
+import ./driving {
+  address_of, enter, months_to_full, open_drops, open_plan, shared_link, shared_paragraph,
+}
 import ./reading { cell, chance, figures, if_ignored, outcome, result, shares }
 import ./rules/assumptions { Assumptions }
 import ./rules/examples { parallel, with_lone_clinic }

@@ -1,7 +1,7 @@
 // The care of unmeasured cells, and plans from before they had one.
 import codec
 import test_tabs { BrowserTab, css, open_blank_tab, open_tab }
-import ./driving { carryover, enter, icc, months_to_full, open_drops, pick_layout }
+import ./driving { enter, months_to_full, open_drops, pick_layout }
 import ./reading { cell, chance, marks }
 
 with test_tabs
